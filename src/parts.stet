@@ -1,0 +1,44 @@
+// The things that a network is made of. Each number's range is part of its type, so it's checked
+// once, where it's read from a command or from the disk.
+
+pub type Name = Text where is_name(it)
+
+fn is_name(text: Str) -> Bool {
+  1 <= text.size <= 32 and text.bytes.all(c => c is 'a'..='z' | '0'..='9' | '-')
+}
+
+// The box that all light comes from.
+pub const office: Name = "office"
+
+pub type Db = Decimal(2)  // A loss in dB, or a level in dBm.
+pub type Power = Db where -10 <= it <= 10
+pub type Meters = Int where 1 <= it <= 100_000
+
+// A tube's place in its cable, or a fiber's in its tube. The color code has twelve.
+pub type Position = Int where 1 <= it <= 12
+
+pub table Ratio | outputs: Int {
+  two           | 2
+  four          | 4
+  eight         | 8
+  sixteen       | 16
+  thirty_two    | 32
+  sixty_four    | 64
+}
+
+pub data Cable { from: Name, to: Name, tubes: Position, fibers_per_tube: Position, length: Meters }
+
+pub type Part =
+  | port(power: Power)  // A laser in the office.
+  | cable(Cable)
+  | splitter(box: Name, ratio: Ratio)
+  | home(box: Name, drop: Meters)  // A customer, with the drop cable from a box to their house.
+
+// The boxes in which this part has ends.
+pub fn Part.boxes(self) -> List<Name> {
+  match self {
+    :port(_) => [office]
+    :cable(cable) => [cable.from, cable.to]
+    :splitter(box, _) | :home(box, _) => [box]
+  }
+}
