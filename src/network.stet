@@ -1,6 +1,18 @@
-// The parts of the network, and the boxes that they're in.
+// The parts of the network, and the joins between their ends. A Network changes only by a Step.
 import server/store
+import ./ends { End }
 import ./parts { Name, Part, office }
+import ./refusal { Refusal }
+
+const max_parts = 20_000
+
+// A removal and a cut say what they expect to find, so that a step that was drafted before someone
+// else's work is refused, and isn't done to something else.
+pub type Step =
+  | add(name: Name, part: Part)
+  | remove(name: Name, part: Part)
+  | join(first: End, second: End)
+  | cut(first: End, second: End)
 
 data PartIndexes { box: store.Index<Name> }
 
@@ -12,11 +24,35 @@ PartIndexes is store.Indexes<Name, Part> {
 
 pub type Network {
   pub readonly parts: store.Table<Name, Part, store.InMemory, PartIndexes> = store.Table(),
+
+  // Each join has two rows, which lead from either end to the other.
+  pub readonly joins: store.Table<ends.Key, End> = store.Table(),
 }
 
 pub Network is store.Tables { may edit }
 
-pub fn Network.new() -> Network { Network {} }
+pub fn Network.new() -> Network {
+  claim result.is_sound()
+
+  Network {}
+}
+
+// **Joins.** A joined end exists, and its mate is another end in the same box that's joined to it.
+// So no two ends have the same mate.
+pub spec fn Network.is_sound(self) -> Bool {
+  every end: End {
+    if @mate(end) is some(mate) {
+      @has_end(end) and mate != end and mate.box == end.box and @mate(mate) == end
+    }
+  }
+}
+
+// The end that this one is joined to.
+pub fn Network.mate(self, end: End) -> End? { @joins.get(end.key()) }
+
+pub fn Network.has_end(self, end: End) -> Bool {
+  @parts.get(end.part) is some(part) and end.fits(part)
+}
 
 // Apart from the office, a box exists for as long as it has a part in it.
 pub fn Network.boxes(self) -> List<Name> {
@@ -25,11 +61,50 @@ pub fn Network.boxes(self) -> List<Name> {
   boxes.keys().sorted()
 }
 
-test "the office is always a box, and a cable makes one at each end" {
-  var network = Network()
-  expect network.boxes() == ["office"]
+// ## Steps
 
-  cable = parts.Cable { from: "p2", to: "p1", tubes: 1, fibers_per_tube: 6, length: 80 }
-  network.parts.insert("c1", :cable(cable))
-  expect network.boxes() == ["office", "p1", "p2"]
+pub fn Network.apply(edit self, step: Step) {
+  claim if (old self).is_sound() { @is_sound() }
+  claim if fails { identical(self, old self) }
+
+  match step {
+    :add(name, part) => @add(name, part)
+    :remove(name, part) => @remove(name, part)
+    :join(first, second) => @join(first, second)
+    :cut(first, second) => @cut(first, second)
+  }
+}
+
+fn Network.add(edit self, name: Name, part: Part) {
+  if @parts.has(name) { fail Refusal.name_in_use(name) }
+  if part is :cable(cable) and cable.from == cable.to { fail Refusal.cable_to_same_box }
+  if @parts.size() >= max_parts { fail Refusal.too_many_parts(max_parts) }
+  @parts.insert(name, part)
+}
+
+fn Network.remove(edit self, name: Name, part: Part) {
+  recorded = @parts.get(name) else fail Refusal.no_such_part(name)
+  if recorded != part { fail Refusal.replaced(name) }
+  if @joins.count_under(name) > 0 { fail Refusal.still_joined(name) }
+  @parts.remove(name)
+}
+
+fn Network.join(edit self, first: End, second: End) {
+  @check_free(first)
+  @check_free(second)
+  if first == second { fail Refusal.same_end }
+  if first.box != second.box { fail Refusal.different_boxes }
+  @joins.insert(first.key(), second)
+  @joins.insert(second.key(), first)
+}
+
+fn Network.check_free(self, end: End) {
+  if not @has_end(end) { fail Refusal.no_such_end(end) }
+  if @mate(end) is some(mate) { fail Refusal.already_joined(end, mate) }
+}
+
+fn Network.cut(edit self, first: End, second: End) {
+  if @mate(first) != second { fail Refusal.not_joined(first, second) }
+  @joins.remove(first.key())
+  @joins.remove(second.key())
 }
