@@ -1,5 +1,5 @@
 // These tests run the real main on a simulated network, disk and clock.
-import server/scenarios { checkpoint, send_sigterm, write_bytes }
+import server/scenarios { checkpoint, power_loss, start, send_sigterm, write_bytes }
 
 with scenarios
 
@@ -43,5 +43,21 @@ test "a shutdown doesn't wait for an idle technician" {
     send_sigterm()
     expect since.exit_codes() == [0]
     expect checkpoint().at - since.at < 1000
+  })
+}
+
+test "a draft outlives its connection, and a power failure" {
+  with_server(() => {
+    log_in("before", "rui")
+    expect send("before", "open office") == "OK office is open"
+    expect send("before", "add port pon1 3") == "OK step 1: install port pon1 (3.00 dBm)"
+    expect send("before", "add port pon1 3") == "ERR there's already a part named pon1"
+    goodbye = write_bytes("before", "quit\n", 1s)
+    expect goodbye.bytes() == "OK bye\n" and goodbye.is_closed()
+
+    power_loss()
+    start([])
+    log_in("after", "rui")
+    expect send("after", "draft").ends_with("OK 1 step; office is open")
   })
 }

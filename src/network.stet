@@ -54,7 +54,21 @@ pub fn Network.has_end(self, end: End) -> Bool {
   @parts.get(end.part) is some(part) and end.fits(part)
 }
 
+pub fn Network.part(self, name: Name) -> Part {
+  @parts.get(name) else fail Refusal.no_such_part(name)
+}
+
+pub fn Network.part_in(self, box: Name, name: Name) -> Part {
+  part = @part(name)
+  if not part.boxes().has(box) { fail Refusal.not_in_box(name, box) }
+  part
+}
+
 // Apart from the office, a box exists for as long as it has a part in it.
+pub fn Network.has_box(self, box: Name) -> Bool {
+  box == office or @parts.count_by(it => it.box, box) > 0
+}
+
 pub fn Network.boxes(self) -> List<Name> {
   var boxes = Set<Name>.of([office])
   for row in @parts.all() { boxes.extend(row.value().boxes()) }
@@ -83,8 +97,7 @@ fn Network.add(edit self, name: Name, part: Part) {
 }
 
 fn Network.remove(edit self, name: Name, part: Part) {
-  recorded = @parts.get(name) else fail Refusal.no_such_part(name)
-  if recorded != part { fail Refusal.replaced(name) }
+  if @part(name) != part { fail Refusal.replaced(name) }
   if @joins.count_under(name) > 0 { fail Refusal.still_joined(name) }
   @parts.remove(name)
 }

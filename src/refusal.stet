@@ -3,6 +3,16 @@ import ./ends { End }
 import ./parts { Name }
 
 pub type Refusal =
+  | unknown_command
+  | usage(forms: Text)
+  | malformed(hint: Text)
+  | no_draft
+  | no_such_step
+  | too_many_steps(limit: Int)
+  | stale(step: Int, reason: Text)
+  | no_such_box(Name)
+  | not_in_box(part: Name, box: Name)
+  | port_outside_office
   | no_such_part(Name)
   | no_such_end(End)
   | name_in_use(Name)
@@ -18,6 +28,16 @@ pub type Refusal =
 pub Refusal is Shown {
   fn text(self) -> Text {
     match self {
+      :unknown_command => "unknown command; try help"
+      :usage(forms) => "usage: {forms}"
+      :malformed(hint) => hint
+      :no_draft => "you have no draft; open a box first"
+      :no_such_step => "there's no such step"
+      :too_many_steps(limit) => "a draft has room for only {limit} steps"
+      :stale(step, reason) => "step {step} no longer fits: {reason}; undo it or abandon the draft"
+      :no_such_box(name) => "there's no box named {name}"
+      :not_in_box(part, box) => "{part} isn't in {box}"
+      :port_outside_office => "a port has to be in the office"
       :no_such_part(name) => "there's no part named {name}"
       :no_such_end(end) => "there's no end {end.label()} in {end.box}"
       :name_in_use(name) => "there's already a part named {name}"

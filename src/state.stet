@@ -1,14 +1,61 @@
 // The stored data, and the rules that every change to it has to follow.
 import server/saved_state
 import server/store
-import ./network { Network }
+import ./drafts { Draft }
+import ./network { Network, Step }
+import ./parts { Name }
+import ./refusal { Refusal }
 
-pub type State { pub readonly network: Network = Network() }
+pub type State {
+  pub readonly network: Network = Network(),
+
+  // By technician. They're saved, so that a phone that loses its signal doesn't lose its draft.
+  drafts: store.Table<Text, Draft> = store.Table(),
+}
 
 pub State is store.Tables
 
 pub const database = saved_state.Database<State>.new()
 
+pub fn State.new() -> State { State {} }
+
 pub State is saved_state.Stored {
   fn rules(_before: State, _after: State, edit _tx: saved_state.Tx) {}
+}
+
+// ## Drafts
+
+pub fn State.draft_of(self, technician: Str) -> Draft {
+  @drafts.get(technician) else fail Refusal.no_draft
+}
+
+// The network as this technician's draft would leave it, if they have one.
+pub fn State.view_of(self, technician: Str) -> Network {
+  draft = @drafts.get(technician) else return copy @network
+  drafts.outcome(@network, draft.steps)
+}
+
+pub fn State.open(edit self, technician: Str, box: Name) {
+  if not @view_of(technician).has_box(box) { fail Refusal.no_such_box(box) }
+  @drafts.put(technician, Draft { box, steps: @drafts.get(technician)?.steps else [] })
+}
+
+// Returns the step's number.
+pub fn State.add_step(edit self, technician: Str, step: Step) -> Int {
+  var draft = @draft_of(technician)
+  draft.add(@network, step)
+  @drafts.put(technician, draft)
+  draft.steps.size
+}
+
+pub fn State.undo(edit self, technician: Str, number: Int) -> Step {
+  var draft = @draft_of(technician)
+  step = draft.undo(number)
+  @drafts.put(technician, draft)
+  step
+}
+
+pub fn State.abandon(edit self, technician: Str) {
+  if not @drafts.has(technician) { fail Refusal.no_draft }
+  @drafts.remove(technician)
 }

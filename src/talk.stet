@@ -1,9 +1,15 @@
-// Handles one connection. A reply is any number of indented lines, and then one line that begins
-// with OK or ERR.
+// Handles one connection.
+import error
 import net
 import server/auth_throttle
 import server/config
 import server/listener
+import server/rules
+import ./commands
+import ./protocol
+import ./queries
+import ./refusal { Refusal }
+import ./reply { Reply }
 import ./state { database }
 
 const max_login_size = 512
@@ -22,15 +28,35 @@ pub fn handle_connection(edit connection: listener.Connection, tokens: config.To
   loop {
     connection.mark_idle()  // A shutdown doesn't wait for a connection that is between requests.
     line = connection.read_line(max_line_size)
-    if line != "boxes" {
-      connection.send("ERR unknown command\n")
+    answer = respond(technician, line) catch e {
+      connection.send(match e {
+        Refusal(reason) => reply.refused(reason)
+        error.Error(failure) => report_unsaved(failure)
+      })
+
       continue
     }
 
-    boxes = database.state().network.boxes()
-    for box in boxes { connection.send("  {box}\n") }
-    connection.send("OK {boxes.size.with_noun("box", "boxes")}\n")
+    connection.send((answer else return connection.send("OK bye\n")).text())
   }
+}
+
+// Returns none if the technician is leaving. A write gets its reply only once it's on disk.
+fn respond(technician: Str, line: [u8]) -> Reply? {
+  match protocol.parse(line) {
+    :query(query) => queries.run(database.state(), technician, query)
+    :command(command) => database.change(
+      rules.no_caller(),
+      (state, _) => commands.run(edit state, technician, command),
+    )
+    :quit => none
+  }
+}
+
+fn report_unsaved(failure: error.Error) -> Text {
+  Log.line("can't save a change: {failure}")
+  if failure.had_no_effect() { return "ERR that couldn't be saved; try later\n" }
+  "ERR that may or may not have been saved; look before you try again\n"
 }
 
 // Returns the technician's name. A client gets one try, so one that speaks some other protocol

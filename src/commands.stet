@@ -1,0 +1,52 @@
+// The commands that write. Each runs in one change to the store, which is discarded if the command
+// is refused.
+import ./network { Step }
+import ./parts { Cable, Name, Part, office }
+import ./protocol { Command, NewPart }
+import ./refusal { Refusal }
+import ./reply { Reply }
+import ./state { State }
+import ./work_list
+
+pub fn run(edit state: State, technician: Str, command: Command) -> Reply {
+  // **Drafts.** Drafting and abandoning leave the recorded network exactly as it was.
+  claim identical(state.network, old state.network)
+
+  match command {
+    :open(box) => {
+      state.open(technician, box)
+      Reply { summary: "{box} is open" }
+    }
+    :add(name, new_part) => {
+      part = place(new_part, state.draft_of(technician).box)
+      add_step(edit state, technician, :add(name, part))
+    }
+    :remove(name) => {
+      part = state.view_of(technician).part_in(state.draft_of(technician).box, name)
+      add_step(edit state, technician, :remove(name, part))
+    }
+    :undo(number) => {
+      step = state.undo(technician, number else state.draft_of(technician).steps.size)
+      Reply { summary: "took out: {work_list.instruction(step)}" }
+    }
+    :abandon => {
+      state.abandon(technician)
+      Reply { summary: "draft abandoned" }
+    }
+  }
+}
+
+fn place(part: NewPart, box: Name) -> Part {
+  match part {
+    :port(power) => if box == office { :port(power) } else { fail Refusal.port_outside_office }
+    :cable(to, tubes, fibers_per_tube, length) =>
+      :cable(Cable { from: box, to, tubes, fibers_per_tube, length })
+    :splitter(ratio) => :splitter(box, ratio)
+    :home(drop) => :home(box, drop)
+  }
+}
+
+fn add_step(edit state: State, technician: Str, step: Step) -> Reply {
+  number = state.add_step(technician, step)
+  Reply { summary: "step {number}: {work_list.instruction(step)}" }
+}

@@ -1,0 +1,39 @@
+// A draft is a list of steps, kept apart from the network. Whoever needs its outcome applies it to
+// a copy of the network as that is now, so a draft takes no locks and has nothing to roll back.
+import ./network { Network, Step }
+import ./parts { Name }
+import ./refusal { Refusal }
+
+const max_steps = 1_000
+
+// `box` is the one that's open now. Earlier steps may be in others.
+pub data Draft { box: Name, steps: List<Step> = [] }
+
+// Returns the network as it would be after these steps.
+pub fn outcome(recorded: Network, steps: [Step]) -> Network {
+  claim if succeeds and recorded.is_sound() { result.is_sound() }
+
+  var drafted = copy recorded
+  for index, step in steps {
+    drafted.apply(step) catch reason { fail Refusal.stale(index + 1, reason.text()) }
+  }
+
+  drafted
+}
+
+// Adds a step, if it can be done after the earlier ones.
+pub fn Draft.add(edit self, recorded: Network, step: Step) {
+  if @steps.size >= max_steps { fail Refusal.too_many_steps(max_steps) }
+  var drafted = outcome(recorded, @steps)
+
+  // allow(lost-edit): this only tries the step.
+  drafted.apply(step)
+  @steps.push(step)
+}
+
+// Takes out a step, counting from 1. A later one that needed it is then stale, until it's taken out
+// too. Refusing that instead could leave a draft with two stale steps impossible to mend.
+pub fn Draft.undo(edit self, number: Int) -> Step {
+  if not 1 <= number <= @steps.size { fail Refusal.no_such_step }
+  @steps.remove(number - 1)
+}

@@ -1,0 +1,97 @@
+// Parses a line into a request.
+import ./parts { Db, Meters, Name, Position, Power, Ratio }
+import ./refusal { Refusal }
+
+pub type Request = query(Query) | command(Command) | quit
+
+// These only read.
+pub type Query = help | boxes | draft
+
+pub type Command =
+  | open(box: Name)
+  | add(name: Name, part: NewPart)
+  | remove(name: Name)
+  | undo(number: Int?)
+  | abandon
+
+// A part for whichever box is open.
+pub type NewPart =
+  | port(power: Power)
+  | cable(to: Name, tubes: Position, fibers_per_tube: Position, length: Meters)
+  | splitter(ratio: Ratio)
+  | home(drop: Meters)
+
+// How each command is written, and what it does.
+pub const usages: List<(Text, Text)> = [
+  ("boxes", "list the boxes"),
+  ("open BOX", "begin a draft in a box, or take your draft to another"),
+  ("add port NAME DBM", "draft a laser, in the office"),
+  ("add cable NAME BOX TUBESxFIBERS METERS", "draft a cable to another box, which may be new"),
+  ("add splitter NAME 1:N", "draft a splitter"),
+  ("add home NAME METERS", "draft a customer's drop cable"),
+  ("remove NAME", "draft the removal of a part that has no joins"),
+  ("draft", "list your steps"),
+  ("undo [STEP]", "take out a step, or the last one"),
+  ("abandon", "throw your draft away"),
+  ("help", "list the commands"),
+  ("quit", "leave, and keep your draft for later"),
+]
+
+pub fn parse(line: [u8]) -> Request {
+  text = line.utf8_lossy().lower_ascii()  // Phones like to begin a line with a capital.
+  match text.words().list()[..] {
+    ["help"] => :query(:help)
+    ["boxes"] => :query(:boxes)
+    ["draft"] => :query(:draft)
+    ["open", box] => :command(:open(parse_name(box)))
+    ["add", "port", name, power] => :command(:add(parse_name(name), :port(parse_power(power))))
+    ["add", "cable", name, to, size, length] =>
+      :command(:add(parse_name(name), parse_cable(to, size, length)))
+    ["add", "splitter", name, ratio] =>
+      :command(:add(parse_name(name), :splitter(parse_ratio(ratio))))
+    ["add", "home", name, drop] => :command(:add(parse_name(name), :home(parse_meters(drop))))
+    ["remove", name] => :command(:remove(parse_name(name)))
+    ["undo"] => :command(:undo(none))
+    ["undo", number] => :command(:undo(parse_number(number)))
+    ["abandon"] => :command(:abandon)
+    ["quit"] => :quit
+    [word, ..] => fail misuse_of(word)
+    else => fail Refusal.unknown_command
+  }
+}
+
+fn misuse_of(word: Str) -> Refusal {
+  forms = usages.map(((form, _)) => form).filter(form => form.words().first() == word)
+  if forms.is_empty() { :unknown_command } else { :usage(forms.join(" | ")) }
+}
+
+fn parse_name(word: Str) -> Name {
+  Name.of(word) else fail Refusal.malformed("a name is up to 32 of a-z, 0-9 and -")
+}
+
+fn parse_number(word: Str) -> Int {
+  word.parse_digits(10) else fail Refusal.malformed("that isn't a number")
+}
+
+fn parse_power(word: Str) -> Power {
+  if Db.read(word) is some(level) and Power.of(level) is some(power) { return power }
+  fail Refusal.malformed("a port's power is from -10 to 10 dBm, as in 3.25")
+}
+
+fn parse_meters(word: Str) -> Meters {
+  if word.parse_digits(10) is some(number) and Meters.of(number) is some(meters) { return meters }
+  fail Refusal.malformed("a length is from 1 to 100000 whole meters")
+}
+
+fn parse_ratio(word: Str) -> Ratio {
+  Ratio.all.first_where(ratio => word == "1:{ratio.outputs}")
+    else fail Refusal.malformed("a splitter is 1:2, 1:4, 1:8, 1:16, 1:32 or 1:64")
+}
+
+fn parse_cable(to: Str, size: Str, length: Str) -> NewPart {
+  [some(tubes), some(fibers)] = size.split('x').map(position_from_digits)
+    else fail Refusal.malformed("a cable has up to 12 tubes of up to 12 fibers, as in 2x6")
+  :cable(parse_name(to), tubes, fibers, parse_meters(length))
+}
+
+fn position_from_digits(word: Str) -> Position? { Position.of(try word.parse_digits(10)) }

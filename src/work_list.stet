@@ -1,0 +1,42 @@
+// Puts steps into words for whoever is up the pole.
+import ./network { Step }
+import ./parts { Name, Part }
+
+// The steps are numbered and kept in order, with a heading wherever they move to another box.
+pub fn lines(steps: [Step]) -> List<Text> {
+  var lines = List<Text>()
+  for index, step in steps {
+    if index == 0 or box_of(step) != box_of(steps[index - 1]) { lines.push("in {box_of(step)}:") }
+    lines.push("  {index + 1}. {instruction(step)}")
+  }
+
+  lines
+}
+
+fn box_of(step: Step) -> Name {
+  match step {
+    :add(_, part) | :remove(_, part) => part.boxes()[0]
+    :join(end, _) | :cut(end, _) => end.box
+  }
+}
+
+pub fn instruction(step: Step) -> Text {
+  match step {
+    :add(name, part) => "install {describe_part(name, part)}"
+    :remove(name, part) => "remove {describe_part(name, part)}"
+    :join(first, second) => "join {first.label()} to {second.label()}"
+    :cut(first, second) => "cut {first.label()} from {second.label()}"
+  }
+}
+
+pub fn describe_part(name: Name, part: Part) -> Text {
+  match part {
+    :port(power) => "port {name} ({power} dBm)"
+    :cable(cable) => {
+      size = "{cable.tubes}x{cable.fibers_per_tube}"
+      "cable {name} ({size}, {cable.length} m, {cable.from} to {cable.to})"
+    }
+    :splitter(_, ratio) => "splitter {name} (1:{ratio.outputs})"
+    :home(_, drop) => "home {name} ({drop} m drop)"
+  }
+}
