@@ -1,6 +1,7 @@
 // The commands that write. Each runs in one change to the store, which is discarded if the command
 // is refused.
-import ./network { Step }
+import ./ends { End }
+import ./network { Network, Step }
 import ./parts { Cable, Name, Part, office }
 import ./protocol { Command, NewPart }
 import ./refusal { Refusal }
@@ -25,6 +26,14 @@ pub fn run(edit state: State, technician: Str, command: Command) -> Reply {
       part = state.view_of(technician).part_in(state.draft_of(technician).box, name)
       add_step(edit state, technician, :remove(name, part))
     }
+    :join(first, second) => {
+      box = state.draft_of(technician).box
+      add_step(edit state, technician, :join(first.in_box(box), second.in_box(box)))
+    }
+    :cut(name) => {
+      end = name.in_box(state.draft_of(technician).box)
+      add_step(edit state, technician, cut_at(state.view_of(technician), end))
+    }
     :undo(number) => {
       step = state.undo(technician, number else state.draft_of(technician).steps.size)
       Reply { summary: "took out: {work_list.instruction(step)}" }
@@ -44,6 +53,11 @@ fn place(part: NewPart, box: Name) -> Part {
     :splitter(ratio) => :splitter(box, ratio)
     :home(drop) => :home(box, drop)
   }
+}
+
+fn cut_at(network: Network, end: End) -> Step {
+  if not network.has_end(end) { fail Refusal.no_such_end(end) }
+  :cut(end, network.mate(end) else fail Refusal.already_free(end))
 }
 
 fn add_step(edit state: State, technician: Str, step: Step) -> Reply {

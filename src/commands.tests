@@ -20,6 +20,26 @@ test "a draft lists its steps by box, and only its technician sees them" {
   expect send(edit state, "draft") == "ERR you have no draft; open a box first"
 }
 
+test "joins and cuts are written by tube and fiber color" {
+  var state = State()
+  send_all(edit state, "open office; add cable f1 p1 2x6 800; open p1; add splitter s1 1:2")
+  expect send(edit state, "join f1/amarelo/4 s1/in")
+    == "OK step 3: join f1 yellow tube, blue fiber to s1 input"
+  expect send(edit state, "join s1/2 f1/2/blue") == "ERR f1/yellow/blue is already joined to s1/in"
+  expect send(edit state, "show") == """
+      cable f1 (2x6, 800 m, office to p1)  11 of 12 free
+      splitter s1 (1:2)                    2 of 3 free
+    OK 2 parts in p1
+    """
+  expect send(edit state, "show s1") == """
+      s1/in  joined to f1/yellow/blue
+      s1/1   free
+      s1/2   free
+    OK splitter s1 (1:2)
+    """
+  expect send(edit state, "cut s1/in") == "OK step 4: cut s1 input from f1 yellow tube, blue fiber"
+}
+
 test "taking out a step that a later one needs makes that one stale" {
   var state = State()
   send_all(edit state, "open office; add home ana 30; remove ana; add home bia 40")
@@ -48,6 +68,12 @@ test "a refused command is told why" {
     ("add cable f2 p1 1x1 5", "a cable has to go to another box"),
     ("remove pon1", "pon1 isn't in p1"),
     ("remove pon2", "there's no part named pon2"),
+    ("join f1/1/1 f1/verde/green", "an end can't be joined to itself"),
+    ("join f1/1/1 f1/white/1", "there's no end f1/white/green in p1"),
+    ("join f1/1/1 pon1", "there's no end pon1 in p1"),
+    ("cut f1/1/teal", "an end is CABLE/TUBE/FIBER, SPLITTER/in, SPLITTER/N or a name"),
+    ("cut f1/in", "there's no end f1/in in p1"),
+    ("cut f1/1/1", "f1/green/green isn't joined to anything"),
     ("undo 0", "there's no such step"),
     ("undo 3", "there's no such step"),
     ("undo x", "that isn't a number"),

@@ -1,4 +1,5 @@
 // The fiber ends that a technician finds in a box.
+import ./colors
 import ./parts { Name, Part, Position }
 
 pub type Output = Int where 1 <= it <= 64
@@ -28,7 +29,7 @@ pub fn End.label(self) -> Text {
     :only => @part
     :input => "{@part}/in"
     :output(output) => "{@part}/{output}"
-    :fiber(tube, fiber) => "{@part}/{tube}/{fiber}"
+    :fiber(tube, fiber) => "{@part}/{colors.name_of(tube)}/{colors.name_of(fiber)}"
   }
 }
 
@@ -44,4 +45,23 @@ pub fn End.fits(self, part: Part) -> Bool {
     }
     else => false
   }
+}
+
+// The ends that a part has in one of its boxes.
+pub fn of_part(name: Name, part: Part, box: Name) -> List<End> {
+  var pins = List<Pin>()
+  match part {
+    :port(_) | :home(_, _) => pins.push(:only)
+    :splitter(_, ratio) => {
+      pins.push(:input)
+      for output in 1..=ratio.outputs { pins.push(:output(output)) }
+    }
+    :cable(cable) => {
+      for tube in 1..=cable.tubes {
+        for fiber in 1..=cable.fibers_per_tube { pins.push(:fiber(tube, fiber)) }
+      }
+    }
+  }
+
+  pins.map(pin => End { part: name, box, pin })
 }

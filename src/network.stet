@@ -64,6 +64,10 @@ pub fn Network.part_in(self, box: Name, name: Name) -> Part {
   part
 }
 
+pub fn Network.parts_in(self, box: Name) -> List<(Name, Part)> {
+  @parts.all_with_key(it => it.box, box).to_list()
+}
+
 // Apart from the office, a box exists for as long as it has a part in it.
 pub fn Network.has_box(self, box: Name) -> Bool {
   box == office or @parts.count_by(it => it.box, box) > 0

@@ -1,16 +1,20 @@
 // Parses a line into a request.
+import ./colors
+import ./ends { End, Output, Pin }
 import ./parts { Db, Meters, Name, Position, Power, Ratio }
 import ./refusal { Refusal }
 
 pub type Request = query(Query) | command(Command) | quit
 
 // These only read.
-pub type Query = help | boxes | draft
+pub type Query = help | boxes | show(part: Name?) | draft
 
 pub type Command =
   | open(box: Name)
   | add(name: Name, part: NewPart)
   | remove(name: Name)
+  | join(first: EndName, second: EndName)
+  | cut(end: EndName)
   | undo(number: Int?)
   | abandon
 
@@ -21,15 +25,23 @@ pub type NewPart =
   | splitter(ratio: Ratio)
   | home(drop: Meters)
 
+// An end in whichever box is open.
+pub data EndName { part: Name, pin: Pin }
+
+pub fn EndName.in_box(self, box: Name) -> End { End { part: @part, box, pin: @pin } }
+
 // How each command is written, and what it does.
 pub const usages: List<(Text, Text)> = [
   ("boxes", "list the boxes"),
   ("open BOX", "begin a draft in a box, or take your draft to another"),
+  ("show [PART]", "list the open box's parts, or one part's ends"),
   ("add port NAME DBM", "draft a laser, in the office"),
   ("add cable NAME BOX TUBESxFIBERS METERS", "draft a cable to another box, which may be new"),
   ("add splitter NAME 1:N", "draft a splitter"),
   ("add home NAME METERS", "draft a customer's drop cable"),
   ("remove NAME", "draft the removal of a part that has no joins"),
+  ("join END END", "draft a join; an END is like f1/green/blue, s1/in, s1/3 or ana"),
+  ("cut END", "draft a cut"),
   ("draft", "list your steps"),
   ("undo [STEP]", "take out a step, or the last one"),
   ("abandon", "throw your draft away"),
@@ -42,6 +54,8 @@ pub fn parse(line: [u8]) -> Request {
   match text.words().list()[..] {
     ["help"] => :query(:help)
     ["boxes"] => :query(:boxes)
+    ["show"] => :query(:show(none))
+    ["show", name] => :query(:show(parse_name(name)))
     ["draft"] => :query(:draft)
     ["open", box] => :command(:open(parse_name(box)))
     ["add", "port", name, power] => :command(:add(parse_name(name), :port(parse_power(power))))
@@ -51,6 +65,8 @@ pub fn parse(line: [u8]) -> Request {
       :command(:add(parse_name(name), :splitter(parse_ratio(ratio))))
     ["add", "home", name, drop] => :command(:add(parse_name(name), :home(parse_meters(drop))))
     ["remove", name] => :command(:remove(parse_name(name)))
+    ["join", first, second] => :command(:join(parse_end(first), parse_end(second)))
+    ["cut", end] => :command(:cut(parse_end(end)))
     ["undo"] => :command(:undo(none))
     ["undo", number] => :command(:undo(parse_number(number)))
     ["abandon"] => :command(:abandon)
@@ -95,3 +111,24 @@ fn parse_cable(to: Str, size: Str, length: Str) -> NewPart {
 }
 
 fn position_from_digits(word: Str) -> Position? { Position.of(try word.parse_digits(10)) }
+
+fn parse_end(word: Str) -> EndName {
+  pieces = word.split('/').list()
+  pin = pin_from(pieces[1..])
+    else fail Refusal.malformed("an end is CABLE/TUBE/FIBER, SPLITTER/in, SPLITTER/N or a name")
+  EndName { part: parse_name(pieces[0]), pin }
+}
+
+fn pin_from(pieces: [Str]) -> Pin? {
+  match pieces {
+    [] => :only
+    ["in"] => :input
+    [output] => :output(try Output.of(try output.parse_digits(10)))
+    [tube, fiber] => :fiber(try position_from(tube), try position_from(fiber))
+    else => none
+  }
+}
+
+fn position_from(word: Str) -> Position? {
+  colors.position_of(word) else position_from_digits(word)
+}

@@ -1,5 +1,8 @@
 // The commands that only read. A technician sees the network as their draft would leave it.
 import unicode
+import ./ends
+import ./network { Network }
+import ./parts { Name }
 import ./protocol { Query }
 import ./reply { Reply }
 import ./state { State }
@@ -15,12 +18,36 @@ pub fn run(state: State, technician: Str, query: Query) -> Reply {
       boxes = state.view_of(technician).boxes()
       Reply { lines: boxes.map(box => "{box}"), summary: boxes.size.with_noun("box", "boxes") }
     }
+    :show(none) => show_box(state.view_of(technician), state.draft_of(technician).box)
+    :show(some(name)) => show_part(state.view_of(technician), state.draft_of(technician).box, name)
     :draft => {
       draft = state.draft_of(technician)
       steps = draft.steps.size.with_noun("step", "steps")
       Reply { lines: work_list.lines(draft.steps), summary: "{steps}; {draft.box} is open" }
     }
   }
+}
+
+fn show_box(network: Network, box: Name) -> Reply {
+  var rows = List<List<Text>>()
+  for (name, part) in network.parts_in(box) {
+    its_ends = ends.of_part(name, part, box)
+    free = its_ends.count(end => network.mate(end) is none)
+    rows.push([work_list.describe_part(name, part), "{free} of {its_ends.size} free"])
+  }
+
+  Reply { lines: columns(rows), summary: "{rows.size.with_noun("part", "parts")} in {box}" }
+}
+
+fn show_part(network: Network, box: Name, name: Name) -> Reply {
+  part = network.part_in(box, name)
+  var rows = List<List<Text>>()
+  for end in ends.of_part(name, part, box) {
+    status: Text = if network.mate(end) is some(mate) { "joined to {mate.label()}" } else { "free" }
+    rows.push([end.label(), status])
+  }
+
+  Reply { lines: columns(rows), summary: work_list.describe_part(name, part) }
 }
 
 fn columns(rows: [List<Text>]) -> List<Text> {

@@ -23,6 +23,7 @@ pub type Refusal =
   | same_end
   | different_boxes
   | already_joined(end: End, mate: End)
+  | already_free(End)
   | not_joined(end: End, mate: End)
 
 pub Refusal is Shown {
@@ -48,6 +49,7 @@ pub Refusal is Shown {
       :same_end => "an end can't be joined to itself"
       :different_boxes => "those ends are in different boxes"
       :already_joined(end, mate) => "{end.label()} is already joined to {mate.label()}"
+      :already_free(end) => "{end.label()} isn't joined to anything"
       :not_joined(end, mate) => "{end.label()} isn't joined to {mate.label()}"
     }
   }

@@ -1,4 +1,6 @@
 // Puts steps into words for whoever is up the pole.
+import ./colors
+import ./ends { End }
 import ./network { Step }
 import ./parts { Name, Part }
 
@@ -24,8 +26,17 @@ pub fn instruction(step: Step) -> Text {
   match step {
     :add(name, part) => "install {describe_part(name, part)}"
     :remove(name, part) => "remove {describe_part(name, part)}"
-    :join(first, second) => "join {first.label()} to {second.label()}"
-    :cut(first, second) => "cut {first.label()} from {second.label()}"
+    :join(first, second) => "join {describe_end(first)} to {describe_end(second)}"
+    :cut(first, second) => "cut {describe_end(first)} from {describe_end(second)}"
+  }
+}
+
+fn describe_end(end: End) -> Text {
+  match end.pin {
+    :only => end.part
+    :input => "{end.part} input"
+    :output(output) => "{end.part} output {output}"
+    :fiber(tube, fiber) => "{end.part} {colors.name_of(tube)} tube, {colors.name_of(fiber)} fiber"
   }
 }
 
