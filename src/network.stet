@@ -64,6 +64,12 @@ pub fn Network.part_in(self, box: Name, name: Name) -> Part {
   part
 }
 
+// The end of a home's drop cable, and its length.
+pub fn Network.drop_of(self, home: Name) -> (End, parts.Meters) {
+  :home(box, length) = @part(home) else fail Refusal.not_a_home(home)
+  (End { part: home, box, pin: :only }, length)
+}
+
 pub fn Network.parts_in(self, box: Name) -> List<(Name, Part)> {
   @parts.all_with_key(it => it.box, box).to_list()
 }

@@ -28,6 +28,10 @@ pub table Ratio | outputs: Int {
 
 pub data Cable { from: Name, to: Name, tubes: Position, fibers_per_tube: Position, length: Meters }
 
+pub fn Cable.far_from(self, box: Name) -> Name {
+  if box == @from { @to } else { @from }
+}
+
 pub type Part =
   | port(power: Power)  // A laser in the office.
   | cable(Cable)

@@ -7,7 +7,7 @@ import ./refusal { Refusal }
 pub type Request = query(Query) | command(Command) | quit
 
 // These only read.
-pub type Query = help | boxes | show(part: Name?) | draft
+pub type Query = help | boxes | show(part: Name?) | trace(home: Name) | draft
 
 pub type Command =
   | open(box: Name)
@@ -35,6 +35,7 @@ pub const usages: List<(Text, Text)> = [
   ("boxes", "list the boxes"),
   ("open BOX", "begin a draft in a box, or take your draft to another"),
   ("show [PART]", "list the open box's parts, or one part's ends"),
+  ("trace HOME", "follow a home's fiber back to the office"),
   ("add port NAME DBM", "draft a laser, in the office"),
   ("add cable NAME BOX TUBESxFIBERS METERS", "draft a cable to another box, which may be new"),
   ("add splitter NAME 1:N", "draft a splitter"),
@@ -56,6 +57,7 @@ pub fn parse(line: [u8]) -> Request {
     ["boxes"] => :query(:boxes)
     ["show"] => :query(:show(none))
     ["show", name] => :query(:show(parse_name(name)))
+    ["trace", home] => :query(:trace(parse_name(home)))
     ["draft"] => :query(:draft)
     ["open", box] => :command(:open(parse_name(box)))
     ["add", "port", name, power] => :command(:add(parse_name(name), :port(parse_power(power))))

@@ -1,18 +1,19 @@
 // The commands that only read. A technician sees the network as their draft would leave it.
-import unicode
 import ./ends
+import ./light
 import ./network { Network }
 import ./parts { Name }
 import ./protocol { Query }
 import ./reply { Reply }
 import ./state { State }
+import ./tracing
 import ./work_list
 
 pub fn run(state: State, technician: Str, query: Query) -> Reply {
   match query {
     :help => {
       rows: List<List<Text>> = protocol.usages.map(((form, purpose)) => [form, purpose])
-      Reply { lines: columns(rows), summary: "{rows.size} commands" }
+      Reply { lines: reply.columns(rows), summary: "{rows.size} commands" }
     }
     :boxes => {
       boxes = state.view_of(technician).boxes()
@@ -20,6 +21,7 @@ pub fn run(state: State, technician: Str, query: Query) -> Reply {
     }
     :show(none) => show_box(state.view_of(technician), state.draft_of(technician).box)
     :show(some(name)) => show_part(state.view_of(technician), state.draft_of(technician).box, name)
+    :trace(home) => tracing.trace(state.view_of(technician), home)
     :draft => {
       draft = state.draft_of(technician)
       steps = draft.steps.size.with_noun("step", "steps")
@@ -36,7 +38,7 @@ fn show_box(network: Network, box: Name) -> Reply {
     rows.push([work_list.describe_part(name, part), "{free} of {its_ends.size} free"])
   }
 
-  Reply { lines: columns(rows), summary: "{rows.size.with_noun("part", "parts")} in {box}" }
+  Reply { lines: reply.columns(rows), summary: "{rows.size.with_noun("part", "parts")} in {box}" }
 }
 
 fn show_part(network: Network, box: Name, name: Name) -> Reply {
@@ -44,12 +46,10 @@ fn show_part(network: Network, box: Name, name: Name) -> Reply {
   var rows = List<List<Text>>()
   for end in ends.of_part(name, part, box) {
     status: Text = if network.mate(end) is some(mate) { "joined to {mate.label()}" } else { "free" }
-    rows.push([end.label(), status])
+    var row: List<Text> = [end.label(), status]
+    if light.level_out_of(network, end) is some(level) { row.push("lit, {level} dBm") }
+    rows.push(row)
   }
 
-  Reply { lines: columns(rows), summary: work_list.describe_part(name, part) }
-}
-
-fn columns(rows: [List<Text>]) -> List<Text> {
-  unicode.format_table(rows, []).lines().map(line => "{line}")
+  Reply { lines: reply.columns(rows), summary: work_list.describe_part(name, part) }
 }

@@ -14,6 +14,7 @@ pub type Refusal =
   | not_in_box(part: Name, box: Name)
   | port_outside_office
   | no_such_part(Name)
+  | not_a_home(Name)
   | no_such_end(End)
   | name_in_use(Name)
   | too_many_parts(limit: Int)
@@ -40,6 +41,7 @@ pub Refusal is Shown {
       :not_in_box(part, box) => "{part} isn't in {box}"
       :port_outside_office => "a port has to be in the office"
       :no_such_part(name) => "there's no part named {name}"
+      :not_a_home(name) => "{name} isn't a home"
       :no_such_end(end) => "there's no end {end.label()} in {end.box}"
       :name_in_use(name) => "there's already a part named {name}"
       :too_many_parts(limit) => "the network has room for only {limit} parts"

@@ -1,0 +1,126 @@
+// Traces light back to the office, and adds up what's lost on the way.
+import ./ends { End }
+import ./network { Network }
+import ./parts { Db, Meters, Name, Part, Ratio }
+
+// A common GPON receiver works down to -27 dBm. The other 2 dB allow for aging and repairs.
+pub const weakest_usable: Db = -25
+
+pub const join_loss: Db = 0.10
+const connector_loss: Db = 0.50  // At the home's end of a drop cable.
+const loss_per_km: Db = 0.35     // At 1310 nm, the worse of the two directions.
+
+// This many joins use up all that the strongest port has to give. A trace that has come through
+// more, as one that's in a loop does, stops and counts as dark.
+pub const max_joins = 350
+
+pub type Joins = Int where 0 <= it <= max_joins
+pub type Loss = Db where 0 <= it <= 40
+
+// Rounded up, so that the figures in a trace add up and never flatter.
+fn fiber_loss(length: Meters) -> Loss { (loss_per_km * length).div(1_000, :ceiling) }
+
+pub fn drop_loss(length: Meters) -> Loss { fiber_loss(length) + connector_loss }
+
+table splitter_loss(ratio: Ratio) -> Loss {
+  :two        => 3.70
+  :four       => 7.30
+  :eight      => 10.50
+  :sixteen    => 13.70
+  :thirty_two => 17.10
+  :sixty_four => 20.50
+}
+
+pub fn is_enough(level: Db?) -> Bool { level is some(dbm) and dbm >= weakest_usable }
+
+// ## One hop
+
+// Where the light that comes out of an end is from. `from` is the end of the same part at which it
+// went in.
+pub type Origin = laser(power: parts.Power) | passed(from: End, loss: Loss) | nowhere
+
+// Light passes along a cable either way, but through a splitter only from its input.
+pub fn origin_in(part: Part, end: End) -> Origin {
+  match (part, end.pin) {
+    (:port(power), _) => :laser(power)
+    (:cable(cable), _) =>
+      :passed(End { ..end, box: cable.far_from(end.box) }, fiber_loss(cable.length))
+    (:splitter(_, ratio), :output(_)) => :passed(End { ..end, pin: :input }, splitter_loss(ratio))
+    (:splitter(_, _), _) | (:home(_, _), _) => :nowhere
+  }
+}
+
+pub fn origin(network: Network, end: End) -> Origin {
+  if network.parts.get(end.part) is some(part) { origin_in(part, end) } else { :nowhere }
+}
+
+// The origin of the light that reaches an end across its join.
+pub fn feed(network: Network, end: End) -> Origin {
+  if network.mate(end) is some(mate) { origin(network, mate) } else { :nowhere }
+}
+
+// ## Levels, in dBm, with none for darkness
+
+// **Strength.** The level that goes into an end is its port's power, less every loss on the way.
+pub spec fn expected_level(network: Network, end: End, joins_left: Joins) -> Db? {
+  claim if result is some(level) { -1_000 - 4_010 * joins_left <= level.units <= 1_000 }
+
+  if joins_left <= 0 { return none }
+  match feed(network, end) {
+    :laser(power) => power - join_loss
+    :passed(from, loss) => (try expected_level(network, from, joins_left - 1)) - loss - join_loss
+    :nowhere => none
+  }
+}
+
+pub fn level_into(network: Network, end: End) -> Db? {
+  claim result == expected_level(network, end, max_joins)
+
+  var at = end, lost: Db = 0
+  for joins in 0..max_joins {
+    invariant expected_level(network, end, max_joins)
+      == expected_level(network, at, max_joins - joins).map(level => level - lost)
+
+    lost += join_loss
+    match feed(network, at) {
+      :laser(power) => return power - lost
+      :passed(from, loss) => {
+        at = from
+        lost += loss
+      }
+      :nowhere => return none
+    }
+  }
+
+  none
+}
+
+// The level that comes out of an end, whether or not it's joined.
+pub fn level_out_of(network: Network, end: End) -> Db? {
+  match origin(network, end) {
+    :laser(power) => power
+    :passed(from, loss) => (try level_into(network, from)) - loss
+    :nowhere => none
+  }
+}
+
+// The level at a customer's receiver. It's none too if the network has no such home.
+pub fn level_at_home(network: Network, name: Name) -> Db? {
+  some(:home(box, drop)) = network.parts.get(name) else return none
+  (try level_into(network, End { part: name, box, pin: :only })) - drop_loss(drop)
+}
+
+// ## Routes
+
+// The ends that a trace from this one comes to, each across a join, from the nearest on. It stops
+// before it would repeat itself.
+pub fn route(network: Network, end: End) -> List<End> {
+  var crossed = List<End>(), at = end
+  while crossed.size < max_joins and network.mate(at) is some(mate) and not crossed.has(mate) {
+    crossed.push(mate)
+    :passed(from, _) = origin(network, mate) else break
+    at = from
+  }
+
+  crossed
+}

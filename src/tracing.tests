@@ -1,0 +1,52 @@
+import ./console { send, send_all }
+import ./state { State }
+
+// Ana's home, behind a splitter that's 800 m from a port with this power.
+fn street(power: Str) -> State {
+  var state = State()
+  send_all(edit state, "open office; add port pon1 {power}; add cable f1 p1 2x6 800")
+  send_all(edit state, "join pon1 f1/green/blue; open p1; add splitter s1 1:64; add home ana 45")
+  send_all(edit state, "join f1/green/blue s1/in; join s1/3 ana")
+  state
+}
+
+test "a trace lists each loss from the home back to the office" {
+  var state = street("3")
+  expect send(edit state, "trace ana") == """
+      p1      ana            45 m drop           -0.52 dB
+      p1                     join                -0.10 dB
+      p1      s1/3           splitter           -20.50 dB
+      p1                     join                -0.10 dB
+      p1      f1/green/blue  800 m from office   -0.28 dB
+      office                 join                -0.10 dB
+      office  pon1           port                3.00 dBm
+    OK ana: -18.60 dBm
+    """
+  expect send(edit state, "trace s1") == "ERR s1 isn't a home"
+}
+
+test "-25 dBm is just enough" {
+  var enough = street("-3.40"), weak = street("-3.41")
+  expect send(edit enough, "trace ana").ends_with("OK ana: -25.00 dBm")
+  expect send(edit weak, "trace ana").ends_with("OK ana: -25.01 dBm, too weak")
+}
+
+test "light doesn't cross a cut, go backward through a splitter or come out of a loop" {
+  for change in [
+    "cut s1/in",
+    "cut s1/in; cut ana; join f1/green/blue s1/1; join s1/in ana",
+    "cut s1/in; join s1/in s1/4",
+    "cut ana; add home bia 9; join ana bia",
+  ] {
+    var state = street("3")
+    send_all(edit state, change)
+    expect send(edit state, "trace ana").ends_with("OK ana: dark")
+    expect send(edit state, "trace ana").lines().size < 9
+  }
+}
+
+test "a part's ends are shown with the light that comes out of them" {
+  var state = street("3")
+  expect send(edit state, "show s1").lines()[1]
+    == "  s1/1   free                     lit, -17.98 dBm"
+}
