@@ -1,6 +1,8 @@
 // The commands that write. Each runs in one change to the store, which is discarded if the command
 // is refused.
+import ./drafts
 import ./ends { End }
+import ./impacts
 import ./network { Network, Step }
 import ./parts { Cable, Name, Part, office }
 import ./protocol { Command, NewPart }
@@ -32,7 +34,9 @@ pub fn run(edit state: State, technician: Str, command: Command) -> Reply {
     }
     :cut(name) => {
       end = name.in_box(state.draft_of(technician).box)
-      add_step(edit state, technician, cut_at(state.view_of(technician), end))
+      view = state.view_of(technician)
+      step = cut_at(view, end)
+      Reply { ..add_step(edit state, technician, step), lines: warnings(view, step) }
     }
     :undo(number) => {
       step = state.undo(technician, number else state.draft_of(technician).steps.size)
@@ -58,6 +62,12 @@ fn place(part: NewPart, box: Name) -> Part {
 fn cut_at(network: Network, end: End) -> Step {
   if not network.has_end(end) { fail Refusal.no_such_end(end) }
   :cut(end, network.mate(end) else fail Refusal.already_free(end))
+}
+
+fn warnings(network: Network, cut: Step) -> List<Text> {
+  found = impacts.assess(network, drafts.outcome(network, [cut]), [cut])
+  homes = found.filter(impact => impact.effect is :disconnected).map(impact => "{impact.home}")
+  if homes.is_empty() { [] } else { ["warning: this cuts off {homes.join(" ")}"] }
 }
 
 fn add_step(edit state: State, technician: Str, step: Step) -> Reply {

@@ -7,7 +7,7 @@ import ./refusal { Refusal }
 pub type Request = query(Query) | command(Command) | quit
 
 // These only read.
-pub type Query = help | boxes | show(part: Name?) | trace(home: Name) | draft
+pub type Query = help | boxes | show(part: Name?) | trace(home: Name) | draft | check
 
 pub type Command =
   | open(box: Name)
@@ -45,6 +45,7 @@ pub const usages: List<(Text, Text)> = [
   ("cut END", "draft a cut"),
   ("draft", "list your steps"),
   ("undo [STEP]", "take out a step, or the last one"),
+  ("check", "list the customers whom your draft affects"),
   ("abandon", "throw your draft away"),
   ("help", "list the commands"),
   ("quit", "leave, and keep your draft for later"),
@@ -59,6 +60,7 @@ pub fn parse(line: [u8]) -> Request {
     ["show", name] => :query(:show(parse_name(name)))
     ["trace", home] => :query(:trace(parse_name(home)))
     ["draft"] => :query(:draft)
+    ["check"] => :query(:check)
     ["open", box] => :command(:open(parse_name(box)))
     ["add", "port", name, power] => :command(:add(parse_name(name), :port(parse_power(power))))
     ["add", "cable", name, to, size, length] =>

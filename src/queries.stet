@@ -1,5 +1,6 @@
 // The commands that only read. A technician sees the network as their draft would leave it.
 import ./ends
+import ./impacts
 import ./light
 import ./network { Network }
 import ./parts { Name }
@@ -26,6 +27,13 @@ pub fn run(state: State, technician: Str, query: Query) -> Reply {
       draft = state.draft_of(technician)
       steps = draft.steps.size.with_noun("step", "steps")
       Reply { lines: work_list.lines(draft.steps), summary: "{steps}; {draft.box} is open" }
+    }
+    :check => {
+      steps = state.draft_of(technician).steps
+      found = impacts.assess(state.network, state.view_of(technician), steps)
+      var summary = "to go ahead: confirm"
+      for home in impacts.harmed(found) { summary.add(" {home}") }
+      Reply { lines: found.map(impacts.describe), summary }
     }
   }
 }
