@@ -6,14 +6,15 @@ import ./impacts
 import ./network { Network, Step }
 import ./parts { Cable, Name, Part, office }
 import ./protocol { Command, NewPart }
+import ./queries
 import ./refusal { Refusal }
 import ./reply { Reply }
 import ./state { State }
 import ./work_list
 
-pub fn run(edit state: State, technician: Str, command: Command) -> Reply {
-  // **Drafts.** Drafting and abandoning leave the recorded network exactly as it was.
-  claim identical(state.network, old state.network)
+pub fn run(edit state: State, technician: Str, command: Command, now: Moment) -> Reply {
+  // **Drafts.** Every command but a confirmation leaves the recorded network exactly as it was.
+  claim command is :confirm(_) or identical(state.network, old state.network)
 
   match command {
     :open(box) => {
@@ -41,6 +42,10 @@ pub fn run(edit state: State, technician: Str, command: Command) -> Reply {
     :undo(number) => {
       step = state.undo(technician, number else state.draft_of(technician).steps.size)
       Reply { summary: "took out: {work_list.instruction(step)}" }
+    }
+    :confirm(named) => {
+      number = state.confirm(technician, named, now)
+      queries.show_order(state, number)
     }
     :abandon => {
       state.abandon(technician)

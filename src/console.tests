@@ -19,7 +19,7 @@ pub fn send(edit state: State, line: Str, technician: Str = "rui") -> Text {
 fn respond(edit state: State, technician: Str, line: Str) -> Reply {
   match protocol.parse(line) {
     :query(query) => queries.run(state, technician, query)
-    :command(command) => commands.run(edit state, technician, command)
+    :command(command) => commands.run(edit state, technician, command, Moment.epoch())
     :quit => panic("only a connection can quit")
   }
 }

@@ -14,11 +14,17 @@ pub fn outcome(recorded: Network, steps: [Step]) -> Network {
   claim if succeeds and recorded.is_sound() { result.is_sound() }
 
   var drafted = copy recorded
-  for index, step in steps {
-    drafted.apply(step) catch reason { fail Refusal.stale(index + 1, reason.text()) }
-  }
-
+  apply_all(edit drafted, steps)
   drafted
+}
+
+// If this fails, discard the network, which may have had some of the steps.
+pub fn apply_all(edit network: Network, steps: [Step]) {
+  claim if (old network).is_sound() { network.is_sound() }
+
+  for index, step in steps {
+    network.apply(step) catch reason { fail Refusal.stale(index + 1, reason.text()) }
+  }
 }
 
 // Adds a step, if it can be done after the earlier ones.

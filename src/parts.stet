@@ -7,6 +7,10 @@ fn is_name(text: Str) -> Bool {
   1 <= text.size <= 32 and text.bytes.all(c => c is 'a'..='z' | '0'..='9' | '-')
 }
 
+pub fn join_names(names: [Name], separator: Str) -> Text {
+  names.map(name => "{name}").join(separator)
+}
+
 // The box that all light comes from.
 pub const office: Name = "office"
 

@@ -7,7 +7,15 @@ import ./refusal { Refusal }
 pub type Request = query(Query) | command(Command) | quit
 
 // These only read.
-pub type Query = help | boxes | show(part: Name?) | trace(home: Name) | draft | check
+pub type Query =
+  | help
+  | boxes
+  | show(part: Name?)
+  | trace(home: Name)
+  | draft
+  | check
+  | orders(before: Int?)
+  | order(number: Int)
 
 pub type Command =
   | open(box: Name)
@@ -16,6 +24,7 @@ pub type Command =
   | join(first: EndName, second: EndName)
   | cut(end: EndName)
   | undo(number: Int?)
+  | confirm(named: List<Name>)
   | abandon
 
 // A part for whichever box is open.
@@ -46,14 +55,18 @@ pub const usages: List<(Text, Text)> = [
   ("draft", "list your steps"),
   ("undo [STEP]", "take out a step, or the last one"),
   ("check", "list the customers whom your draft affects"),
+  ("confirm [HOME ...]", "record your draft, naming each customer that it harms"),
   ("abandon", "throw your draft away"),
+  ("orders [BEFORE]", "list the newest orders, or those before a number"),
+  ("order NUMBER", "show an order's work list again"),
   ("help", "list the commands"),
   ("quit", "leave, and keep your draft for later"),
 ]
 
 pub fn parse(line: [u8]) -> Request {
   text = line.utf8_lossy().lower_ascii()  // Phones like to begin a line with a capital.
-  match text.words().list()[..] {
+  words = text.words().list()
+  match words[..] {
     ["help"] => :query(:help)
     ["boxes"] => :query(:boxes)
     ["show"] => :query(:show(none))
@@ -61,6 +74,9 @@ pub fn parse(line: [u8]) -> Request {
     ["trace", home] => :query(:trace(parse_name(home)))
     ["draft"] => :query(:draft)
     ["check"] => :query(:check)
+    ["orders"] => :query(:orders(none))
+    ["orders", before] => :query(:orders(parse_number(before)))
+    ["order", number] => :query(:order(parse_number(number)))
     ["open", box] => :command(:open(parse_name(box)))
     ["add", "port", name, power] => :command(:add(parse_name(name), :port(parse_power(power))))
     ["add", "cable", name, to, size, length] =>
@@ -73,6 +89,7 @@ pub fn parse(line: [u8]) -> Request {
     ["cut", end] => :command(:cut(parse_end(end)))
     ["undo"] => :command(:undo(none))
     ["undo", number] => :command(:undo(parse_number(number)))
+    ["confirm", ..] => :command(:confirm(words[1..].map(word => parse_name(word))))
     ["abandon"] => :command(:abandon)
     ["quit"] => :quit
     [word, ..] => fail misuse_of(word)

@@ -5,10 +5,13 @@ import ./light
 import ./network { Network }
 import ./parts { Name }
 import ./protocol { Query }
+import ./refusal { Refusal }
 import ./reply { Reply }
 import ./state { State }
 import ./tracing
 import ./work_list
+
+const orders_per_page = 20
 
 pub fn run(state: State, technician: Str, query: Query) -> Reply {
   match query {
@@ -35,7 +38,19 @@ pub fn run(state: State, technician: Str, query: Query) -> Reply {
       for home in impacts.harmed(found) { summary.add(" {home}") }
       Reply { lines: found.map(impacts.describe), summary }
     }
+    :orders(before) => {
+      newest = state.orders.all().before(before).reversed().limit(orders_per_page).to_list()
+      total = state.orders.size().with_noun("order", "orders")
+      lines = newest.map(((number, order)) => order.heading(number))
+      Reply { lines, summary: "{lines.size} of {total}" }
+    }
+    :order(number) => show_order(state, number)
   }
+}
+
+pub fn show_order(state: State, number: Int) -> Reply {
+  order = state.orders.get(number) else fail Refusal.no_such_order
+  Reply { lines: order.lines, summary: order.heading(number) }
 }
 
 fn show_box(network: Network, box: Name) -> Reply {

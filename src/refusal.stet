@@ -7,6 +7,9 @@ pub type Refusal =
   | usage(forms: Text)
   | malformed(hint: Text)
   | no_draft
+  | empty_draft
+  | unnamed(homes: List<Name>)
+  | no_such_order
   | no_such_step
   | too_many_steps(limit: Int)
   | stale(step: Int, reason: Text)
@@ -34,6 +37,9 @@ pub Refusal is Shown {
       :usage(forms) => "usage: {forms}"
       :malformed(hint) => hint
       :no_draft => "you have no draft; open a box first"
+      :empty_draft => "your draft has no steps"
+      :unnamed(homes) => "you have to name: {parts.join_names(homes, " ")}"
+      :no_such_order => "there's no such order"
       :no_such_step => "there's no such step"
       :too_many_steps(limit) => "a draft has room for only {limit} steps"
       :stale(step, reason) => "step {step} no longer fits: {reason}; undo it or abandon the draft"

@@ -3,6 +3,7 @@ import server/saved_state
 import server/store
 import ./drafts { Draft }
 import ./network { Network, Step }
+import ./orders { Order }
 import ./parts { Name }
 import ./refusal { Refusal }
 
@@ -11,6 +12,9 @@ pub type State {
 
   // By technician. They're saved, so that a phone that loses its signal doesn't lose its draft.
   drafts: store.Table<Text, Draft> = store.Table(),
+
+  // By number, from 1.
+  pub readonly orders: store.Table<Int, Order> = store.Table(),
 }
 
 pub State is store.Tables
@@ -53,6 +57,18 @@ pub fn State.undo(edit self, technician: Str, number: Int) -> Step {
   step = draft.undo(number)
   @drafts.put(technician, draft)
   step
+}
+
+// Returns the new order's number. The draft is checked here again, since others may have changed
+// the network after the technician last looked.
+pub fn State.confirm(edit self, technician: Str, named: [Name], now: Moment) -> Int {
+  steps = @draft_of(technician).steps
+  if steps.is_empty() { fail Refusal.empty_draft }
+  found = orders.record(edit @network, steps, named)
+  number = @orders.size() + 1
+  @orders.insert(number, Order(technician, now, steps, found))
+  @drafts.remove(technician)
+  number
 }
 
 pub fn State.abandon(edit self, technician: Str) {

@@ -13,7 +13,7 @@ import ./reply { Reply }
 import ./state { database }
 
 const max_login_size = 512
-const max_line_size = 256
+const max_line_size = 1 << 20  // Enough to name every customer.
 
 pub const options: listener.Options = listener.Options {
   request_read_timeout: 60s,
@@ -47,7 +47,7 @@ fn respond(technician: Str, line: [u8]) -> Reply? {
     :query(query) => queries.run(database.state(), technician, query)
     :command(command) => database.change(
       rules.no_caller(),
-      (state, _) => commands.run(edit state, technician, command),
+      (state, tx) => commands.run(edit state, technician, command, tx.now),
     )
     :quit => none
   }

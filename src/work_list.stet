@@ -15,7 +15,7 @@ pub fn lines(steps: [Step]) -> List<Text> {
   lines
 }
 
-fn box_of(step: Step) -> Name {
+pub fn box_of(step: Step) -> Name {
   match step {
     :add(_, part) | :remove(_, part) => part.boxes()[0]
     :join(end, _) | :cut(end, _) => end.box

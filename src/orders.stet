@@ -1,0 +1,33 @@
+// Confirming a draft records its steps, and issues an order with the work list.
+import ./drafts
+import ./impacts { Impact }
+import ./network { Network, Step }
+import ./parts { Name }
+import ./refusal { Refusal }
+import ./work_list
+
+// The work list is saved as it was issued, since the levels in it will change.
+pub data Order { technician: Text, issued: Moment, boxes: List<Name>, lines: List<Text> }
+
+// Applies the steps if every customer that they'd harm is named. If this fails, discard the
+// network, which may have been changed.
+pub fn record(edit network: Network, steps: [Step], named: [Name]) -> List<Impact> {
+  recorded = copy network
+  drafts.apply_all(edit network, steps)
+  found = impacts.assess(recorded, network, steps)
+  named_set = Set.of(named)
+  unnamed = impacts.harmed(found).filter(home => not named_set.has(home))
+  if not unnamed.is_empty() { fail Refusal.unnamed(unnamed) }
+  found
+}
+
+pub fn Order.new(technician: Str, issued: Moment, steps: [Step], found: [Impact]) -> Order {
+  var lines = work_list.lines(steps)
+  if not found.is_empty() { lines.push("customers:") }
+  for impact in found { lines.push("  {impacts.describe(impact)}") }
+  Order { technician, issued, boxes: Set.of(steps.map(work_list.box_of)).keys(), lines }
+}
+
+pub fn Order.heading(self, number: Int) -> Text {
+  "order {number}, by {@technician} at {@issued}, in {parts.join_names(@boxes, ", ")}"
+}
