@@ -1,5 +1,6 @@
 // These tests run the real main on a simulated network, disk and clock.
-import server/scenarios { checkpoint, power_loss, start, send_sigterm, write_bytes }
+import tasks
+import server/scenarios { checkpoint, power_loss, set_disk_fault, start, send_sigterm, write_bytes }
 
 with scenarios
 
@@ -17,6 +18,21 @@ fn send(connection: Str, line: Str) -> Text {
 fn log_in(connection: Str, technician: Str) {
   reply = send(connection, "login the-secret-token-of-{technician}")
   expect reply == "OK splice console; begin with: login TOKEN\nOK hello, {technician}"
+}
+
+// Sends commands that are separated by semicolons, and expects each to be accepted.
+fn send_all(connection: Str, script: Str) {
+  for line in script.split(';') { expect last_line(send(connection, line)).starts_with("OK") }
+}
+
+fn last_line(reply: Str) -> Text { reply.lines().last() else "" }
+
+// Signs Rui and Eva in, and connects Ana to a splitter in the office.
+fn set_up() {
+  log_in("rui", "rui")
+  log_in("eva", "eva")
+  send_all("rui", "open office; add port pon1 0; add splitter s1 1:8; join pon1 s1/in")
+  send_all("rui", "add home ana 50; join ana s1/1; confirm")
 }
 
 test "a new network has only the office" {
@@ -59,5 +75,69 @@ test "a draft outlives its connection, and a power failure" {
     start([])
     log_in("after", "rui")
     expect send("after", "draft").ends_with("OK 1 step; office is open")
+  })
+}
+
+test "when two technicians take the same output at once, only one gets it" {
+  with_server(() => {
+    set_up()
+    for who in ["rui", "eva"] {
+      send_all(who, "open office; add home of-{who} 9; join of-{who} s1/2")
+    }
+
+    replies =
+      simulate(only: [], () => tasks.map(["rui", "eva"], who => last_line(send(who, "confirm"))))
+    expect replies.count(reply => reply.starts_with("OK order 2,")) == 1
+    expect replies.count(reply => reply.starts_with("ERR step 2 no longer fits: s1/2 is")) == 1
+  })
+}
+
+test "when one technician cuts as another connects, the new customer isn't left dark unnamed" {
+  with_server(() => {
+    set_up()
+    send_all("rui", "open office; cut pon1")
+    send_all("eva", "open office; add home bia 9; join bia s1/2")
+    (cutting, connecting) = simulate(
+      only: [],
+      () => tasks.all(
+        () => last_line(send("rui", "confirm ana")),
+        () => last_line(send("eva", "confirm")),
+      ),
+    )
+    [refused, accepted] = [cutting, connecting].sorted() else panic("there are two")
+    expect refused == "ERR you have to name: bia" and accepted.starts_with("OK order 2,")
+  })
+}
+
+test "a confirmation that can't be saved changes nothing, and can be sent again" {
+  with_server(() => {
+    set_up()
+    send_all("rui", "open office; cut ana")
+    set_disk_fault(:full)
+    expect send("rui", "confirm ana") == "ERR that couldn't be saved; try later"
+    expect send("eva", "trace ana").ends_with("OK ana: -11.22 dBm")
+
+    set_disk_fault(:ok)
+    send_all("rui", "confirm ana")
+    expect send("eva", "trace ana").ends_with("OK ana: dark")
+  })
+}
+
+// This runs many times, each with a different fault inside `simulate`: a crash, a power loss, a
+// full disk or a failed sync, at each write and sync in turn.
+test "whatever fails, a draft is recorded whole or not at all, and a confirmed one is kept" {
+  with_server(() => {
+    set_up()
+    send_all("rui", "open office; cut ana; join ana s1/2")
+    reply = simulate(() => send("rui", "confirm ana"))
+
+    log_in("rui again", "rui")
+    log_in("eva again", "eva")
+    route = send("eva again", "trace ana")
+    has_order = last_line(send("eva again", "order 2")).starts_with("OK")
+    has_draft = last_line(send("rui again", "draft")) == "OK 2 steps; office is open"
+    was_saved = route.contains("s1/2") and has_order and not has_draft
+    was_dropped = route.contains("s1/1") and not has_order and has_draft
+    expect was_saved or (was_dropped and not reply.contains("OK order"))
   })
 }

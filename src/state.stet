@@ -24,7 +24,23 @@ pub const database = saved_state.Database<State>.new()
 pub fn State.new() -> State { State {} }
 
 pub State is saved_state.Stored {
-  fn rules(_before: State, _after: State, edit _tx: saved_state.Tx) {}
+  // This runs after every change, and nothing is saved if a rule is broken.
+  fn rules(before: State, after: State, edit tx: saved_state.Tx) {
+    has_new_order = after.orders.size() > before.orders.size()
+    is_same_network = after.network.parts.all_changes(
+      before.network.parts,
+      (_, was, now) => was == now,
+    ) and after.network.joins.all_changes(before.network.joins, (_, was, now) => was == now)
+    tx.guard_rule("the network changes only with a new order", has_new_order or is_same_network)
+
+    orders_are_fixed = after.orders.all_old_rows(before.orders, _ => false)
+    tx.guard_rule("an order is never changed or removed", orders_are_fixed)
+
+    // A new network is sound, so this makes every saved one sound.
+    if not tx.skips_proof {
+      proved require if before.network.is_sound() { after.network.is_sound() }
+    }
+  }
 }
 
 // ## Drafts
