@@ -9,6 +9,7 @@ import ./protocol { Command, NewPart }
 import ./queries
 import ./refusal { Refusal }
 import ./reply { Reply }
+import ./spares
 import ./state { State }
 import ./work_list
 
@@ -38,6 +39,12 @@ pub fn run(edit state: State, technician: Str, command: Command, now: Moment) ->
       view = state.view_of(technician)
       step = cut_at(view, end)
       Reply { ..add_step(edit state, technician, step), lines: warnings(view, step) }
+    }
+    :connect(home) => {
+      path = spares.suggest(state.view_of(technician), home)
+      _ = state.add_steps(technician, path.joins)
+      summary = "drafted {path.joins.size.with_noun("join", "joins")}; {home} gets {path.level} dBm"
+      Reply { lines: work_list.lines(path.joins), summary }
     }
     :undo(number) => {
       step = state.undo(technician, number else state.draft_of(technician).steps.size)
@@ -76,6 +83,6 @@ fn warnings(network: Network, cut: Step) -> List<Text> {
 }
 
 fn add_step(edit state: State, technician: Str, step: Step) -> Reply {
-  number = state.add_step(technician, step)
+  number = state.add_steps(technician, [step])
   Reply { summary: "step {number}: {work_list.instruction(step)}" }
 }

@@ -27,14 +27,14 @@ pub fn apply_all(edit network: Network, steps: [Step]) {
   }
 }
 
-// Adds a step, if it can be done after the earlier ones.
-pub fn Draft.add(edit self, recorded: Network, step: Step) {
-  if @steps.size >= max_steps { fail Refusal.too_many_steps(max_steps) }
+// Adds steps, if they can be done after the earlier ones.
+pub fn Draft.add(edit self, recorded: Network, steps: [Step]) {
+  if @steps.size + steps.size > max_steps { fail Refusal.too_many_steps(max_steps) }
   var drafted = outcome(recorded, @steps)
 
-  // allow(lost-edit): this only tries the step.
-  drafted.apply(step)
-  @steps.push(step)
+  // allow(lost-edit): this only tries the steps.
+  for step in steps { drafted.apply(step) }
+  @steps.extend(steps)
 }
 
 // Takes out a step, counting from 1. A later one that needed it is then stale, until it's taken out

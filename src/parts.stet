@@ -15,7 +15,8 @@ pub fn join_names(names: [Name], separator: Str) -> Text {
 pub const office: Name = "office"
 
 pub type Db = Decimal(2)  // A loss in dB, or a level in dBm.
-pub type Power = Db where -10 <= it <= 10
+pub const max_power: Db = 10
+pub type Power = Db where -10 <= it <= max_power
 pub type Meters = Int where 1 <= it <= 100_000
 
 // A tube's place in its cable, or a fiber's in its tube. The color code has twelve.

@@ -12,6 +12,7 @@ pub type Query =
   | boxes
   | show(part: Name?)
   | trace(home: Name)
+  | suggest(home: Name)
   | draft
   | check
   | orders(before: Int?)
@@ -23,6 +24,7 @@ pub type Command =
   | remove(name: Name)
   | join(first: EndName, second: EndName)
   | cut(end: EndName)
+  | connect(home: Name)
   | undo(number: Int?)
   | confirm(named: List<Name>)
   | abandon
@@ -52,6 +54,8 @@ pub const usages: List<(Text, Text)> = [
   ("remove NAME", "draft the removal of a part that has no joins"),
   ("join END END", "draft a join; an END is like f1/green/blue, s1/in, s1/3 or ana"),
   ("cut END", "draft a cut"),
+  ("suggest HOME", "find a spare path for a home"),
+  ("connect HOME", "draft the joins of that path"),
   ("draft", "list your steps"),
   ("undo [STEP]", "take out a step, or the last one"),
   ("check", "list the customers whom your draft affects"),
@@ -72,6 +76,7 @@ pub fn parse(line: [u8]) -> Request {
     ["show"] => :query(:show(none))
     ["show", name] => :query(:show(parse_name(name)))
     ["trace", home] => :query(:trace(parse_name(home)))
+    ["suggest", home] => :query(:suggest(parse_name(home)))
     ["draft"] => :query(:draft)
     ["check"] => :query(:check)
     ["orders"] => :query(:orders(none))
@@ -87,6 +92,7 @@ pub fn parse(line: [u8]) -> Request {
     ["remove", name] => :command(:remove(parse_name(name)))
     ["join", first, second] => :command(:join(parse_end(first), parse_end(second)))
     ["cut", end] => :command(:cut(parse_end(end)))
+    ["connect", home] => :command(:connect(parse_name(home)))
     ["undo"] => :command(:undo(none))
     ["undo", number] => :command(:undo(parse_number(number)))
     ["confirm", ..] => :command(:confirm(words[1..].map(word => parse_name(word))))

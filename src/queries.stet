@@ -7,6 +7,7 @@ import ./parts { Name }
 import ./protocol { Query }
 import ./refusal { Refusal }
 import ./reply { Reply }
+import ./spares
 import ./state { State }
 import ./tracing
 import ./work_list
@@ -26,6 +27,11 @@ pub fn run(state: State, technician: Str, query: Query) -> Reply {
     :show(none) => show_box(state.view_of(technician), state.draft_of(technician).box)
     :show(some(name)) => show_part(state.view_of(technician), state.draft_of(technician).box, name)
     :trace(home) => tracing.trace(state.view_of(technician), home)
+    :suggest(home) => {
+      path = spares.suggest(state.view_of(technician), home)
+      summary = "{home} would get {path.level} dBm; to draft this: connect {home}"
+      Reply { lines: work_list.lines(path.joins), summary }
+    }
     :draft => {
       draft = state.draft_of(technician)
       steps = draft.steps.size.with_noun("step", "steps")

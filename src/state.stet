@@ -60,10 +60,10 @@ pub fn State.open(edit self, technician: Str, box: Name) {
   @drafts.put(technician, Draft { box, steps: @drafts.get(technician)?.steps else [] })
 }
 
-// Returns the step's number.
-pub fn State.add_step(edit self, technician: Str, step: Step) -> Int {
+// Returns the last step's number.
+pub fn State.add_steps(edit self, technician: Str, steps: [Step]) -> Int {
   var draft = @draft_of(technician)
-  draft.add(@network, step)
+  draft.add(@network, steps)
   @drafts.put(technician, draft)
   draft.steps.size
 }

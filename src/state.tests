@@ -15,7 +15,7 @@ fn is_allowed(make_edit: fn(edit State) fails Refusal) -> Bool {
 
 fn State.draft_port(edit self, name: Name) {
   @open("rui", parts.office)
-  _ = @add_step("rui", :add(name, :port(3)))
+  _ = @add_steps("rui", [:add(name, :port(3))])
 }
 
 test "the network can't change without an order" {

@@ -1,0 +1,128 @@
+// Finds a spare path for a home: from a splitter output that has light to spare, along fibers that
+// nobody uses. A fiber that's lit straight from a port isn't offered, since one home would then
+// take the whole port.
+import ./drafts
+import ./ends { End }
+import ./light
+import ./network { Network, Step }
+import ./parts { Db, Name }
+import ./refusal { Refusal }
+
+// The joins are in the order that the light takes, and `level` is what the home would get.
+pub data Suggestion { joins: List<Step>, level: Db }
+
+// Of the paths that bring enough light, this is the strongest of those with the fewest joins.
+pub fn suggest(network: Network, home: Name) -> Suggestion {
+  // **Suggestions.** A path never cuts anything, and leaves the home with enough light.
+  claim if succeeds {
+    every step in result.joins { step is :join(_, _) }
+  }
+
+  claim if succeeds { result.level >= light.weakest_usable }
+
+  (start, drop) = network.drop_of(home)
+  if network.mate(start) is some(mate) { fail Refusal.already_joined(start, mate) }
+  pairs = search(network, Lead { end: start, loss: light.drop_loss(drop) })
+    else fail Refusal.no_spare_path(home)
+
+  // The search only proposes. Its path is tried and traced as any draft is.
+  joins: List<Step> = pairs.reversed().map(((upstream, downstream)) => :join(upstream, downstream))
+  drafted = drafts.outcome(network, joins) catch _ { panic("a path joins only free ends") }
+  level = light.level_at_home(drafted, home) else panic("a path begins at a lit end")
+  if level < light.weakest_usable { panic("a path brings enough light") }
+  Suggestion { joins, level }
+}
+
+// A way from the home to a free end. Once the pairs are joined, light that went into that end would
+// reach the home, less `loss`.
+data Lead { end: End, loss: Db, pairs: List<(End, End)> = [] }
+
+// Each round makes one more join. A box is entered again only by a lead that loses less than the
+// earlier ones, so no path visits a box twice. Returns the pairs to join, from the home outward.
+fn search(network: Network, take start: Lead) -> List<(End, End)>? {
+  var surveys = Map<Name, Survey>()
+  var least_loss = Map<Name, Db>.of_pairs([(start.end.box, start.loss)])
+  var leads: List<Lead> = [start]
+  while not leads.is_empty() {
+    var finished = List<(Db, List<(End, End)>)>(), next_leads = Map<Name, Lead>()
+    for lead in leads {
+      spares = surveys.get_or_insert_by(lead.end.box, () => survey(network, lead.end.box))
+      if spares.source is some(source) {
+        level = source.level - light.join_loss - lead.loss
+        if light.is_enough(level) {
+          finished.push((level, lead.pairs + [(source.end, lead.end)]))
+        }
+      }
+
+      for box, strand in spares.strands {
+        loss = lead.loss + light.join_loss + strand.loss
+        if not light.is_enough(parts.max_power - loss) { continue }
+        if least_loss.get(box) is some(least) and least <= loss { continue }
+        least_loss[box] = loss
+        next_leads[box] = Lead {
+          end: strand.far,
+          loss,
+          pairs: lead.pairs + [(strand.near, lead.end)],
+        }
+      }
+    }
+
+    if finished.min_by(((level, _)) => -level) is some((_, pairs)) { return pairs }
+    leads = next_leads.values()
+  }
+
+  none
+}
+
+// ## What's spare in one box
+
+// A free end that's lit by a splitter's output, either right there or through cables.
+data Source { end: End, level: Db }
+
+// A fiber that's free at both ends. It may already be joined through other boxes on the way.
+data Strand { near: End, far: End, loss: Db }
+
+// The box's strongest source, and its best strand to each other box.
+data Survey { source: Source? = none, strands: Map<Name, Strand> = Map() }
+
+fn survey(network: Network, box: Name) -> Survey {
+  var found = Survey {}
+  for (name, part) in network.parts_in(box) {
+    for end in ends.of_part(name, part, box) {
+      if network.mate(end) is not none { continue }
+      match follow(network, end) {
+        :source(source) => {
+          if found.source is some(best) and best.level >= source.level { continue }
+          found.source = source
+        }
+        :strand(strand) => {
+          edit best = found.strands.get_or_insert(strand.far.box, strand)
+          if strand.loss < best.loss { best = strand }
+        }
+        :unusable => {}
+      }
+    }
+  }
+
+  found
+}
+
+type Spare = source(Source) | strand(Strand) | unusable
+
+// Follows a free end through cables, to see what's behind it.
+fn follow(network: Network, near: End) -> Spare {
+  var at = near, loss: Db = 0
+  for _ in 0..light.max_joins {
+    if at.pin is :output(_) {
+      level = light.level_out_of(network, near) else return :unusable
+      return :source(Source { end: near, level })
+    }
+
+    :passed(far, cable_loss) = light.origin(network, at) else return :unusable
+    loss += cable_loss
+    at = network.mate(far) else return :strand(Strand { near, far, loss })
+    loss += light.join_loss
+  }
+
+  :unusable
+}

@@ -1,0 +1,61 @@
+import ./console { send, send_all }
+import ./state { State }
+
+// Poles p1, p2 and p3 are in a row, and p1 has a lit 1:2 splitter. Ana waits at p3.
+fn street(more: Str) -> State {
+  var state = State()
+  send_all(edit state, "open office; add port pon1 0; add cable f1 p1 1x2 1000; join pon1 f1/1/1")
+  send_all(edit state, "open p1; add splitter s1 1:2; join f1/1/1 s1/in; add cable f2 p2 1x2 1000")
+  send_all(edit state, "open p2; add cable f3 p3 1x2 1000; open p3; add home ana 50; {more}")
+  state
+}
+
+fn suggestion(more: Str) -> Text {
+  var state = street(more)
+  send(edit state, "suggest ana")
+}
+
+const no_path = "ERR no spare splitter output reaches ana with enough light"
+
+test "a path is suggested across boxes, and connect drafts it" {
+  var state = street("confirm ana")
+  expect send(edit state, "suggest ana") == """
+      in p1:
+        1. join s1 output 1 to f2 green tube, green fiber
+      in p2:
+        2. join f2 green tube, green fiber to f3 green tube, green fiber
+      in p3:
+        3. join f3 green tube, green fiber to ana
+    OK ana would get -5.77 dBm; to draft this: connect ana
+    """
+  send_all(edit state, "open p3; connect ana")
+  expect send(edit state, "confirm").contains("ana is connected (-5.77 dBm)")
+  expect send(edit state, "suggest ana") == "ERR ana is already joined to f3/green/green"
+}
+
+test "fibers that are already joined through a box save a join" {
+  expect suggestion("open p2; join f2/1/2 f3/1/2").lines()[3]
+    == "    2. join f3 green tube, yellow fiber to ana"
+  expect suggestion("open p2; join f2/1/2 f3/1/2; open p1; join s1/2 f2/1/2").lines()[1]
+    == "    1. join f3 green tube, yellow fiber to ana"
+}
+
+test "a customer's fiber isn't offered, even while it's dark" {
+  expect suggestion("add home bia 9; join bia f3/1/1")
+    .contains("f3 green tube, yellow fiber to ana")
+  expect suggestion(
+    "open p2; add home b 9; add home c 9; join b f3/1/1; join c f2/1/1; add home d 9; join d f2/1/2"
+  ) == no_path
+}
+
+test "a near splitter that's too weak is passed over for a farther one" {
+  weak = "open office; add port pon2 -10; add cable f4 p3 1x1 900; join pon2 f4/1/1; open p3"
+  expect suggestion("{weak}; add splitter s2 1:16; join f4/1/1 s2/in")
+    .contains("s2 output 1 to ana")
+  expect suggestion("{weak}; add splitter s2 1:32; join f4/1/1 s2/in").contains("s1 output 1")
+}
+
+test "a dark splitter and a bare port aren't sources" {
+  expect suggestion("open p1; cut s1/in; join f1/1/1 f2/1/1") == no_path
+  expect suggestion("open p1; cut s1/in") == no_path
+}
