@@ -1,6 +1,8 @@
 // Works out whose light a draft would change. Only the homes downstream of its steps are traced.
+part proofs/impacts
+
 import ./ends { End }
-import ./light
+import ./light { Joins }
 import ./network { Network, Step }
 import ./parts { Db, Name }
 
@@ -14,17 +16,69 @@ pub table Effect | phrase: Str               | is_harm: Bool {
 
 pub data Impact { home: Name, effect: Effect, before: Db?, after: Db? }
 
+// No step cuts or joins any end on the way from this one to the office.
+pub spec fn is_route_untouched(
+  network: Network,
+  steps: [Step],
+  end: End,
+  joins_left: Joins,
+) -> Bool {
+  if joins_left <= 0 { return true }
+  if any step in steps { step.touches(end) } { return false }
+  :passed(from, _) = light.feed(network, end) else return true
+  is_route_untouched(network, steps, from, joins_left - 1)
+}
+
+// A home that has light keeps just the same, and no step cuts its route even for a moment. A home
+// that has none stays that way, or gets enough.
+pub spec fn is_unharmed(recorded: Network, drafted: Network, steps: [Step], home: Name) -> Bool {
+  before = light.level_at_home(recorded, home)
+  after = light.level_at_home(drafted, home)
+  if before is none { return after is none or light.is_enough(after) }
+  after == before
+    and recorded.parts.get(home) is some(:home(box, _))
+    and is_route_untouched(recorded, steps, End { part: home, box, pin: :only }, light.max_joins)
+}
+
 // `drafted` is `recorded` after the steps. The homes are in order of their names.
 pub fn assess(recorded: Network, drafted: Network, steps: [Step]) -> List<Impact> {
+  claim if recorded.is_sound() and drafted.differs_only_by(recorded, steps) {
+    every home: Name {
+      is_unharmed(recorded, drafted, steps, home) or has_harm_to(result, home)
+    }
+  }
+
+  affected = affected_parts(recorded, steps)
+  names = affected.keys().sorted()
   var impacts = List<Impact>()
-  for home in affected_parts(recorded, steps).keys().sorted() {
+  for index, home in names {
+    invariant every i in 0..index {
+      is_unharmed(recorded, drafted, steps, names[i]) or has_harm_to(impacts, names[i])
+    }
+
     before = light.level_at_home(recorded, home)
     if before is none and drafted.parts.get(home) is not some(:home(_, _)) { continue }
     after = light.level_at_home(drafted, home)
     impacts.push(Impact { home, effect: effect_of(before, after), before, after })
   }
 
+  prove if recorded.is_sound() and drafted.differs_only_by(recorded, steps) {
+    every home: Name {
+      affected.has(home) or is_unharmed(recorded, drafted, steps, home)
+    }
+  } by {
+    prove every home: Name {
+      affected.has(home) or is_unharmed(recorded, drafted, steps, home)
+    } by {
+      other_is_unharmed(recorded, drafted, steps, affected, home)
+    }
+  }
+
   impacts
+}
+
+pub spec fn has_harm_to(impacts: [Impact], home: Name) -> Bool {
+  any impact in impacts { impact.home == home and impact.effect.is_harm }
 }
 
 // For a home that the steps affect. Every end on a lit route is joined, so a step can reach such a
@@ -40,6 +94,10 @@ fn effect_of(before: Db?, after: Db?) -> Effect {
 
 // The customers who have to be named before the draft is confirmed.
 pub fn harmed(impacts: [Impact]) -> List<Name> {
+  claim every home: Name {
+    if has_harm_to(impacts, home) { result.has(home) }
+  }
+
   impacts.filter(impact => impact.effect.is_harm).map(impact => impact.home)
 }
 
@@ -53,37 +111,92 @@ pub fn describe(impact: Impact) -> Text {
 
 // The parts that the steps add or remove, and those with an end downstream of a join or a cut.
 fn affected_parts(recorded: Network, steps: [Step]) -> Set<Name> {
+  claim if recorded.is_sound() { has_all_affected(result, recorded, steps) }
+
   var names = Set<Name>(), touched = List<End>()
-  for step in steps {
+  for index, step in steps {
+    invariant every i in 0..index {
+      (every name: Name {
+        if steps[i].adds_or_removes(name) { names.has(name) }
+      })
+        and every end: End {
+          if steps[i].touches(end) { touched.has(end) }
+        }
+    }
+
     match step {
       :add(name, _) | :remove(name, _) => _ = names.add(name)
       :join(first, second) | :cut(first, second) => touched.extend([first, second])
     }
   }
 
-  for end in downstream_of(recorded, touched) { _ = names.add(end.part) }
+  downstream = downstream_of(recorded, touched)
+  for end in downstream { _ = names.add(end.part) }
+  prove every end: End {
+    if downstream.has(end) { names.has(end.part) }
+  }
+
+  prove if recorded.is_sound() {
+    every end: End {
+      downstream.has(end) or is_route_untouched(recorded, steps, end, light.max_joins)
+    }
+  } by {
+    prove every end: End {
+      downstream.has(end) or is_route_untouched(recorded, steps, end, light.max_joins)
+    } by {
+      outside_is_untouched(recorded, steps, downstream, end, light.max_joins)
+    }
+  }
+
   names
 }
 
 // These ends, and every end whose trace to the office comes to one of them.
 fn downstream_of(network: Network, starts: [End]) -> Set<End> {
+  claim every end in starts { result.has(end) }
+  claim if network.is_sound() { is_closed(network, result, []) }
+
   var found = Set.of(starts), pending = copy starts
   while pending.pop() is some(end) {
-    for next in fed_from(network, end) {
-      if found.add(next) { pending.push(next) }
-    }
+    invariant every start in starts { found.has(start) }
+    invariant if network.is_sound() { is_closed(network, found, pending) }
+
+    visit(fed_from(network, end), edit found, edit pending)
   }
 
   found
 }
 
+fn visit(reached: [End], edit found: Set<End>, edit pending: List<End>) {
+  claim every end: End { found.has(end) == ((old found).has(end) or reached.has(end)) }
+  claim every end: End {
+    if (old pending).has(end) or (found.has(end) and not (old found).has(end)) { pending.has(end) }
+  }
+
+  for end in reached {
+    if found.add(end) { pending.push(end) }
+  }
+}
+
 // The ends that light comes to next, after it goes into this one.
 fn fed_from(network: Network, entry: End) -> List<End> {
+  claim if network.is_sound() {
+    every end: End {
+      if is_fed_from(network, end, entry) { result.has(end) }
+    }
+  }
+
   exits(network, entry).filter_map(exit => network.mate(exit))
 }
 
 // The ends at which light comes out of a part, after it goes in at this one.
 fn exits(network: Network, entry: End) -> List<End> {
+  claim every exit: End {
+    if network.has_end(exit) and light.origin(network, exit) is :passed(from, _) and from == entry {
+      result.has(exit)
+    }
+  }
+
   match (network.parts.get(entry.part), entry.pin) {
     (some(:cable(cable)), _) => [End { ..entry, box: cable.far_from(entry.box) }]
     (some(:splitter(_, ratio)), :input) =>

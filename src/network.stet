@@ -87,8 +87,45 @@ pub fn Network.boxes(self) -> List<Name> {
 
 // ## Steps
 
+pub spec fn Step.touches(self, end: End) -> Bool {
+  match self {
+    :join(first, second) | :cut(first, second) => end == first or end == second
+    :add(_, _) | :remove(_, _) => false
+  }
+}
+
+pub spec fn Step.adds_or_removes(self, name: Name) -> Bool {
+  match self {
+    :add(part, _) | :remove(part, _) => part == name
+    :join(_, _) | :cut(_, _) => false
+  }
+}
+
+// The end has the same mate as it did, and that's on the same part.
+pub spec fn Network.keeps_join(self, was: Network, end: End) -> Bool {
+  @mate(end) == was.mate(end)
+    and if was.mate(end) is some(mate) { @parts.get(mate.part) == was.parts.get(mate.part) }
+}
+
+pub spec fn Network.differs_only_by(self, was: Network, steps: [Step]) -> Bool {
+  (every end: End {
+    @keeps_join(was, end) or any step in steps { step.touches(end) }
+  })
+    and every name: Name {
+      @parts.get(name) == was.parts.get(name) or any step in steps { step.adds_or_removes(name) }
+    }
+}
+
 pub fn Network.apply(edit self, step: Step) {
   claim if (old self).is_sound() { @is_sound() }
+  claim if (old self).is_sound() {
+    every end: End { step.touches(end) or @keeps_join(old self, end) }
+  }
+
+  claim every name: Name {
+    step.adds_or_removes(name) or @parts.get(name) == (old self).parts.get(name)
+  }
+
   claim if fails { identical(self, old self) }
 
   match step {

@@ -12,6 +12,15 @@ pub data Order { technician: Text, issued: Moment, boxes: List<Name>, lines: Lis
 // Applies the steps if every customer that they'd harm is named. If this fails, discard the
 // network, which may have been changed.
 pub fn record(edit network: Network, steps: [Step], named: [Name]) -> List<Impact> {
+  // **Naming.** Nobody loses light, even during the work, or is left too weak without being named.
+  claim if succeeds and (old network).is_sound() {
+    every home: Name {
+      named.has(home) or impacts.is_unharmed(old network, network, steps, home)
+    }
+  }
+
+  claim if (old network).is_sound() { network.is_sound() }
+
   recorded = copy network
   drafts.apply_all(edit network, steps)
   found = impacts.assess(recorded, network, steps)

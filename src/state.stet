@@ -2,6 +2,7 @@
 import server/saved_state
 import server/store
 import ./drafts { Draft }
+import ./impacts
 import ./network { Network, Step }
 import ./orders { Order }
 import ./parts { Name }
@@ -78,6 +79,12 @@ pub fn State.undo(edit self, technician: Str, number: Int) -> Step {
 // Returns the new order's number. The draft is checked here again, since others may have changed
 // the network after the technician last looked.
 pub fn State.confirm(edit self, technician: Str, named: [Name], now: Moment) -> Int {
+  claim if succeeds and (old @network).is_sound() {
+    old @drafts.get(technician) is some(draft) and every home: Name {
+      named.has(home) or impacts.is_unharmed(old @network, @network, draft.steps, home)
+    }
+  }
+
   steps = @draft_of(technician).steps
   if steps.is_empty() { fail Refusal.empty_draft }
   found = orders.record(edit @network, steps, named)
