@@ -59,3 +59,10 @@ test "a dark splitter and a bare port aren't sources" {
   expect suggestion("open p1; cut s1/in; join f1/1/1 f2/1/1") == no_path
   expect suggestion("open p1; cut s1/in") == no_path
 }
+
+test "a way round with one more join is taken when the direct cable loses too much" {
+  far = "open p1; add cable f4 p4 1x1 25000; open p3; add cable f5 p4 1x1 40000"
+  detour = "add cable f6 p5 1x1 10; open p5; add cable f7 p4 1x1 10"
+  path = suggestion("remove f3; {far}; {detour}")
+  expect path.count(". join ") == 4 and path.contains("f6") and not path.contains("f5")
+}
