@@ -6,6 +6,7 @@ pub type Refusal =
   | unknown_command
   | usage(forms: Text)
   | malformed(hint: Text)
+  | interrupted
   | no_draft
   | empty_draft
   | unnamed(homes: List<Name>)
@@ -37,6 +38,7 @@ pub Refusal is Shown {
       :unknown_command => "unknown command; try help"
       :usage(forms) => "usage: {forms}"
       :malformed(hint) => hint
+      :interrupted => "the server is busy or stopping; try later"
       :no_draft => "you have no draft; open a box first"
       :empty_draft => "your draft has no steps"
       :unnamed(homes) => "you have to name: {parts.join_names(homes, " ")}"

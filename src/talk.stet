@@ -1,4 +1,5 @@
 // Handles one connection.
+import cores
 import error
 import net
 import server/auth_throttle
@@ -44,7 +45,11 @@ pub fn handle_connection(edit connection: listener.Connection, tokens: config.To
 // Returns none if the technician is leaving. A write gets its reply only once it's on disk.
 fn respond(technician: Str, line: [u8]) -> Reply? {
   match protocol.parse(line) {
-    :query(query) => queries.run(database.state(), technician, query)
+    :query(query) => {
+      // Checking or searching a large network takes a while, and others are served meanwhile.
+      state = database.state()
+      cores.compute(() => queries.run(state, technician, query)) else fail Refusal.interrupted
+    }
     :command(command) => database.change(
       rules.no_caller(),
       (state, tx) => commands.run(edit state, technician, command, tx.now),

@@ -1,0 +1,63 @@
+#!/usr/bin/env python3
+"""Times the built server on two networks that the limits allow, though nobody would build them.
+
+Run it in an empty folder, with the program's path in PROGRAM and a free port in PORT.
+"""
+import pathlib
+import shutil
+import sys
+
+sys.path.insert(0, str(pathlib.Path(__file__).resolve().parent.parent / "test"))
+from city import MAX_PARTS, Console, start
+
+
+def confirm(console):
+    return console.ok(console.ok("check")[-1].removeprefix("OK to go ahead: "))
+
+
+def longest_routes(console):
+    """Nearly every part is a home, and each is 350 joins from the same port."""
+    console.ok("open office", "add port pon 10")
+    tip = "pon"
+    for n in range(346):
+        console.ok(f"add cable c{n} p{n} 1x1 1", f"join {tip} c{n}/1/1", f"open p{n}")
+        tip = f"c{n}/1/1"
+    console.ok("add splitter top 1:8", f"join {tip} top/in", "confirm")
+    for branch in range(1, 6):
+        console.ok("open p345", f"add splitter s{branch} 1:64", f"join top/{branch} s{branch}/in")
+        console.ok("confirm")
+        for twig in range(1, 61):
+            name = f"s{branch}-{twig}"
+            console.ok("open p345", f"add splitter {name} 1:64", f"join s{branch}/{twig} {name}/in")
+            for n in range(1, 65):
+                console.ok(f"add home {name}-{n} 1", f"join {name}/{n} {name}-{n}")
+            confirm(console)
+    console.ok("open office")
+    console.timed("cut pon")
+    console.timed("join pon c0/1/1")
+    console.timed(console.timed("check")[-1].removeprefix("OK to go ahead: "))
+
+
+def most_fibers(console):
+    """Nearly every part is a cable of 144 spare fibers, and the search has to look at them all."""
+    console.ok("open office", "add port pon 10", "add splitter s 1:2", "join pon s/in")
+    console.ok("add cable feeder p0 1x1 1", "open p0", "add cable link p1 1x1 1")
+    for n in range(MAX_PARTS - 5):
+        console.ok("open p1", f"add cable c{n} q{n % 100} 12x12 1")
+        if n % 100 == 99:
+            console.ok("confirm")
+    console.ok("confirm", "open p1")
+    console.timed("show")
+    console.ok("open q0", "add home ana 1")
+    console.timed("suggest ana")
+    console.timed("connect ana")
+
+
+for case in [longest_routes, most_fibers]:
+    server = start()
+    try:
+        case(Console("tech0"))
+    finally:
+        server.kill()
+        server.wait()
+        shutil.rmtree("data")

@@ -1,0 +1,153 @@
+#!/usr/bin/env python3
+"""Runs the built server on the largest network that it allows, and times each kind of command."""
+import os
+import socket
+import subprocess
+import time
+from concurrent.futures import ThreadPoolExecutor
+
+PORT = int(os.environ["PORT"])
+PORTS, BOXES_PER_PORT, HOMES_PER_BOX = 128, 8, 16
+MAX_PARTS, MAX_STEPS = 20_000, 1_000
+TECHNICIANS = [f"tech{n}" for n in range(20)]
+
+
+def token(technician):
+    return f"a-token-for-testing-{technician}"
+
+
+def start():
+    tokens = ",".join(f"{name}:{token(name)}" for name in TECHNICIANS)
+    server = subprocess.Popen(
+        [os.environ["PROGRAM"], "--listen", f"127.0.0.1:{PORT}", "--data", "data"],
+        env={**os.environ, "TECHNICIANS": tokens},
+        stdout=subprocess.PIPE,
+    )
+    assert server.stdout.readline().startswith(b"listening"), "the server didn't start"
+    return server
+
+
+class Console:
+    def __init__(self, technician):
+        self.stream = socket.create_connection(("127.0.0.1", PORT), timeout=120).makefile("rw")
+        self.read()
+        self.ok(f"login {token(technician)}")
+
+    def write(self, line):
+        self.stream.write(line + "\n")
+        self.stream.flush()
+
+    def read(self):
+        lines = [self.stream.readline()]
+        while lines[-1].startswith(" "):
+            lines.append(self.stream.readline())
+        return [line.rstrip("\n") for line in lines]
+
+    def send(self, line):
+        self.write(line)
+        return self.read()
+
+    def ok(self, *lines):
+        for line in lines:
+            reply = self.send(line)
+            assert reply[-1].startswith("OK"), (line[:80], reply[-1][:200])
+        return reply
+
+    def timed(self, line):
+        began = time.monotonic()
+        reply = self.ok(line)
+        print(f"{time.monotonic() - began:6.2f} s  {line[:40]}")
+        return reply
+
+
+def feeder_fiber(port):
+    return f"feeder/{port // 12 + 1}/{port % 12 + 1}"
+
+
+def build_streets(console, port):
+    """One port's tree: a 1:8 splitter in the hub, and a full 1:16 in each of eight boxes."""
+    fiber = feeder_fiber(port)
+    console.ok("open office", f"add port pon{port} 5", f"join pon{port} {fiber}", "open hub")
+    console.ok(f"add splitter s{port} 1:8", f"join {fiber} s{port}/in")
+    for output in range(1, BOXES_PER_PORT + 1):
+        box = f"{port}-{output}"
+        console.ok("open hub", f"add cable c{box} p{box} 12x12 300", f"join s{port}/{output} c{box}/1/1")
+        console.ok(f"open p{box}", f"add splitter s{box} 1:16", f"join c{box}/1/1 s{box}/in")
+        for n in range(1, HOMES_PER_BOX + 1):
+            home = f"h{box}-{n}".ljust(32, "x")
+            console.ok(f"add home {home} 50", f"join s{box}/{n} {home}")
+        console.ok("confirm")
+
+
+def build_share(worker):
+    console = Console(TECHNICIANS[worker])
+    for port in range(worker, PORTS, len(TECHNICIANS)):
+        build_streets(console, port)
+
+
+def fill_with_dark_cables(console, count):
+    """Ties the boxes together, so that a search for a spare path has every fiber to look at."""
+    boxes = [f"p{port}-{n}" for port in range(PORTS) for n in range(1, BOXES_PER_PORT + 1)]
+    for n in range(count):
+        here, there = boxes[n % len(boxes)], boxes[(n + 1) % len(boxes)]
+        console.ok(f"open {here}", f"add cable dark{n} {there} 12x12 100")
+        if n % 100 == 99 or n == count - 1:
+            console.ok("confirm")
+
+
+def exercise():
+    console = Console("tech0")
+    console.ok("open office", "add cable feeder hub 12x12 2000", "confirm")
+    with ThreadPoolExecutor(len(TECHNICIANS)) as crew:
+        list(crew.map(build_share, range(len(TECHNICIANS))))
+    parts = 1 + PORTS * (2 + BOXES_PER_PORT * (2 + HOMES_PER_BOX))
+    fill_with_dark_cables(console, MAX_PARTS - parts - 1)
+
+    console.ok("open p0-1", "add home last 50")
+    assert console.send("add home one-more 50") == ["ERR the network has room for only 20000 parts"]
+    began = time.monotonic()
+    assert console.send("suggest last")[-1].startswith("ERR no spare splitter output")
+    print(f"{time.monotonic() - began:6.2f} s  suggest, with nothing to find")
+
+    console.ok("abandon", "open hub")
+    for line in ["boxes", "show", "show feeder", "orders", "trace " + "h0-1-1".ljust(32, "x")]:
+        console.timed(line)
+
+    # The longest draft there can be, which also takes every customer down.
+    console.ok("open office", *[f"cut pon{port}" for port in range(PORTS)])
+    console.ok(*[f"join pon{port} {feeder_fiber(port)}" for port in range(PORTS)])
+    console.ok(*["join feeder/12/11 feeder/12/12", "cut feeder/12/11"] * (MAX_STEPS // 2 - PORTS))
+    assert console.send("cut pon0") == ["ERR a draft has room for only 1000 steps"]
+    confirmation = console.timed("check")[-1].removeprefix("OK to go ahead: ")
+    names = confirmation.split()[1:]
+    assert len(names) == PORTS * BOXES_PER_PORT * HOMES_PER_BOX
+    assert console.send("confirm " + " ".join(names[1:])) == [f"ERR you have to name: {names[0]}"]
+    work_list = console.timed(confirmation)
+
+    # Everyone goes for the same fiber at once.
+    rivals = [Console(name) for name in TECHNICIANS]
+    for n, rival in enumerate(rivals):
+        rival.ok("open p0-1", f"join dark0/1/1 dark0/{2 + n // 12}/{1 + n % 12}")
+    for rival in rivals:
+        rival.write("confirm")
+    assert sum(rival.read()[-1].startswith("OK") for rival in rivals) == 1
+    return work_list
+
+
+def main():
+    server = start()
+    try:
+        work_list = exercise()
+        server.kill()
+        server.wait()
+        server = start()
+        number = work_list[-1].split()[2].rstrip(",")
+        assert Console("tech1").timed(f"order {number}") == work_list
+        server.terminate()
+        assert server.wait(30) == 0
+    finally:
+        server.kill()
+
+
+if __name__ == "__main__":
+    main()
