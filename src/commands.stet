@@ -42,9 +42,9 @@ pub fn run(edit state: State, technician: Str, command: Command, now: Moment) ->
     }
     :connect(home) => {
       path = spares.suggest(state.view_of(technician), home)
-      _ = state.add_steps(technician, path.joins)
+      last = state.add_steps(technician, path.joins)
       summary = "drafted {path.joins.size.with_noun("join", "joins")}; {home} gets {path.level} dBm"
-      Reply { lines: work_list.lines(path.joins), summary }
+      Reply { lines: work_list.lines(path.joins, last - path.joins.size + 1), summary }
     }
     :undo(number) => {
       step = state.undo(technician, number else state.draft_of(technician).steps.size)

@@ -66,3 +66,9 @@ test "a way round with one more join is taken when the direct cable loses too mu
   path = suggestion("remove f3; {far}; {detour}")
   expect path.count(". join ") == 4 and path.contains("f6") and not path.contains("f5")
 }
+
+test "connect gives its joins the numbers that they have in the draft" {
+  var state = street("show")
+  expect send(edit state, "connect ana").lines()[1].starts_with("    9. join s1 output 1")
+  expect send(edit state, "undo 9").starts_with("OK took out: join s1 output 1")
+}

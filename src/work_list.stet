@@ -5,11 +5,11 @@ import ./network { Step }
 import ./parts { Name, Part }
 
 // The steps are numbered and kept in order, with a heading wherever they move to another box.
-pub fn lines(steps: [Step]) -> List<Text> {
+pub fn lines(steps: [Step], first_number: Int = 1) -> List<Text> {
   var lines = List<Text>()
   for index, step in steps {
     if index == 0 or box_of(step) != box_of(steps[index - 1]) { lines.push("in {box_of(step)}:") }
-    lines.push("  {index + 1}. {instruction(step)}")
+    lines.push("  {first_number + index}. {instruction(step)}")
   }
 
   lines
