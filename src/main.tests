@@ -119,7 +119,7 @@ test "a confirmation that can't be saved changes nothing, and can be sent again"
 
     set_disk_fault(:ok)
     send_all("rui", "confirm ana")
-    expect send("eva", "trace ana").ends_with("OK ana: dark")
+    expect send("eva", "trace ana").ends_with("OK ana: dark; ana isn't joined in office")
   })
 }
 

@@ -143,7 +143,10 @@ fn expect_trace(edit state: State, technician: Str, joins: Joins, home: Tip) {
     some(level) => if level >= enough { dbm(level) } else { "{dbm(level)}, too weak" }
   }
 
-  expect send(edit state, "trace {home.1}", technician).ends_with("OK {home.1}: {expected}")
+  // The model doesn't say why a home is dark, which comes after a semicolon.
+  expect send(edit state, "trace {home.1}", technician)
+    .cut(';').0
+    .ends_with("OK {home.1}: {expected}")
 }
 
 fn expect_suggestion(edit state: State, joins: Joins, home: Tip) {

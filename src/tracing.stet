@@ -8,12 +8,15 @@ import ./reply { Reply }
 pub fn trace(network: Network, home: Name) -> Reply {
   (start, drop) = network.drop_of(home)
   var rows: List<List<Text>> = [[start.box, home, "{drop} m drop", "-{light.drop_loss(drop)} dB"]]
-  for end in light.route(network, start) {
+  route = light.route(network, start)
+  for end in route {
     rows.push([end.box, "", "join", "-{light.join_loss} dB"])
     rows.push([end.box, end.label()] + passage(network, end))
   }
 
-  summary = "{home}: {describe_level(light.level_at_home(network, home))}"
+  level = light.level_at_home(network, home)
+  var summary = "{home}: {describe_level(level)}"
+  if level is none { summary.add("; {why_dark(network, start, route)}") }
   Reply { lines: reply.columns(rows, [:left, :left, :left, :right]), summary }
 }
 
@@ -23,11 +26,23 @@ fn passage(network: Network, end: End) -> List<Text> {
     (:laser(power), _) => ["port", "{power} dBm"]
     (:passed(from, loss), :cable(cable)) => ["{cable.length} m from {from.box}", "-{loss} dB"]
     (:passed(_, loss), _) => ["splitter", "-{loss} dB"]
-    (:nowhere, _) => ["no light comes out here"]
+    (:nowhere, _) => []
   }
 }
 
-pub fn describe_level(level: Db?) -> Text {
+fn why_dark(network: Network, start: End, route: [End]) -> Text {
+  var farthest = start
+  if route.last() is some(last) {
+    :passed(from, _) =
+      light.origin(network, last) else return "no light comes out of {last.label()} in {last.box}"
+    farthest = from
+  }
+
+  if network.mate(farthest) is none { return "{farthest.label()} isn't joined in {farthest.box}" }
+  if route.size < light.max_joins { "the fiber runs in a loop" } else { "it's too far away" }
+}
+
+fn describe_level(level: Db?) -> Text {
   dbm = level else return "dark"
   if light.is_enough(dbm) { "{dbm} dBm" } else { "{dbm} dBm, too weak" }
 }

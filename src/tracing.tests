@@ -32,15 +32,20 @@ test "-25 dBm is just enough" {
 }
 
 test "light doesn't cross a cut, go backward through a splitter or come out of a loop" {
-  for change in [
-    "cut s1/in",
-    "cut s1/in; cut ana; join f1/green/blue s1/1; join s1/in ana",
-    "cut s1/in; join s1/in s1/4",
-    "cut ana; add home bia 9; join ana bia",
+  for (change, reason) in [
+    ("cut ana", "ana isn't joined in p1"),
+    ("open office; cut pon1", "f1/green/blue isn't joined in office"),
+    ("cut s1/in", "s1/in isn't joined in p1"),
+    (
+      "cut s1/in; cut ana; join f1/green/blue s1/1; join s1/in ana",
+      "no light comes out of s1/in in p1",
+    ),
+    ("cut s1/in; join s1/in s1/4", "the fiber runs in a loop"),
+    ("cut ana; add home bia 9; join ana bia", "no light comes out of bia in p1"),
   ] {
     var state = street("3")
     send_all(edit state, change)
-    expect send(edit state, "trace ana").ends_with("OK ana: dark")
+    expect send(edit state, "trace ana").ends_with("OK ana: dark; {reason}")
     expect send(edit state, "trace ana").lines().size < 9
   }
 }
@@ -49,4 +54,18 @@ test "a part's ends are shown with the light that comes out of them" {
   var state = street("3")
   expect send(edit state, "show s1").lines()[1]
     == "  s1/1   free                     lit, -17.98 dBm"
+}
+
+test "a trace follows 350 joins and no more" {
+  var state = State(), tip = "pon1"
+  send_all(edit state, "open office; add port pon1 10")
+  for n in 1..=350 {
+    send_all(edit state, "add cable c{n} p{n} 1x1 1; join {tip} c{n}/1/1; confirm; open p{n}")
+    tip = "c{n}/1/1"
+  }
+
+  send_all(edit state, "add home ana 1; join ana {tip}")
+  expect send(edit state, "trace ana").ends_with("OK ana: dark; it's too far away")
+  send_all(edit state, "open p349; cut c349/1/1; add home bia 1; join bia c349/1/1")
+  expect send(edit state, "trace bia").ends_with("OK bia: -29.00 dBm, too weak")
 }
