@@ -24,10 +24,6 @@ pub fn apply_all(edit network: Network, steps: [Step]) {
   claim if succeeds and (old network).is_sound() { network.differs_only_by(old network, steps) }
 
   for index, step in steps {
-    invariant if (old network).is_sound() {
-      network.is_sound() and network.differs_only_by(old network, steps)
-    }
-
     network.apply(step) catch reason { fail Refusal.stale(index + 1, reason.text()) }
   }
 }

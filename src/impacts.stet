@@ -158,7 +158,6 @@ fn downstream_of(network: Network, starts: [End]) -> Set<End> {
 
   var found = Set.of(starts), pending = copy starts
   while pending.pop() is some(end) {
-    invariant every start in starts { found.has(start) }
     invariant if network.is_sound() { is_closed(network, found, pending) }
 
     visit(fed_from(network, end), edit found, edit pending)

@@ -57,8 +57,6 @@ proof fn untouched_keeps_level(
   }
 
   if joins_left > 0 and is_route_untouched(recorded, steps, end, joins_left) {
-    prove drafted.keeps_join(recorded, end)
-    prove light.feed(drafted, end) == light.feed(recorded, end)
     if light.feed(recorded, end) is :passed(from, _) {
       untouched_keeps_level(recorded, drafted, steps, from, joins_left - 1)
     }
@@ -76,10 +74,8 @@ proof fn other_is_unharmed(
   claim affected.has(home) or is_unharmed(recorded, drafted, steps, home)
 
   if not affected.has(home) {
-    prove drafted.parts.get(home) == recorded.parts.get(home)
     if recorded.parts.get(home) is some(:home(box, _)) {
       end = End { part: home, box, pin: :only }
-      prove is_route_untouched(recorded, steps, end, light.max_joins)
       untouched_keeps_level(recorded, drafted, steps, end, light.max_joins)
     }
   }
