@@ -14,3 +14,17 @@
 4. A home's strength is the power of its port, less every loss on the way.
 5. A suggested path takes nobody's fiber, and gives the new customer enough light.
 6. A confirmed draft is recorded whole and never lost, and its work list says just what was recorded.
+
+## Other rules
+- Every technician may do everything. A wrong first line or token closes the connection, and so do 30 minutes of silence after signing in.
+- A technician has one draft, which may cover several boxes. It's saved, and is shared by all of their connections. They see the network as it would leave it, and everyone else sees the recorded one.
+- A draft reserves nothing, and the first to be confirmed wins. If a step no longer fits, its draft can only be listed, undone or abandoned until that step is gone.
+- `confirm` works out the names afresh, so it can ask for more than `check` did. Extra names are ignored. Removing a home that's already dark needs no name.
+- A customer who was too weak already still has to be named if their fiber is cut.
+- A work list keeps the order in which its steps were drafted, and is never changed or removed.
+- There's one office. Any other box exists for as long as it has a part in it, and a cable makes the box at its far end.
+- Parts of all kinds share one set of names, which are up to 32 of a-z, 0-9 and -. Capitals are read as small letters.
+- A cable runs between two boxes, so a fiber that passes through a box counts as a join there.
+- Light goes through a splitter only from its input to its outputs. A route of more than 350 joins counts as dark.
+- Each cable's loss is rounded up to 0.01 dB.
+- A spare path starts at a lit splitter's output, never straight from a port, and adds no splitter. Of those that bring enough light, it has the fewest joins, and then the most light.

@@ -1,6 +1,127 @@
 # Splice console
 
-A TCP console for the technicians of a small fiber provider.
+A TCP console for the technicians of a small fiber provider. Open a box, and draft cuts, joins and splitters. The server traces each affected home back to the office, and says who would lose service or be left too weak. It also finds spare paths for new customers. Confirming a draft records it, and issues a work list by tube and fiber color.
+
+## Running it
 
     stet build
     TECHNICIANS=rui:a-long-random-token tmp/main --listen 127.0.0.1:7000 --data data
+
+TECHNICIANS has `name:token` pairs, separated by commas. Connect with any line client, such as `nc 127.0.0.1 7000`. Nothing is encrypted, so reach it from the street through a VPN or SSH.
+
+A command is one line. Its reply is any number of indented lines, and then one that begins with `OK` or `ERR`. These record a small network:
+
+    login a-long-random-token
+    open office
+    add port pon1 3
+    add cable f1 p1 2x6 1800
+    join pon1 f1/green/green
+    open p1
+    add splitter s1 1:16
+    join f1/green/green s1/in
+    add home ana 45
+    join s1/1 ana
+    add cable f2 p2 1x6 300
+    confirm
+
+Next, connect a new customer, and try a change that turns out to be a bad idea:
+
+    > open p2
+    OK p2 is open
+    > add home bia 60
+    OK step 1: install home bia (60 m drop)
+    > connect bia
+      in p1:
+        2. join s1 output 2 to f2 green tube, green fiber
+      in p2:
+        3. join f2 green tube, green fiber to bia
+    OK drafted 2 joins; bia gets -12.37 dBm
+    > confirm
+      in p2:
+        1. install home bia (60 m drop)
+      in p1:
+        2. join s1 output 2 to f2 green tube, green fiber
+      in p2:
+        3. join f2 green tube, green fiber to bia
+      customers:
+        bia is connected (-12.37 dBm)
+    OK order 2, by rui at 2027-01-08T18:29:18.066Z, in p2, p1
+    > trace bia
+      p2      bia             60 m drop            -0.53 dB
+      p2                      join                 -0.10 dB
+      p2      f2/green/green  300 m from p1        -0.11 dB
+      p1                      join                 -0.10 dB
+      p1      s1/2            splitter            -13.70 dB
+      p1                      join                 -0.10 dB
+      p1      f1/green/green  1800 m from office   -0.63 dB
+      office                  join                 -0.10 dB
+      office  pon1            port                 3.00 dBm
+    OK bia: -12.37 dBm
+    > open p1
+    OK p1 is open
+    > cut s1/in
+      warning: this cuts off ana bia
+    OK step 1: cut s1 input from f1 green tube, green fiber
+    > add splitter s0 1:32
+    OK step 2: install splitter s0 (1:32)
+    > join f1/green/green s0/in
+    OK step 3: join f1 green tube, green fiber to s0 input
+    > join s0/1 s1/in
+    OK step 4: join s0 output 1 to s1 input
+    > check
+      ana is left too weak (-29.35 dBm, was -12.15 dBm)
+      bia is left too weak (-29.57 dBm, was -12.37 dBm)
+    OK to go ahead: confirm ana bia
+    > confirm ana
+    ERR you have to name: bia
+    > abandon
+    OK draft abandoned
+
+## Commands
+
+    boxes                                   list the boxes
+    open BOX                                begin a draft in a box, or take your draft to another
+    show [PART]                             list the open box's parts, or one part's ends
+    trace HOME                              follow a home's fiber back to the office
+    add port NAME DBM                       draft a laser, in the office
+    add cable NAME BOX TUBESxFIBERS METERS  draft a cable to another box, which may be new
+    add splitter NAME 1:N                   draft a splitter
+    add home NAME METERS                    draft a customer's drop cable
+    remove NAME                             draft the removal of a part that has no joins
+    join END END                            draft a join; an END is like f1/green/blue, s1/in, s1/3 or ana
+    cut END                                 draft a cut
+    suggest HOME                            find a spare path for a home
+    connect HOME                            draft the joins of that path
+    draft                                   list your steps
+    undo [STEP]                             take out a step, or the last one
+    check                                   list the customers whom your draft affects
+    confirm [HOME ...]                      record your draft, naming each customer that it harms
+    abandon                                 throw your draft away
+    orders [BEFORE]                         list the newest orders, or those before a number
+    order NUMBER                            show an order's work list again
+    help                                    list the commands
+    quit                                    leave, and keep your draft for later
+
+Tubes and fibers follow Brazil's color code: green, yellow, white, blue, red, violet, brown, pink, black, gray, orange and aqua. You can also give them in Portuguese or by number, so `f1/green/blue`, `f1/verde/azul` and `f1/1/4` are the same end.
+
+A home needs -25 dBm. A join loses 0.1 dB, fiber 0.35 dB a kilometer, and the home's connector 0.5 dB. Splitters from 1:2 to 1:64 lose 3.7, 7.3, 10.5, 13.7, 17.1 and 20.5 dB. These figures are at the top of src/light.stet.
+
+The network has room for 20,000 parts, and a draft for 1,000 steps. With 16,000 homes, checking a draft that cuts off all of them takes about 0.2 s. In the worst networks that we could contrive (slow/worst_cases.py), a command takes about 5 s, and other writes wait if it's a write.
+
+## What's proved
+The proofs take the store library's word for how its tables work.
+- In every network that the server saves, a fiber end joins at most one other end, which is in the same box and joins it back.
+- When a draft is confirmed, each customer who had light and wasn't named keeps exactly the same level, and no step cuts their route even for a moment. A home that had none and wasn't named stays dark, or gets enough.
+- No command but `confirm` changes the recorded network, so abandoning a draft leaves it exactly as it was.
+- The level that reaches a drop cable is its port's power less each hop's loss, for routes of up to 350 joins. What each kind of part does to the light, and the drop cable's own loss, are only tested. The promise to customers above relies on those too.
+- A suggested path has only joins, and never a cut.
+
+## What's checked as it runs
+- Each suggested path is tried and traced before it's offered, so it uses only free ends and brings enough light.
+- Nothing is saved if the network changed without a new order, or if an old order changed.
+
+## What's only tested
+- Against a plain model, on random work: the levels in traces, which joins and cuts are accepted, that nobody who keeps their light has to be named, and that the best spare path is found whenever there is one.
+- On a simulated disk and network: technicians who confirm at the same time, and that a draft is recorded whole or not at all, and kept once it's confirmed, through crashes and power failures.
+- By examples: signing in, reading commands, and the wording and colors of replies and work lists.
+- On the built server: the largest network and the longest draft (test/city.py).
