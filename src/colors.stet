@@ -30,3 +30,14 @@ expect position_of("vermelho") == 5 and position_of("red") == 5 and position_of(
 test "each name reads back as its position" (position: Position) {
   expect position_of(name_of(position)) == position
 }
+
+// The standard's order is written out again here, so that moving one of the table's rows is caught.
+test "all twelve colors are in the standard's order, in both languages" {
+  english = "green yellow white blue red violet brown pink black gray orange aqua"
+  portuguese = "verde amarelo branco azul vermelho violeta marrom rosa preto cinza laranja acqua"
+  for names in [english, portuguese] {
+    for index, name in names.words().list() { expect position_of(name) == index + 1 }
+  }
+
+  for index, name in english.words().list() { expect name_of(index + 1) == name }
+}

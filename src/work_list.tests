@@ -1,0 +1,124 @@
+// Reads a work list back, as someone up a pole would, from nothing but its words.
+import ./ends { Pin }
+import ./parts { Cable, Db, Position, Ratio }
+
+const color_code = "green yellow white blue red violet brown pink black gray orange aqua"
+
+fn read_number(word: Str) -> Int { word.to_int() else panic("{word} isn't a number") }
+
+fn read_color(word: Str) -> Position {
+  1 + (color_code.words().list().find(word) else panic("{word} isn't a color"))
+}
+
+// Returns the end that the words begin with, and how many of them it takes.
+fn read_end(words: [Str], box: Name) -> (End, Int) {
+  (pin, size): (Pin, Int) = match words {
+    [_, "input", ..] => (:input, 2)
+    [_, "output", output, ..] => (:output(read_number(output)), 3)
+    [_, tube, "tube,", fiber, "fiber", ..] => (:fiber(read_color(tube), read_color(fiber)), 5)
+    else => (:only, 1)
+  }
+
+  (End { part: words[0], box, pin }, size)
+}
+
+fn read_ends(words: [Str], link: Str, box: Name) -> (End, End) {
+  (first, first_size) = read_end(words, box)
+  (second, second_size) = read_end(words[first_size + 1..], box)
+  expect words[first_size] == link and words.size == first_size + 1 + second_size
+  (first, second)
+}
+
+fn read_part(words: [Str], box: Name) -> Part {
+  match words {
+    ["port", _, power, "dBm"] if box == "office" => :port(Db.read(power) else panic("no power"))
+    ["home", _, drop, "m", "drop"] => :home(box, read_number(drop))
+    ["splitter", _, size] => {
+      sizes = ["1:2", "1:4", "1:8", "1:16", "1:32", "1:64"]
+      :splitter(box, Ratio.all[sizes.find(size) else panic("{size} isn't a ratio")])
+    }
+    ["cable", _, size, length, "m", from, "to", to] if box == from => {
+      [tubes, fibers_per_tube] = size.split('x').map(read_number) else panic("no size")
+      :cable(Cable { from, to, tubes, fibers_per_tube, length: read_number(length) })
+    }
+    else => panic("that isn't a part in {box}: {words}")
+  }
+}
+
+fn read_step(text: Str, box: Name) -> Step {
+  words = text.words().list()
+  unpunctuated = words.map(word => word.trim_chars(ascii_set("(,)")))
+  match words[0] {
+    "install" => :add(words[2], read_part(unpunctuated[1..], box))
+    "remove" => :remove(words[2], read_part(unpunctuated[1..], box))
+    "join" => {
+      (first, second) = read_ends(words[1..], "to", box)
+      :join(first, second)
+    }
+    "cut" => {
+      (first, second) = read_ends(words[1..], "from", box)
+      :cut(first, second)
+    }
+    else => panic("that isn't an instruction: {text}")
+  }
+}
+
+fn read_steps(work_list: [Text]) -> List<Step> {
+  var steps = List<Step>(), box: Name? = none
+  for line in work_list {
+    if line.strip_prefix("in ")?.strip_suffix(":") is some(heading) {
+      box = Name.of(heading)
+      continue
+    }
+
+    text = line.strip_prefix("  {steps.size + 1}. ") else panic("that isn't the next step: {line}")
+    steps.push(read_step(text, box else panic("no box has been named")))
+  }
+
+  steps
+}
+
+// The network refuses a join or a cut between two boxes, so no work list has one.
+fn in_one_box(step: Step) -> Step {
+  match step {
+    :join(first, second) => :join(first, End { ..second, box: first.box })
+    :cut(first, second) => :cut(first, End { ..second, box: first.box })
+    :add(_, _) | :remove(_, _) => step
+  }
+}
+
+test "a work list reads back as just the steps that it was made from" (drawn: List<Step>) {
+  steps = drawn.map(in_one_box)
+  expect read_steps(lines(steps)) == steps
+}
+
+test "every tube and fiber reads back, even on a part that's named like a word of the list" {
+  name: Name = each("f1", "to", "from", "input", "output", "fiber", "green")
+  fiber = End { part: name, box: "p1", pin: :fiber(each(1..=12), each(1..=12)) }
+  home = End { part: name, box: "p1", pin: :only }
+  steps: List<Step> = [:join(home, fiber), :cut(fiber, home)]
+  expect read_steps(lines(steps)) == steps
+}
+
+test "a removal is worded as one, under the box that the part is in" {
+  cable = Cable { from: "p1", to: "p2", tubes: 2, fibers_per_tube: 6, length: 300 }
+  steps: List<Step> = [
+    :remove("pon1", :port(-2.50)),
+    :remove("f1", :cable(cable)),
+    :add("f2", :cable(cable)),
+    :remove("s1", :splitter("p2", :sixteen)),
+    :remove("ana", :home("p1", 45)),
+  ]
+
+  expect lines(steps) == [
+    "in office:",
+    "  1. remove port pon1 (-2.50 dBm)",
+    "in p1:",
+    "  2. remove cable f1 (2x6, 300 m, p1 to p2)",
+    "  3. install cable f2 (2x6, 300 m, p1 to p2)",
+    "in p2:",
+    "  4. remove splitter s1 (1:16)",
+    "in p1:",
+    "  5. remove home ana (45 m drop)",
+  ]
+}
