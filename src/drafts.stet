@@ -12,6 +12,7 @@ pub data Draft { box: Name, steps: List<Step> = [] }
 // Returns the network as it would be after these steps.
 pub fn outcome(recorded: Network, steps: [Step]) -> Network {
   claim if succeeds and recorded.is_sound() { result.is_sound() }
+  claim if succeeds { result.is_outcome_of(recorded, steps) }
 
   var drafted = copy recorded
   apply_all(edit drafted, steps)
@@ -22,8 +23,11 @@ pub fn outcome(recorded: Network, steps: [Step]) -> Network {
 pub fn apply_all(edit network: Network, steps: [Step]) {
   claim if (old network).is_sound() { network.is_sound() }
   claim if succeeds and (old network).is_sound() { network.differs_only_by(old network, steps) }
+  claim if succeeds { network.is_outcome_of(old network, steps) }
 
   for index, step in steps {
+    invariant network.is_outcome_of(old network, steps[..index])
+
     network.apply(step) catch reason { fail Refusal.stale(index + 1, reason.text()) }
   }
 }

@@ -101,6 +101,59 @@ pub spec fn Step.adds_or_removes(self, name: Name) -> Bool {
   }
 }
 
+// An end's mate after this step, given the one that it had.
+pub spec fn Step.mate_after(self, end: End, was: End?) -> End? {
+  match self {
+    :join(first, second) if end == first => second
+    :join(first, second) if end == second => first
+    :cut(first, second) if end == first or end == second => none
+    else => was
+  }
+}
+
+// The part that has a name after this step, given the one that had it.
+pub spec fn Step.part_after(self, name: Name, was: Part?) -> Part? {
+  match self {
+    :add(added, part) if added == name => part
+    :remove(removed, _) if removed == name => none
+    else => was
+  }
+}
+
+pub spec fn Network.mate_after(self, steps: [Step], end: End) -> End? {
+  last = steps.last() else return @mate(end)
+  last.mate_after(end, @mate_after(steps[..steps.size - 1], end))
+}
+
+pub spec fn Network.part_after(self, steps: [Step], name: Name) -> Part? {
+  last = steps.last() else return @parts.get(name)
+  last.part_after(name, @part_after(steps[..steps.size - 1], name))
+}
+
+// Every step has been done, in order, and nothing else has.
+pub spec fn Network.is_outcome_of(self, was: Network, steps: [Step]) -> Bool {
+  (every end: End { @mate(end) == was.mate_after(steps, end) })
+    and every name: Name { @parts.get(name) == was.part_after(steps, name) }
+}
+
+// Whether the step can be done now.
+pub spec fn Network.allows(self, step: Step) -> Bool {
+  match step {
+    :add(name, part) => {
+      @parts.get(name) is none
+        and @parts.size() < max_parts
+        and if part is :cable(cable) { cable.from != cable.to }
+    }
+    :remove(name, part) => @parts.get(name) == part and @joins.count_in(:under(name)) == 0
+    :join(first, second) => {
+      first != second
+        and first.box == second.box
+        and every end in [first, second] { @has_end(end) and @mate(end) is none }
+    }
+    :cut(first, second) => @mate(first) == second
+  }
+}
+
 // The end has the same mate as it did, and that's on the same part.
 pub spec fn Network.keeps_join(self, was: Network, end: End) -> Bool {
   @mate(end) == was.mate(end)
@@ -117,6 +170,15 @@ pub spec fn Network.differs_only_by(self, was: Network, steps: [Step]) -> Bool {
 }
 
 pub fn Network.apply(edit self, step: Step) {
+  // **Steps.** A step that fits does just what it says, and any other is refused.
+  claim succeeds == (old self).allows(step)
+  claim if succeeds {
+    (every end: End { @mate(end) == step.mate_after(end, (old self).mate(end)) })
+      and every name: Name {
+        @parts.get(name) == step.part_after(name, (old self).parts.get(name))
+      }
+  }
+
   claim if (old self).is_sound() { @is_sound() }
   claim if (old self).is_sound() {
     every end: End { step.touches(end) or @keeps_join(old self, end) }
