@@ -17,6 +17,14 @@ pub fn run(edit state: State, technician: Str, command: Command, now: Moment) ->
   // **Drafts.** Every command but a confirmation leaves the recorded network exactly as it was.
   claim command is :confirm(_) or identical(state.network, old state.network)
 
+  // **Confirming.** It records the caller's draft, and harms only the customers that it names.
+  claim if succeeds and command is :confirm(named) {
+    state.has_confirmed(old state, technician, named)
+  }
+
+  // Only an accepted confirmation gets an order, and `State.rules` saves no other new network.
+  claim (succeeds and command is :confirm(_)) or identical(state.orders, old state.orders)
+
   match command {
     :open(box) => {
       state.open(technician, box)

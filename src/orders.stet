@@ -19,6 +19,7 @@ pub fn record(edit network: Network, steps: [Step], named: [Name]) -> List<Impac
     }
   }
 
+  claim if succeeds { network.is_outcome_of(old network, steps) }
   claim if (old network).is_sound() { network.is_sound() }
 
   recorded = copy network

@@ -46,6 +46,9 @@ pub State is saved_state.Stored {
 
 // ## Drafts
 
+// The steps of a technician's draft, if they have one.
+pub spec fn State.steps_of(self, technician: Str) -> List<Step>? { @drafts.get(technician)?.steps }
+
 pub fn State.draft_of(self, technician: Str) -> Draft {
   @drafts.get(technician) else fail Refusal.no_draft
 }
@@ -76,14 +79,25 @@ pub fn State.undo(edit self, technician: Str, number: Int) -> Step {
   step
 }
 
+// The network is just what the technician's draft made of it, and the draft is gone. Whoever that
+// harmed was named.
+pub spec fn State.has_confirmed(self, was: State, technician: Str, named: [Name]) -> Bool {
+  steps = was.steps_of(technician) else return false
+  @network.is_outcome_of(was.network, steps)
+    and @steps_of(technician) is none
+    and if was.network.is_sound() {
+      every home: Name {
+        named.has(home) or impacts.is_unharmed(was.network, @network, steps, home)
+      }
+    }
+}
+
 // Returns the new order's number. The draft is checked here again, since others may have changed
 // the network after the technician last looked.
 pub fn State.confirm(edit self, technician: Str, named: [Name], now: Moment) -> Int {
-  claim if succeeds and (old @network).is_sound() {
-    old @drafts.get(technician) is some(draft) and every home: Name {
-      named.has(home) or impacts.is_unharmed(old @network, @network, draft.steps, home)
-    }
-  }
+  claim if succeeds { @has_confirmed(old self, technician, named) }
+  claim if succeeds { result == (old @orders).size() + 1 and @orders.has(result) }
+  claim if fails { identical(@orders, old @orders) }
 
   steps = @draft_of(technician).steps
   if steps.is_empty() { fail Refusal.empty_draft }
