@@ -8,8 +8,14 @@ import tasks
 import server/config
 import server/listener
 import server/saved_state
+import ./commands
 import ./state { database }
 import ./talk
+
+// There's only one path to a saved change and to a confirmation, so none can skip the claims on it.
+claim never uses talk.respond except [talk.handle_connection]
+claim never uses saved_state.Database.change except [talk.respond]
+claim never uses state.State.confirm except [commands.run]
 
 data Options is cli.Cli {
   listen: net.Address,  // where technicians connect

@@ -109,6 +109,28 @@ test "when one technician cuts as another connects, the new customer isn't left 
   })
 }
 
+// `commands.run` has applied the steps by the time that it refuses, and the store discards them.
+test "a refused confirmation and an abandoned draft leave nothing behind, even after a restart" {
+  with_server(() => {
+    set_up()
+    send_all("eva", "open office")
+    before = send("eva", "show s1")
+    send_all("rui", "open office; cut ana; add home bia 9; join bia s1/1")
+    expect send("rui", "confirm bia") == "ERR you have to name: ana"
+    expect send("eva", "show s1") == before
+    expect send("rui", "draft").ends_with("OK 3 steps; office is open")
+
+    send_all("rui", "abandon")
+    expect send("rui", "abandon") == "ERR you have no draft; open a box first"
+    power_loss()
+    start([])
+    log_in("eva again", "eva")
+    expect send("eva again", "show s1") == before
+    expect send("eva again", "trace bia") == "ERR there's no part named bia"
+    expect send("eva again", "orders").ends_with("OK 1 of 1 order")
+  })
+}
+
 test "a confirmation that can't be saved changes nothing, and can be sent again" {
   with_server(() => {
     set_up()

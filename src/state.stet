@@ -22,7 +22,11 @@ pub State is store.Tables
 
 pub const database = saved_state.Database<State>.new()
 
-pub fn State.new() -> State { State {} }
+pub fn State.new() -> State {
+  claim result.network.is_sound()
+
+  State {}
+}
 
 pub State is saved_state.Stored {
   // This runs after every change, and nothing is saved if a rule is broken.
@@ -32,10 +36,13 @@ pub State is saved_state.Stored {
       before.network.parts,
       (_, was, now) => was == now,
     ) and after.network.joins.all_changes(before.network.joins, (_, was, now) => was == now)
-    tx.guard_rule("the network changes only with a new order", has_new_order or is_same_network)
+    kept_network =
+      tx.keeps_rule("the network changes only with a new order", has_new_order or is_same_network)
+    proved require kept_network
 
     orders_are_fixed = after.orders.all_old_rows(before.orders, _ => false)
-    tx.guard_rule("an order is never changed or removed", orders_are_fixed)
+    kept_orders = tx.keeps_rule("an order is never changed or removed", orders_are_fixed)
+    proved require kept_orders
 
     // A new network is sound, so this makes every saved one sound.
     if not tx.skips_proof {

@@ -23,6 +23,9 @@ pub const options: listener.Options = listener.Options {
 }
 
 pub fn handle_connection(edit connection: listener.Connection, tokens: config.Tokens) {
+  // Nothing is run before a sign-in, or under another technician's name.
+  claim before respond(caller, _) { sign_in returned some(caller) }
+
   technician = sign_in(edit connection, tokens) else return
   connection.idle_timeout = 30m  // A splice takes a while.
   connection.send("OK hello, {technician}\n")
@@ -67,6 +70,10 @@ fn report_unsaved(failure: error.Error) -> Text {
 // Returns the technician's name. A client gets one try, so one that speaks some other protocol
 // never reaches a command.
 fn sign_in(edit connection: listener.Connection, tokens: config.Tokens) -> Text? {
+  claim if succeeds and result is some(name) {
+    auth_throttle.verify_token_text returned :valid(name)
+  }
+
   connection.send("OK splice console; begin with: login TOKEN\n")
   connection.mark_idle()
   line = connection.read_line(max_login_size).utf8_lossy()
