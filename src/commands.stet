@@ -17,9 +17,11 @@ pub fn run(edit state: State, technician: Str, command: Command, now: Moment) ->
   // **Drafts.** Every command but a confirmation leaves the recorded network exactly as it was.
   claim command is :confirm(_) or identical(state.network, old state.network)
 
-  // **Confirming.** It records the caller's draft, and harms only the customers that it names.
+  // **Confirming.** It records the caller's draft, harms only the customers that it names, and
+  // replies with the work list that it saved.
   claim if succeeds and command is :confirm(named) {
     state.has_confirmed(old state, technician, named)
+      and state.orders.get((old state).orders.size() + 1)?.lines == result.lines
   }
 
   // Only an accepted confirmation gets an order, and `State.rules` saves no other new network.

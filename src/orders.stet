@@ -31,10 +31,22 @@ pub fn record(edit network: Network, steps: [Step], named: [Name]) -> List<Impac
   found
 }
 
+// The order has the work list for these steps, and after that only its note on the customers.
+pub spec fn Order.lists(self, steps: [Step]) -> Bool {
+  any size in 0..=@lines.size {
+    work_list.is_work_list(@lines[..size], steps, 1)
+      and (size == @lines.size or @lines[size] == "customers:")
+  }
+}
+
 pub fn Order.new(technician: Str, issued: Moment, steps: [Step], found: [Impact]) -> Order {
+  claim result.lists(steps) and result.technician == technician
+
   var lines = work_list.lines(steps)
+  spec listed = lines
   if not found.is_empty() { lines.push("customers:") }
   for impact in found { lines.push("  {impacts.describe(impact)}") }
+  prove lines[..listed.size] == listed
   Order { technician, issued, boxes: Set.of(steps.map(work_list.box_of)).keys(), lines }
 }
 

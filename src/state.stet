@@ -86,11 +86,14 @@ pub fn State.undo(edit self, technician: Str, number: Int) -> Step {
   step
 }
 
-// The network is just what the technician's draft made of it, and the draft is gone. Whoever that
-// harmed was named.
+// The network is just what the technician's draft made of it, and the draft is gone. The next
+// order lists those same steps, and whoever they harmed was named.
 pub spec fn State.has_confirmed(self, was: State, technician: Str, named: [Name]) -> Bool {
   steps = was.steps_of(technician) else return false
+  order = @orders.get(was.orders.size() + 1) else return false
   @network.is_outcome_of(was.network, steps)
+    and order.lists(steps)
+    and order.technician == technician
     and @steps_of(technician) is none
     and if was.network.is_sound() {
       every home: Name {
@@ -103,7 +106,7 @@ pub spec fn State.has_confirmed(self, was: State, technician: Str, named: [Name]
 // the network after the technician last looked.
 pub fn State.confirm(edit self, technician: Str, named: [Name], now: Moment) -> Int {
   claim if succeeds { @has_confirmed(old self, technician, named) }
-  claim if succeeds { result == (old @orders).size() + 1 and @orders.has(result) }
+  claim if succeeds { result == (old @orders).size() + 1 }
   claim if fails { identical(@orders, old @orders) }
 
   steps = @draft_of(technician).steps

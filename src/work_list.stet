@@ -6,14 +6,36 @@ import ./parts { Name, Part }
 
 // The steps are numbered and kept in order, with a heading wherever they move to another box.
 pub fn lines(steps: [Step], first_number: Int = 1) -> List<Text> {
+  claim is_work_list(result, steps, first_number)
+
   var lines = List<Text>()
   for index, step in steps {
-    if index == 0 or box_of(step) != box_of(steps[index - 1]) { lines.push("in {box_of(step)}:") }
-    lines.push("  {first_number + index}. {instruction(step)}")
+    invariant is_work_list(lines, steps[..index], first_number)
+
+    if index == 0 or box_of(step) != box_of(steps[index - 1]) { lines.push(heading(step)) }
+    lines.push(numbered(first_number + index, step))
   }
 
   lines
 }
+
+// Each step has one line, in order, and the last heading above it names its box. There are no other
+// lines.
+pub spec fn is_work_list(lines: [Text], steps: [Step], first_number: Int) -> Bool {
+  last = steps.last() else return lines.is_empty()
+  earlier = steps[..steps.size - 1]
+  is_in_same_box = earlier.last() is some(previous) and box_of(previous) == box_of(last)
+  start = lines.size - if is_in_same_box { 1 } else { 2 }
+  start >= 0
+    and (is_in_same_box or lines[start] == heading(last))
+    and Int.of(first_number + earlier.size) is some(number)
+    and lines[lines.size - 1] == numbered(number, last)
+    and is_work_list(lines[..start], earlier, first_number)
+}
+
+fn heading(step: Step) -> Text { "in {box_of(step)}:" }
+
+fn numbered(number: Int, step: Step) -> Text { "  {number}. {instruction(step)}" }
 
 pub fn box_of(step: Step) -> Name {
   match step {
