@@ -87,9 +87,8 @@ fn cut_at(network: Network, end: End) -> Step {
 }
 
 fn warnings(network: Network, cut: Step) -> List<Text> {
-  found = impacts.assess(network, drafts.outcome(network, [cut]), [cut])
-  homes = found.filter(impact => impact.effect is :disconnected).map(impact => "{impact.home}")
-  if homes.is_empty() { [] } else { ["warning: this cuts off {homes.join(" ")}"] }
+  homes = impacts.cut_off(network, drafts.outcome(network, [cut]), [cut])
+  if homes.is_empty() { [] } else { ["warning: this cuts off {parts.join_names(homes, " ")}"] }
 }
 
 fn add_step(edit state: State, technician: Str, step: Step) -> Reply {

@@ -11,7 +11,10 @@ pub data Draft { box: Name, steps: List<Step> = [] }
 
 // Returns the network as it would be after these steps.
 pub fn outcome(recorded: Network, steps: [Step]) -> Network {
-  claim if succeeds and recorded.is_sound() { result.is_sound() }
+  claim if succeeds and recorded.is_sound() {
+    result.is_sound() and result.differs_only_by(recorded, steps)
+  }
+
   claim if succeeds { result.is_outcome_of(recorded, steps) }
 
   var drafted = copy recorded

@@ -48,6 +48,8 @@ pub fn assess(recorded: Network, drafted: Network, steps: [Step]) -> List<Impact
     }
   }
 
+  claim every impact in result { impact.is_true_of(recorded, drafted) }
+
   affected = affected_parts(recorded, steps)
   names = affected.keys().sorted()
   var impacts = List<Impact>()
@@ -55,6 +57,8 @@ pub fn assess(recorded: Network, drafted: Network, steps: [Step]) -> List<Impact
     invariant every i in 0..index {
       is_unharmed(recorded, drafted, steps, names[i]) or has_harm_to(impacts, names[i])
     }
+
+    invariant every impact in impacts { impact.is_true_of(recorded, drafted) }
 
     before = light.level_at_home(recorded, home)
     if before is none and drafted.parts.get(home) is not some(:home(_, _)) { continue }
@@ -81,6 +85,19 @@ pub spec fn has_harm_to(impacts: [Impact], home: Name) -> Bool {
   any impact in impacts { impact.home == home and impact.effect.is_harm }
 }
 
+// Its levels are the home's real ones, and its effect is what they amount to.
+pub spec fn Impact.is_true_of(self, recorded: Network, drafted: Network) -> Bool {
+  @before == light.level_at_home(recorded, @home)
+    and @after == light.level_at_home(drafted, @home)
+    and match @effect {
+      :connected => @before is none and light.is_enough(@after)
+      :interrupted => @before is not none and light.is_enough(@after)
+      :too_weak => @after is not none and not light.is_enough(@after)
+      :disconnected => @before is not none and @after is none
+      :left_dark => @before is none and @after is none
+    }
+}
+
 // For a home that the steps affect. Every end on a lit route is joined, so a step can reach such a
 // route only by cutting it.
 fn effect_of(before: Db?, after: Db?) -> Effect {
@@ -99,6 +116,20 @@ pub fn harmed(impacts: [Impact]) -> List<Name> {
   }
 
   impacts.filter(impact => impact.effect.is_harm).map(impact => impact.home)
+}
+
+// The homes that a cut's warning lists.
+pub fn cut_off(recorded: Network, drafted: Network, steps: [Step]) -> List<Name> {
+  // **Warnings.** They're just the homes that had light and now have none.
+  claim if recorded.is_sound() and drafted.differs_only_by(recorded, steps) {
+    every home: Name {
+      had_light = light.level_at_home(recorded, home) is not none
+      result.has(home) == (had_light and light.level_at_home(drafted, home) is none)
+    }
+  }
+
+  found = assess(recorded, drafted, steps)
+  found.filter(impact => impact.effect is :disconnected).map(impact => impact.home)
 }
 
 pub fn describe(impact: Impact) -> Text {

@@ -66,3 +66,15 @@ test "a cut warns at once, and check says how to confirm" {
     OK to go ahead: confirm ana bia dora
     """
 }
+
+test "a cut's warning lists the homes that lose their light, and none that were dark already" {
+  var state = State()
+  send_all(edit state, "{street}; add splitter s2 1:8; cut bia; join s1/2 s2/in; join s2/1 bia")
+  expect send(edit state, "trace bia").ends_with("too weak")
+  expect send(edit state, "cut s2/in").starts_with("  warning: this cuts off bia\nOK step")
+  expect send(edit state, "cut s2/1").starts_with("OK step")
+
+  // The port's fiber is dark now, with Ana still behind it.
+  send_all(edit state, "open office; cut pon1; open p1")
+  expect send(edit state, "cut s1/in").starts_with("OK step")
+}
