@@ -1,6 +1,7 @@
 // Works out whose light a draft would change. Only the homes downstream of its steps are traced.
 part proofs/impacts
 
+import ./drafts
 import ./ends { End }
 import ./light { Joins }
 import ./network { Network, Step }
@@ -29,15 +30,41 @@ pub spec fn is_route_untouched(
   is_route_untouched(network, steps, from, joins_left - 1)
 }
 
-// A home that has light keeps just the same, and no step cuts its route even for a moment. A home
-// that has none stays that way, or gets enough.
+// No step adds or removes this home, or touches its route.
+pub spec fn is_left_alone(recorded: Network, steps: [Step], home: Name) -> Bool {
+  if any step in steps { step.adds_or_removes(home) } { return false }
+  some(:home(box, _)) = recorded.parts.get(home) else return true
+  is_route_untouched(recorded, steps, End { part: home, box, pin: :only }, light.max_joins)
+}
+
+// The home is left alone, and keeps just the same level. Or it had no light to lose, and either
+// gets enough or isn't in the network any more.
 pub spec fn is_unharmed(recorded: Network, drafted: Network, steps: [Step], home: Name) -> Bool {
   before = light.level_at_home(recorded, home)
   after = light.level_at_home(drafted, home)
-  if before is none { return after is none or light.is_enough(after) }
-  after == before
-    and recorded.parts.get(home) is some(:home(box, _))
-    and is_route_untouched(recorded, steps, End { part: home, box, pin: :only }, light.max_joins)
+  is_gone = drafted.parts.get(home) is not some(:home(_, _))
+  (is_left_alone(recorded, steps, home) and after == before)
+    or (before is none and (light.is_enough(after) or is_gone))
+}
+
+// **During the work.** However many of the steps have been done, an unharmed customer has the
+// light that they had.
+pub proof fn keeps_light_throughout(
+  recorded: Network,
+  drafted: Network,
+  steps: [Step],
+  done: Size,
+  home: Name,
+) {
+  require recorded.is_sound(), is_unharmed(recorded, drafted, steps, home), done <= steps.size
+  require light.level_at_home(recorded, home) is not none
+  claim if drafts.outcome(recorded, steps[..done]) returns during {
+    light.level_at_home(during, home) == light.level_at_home(recorded, home)
+  }
+
+  if drafts.outcome(recorded, steps[..done]) returns during {
+    left_alone_keeps_level(recorded, during, steps, home)
+  }
 }
 
 // `drafted` is `recorded` after the steps. The homes are in order of their names.

@@ -1,5 +1,4 @@
 import ./console { send, send_all }
-import ./drafts
 import ./state { State }
 
 // Ana and Bia share a splitter in p1, and Caio has a port of his own. Dora isn't joined.

@@ -63,6 +63,16 @@ proof fn untouched_keeps_level(
   }
 }
 
+proof fn left_alone_keeps_level(recorded: Network, drafted: Network, steps: [Step], home: Name) {
+  require drafted.differs_only_by(recorded, steps), is_left_alone(recorded, steps, home)
+  claim light.level_at_home(drafted, home) == light.level_at_home(recorded, home)
+
+  if recorded.parts.get(home) is some(:home(box, _)) {
+    end = End { part: home, box, pin: :only }
+    untouched_keeps_level(recorded, drafted, steps, end, light.max_joins)
+  }
+}
+
 proof fn other_is_unharmed(
   recorded: Network,
   drafted: Network,
@@ -73,10 +83,5 @@ proof fn other_is_unharmed(
   require drafted.differs_only_by(recorded, steps), has_all_affected(affected, recorded, steps)
   claim affected.has(home) or is_unharmed(recorded, drafted, steps, home)
 
-  if not affected.has(home) {
-    if recorded.parts.get(home) is some(:home(box, _)) {
-      end = End { part: home, box, pin: :only }
-      untouched_keeps_level(recorded, drafted, steps, end, light.max_joins)
-    }
-  }
+  if not affected.has(home) { left_alone_keeps_level(recorded, drafted, steps, home) }
 }
