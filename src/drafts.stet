@@ -9,13 +9,24 @@ const max_steps = 1_000
 // `box` is the one that's open now. Earlier steps may be in others.
 pub data Draft { box: Name, steps: List<Step> = [] }
 
+// Each join found both of its ends free, when its turn came.
+pub spec fn joins_free_ends(recorded: Network, steps: [Step]) -> Bool {
+  every index, step in steps {
+    if step is :join(first, second) {
+      every end in [first, second] { recorded.mate_after(steps[..index], end) is none }
+    }
+  }
+}
+
 // Returns the network as it would be after these steps.
 pub fn outcome(recorded: Network, steps: [Step]) -> Network {
   claim if succeeds and recorded.is_sound() {
     result.is_sound() and result.differs_only_by(recorded, steps)
   }
 
-  claim if succeeds { result.is_outcome_of(recorded, steps) }
+  claim if succeeds {
+    result.is_outcome_of(recorded, steps) and joins_free_ends(recorded, steps)
+  }
 
   var drafted = copy recorded
   apply_all(edit drafted, steps)
@@ -26,10 +37,13 @@ pub fn outcome(recorded: Network, steps: [Step]) -> Network {
 pub fn apply_all(edit network: Network, steps: [Step]) {
   claim if (old network).is_sound() { network.is_sound() }
   claim if succeeds and (old network).is_sound() { network.differs_only_by(old network, steps) }
-  claim if succeeds { network.is_outcome_of(old network, steps) }
+  claim if succeeds {
+    network.is_outcome_of(old network, steps) and joins_free_ends(old network, steps)
+  }
 
   for index, step in steps {
     invariant network.is_outcome_of(old network, steps[..index])
+    invariant joins_free_ends(old network, steps[..index])
 
     network.apply(step) catch reason { fail Refusal.stale(index + 1, reason.text()) }
   }

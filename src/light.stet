@@ -18,7 +18,11 @@ pub type Joins = Int where 0 <= it <= max_joins
 pub type Loss = Db where 0 <= it <= 40
 
 // Rounded up, so that the figures in a trace add up and never flatter.
-fn fiber_loss(length: Meters) -> Loss { (loss_per_km * length).div(1_000, :ceiling) }
+fn fiber_loss(length: Meters) -> Loss {
+  claim 0 <= result.units * 1_000 - loss_per_km.units * length < 1_000
+
+  (loss_per_km * length).div(1_000, :ceiling)
+}
 
 pub fn drop_loss(length: Meters) -> Loss { fiber_loss(length) + connector_loss }
 
@@ -106,6 +110,14 @@ pub fn level_out_of(network: Network, end: End) -> Db? {
 
 // The level at a customer's receiver. It's none too if the network has no such home.
 pub fn level_at_home(network: Network, name: Name) -> Db? {
+  claim result == match network.parts.get(name) {
+    some(:home(box, drop)) => {
+      arriving = expected_level(network, End { part: name, box, pin: :only }, max_joins)
+      arriving.map(level => level - fiber_loss(drop) - connector_loss)
+    }
+    else => none
+  }
+
   some(:home(box, drop)) = network.parts.get(name) else return none
   (try level_into(network, End { part: name, box, pin: :only })) - drop_loss(drop)
 }

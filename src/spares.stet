@@ -13,9 +13,17 @@ pub data Suggestion { joins: List<Step>, level: Db }
 
 // Of the paths that bring enough light, this is the strongest of those with the fewest joins.
 pub fn suggest(network: Network, home: Name) -> Suggestion {
-  // **Suggestions.** A path never cuts anything, and leaves the home with enough light.
+  // **Suggestions.** A path never cuts anything, and joins only ends that were free. The level that
+  // it promises is the one that the home would get, and is enough.
   claim if succeeds {
-    every step in result.joins { step is :join(_, _) }
+    every step in result.joins {
+      step is :join(first, second) and network.mate(first) is none and network.mate(second) is none
+    }
+  }
+
+  claim if succeeds {
+    drafts.outcome(network, result.joins) returns drafted
+      and light.level_at_home(drafted, home) == result.level
   }
 
   claim if succeeds { result.level >= light.weakest_usable }
@@ -30,7 +38,24 @@ pub fn suggest(network: Network, home: Name) -> Suggestion {
   drafted = drafts.outcome(network, joins) catch _ { panic("a path joins only free ends") }
   level = light.level_at_home(drafted, home) else panic("a path begins at a lit end")
   if level < light.weakest_usable { panic("a path brings enough light") }
+  prove every index in 0..joins.size {
+    every end: End {
+      network.mate(end) is none or network.mate_after(joins[..index], end) is not none
+    }
+  } by {
+    joins_free_no_end(network, joins[..index])
+  }
+
   Suggestion { joins, level }
+}
+
+proof fn joins_free_no_end(network: Network, joins: [Step]) {
+  require every step in joins { step is :join(_, _) }
+  claim every end: End {
+    network.mate(end) is none or network.mate_after(joins, end) is not none
+  }
+
+  if not joins.is_empty() { joins_free_no_end(network, joins[..joins.size - 1]) }
 }
 
 // A way from the home to a free end. Once the pairs are joined, light that went into that end would
