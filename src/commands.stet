@@ -17,6 +17,13 @@ pub fn run(edit state: State, technician: Str, command: Command, now: Moment) ->
   // **Drafts.** Every command but a confirmation leaves the recorded network exactly as it was.
   claim command is :confirm(_) or identical(state.network, old state.network)
 
+  claim if succeeds and command is :abandon { state.saved_draft(technician) is none }
+
+  // Nobody else's draft is touched.
+  claim every other: Text {
+    other == technician or state.saved_draft(other) == (old state).saved_draft(other)
+  }
+
   // **Confirming.** It records the caller's draft, harms only the customers that it names, and
   // replies with the work list that it saved.
   claim if succeeds and command is :confirm(named) {

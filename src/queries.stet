@@ -1,6 +1,6 @@
 // The commands that only read. A technician sees the network as their draft would leave it.
 import ./ends
-import ./impacts
+import ./impacts { Impact }
 import ./light
 import ./network { Network }
 import ./parts { Name }
@@ -39,10 +39,7 @@ pub fn run(state: State, technician: Str, query: Query) -> Reply {
     }
     :check => {
       steps = state.draft_of(technician).steps
-      found = impacts.assess(state.network, state.view_of(technician), steps)
-      var summary = "to go ahead: confirm"
-      for home in impacts.harmed(found) { summary.add(" {home}") }
-      Reply { lines: found.map(impacts.describe), summary }
+      show_impacts(impacts.assess(state.network, state.view_of(technician), steps))
     }
     :orders(before) => {
       newest = state.orders.all().before(before).reversed().limit(orders_per_page).to_list()
@@ -57,6 +54,12 @@ pub fn run(state: State, technician: Str, query: Query) -> Reply {
 pub fn show_order(state: State, number: Int) -> Reply {
   order = state.orders.get(number) else fail Refusal.no_such_order
   Reply { lines: order.lines, summary: order.heading(number) }
+}
+
+fn show_impacts(found: [Impact]) -> Reply {
+  var summary = "to go ahead: confirm"
+  for home in impacts.harmed(found) { summary.add(" {home}") }
+  Reply { lines: found.map(impacts.describe), summary }
 }
 
 fn show_box(network: Network, box: Name) -> Reply {

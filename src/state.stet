@@ -53,8 +53,7 @@ pub State is saved_state.Stored {
 
 // ## Drafts
 
-// The steps of a technician's draft, if they have one.
-pub spec fn State.steps_of(self, technician: Str) -> List<Step>? { @drafts.get(technician)?.steps }
+pub spec fn State.saved_draft(self, technician: Str) -> Draft? { @drafts.get(technician) }
 
 pub fn State.draft_of(self, technician: Str) -> Draft {
   @drafts.get(technician) else fail Refusal.no_draft
@@ -89,12 +88,12 @@ pub fn State.undo(edit self, technician: Str, number: Int) -> Step {
 // The network is just what the technician's draft made of it, and the draft is gone. The next
 // order lists those same steps, and whoever they harmed was named.
 pub spec fn State.has_confirmed(self, was: State, technician: Str, named: [Name]) -> Bool {
-  steps = was.steps_of(technician) else return false
+  steps = was.saved_draft(technician)?.steps else return false
   order = @orders.get(was.orders.size() + 1) else return false
   @network.is_outcome_of(was.network, steps)
     and order.lists(steps)
     and order.technician == technician
-    and @steps_of(technician) is none
+    and @saved_draft(technician) is none
     and if was.network.is_sound() {
       every home: Name {
         named.has(home) or impacts.is_unharmed(was.network, @network, steps, home)
