@@ -1,232 +1,236 @@
-// Compares the console with a plain model that shares none of its code. The model sends light
-// forward from the ports, looks at every home after every step, and tries every spare path.
+// Has technicians do random work, and compares the console's replies with the plain model's.
 import random
 import ./console { send, send_all }
+import ./plant { Job, Piece, Plant, Tip, enough }
 import ./state { State }
 
-type Tip = (Text, Text)  // A box, and an end as it's written in a command.
-type Joins = List<(Tip, Tip)>
-
-// Levels and losses are in hundredths of a dB.
-const enough = -2_500
-const ports: List<(Text, Int)> = [("pon1", 300), ("pon2", -800)]
-
-const cables: List<(Text, Text, Text, Int)> = [
-  ("a", "office", "p1", 70),
-  ("b", "p1", "p2", 11),
-  ("c", "p2", "office", 350),
-  ("d", "p1", "p2", 36),
-]
-
-const splitters: List<(Text, Text, Int)> = [
-  ("s1", "p1", 730),
-  ("s2", "p2", 1_710),
-  ("s3", "office", 370),
-]
-
-const homes: List<Tip> = [("p1", "h1"), ("p1", "h2"), ("p2", "h3"), ("p2", "h4"), ("p2", "h5")]
-const drop_loss = 54
-
-// Only two outputs of each splitter are free for the test. The others are joined to each other.
-fn set_up() -> State {
-  var state = State()
-  send_all(edit state, "open office; add port pon1 3; add port pon2 -8; add splitter s3 1:2")
-  send_all(edit state, "add cable a p1 1x2 2000; open p1; add splitter s1 1:4; join s1/3 s1/4")
-  send_all(
-    edit state,
-    "add cable b p2 1x2 300; add cable d p2 1x2 1001; add home h1 100; add home h2 100",
-  )
-  send_all(edit state, "open p2; add cable c office 1x2 10000; add splitter s2 1:32")
-  for output in 3..32 by 2 { send_all(edit state, "join s2/{output} s2/{output + 1}") }
-  send_all(edit state, "add home h3 100; add home h4 100; add home h5 100; confirm h1 h2 h3 h4 h5")
-  state
+// The console, and the model of what it should hold.
+type World {
+  rng: random.Rng,
+  state: State = State(),
+  recorded: Plant = Plant {},
+  drafts: Map<Text, List<Job>> = Map(),
 }
 
-// Each way through a part: where light goes in, where it comes out, and what's lost.
-fn list_passages() -> List<(Tip, Tip, Int)> {
-  var found = List<(Tip, Tip, Int)>()
-  for n in 1..=2 {
-    for (name, from, to, loss) in cables {
-      found.push(((from, "{name}/1/{n}"), (to, "{name}/1/{n}"), loss))
-      found.push(((to, "{name}/1/{n}"), (from, "{name}/1/{n}"), loss))
-    }
+fn World.pick<T: Copy>(edit self, choices: [T]) -> T { choices[@rng.below(choices.size)] }
 
-    for (name, box, loss) in splitters {
-      found.push(((box, "{name}/in"), (box, "{name}/{n}"), loss))
-    }
-  }
+fn World.send(edit self, who: Str, line: Str) -> Text { send(edit @state, line, who) }
 
-  found
+fn World.jobs(self, who: Str) -> List<Job> { @drafts.get(who) else [] }
+
+fn World.view(self, who: Str) -> Plant { @recorded.history(@jobs(who)).last() else panic("none") }
+
+fn World.open(edit self, who: Str, box: Str) {
+  send_all(edit @state, "open {box}", who)
+  _ = @drafts.get_or_insert(who, [])
 }
 
-fn list_tips() -> List<Tip> {
-  var found = Set.of(homes)
-  for (name, _) in ports { _ = found.add(("office", name)) }
-  for (entry, exit, _) in passages { found.extend([entry, exit]) }
-  found.keys()
+// ## Commands
+
+fn db(level: Int) -> Text {
+  "{if level < 0 { "-" } else { "" }}{level.abs() / 100}.{(level.abs() % 100).zero_pad(2)}"
 }
 
-const passages: List<(Tip, Tip, Int)> = list_passages()
-const tips: List<Tip> = list_tips()
-
-fn partner(joins: Joins, tip: Tip) -> Tip? {
-  for (a, b) in joins {
-    if a == tip { return b }
-    if b == tip { return a }
-  }
-
-  none
+fn typed(tip: Tip) -> Text {
+  if tip.pin == [0] { return "{tip.name}/in" }
+  ([tip.name] + tip.pin.map(number => "{number}")).join("/")
 }
 
-fn is_fiber(tip: Tip) -> Bool { tip.1.count("/") == 2 }
-
-data Beam { tip: Tip, level: Int, is_split: Bool }
-
-// Every end that light comes out of.
-fn beams(joins: Joins) -> List<Beam> {
-  var found = ports.map(((name, level)) => Beam { tip: ("office", name), level, is_split: false })
-  var done = 0
-  while done < found.size {
-    beam = found[done]
-    done += 1
-    next = partner(joins, beam.tip) else continue
-    for (entry, exit, loss) in passages {
-      if entry != next { continue }
-      found.push(Beam {
-        tip: exit,
-        level: beam.level - 10 - loss,
-        is_split: beam.is_split or not is_fiber(exit),
-      })
-    }
-  }
-
-  found
-}
-
-fn level_of(joins: Joins, home: Tip) -> Int? {
-  feeder = try partner(joins, home)
-  beam = try beams(joins).first_where(beam => beam.tip == feeder)
-  beam.level - 10 - drop_loss
-}
-
-// Every way to bring this beam to the home with enough light, as its count of joins and its level.
-fn paths(joins: Joins, beam: Beam, home: Tip, count: Int) -> List<(Int, Int)> {
-  var found = List<(Int, Int)>()
-  level = beam.level - 10 - drop_loss
-  if beam.tip.0 == home.0 and level >= enough { found.push((count + 1, level)) }
-  if count == 3 { return found }  // A longer path would come back to one of the three boxes.
-
-  lit = beams(joins).map(each => each.tip)
-  for tip in tips {
-    if tip.0 != beam.tip.0 or not is_fiber(tip) or lit.has(tip) or partner(joins, tip) is not none {
-      continue
-    }
-
-    longer = joins + [(beam.tip, tip)]
-    added = beams(longer).filter(each => not lit.has(each.tip))
-    if not added.all(each => is_fiber(each.tip)) { continue }
-    for next in added {
-      if partner(longer, next.tip) is none { found.extend(paths(longer, next, home, count + 1)) }
-    }
-  }
-
-  found
-}
-
-fn dbm(level: Int) -> Text {
-  "{if level < 0 { "-" } else { "" }}{level.abs() / 100}.{(level.abs() % 100).zero_pad(2)} dBm"
-}
-
-fn expect_trace(edit state: State, technician: Str, joins: Joins, home: Tip) {
-  expected: Text = match level_of(joins, home) {
-    none => "dark"
-    some(level) => if level >= enough { dbm(level) } else { "{dbm(level)}, too weak" }
-  }
-
-  // The model doesn't say why a home is dark, which comes after a semicolon.
-  expect send(edit state, "trace {home.1}", technician)
-    .cut(';').0
-    .ends_with("OK {home.1}: {expected}")
-}
-
-fn expect_suggestion(edit state: State, joins: Joins, home: Tip) {
-  sources = beams(joins).filter(beam => beam.is_split and partner(joins, beam.tip) is none)
-  options = sources.flat_map(beam => paths(joins, beam, home, 0))
-  answer = send(edit state, "suggest {home.1}")
-  if options.min_by(((count, level)) => (count, -level)) is some((count, level)) {
-    expect answer.count(". join ") == count and answer.contains("would get {dbm(level)};")
-  } else {
-    expect answer.starts_with("ERR no spare")
+// The box to open for a job, and the line that drafts it.
+fn command_for(job: Job) -> (Text, Text) {
+  match job {
+    :install(name, :port(power)) => ("office", "add port {name} {db(power)}")
+    :install(name, :cable(from, to, tubes, fibers, meters)) =>
+      (from, "add cable {name} {to} {tubes}x{fibers} {meters}")
+    :install(name, :splitter(box, outputs)) => (box, "add splitter {name} 1:{outputs}")
+    :install(name, :home(box, meters)) => (box, "add home {name} {meters}")
+    :remove(name, piece) => (piece.boxes().reversed()[0], "remove {name}")
+    :join(a, b) => (a.box, "join {typed(a)} {typed(b)}")
+    :cut(a, _) => (a.box, "cut {typed(a)}")
   }
 }
 
-// `history` has the recorded joins, and then the joins after each step. Whoever has light and is
-// dark at any point has to be named, and so does whoever is given too little. A home that never has
-// light may have to be, and nobody else does.
-fn expect_confirmation(edit state: State, history: [Joins]) {
-  demanded = send(edit state, "check").cut_text("OK to go ahead: confirm").1?.words().list() else []
-  for home in homes {
-    levels = history.map(joins => level_of(joins, home))
-    (before, after) = (levels[0], levels[levels.size - 1])
-    if before is not none {
-      expect demanded.has(home.1) == levels.has(none)
-    } else if after is some(level) {
-      expect demanded.has(home.1) == (level < enough)
+fn World.draft(edit self, who: Str, job: Job) {
+  (box, line) = command_for(job)
+  @open(who, box)
+  fits = @view(who).after(job) is not none
+  expect @send(who, line).contains("OK step") == fits
+  if fits { @drafts.get_or_insert(who, []).push(job) }
+}
+
+// Whoever has light and is dark at any point has to be named, and so does whoever is given too
+// little. A home that never has light may have to be, and nobody else does.
+fn World.confirm(edit self, who: Str) {
+  view = @view(who)
+  levels = @recorded.history(@jobs(who)).map(plant => plant.levels())
+  check = @send(who, "check")
+  demanded = check.cut_text("OK to go ahead: confirm").1?.words().list() else []
+  for home in @recorded.homes() + view.homes() {
+    if levels[0].has(home.name) {
+      expect demanded.has(home.name) == levels.any(lit => not lit.has(home.name))
+    } else if levels[levels.size - 1].get(home.name) is some(level) {
+      expect demanded.has(home.name) == (level < enough)
     }
   }
 
   for name in demanded {
     others = demanded.filter(other => other != name)
-    expect send(edit state, "confirm {others.join(" ")}") == "ERR you have to name: {name}"
+    expect @send(who, "confirm {others.join(" ")}") == "ERR you have to name: {name}"
   }
 
-  send_all(edit state, "confirm {demanded.join(" ")}")
+  send_all(edit @state, "confirm {demanded.join(" ")}", who)
+  @recorded = view
+  _ = @drafts.swap_remove(who)
 }
 
-test "the console agrees with a plain model" {
-  set_time_limit(120s)
-  var rng = random.new(each(0..60))
-  var state = set_up(), history: List<Joins> = [[]]
-  for _ in 0..800 {
-    joins = history[history.size - 1]
-    first = tips[rng.below(tips.size)]
-    neighbors = tips.filter(tip => tip.0 == first.0)
-    second = neighbors[rng.below(neighbors.size)]
-    send_all(edit state, "open {first.0}")
-    match rng.below(20) {
-      0 if history.size > 1 => {
-        send_all(edit state, "abandon")
-        history.truncate(1)
-      }
-      1 if history.size > 1 => {
-        send_all(edit state, "undo")
-        _ = history.pop()
-      }
-      2..=4 if history.size > 1 => {
-        expect_confirmation(edit state, history)
-        history = [joins]
-      }
-      5..=7 => {
-        is_joined = partner(joins, first) is not none
-        expect send(edit state, "cut {first.1}").contains("OK step") == is_joined
-        if is_joined {
-          history.push(joins.filter(((a, b)) => a != first and b != first))
+// ## Queries
+
+fn World.expect_trace(edit self, who: Str, home: Tip) {
+  view = @view(who)
+  answer = @send(who, "trace {home.name}")
+  if not view.homes().any(each => each.name == home.name) {
+    expect answer.starts_with("ERR")
+    return
+  }
+
+  // The model doesn't say why a home is dark, which comes after a semicolon.
+  expected: Text = match view.levels().get(home.name) {
+    none => "dark"
+    some(level) => if level >= enough { "{db(level)} dBm" } else { "{db(level)} dBm, too weak" }
+  }
+
+  expect answer.cut(';').0.ends_with("OK {home.name}: {expected}")
+}
+
+fn World.expect_suggestion(edit self, who: Str, home: Tip) {
+  answer = @send(who, "suggest {home.name}")
+  if @view(who).best_path(home) is some((count, level)) {
+    expect answer.count(". join ") == count and answer.contains("would get {db(level)} dBm;")
+  } else {
+    expect answer.starts_with("ERR no spare")
+  }
+}
+
+// ## Random work
+
+const street: List<(Text, Piece)> = [
+  ("pon1", :port(300)),
+  ("pon2", :port(-800)),
+  ("a", :cable("office", "p1", 1, 2, 2_000)),
+  ("b", :cable("p1", "p2", 1, 2, 300)),
+  ("c", :cable("p2", "office", 1, 2, 10_000)),
+  ("d", :cable("p1", "p2", 1, 2, 1_001)),
+  ("s1", :splitter("p1", 4)),
+  ("s2", :splitter("p2", 32)),
+  ("s3", :splitter("office", 2)),
+  ("h1", :home("p1", 100)),
+  ("h2", :home("p1", 100)),
+  ("h3", :home("p2", 100)),
+  ("h4", :home("p2", 100)),
+  ("h5", :home("p2", 100)),
+]
+
+// Only two outputs of each splitter are left free. The others are joined to each other.
+fn World.new(seed: Int) -> World {
+  var world = World { rng: random.new(seed) }
+  for (name, piece) in street {
+    world.draft("rui", :install(name, piece))
+    :splitter(box, outputs) = piece else continue
+    for n in 3..outputs by 2 {
+      world.draft("rui", :join(Tip { box, name, pin: [n] }, Tip { box, name, pin: [n + 1] }))
+    }
+  }
+
+  world.confirm("rui")
+  world
+}
+
+// A splitter's later outputs are left out, or they'd get most of the work.
+fn tips_to_try(view: Plant) -> List<Tip> {
+  tips = view.pieces.map((name, piece) => piece.tips(name)).flat_map(each => each)
+  tips.filter(tip => not (tip.pin is [output] and output > 2))
+}
+
+fn World.random_piece(edit self, view: Plant) -> Piece {
+  box = @pick(view.boxes())
+  meters = 1 + @rng.below(@pick([100, 3_000, 30_000]))
+  match @rng.below(10) {
+    0 => :port(@rng.below(2_001) - 1_000)
+    1..=3 => {
+      (tubes, fibers) = @pick([(1, 1), (1, 2), (2, 1), (2, 2)])
+      :cable(box, @pick<Text>(["office", "p1", "p2", "p3"]), tubes, fibers, meters)
+    }
+    4..=6 => :splitter(box, @pick([2, 4, 8, 16, 32, 64]))
+    else => :home(box, meters)
+  }
+}
+
+type Action = join | cut | install | remove | undo | abandon | confirm
+
+fn World.act(edit self, who: Str, action: Action) {
+  view = @view(who)
+  tips = tips_to_try(view)
+  if tips.is_empty() and action is :join | :cut | :remove { return }
+  match action {
+    :join => {
+      // Random joins would seldom light a home, so most of those that carry no light are skipped.
+      first = @pick(tips)
+      if not view.beams().any(beam => beam.tip == first) and @rng.below(12) > 0 { return }
+      @draft(who, :join(first, @pick(tips.filter(tip => tip.box == first.box))))
+    }
+    :cut => {
+      tip = @pick(tips)
+      @draft(who, :cut(tip, view.partner(tip) else tip))
+    }
+    :install => @draft(who, :install(@pick(street).0, @random_piece(view)))
+    :remove => {
+      (name, piece) = @pick(view.pieces.map((name, piece) => (name, piece)))
+      if @rng.below(3) > 0 {
+        for (a, b) in view.joins.filter(((a, b)) => a.name == name or b.name == name) {
+          @draft(who, :cut(a, b))
         }
       }
-      else => {
-        // Random joins would seldom light a home, so most of those that carry no light are skipped.
-        if not beams(joins).any(beam => beam.tip == first) and rng.below(12) > 0 { continue }
-        are_free =
-          first != second and partner(joins, first) is none and partner(joins, second) is none
-        expect send(edit state, "join {first.1} {second.1}").starts_with("OK") == are_free
-        if are_free { history.push(joins + [(first, second)]) }
-      }
-    }
 
-    drafted = history[history.size - 1]
-    home = homes[rng.below(homes.size)]
-    expect_trace(edit state, "rui", drafted, home)
-    expect_trace(edit state, "eva", history[0], home)
-    if partner(drafted, home) is none { expect_suggestion(edit state, drafted, home) }
+      @draft(who, :remove(name, piece))
+      if @rng.below(2) == 0 { @draft(who, :install(name, @random_piece(@view(who)))) }
+    }
+    :undo | :abandon | :confirm if @jobs(who).is_empty() => {}
+    :undo => {
+      send_all(edit @state, "undo", who)
+      _ = @drafts.get_or_insert(who, []).pop()
+    }
+    :abandon => {
+      send_all(edit @state, "abandon", who)
+      _ = @drafts.swap_remove(who)
+    }
+    :confirm => @confirm(who)
   }
+}
+
+// `odds` says how often each action is taken. Ida only looks, so she sees the recorded network.
+fn World.work(edit self, turns: Int, odds: [(Action, Int)]) {
+  actions = odds.flat_map(((action, weight)) => List.filled(weight, action))
+  for _ in 0..turns {
+    who = "rui"
+    @act(who, @pick(actions))
+
+    view = @view(who)
+    home = @rng.choice(view.homes()) else continue
+    @expect_trace(who, home)
+    @expect_trace("ida", home)
+    if view.partner(home) is none { @expect_suggestion(who, home) }
+  }
+}
+
+test "the console agrees with a plain model, as one street is spliced over and over" {
+  set_time_limit(120s)
+  var world = World(each(0..60))
+  world.work(800, [(:join, 12), (:cut, 3), (:undo, 1), (:abandon, 1), (:confirm, 3)])
+}
+
+test "the console agrees with a plain model, as parts come and go" {
+  set_time_limit(120s)
+  var world = World(each(0..30))
+  splicing: List<(Action, Int)> = [(:join, 40), (:cut, 3), (:undo, 2), (:abandon, 1), (:confirm, 6)]
+  world.work(600, splicing + [(:install, 4), (:remove, 2)])
 }
