@@ -20,6 +20,12 @@ fn World.jobs(self, who: Str) -> List<Job> { @drafts.get(who) else [] }
 
 fn World.view(self, who: Str) -> Plant { @recorded.history(@jobs(who)).last() else panic("none") }
 
+// The number of the first step that no longer fits.
+fn World.stale_step(self, who: Str) -> Int? {
+  reached = @recorded.history(@jobs(who)).size
+  if reached <= @jobs(who).size { reached } else { none }
+}
+
 fn World.open(edit self, who: Str, box: Str) {
   send_all(edit @state, "open {box}", who)
   _ = @drafts.get_or_insert(who, [])
@@ -81,6 +87,32 @@ fn World.confirm(edit self, who: Str) {
   send_all(edit @state, "confirm {demanded.join(" ")}", who)
   @recorded = view
   _ = @drafts.swap_remove(who)
+}
+
+fn World.undo(edit self, who: Str, number: Int) {
+  is_last = number == @jobs(who).size
+  send_all(edit @state, if is_last { "undo" } else { "undo {number}" }, who)
+  _ = @drafts.get_or_insert(who, []).remove(number - 1)
+}
+
+fn World.abandon(edit self, who: Str) {
+  send_all(edit @state, "abandon", who)
+  _ = @drafts.swap_remove(who)
+}
+
+// A stale draft can't be confirmed, whoever is named. It can only be listed, undone or abandoned.
+fn World.mend(edit self, who: Str, stale: Int) {
+  everyone = street.map(((name, _)) => name).join(" ")
+  for line in ["confirm {everyone}", "check", "open office", "add home new 9", "connect h1"] {
+    expect @send(who, line).starts_with("ERR step {stale} no longer fits: ")
+  }
+
+  send_all(edit @state, "draft", who)
+  match @rng.below(8) {
+    0 => @abandon(who)
+    1 => @undo(who, 1 + @rng.below(@jobs(who).size))
+    else => @undo(who, stale)
+  }
 }
 
 // ## Queries
@@ -165,7 +197,7 @@ fn World.random_piece(edit self, view: Plant) -> Piece {
   }
 }
 
-type Action = join | cut | install | remove | undo | abandon | confirm
+type Action = join | cut | install | remove | undo | undo_any | abandon | confirm
 
 fn World.act(edit self, who: Str, action: Action) {
   view = @view(who)
@@ -194,25 +226,21 @@ fn World.act(edit self, who: Str, action: Action) {
       @draft(who, :remove(name, piece))
       if @rng.below(2) == 0 { @draft(who, :install(name, @random_piece(@view(who)))) }
     }
-    :undo | :abandon | :confirm if @jobs(who).is_empty() => {}
-    :undo => {
-      send_all(edit @state, "undo", who)
-      _ = @drafts.get_or_insert(who, []).pop()
-    }
-    :abandon => {
-      send_all(edit @state, "abandon", who)
-      _ = @drafts.swap_remove(who)
-    }
+    :undo | :undo_any | :abandon | :confirm if @jobs(who).is_empty() => {}
+    :undo => @undo(who, @jobs(who).size)
+    :undo_any => @undo(who, 1 + @rng.below(@jobs(who).size))
+    :abandon => @abandon(who)
     :confirm => @confirm(who)
   }
 }
 
 // `odds` says how often each action is taken. Ida only looks, so she sees the recorded network.
-fn World.work(edit self, turns: Int, odds: [(Action, Int)]) {
+fn World.work(edit self, crew: [Text], turns: Int, odds: [(Action, Int)]) {
   actions = odds.flat_map(((action, weight)) => List.filled(weight, action))
   for _ in 0..turns {
-    who = "rui"
-    @act(who, @pick(actions))
+    who = @pick(crew)
+    if @stale_step(who) is some(stale) { @mend(who, stale) } else { @act(who, @pick(actions)) }
+    if @stale_step(who) is not none { continue }
 
     view = @view(who)
     home = @rng.choice(view.homes()) else continue
@@ -225,12 +253,19 @@ fn World.work(edit self, turns: Int, odds: [(Action, Int)]) {
 test "the console agrees with a plain model, as one street is spliced over and over" {
   set_time_limit(120s)
   var world = World(each(0..60))
-  world.work(800, [(:join, 12), (:cut, 3), (:undo, 1), (:abandon, 1), (:confirm, 3)])
+  world.work(["rui"], 800, [(:join, 12), (:cut, 3), (:undo, 1), (:abandon, 1), (:confirm, 3)])
 }
 
-test "the console agrees with a plain model, as parts come and go" {
+test "the console agrees with a plain model, as three technicians add, splice and remove parts" {
   set_time_limit(120s)
   var world = World(each(0..30))
-  splicing: List<(Action, Int)> = [(:join, 40), (:cut, 3), (:undo, 2), (:abandon, 1), (:confirm, 6)]
-  world.work(600, splicing + [(:install, 4), (:remove, 2)])
+  world.work(["rui", "eva", "leo"], 800, [
+    (:join, 40),
+    (:cut, 3),
+    (:install, 4),
+    (:remove, 2),
+    (:undo_any, 3),
+    (:abandon, 1),
+    (:confirm, 6),
+  ])
 }
