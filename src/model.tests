@@ -3,6 +3,7 @@ import random
 import ./console { send, send_all }
 import ./plant { Job, Piece, Plant, Tip, enough }
 import ./state { State }
+import ./wording { db, typed }
 
 // The console, and the model of what it should hold.
 type World {
@@ -10,6 +11,7 @@ type World {
   state: State = State(),
   recorded: Plant = Plant {},
   drafts: Map<Text, List<Job>> = Map(),
+  orders: List<Text> = [],
 }
 
 fn World.pick<T: Copy>(edit self, choices: [T]) -> T { choices[@rng.below(choices.size)] }
@@ -33,15 +35,6 @@ fn World.open(edit self, who: Str, box: Str) {
 
 // ## Commands
 
-fn db(level: Int) -> Text {
-  "{if level < 0 { "-" } else { "" }}{level.abs() / 100}.{(level.abs() % 100).zero_pad(2)}"
-}
-
-fn typed(tip: Tip) -> Text {
-  if tip.pin == [0] { return "{tip.name}/in" }
-  ([tip.name] + tip.pin.map(number => "{number}")).join("/")
-}
-
 // The box to open for a job, and the line that drafts it.
 fn command_for(job: Job) -> (Text, Text) {
   match job {
@@ -59,40 +52,75 @@ fn command_for(job: Job) -> (Text, Text) {
 fn World.draft(edit self, who: Str, job: Job) {
   (box, line) = command_for(job)
   @open(who, box)
-  fits = @view(who).after(job) is not none
-  expect @send(who, line).contains("OK step") == fits
-  if fits { @drafts.get_or_insert(who, []).push(job) }
+  view = @view(who)
+  answer = @send(who, line)
+  next = view.after(job) else {
+    expect answer.starts_with("ERR")
+    return
+  }
+
+  @drafts.get_or_insert(who, []).push(job)
+  still_lit = next.levels()
+  lost = view.levels().keys().filter(home => not still_lit.has(home)).sorted()
+  warning: Text = if lost.is_empty() { "" } else { "  warning: this cuts off {lost.join(" ")}\n" }
+  expect answer == "{warning}OK step {@jobs(who).size}: {wording.instruction(job)}"
 }
 
-// Whoever has light and is dark at any point has to be named, and so does whoever is given too
-// little. A home that never has light may have to be, and nobody else does.
-fn World.confirm(edit self, who: Str) {
-  view = @view(who)
-  levels = @recorded.history(@jobs(who)).map(plant => plant.levels())
-  check = @send(who, "check")
-  demanded = check.cut_text("OK to go ahead: confirm").1?.words().list() else []
-  for home in @recorded.homes() + view.homes() {
-    if levels[0].has(home.name) {
-      expect demanded.has(home.name) == levels.any(lit => not lit.has(home.name))
-    } else if levels[levels.size - 1].get(home.name) is some(level) {
-      expect demanded.has(home.name) == (level < enough)
+data Affected { home: Text, before: Int?, after: Int? }
+
+// Looks at every home after every step. One that has light is affected if it's dark at any point,
+// and one that has none if it's added or its route changes at any point.
+fn affected_homes(history: [Plant]) -> List<Affected> {
+  (first, last) = (history[0], history[history.size - 1])
+  levels = history.map(plant => plant.levels())
+  var found = List<Affected>()
+  for home in Set.of(levels[0].keys() + last.homes().map(tip => tip.name)).keys().sorted() {
+    before = levels[0].get(home)
+    is_affected = if before is none {
+      history.any(plant => plant.route(home) != first.route(home))
+    } else {
+      levels.any(lit => not lit.has(home))
+    }
+
+    if is_affected {
+      found.push(Affected { home, before, after: levels[levels.size - 1].get(home) })
     }
   }
 
-  for name in demanded {
-    others = demanded.filter(other => other != name)
+  found
+}
+
+// Everyone who's affected has to be named, unless they had no light and get enough.
+fn World.confirm(edit self, who: Str) {
+  jobs = @jobs(who)
+  affected = affected_homes(@recorded.history(jobs))
+  notes = affected.map(each => "  {each.home} {wording.effect(each.before, each.after)}\n")
+  names = affected
+    .filter(each => not (each.before is none and each.after is some(level) and level >= enough))
+    .map(each => each.home)
+  confirmation = "confirm {names.join(" ")}".trim_end()
+  expect @send(who, "check") == "{notes.join("")}OK to go ahead: {confirmation}"
+  for name in names {
+    others = names.filter(other => other != name)
     expect @send(who, "confirm {others.join(" ")}") == "ERR you have to name: {name}"
   }
 
-  send_all(edit @state, "confirm {demanded.join(" ")}", who)
-  @recorded = view
+  var order = wording.work_list(jobs)
+  if not notes.is_empty() { order.add("  customers:\n  {notes.join("  ")}") }
+  boxes = Set.of(jobs.map(wording.box_for)).keys().join(", ")
+  order.add("OK order {@orders.size + 1}, by {who} at 1970-01-01T00:00:00.000Z, in {boxes}")
+  expect @send(who, confirmation) == order
+
+  @orders.push(order)
+  @recorded = @view(who)
   _ = @drafts.swap_remove(who)
 }
 
 fn World.undo(edit self, who: Str, number: Int) {
   is_last = number == @jobs(who).size
-  send_all(edit @state, if is_last { "undo" } else { "undo {number}" }, who)
-  _ = @drafts.get_or_insert(who, []).remove(number - 1)
+  answer = @send(who, if is_last { "undo" } else { "undo {number}" })
+  job = @drafts.get_or_insert(who, []).remove(number - 1)
+  expect answer == "OK took out: {wording.instruction(job)}"
 }
 
 fn World.abandon(edit self, who: Str) {
@@ -107,7 +135,7 @@ fn World.mend(edit self, who: Str, stale: Int) {
     expect @send(who, line).starts_with("ERR step {stale} no longer fits: ")
   }
 
-  send_all(edit @state, "draft", who)
+  expect @send(who, "draft").starts_with("{wording.work_list(@jobs(who))}OK")
   match @rng.below(8) {
     0 => @abandon(who)
     1 => @undo(who, 1 + @rng.below(@jobs(who).size))
@@ -132,6 +160,31 @@ fn World.expect_trace(edit self, who: Str, home: Tip) {
   }
 
   expect answer.cut(';').0.ends_with("OK {home.name}: {expected}")
+
+  // Each row ends with a figure and its unit, and the figures add up.
+  if view.levels().get(home.name) is some(level) {
+    rows = answer.lines().filter(line => line.starts_with(" "))
+    figures = rows.map(row => row.words().list().reversed()[1].replace(".", "").to_int())
+    expect figures.sum(figure => figure else panic("a row has a figure")) == level
+  }
+}
+
+// Reads the whole of the recorded network back, with the light at each end, and an old order.
+fn World.expect_record(edit self) {
+  boxes = @recorded.boxes()
+  expect @send("ida", "boxes").starts_with("  {boxes.join("\n  ")}\nOK")
+  for box in boxes {
+    send_all(edit @state, "open {box}", "ida")
+    names = @recorded.pieces.filter((_, piece) => piece.boxes().has(box))
+    expect @send("ida", "show").lines().size == names.size + 1
+    for name, piece in names {
+      shown = @send("ida", "show {name}").words().list().join(" ")
+      expect shown == wording.shown(@recorded, box, name, piece)
+    }
+  }
+
+  index = @rng.below(@orders.size)
+  expect @send("ida", "order {index + 1}") == @orders[index]
 }
 
 fn World.expect_suggestion(edit self, who: Str, home: Tip) {
@@ -230,7 +283,10 @@ fn World.act(edit self, who: Str, action: Action) {
     :undo => @undo(who, @jobs(who).size)
     :undo_any => @undo(who, 1 + @rng.below(@jobs(who).size))
     :abandon => @abandon(who)
-    :confirm => @confirm(who)
+    :confirm => {
+      @confirm(who)
+      @expect_record()
+    }
   }
 }
 

@@ -93,6 +93,23 @@ pub fn Plant.history(self, jobs: [Job]) -> List<Plant> {
   plants
 }
 
+// The ends that a home's fiber passes through on its way to the office, or none for no such home.
+pub fn Plant.route(self, home: Str) -> List<Tip>? {
+  some(:home(box, _)) = @pieces.get(home) else return none
+  var found: List<Tip> = [Tip { box, name: home }]
+  while @partner(found[found.size - 1]) is some(exit) and not found.has(exit) {
+    found.push(exit)
+    match @pieces.get(exit.name) {
+      some(:cable(from, to, _, _, _)) =>
+        found.push(Tip { ..exit, box: if exit.box == from { to } else { from } })
+      some(:splitter(_, _)) if exit.pin != [0] => found.push(Tip { ..exit, pin: [0] })
+      else => break
+    }
+  }
+
+  found
+}
+
 // ## Light
 
 fn glass_loss(meters: Int) -> Int { (meters * 35 + 999) / 1_000 }

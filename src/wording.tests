@@ -1,0 +1,96 @@
+// How the console should put the plain model into words, written without the console's code.
+import ./plant { Job, Piece, Plant, Tip, enough }
+
+const colors: List<Text> = ["green", "yellow"]  // The model's cables are no larger than 2x2.
+
+pub fn db(level: Int) -> Text {
+  "{if level < 0 { "-" } else { "" }}{level.abs() / 100}.{(level.abs() % 100).zero_pad(2)}"
+}
+
+// An end as it's written in a command.
+pub fn typed(tip: Tip) -> Text {
+  match tip.pin[..] {
+    [0] => "{tip.name}/in"
+    [output] => "{tip.name}/{output}"
+    [tube, fiber] => "{tip.name}/{colors[tube - 1]}/{colors[fiber - 1]}"
+    else => tip.name
+  }
+}
+
+// An end as it's written in a work list.
+pub fn spoken(tip: Tip) -> Text {
+  match tip.pin[..] {
+    [0] => "{tip.name} input"
+    [output] => "{tip.name} output {output}"
+    [tube, fiber] => "{tip.name} {colors[tube - 1]} tube, {colors[fiber - 1]} fiber"
+    else => tip.name
+  }
+}
+
+fn described(name: Str, piece: Piece) -> Text {
+  match piece {
+    :port(power) => "port {name} ({db(power)} dBm)"
+    :cable(from, to, tubes, fibers, meters) =>
+      "cable {name} ({tubes}x{fibers}, {meters} m, {from} to {to})"
+    :splitter(_, outputs) => "splitter {name} (1:{outputs})"
+    :home(_, meters) => "home {name} ({meters} m drop)"
+  }
+}
+
+pub fn instruction(job: Job) -> Text {
+  match job {
+    :install(name, piece) => "install {described(name, piece)}"
+    :remove(name, piece) => "remove {described(name, piece)}"
+    :join(a, b) => "join {spoken(a)} to {spoken(b)}"
+    :cut(a, b) => "cut {spoken(a)} from {spoken(b)}"
+  }
+}
+
+pub fn box_for(job: Job) -> Text {
+  match job {
+    :install(_, piece) | :remove(_, piece) => piece.boxes()[0]
+    :join(tip, _) | :cut(tip, _) => tip.box
+  }
+}
+
+pub fn work_list(jobs: [Job], first_number: Int = 1) -> Text {
+  var text = "", box = ""
+  for index, job in jobs {
+    if box_for(job) != box { text.add("  in {box_for(job)}:\n") }
+    box = box_for(job)
+    text.add("    {first_number + index}. {instruction(job)}\n")
+  }
+
+  text
+}
+
+// What's said of a customer whom a draft affects.
+pub fn effect(before: Int?, after: Int?) -> Text {
+  match (before, after) {
+    (none, none) => "is left dark"
+    (some(_), none) => "is disconnected"
+    (none, some(now)) =>
+      "is {if now < enough { "left too weak" } else { "connected" }} ({db(now)} dBm)"
+    (some(was), some(now)) => {
+      phrase: Text = if now < enough { "left too weak" } else { "down during the work" }
+      "is {phrase} ({db(now)} dBm, was {db(was)} dBm)"
+    }
+  }
+}
+
+// The reply to `show NAME`, with one space between words.
+pub fn shown(plant: Plant, box: Str, name: Str, piece: Piece) -> Text {
+  beams = plant.beams()
+  var text = ""
+  for tip in piece.tips(name).filter(each => each.box == box) {
+    text.add(typed(tip))
+    text.add(
+      if plant.partner(tip) is some(other) { " joined to {typed(other)} " } else { " free " }
+    )
+    if beams.first_where(beam => beam.tip == tip) is some(beam) {
+      text.add("lit, {db(beam.level)} dBm ")
+    }
+  }
+
+  text + "OK {described(name, piece)}"
+}
