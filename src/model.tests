@@ -3,7 +3,7 @@ import random
 import ./console { send, send_all }
 import ./plant { Job, Piece, Plant, Tip, enough }
 import ./state { State }
-import ./wording { db, typed }
+import ./wording { db, read_tip, typed }
 
 // The console, and the model of what it should hold.
 type World {
@@ -187,13 +187,42 @@ fn World.expect_record(edit self) {
   expect @send("ida", "order {index + 1}") == @orders[index]
 }
 
-fn World.expect_suggestion(edit self, who: Str, home: Tip) {
+// Returns the joins that are suggested, and the level that they bring.
+fn World.expect_suggestion(edit self, who: Str, home: Tip) -> (List<Job>, Int)? {
+  view = @view(who)
   answer = @send(who, "suggest {home.name}")
-  if @view(who).best_path(home) is some((count, level)) {
-    expect answer.count(". join ") == count and answer.contains("would get {db(level)} dBm;")
-  } else {
+  (count, level) = view.best_path(home) else {
     expect answer.starts_with("ERR no spare")
+    return none
   }
+
+  joins = wording.read_joins(view, answer)
+  summary = "OK {home.name} would get {db(level)} dBm; to draft this: connect {home.name}"
+  expect joins.size == count and answer == wording.work_list(joins) + summary
+
+  // The joins all fit and bring that light, and nobody else's route changes, even a dark one.
+  history = view.history(joins)
+  expect history.size == count + 1 and history[count].levels().get(home.name) == level
+  for other in view.homes() {
+    expect other == home or history[count].route(other.name) == view.route(other.name)
+  }
+
+  (joins, level)
+}
+
+fn World.connect(edit self, who: Str, home: Tip) {
+  @open(who, "office")
+  is_joined = @view(who).partner(home) is not none
+  suggestion = if is_joined { none } else { @expect_suggestion(who, home) }
+  answer = @send(who, "connect {home.name}")
+  (joins, level) = suggestion else {
+    expect answer.starts_with("ERR")
+    return
+  }
+
+  summary = "OK drafted {joins.size.with_noun("join", "joins")}; {home.name} gets {db(level)} dBm"
+  expect answer == wording.work_list(joins, @jobs(who).size + 1) + summary
+  @drafts.get_or_insert(who, []).append(joins)
 }
 
 // ## Random work
@@ -230,6 +259,23 @@ fn World.new(seed: Int) -> World {
   world
 }
 
+// Brings light to every splitter, though too little to s2, so that there's something to lose.
+fn World.light_up(edit self) {
+  for (box, first, second) in [
+    ("office", "pon1", "s3 input"),
+    ("office", "s3 output 1", "a green tube, green fiber"),
+    ("p1", "a green tube, green fiber", "s1 input"),
+    ("p1", "s1 output 1", "h1"),
+    ("office", "pon2", "c green tube, green fiber"),
+    ("p2", "c green tube, green fiber", "s2 input"),
+    ("p2", "s2 output 1", "h3"),
+  ] {
+    @draft("rui", :join(read_tip(@recorded, box, first), read_tip(@recorded, box, second)))
+  }
+
+  @confirm("rui")
+}
+
 // A splitter's later outputs are left out, or they'd get most of the work.
 fn tips_to_try(view: Plant) -> List<Tip> {
   tips = view.pieces.map((name, piece) => piece.tips(name)).flat_map(each => each)
@@ -250,12 +296,12 @@ fn World.random_piece(edit self, view: Plant) -> Piece {
   }
 }
 
-type Action = join | cut | install | remove | undo | undo_any | abandon | confirm
+type Action = join | cut | move | connect | install | remove | undo | undo_any | abandon | confirm
 
 fn World.act(edit self, who: Str, action: Action) {
   view = @view(who)
   tips = tips_to_try(view)
-  if tips.is_empty() and action is :join | :cut | :remove { return }
+  if tips.is_empty() and action is :join | :cut | :move | :remove { return }
   match action {
     :join => {
       // Random joins would seldom light a home, so most of those that carry no light are skipped.
@@ -267,6 +313,15 @@ fn World.act(edit self, who: Str, action: Action) {
       tip = @pick(tips)
       @draft(who, :cut(tip, view.partner(tip) else tip))
     }
+    :move => {
+      // Cuts an end loose and joins it to a lit one, which may be the one that it had.
+      tip = @pick(tips)
+      @draft(who, :cut(tip, view.partner(tip) else return))
+      cut = @view(who)
+      spare = cut.beams().filter(beam => beam.tip.box == tip.box and cut.partner(beam.tip) is none)
+      if @rng.choice(spare) is some(beam) { @draft(who, :join(beam.tip, tip)) }
+    }
+    :connect => if @rng.choice(view.homes()) is some(home) { @connect(who, home) }
     :install => @draft(who, :install(@pick(street).0, @random_piece(view)))
     :remove => {
       (name, piece) = @pick(view.pieces.map((name, piece) => (name, piece)))
@@ -302,7 +357,7 @@ fn World.work(edit self, crew: [Text], turns: Int, odds: [(Action, Int)]) {
     home = @rng.choice(view.homes()) else continue
     @expect_trace(who, home)
     @expect_trace("ida", home)
-    if view.partner(home) is none { @expect_suggestion(who, home) }
+    if view.partner(home) is none { _ = @expect_suggestion(who, home) }
   }
 }
 
@@ -314,13 +369,16 @@ test "the console agrees with a plain model, as one street is spliced over and o
 
 test "the console agrees with a plain model, as three technicians add, splice and remove parts" {
   set_time_limit(120s)
-  var world = World(each(0..30))
-  world.work(["rui", "eva", "leo"], 800, [
-    (:join, 40),
-    (:cut, 3),
-    (:install, 4),
-    (:remove, 2),
-    (:undo_any, 3),
+  var world = World(each(0..150))
+  world.light_up()
+  world.work(["rui", "eva", "leo"], 120, [
+    (:join, 8),
+    (:cut, 2),
+    (:move, 5),
+    (:connect, 5),
+    (:install, 2),
+    (:remove, 1),
+    (:undo_any, 2),
     (:abandon, 1),
     (:confirm, 6),
   ])

@@ -64,6 +64,24 @@ pub fn work_list(jobs: [Job], first_number: Int = 1) -> Text {
   text
 }
 
+// The joins that a reply lists.
+pub fn read_joins(plant: Plant, reply: Str) -> List<Job> {
+  var jobs = List<Job>(), box = ""
+  for line in reply.lines() {
+    if line.strip_prefix("  in ")?.strip_suffix(":") is some(heading) { box = heading }
+    (first, second) = (line.cut_text(". join ").1 else continue).cut_text(" to ")
+    jobs.push(:join(read_tip(plant, box, first), read_tip(plant, box, second else "")))
+  }
+
+  jobs
+}
+
+pub fn read_tip(plant: Plant, box: Str, text: Str) -> Tip {
+  name = text.cut(' ').0
+  tips = plant.pieces.get(name)?.tips(name) else []
+  tips.first_where(tip => tip.box == box and spoken(tip) == text) else panic("no {text} in {box}")
+}
+
 // What's said of a customer whom a draft affects.
 pub fn effect(before: Int?, after: Int?) -> Text {
   match (before, after) {
