@@ -59,6 +59,8 @@ test "a refused command is told why" {
     ("open", "usage: open BOX"),
     ("open p2", "there's no box named p2"),
     ("add home joão 30", "a name is up to 32 of a-z, 0-9 and -"),
+    ("add home {"a".repeat(33)} 30", "a name is up to 32 of a-z, 0-9 and -"),
+    ("add home ana 100001", "a length is from 1 to 100000 whole meters"),
     ("add home ana 0", "a length is from 1 to 100000 whole meters"),
     ("add home f1 30", "there's already a part named f1"),
     ("add port pon2 3", "a port has to be in the office"),
@@ -72,6 +74,7 @@ test "a refused command is told why" {
     ("join f1/1/1 f1/white/1", "there's no end f1/white/green in p1"),
     ("join f1/1/1 pon1", "there's no end pon1 in p1"),
     ("cut f1/1/teal", "an end is CABLE/TUBE/FIBER, SPLITTER/in, SPLITTER/N or a name"),
+    ("cut f1/1/1/1", "an end is CABLE/TUBE/FIBER, SPLITTER/in, SPLITTER/N or a name"),
     ("cut f1/in", "there's no end f1/in in p1"),
     ("cut f1/1/1", "f1/green/green isn't joined to anything"),
     ("undo 0", "there's no such step"),
@@ -79,6 +82,17 @@ test "a refused command is told why" {
     ("undo x", "that isn't a number"),
   ] {
     expect send(edit state, line) == "ERR {reason}"
+  }
+}
+
+test "a line with a word too many is refused, and help has every command's form" {
+  var state = State()
+  help = send(edit state, "help")
+  for (form, _) in protocol.usages {
+    expect help.contains("\n  {form}  ") or help.starts_with("  {form}  ")
+    if form.starts_with("confirm") { continue }
+    answer = send(edit state, "{form} 1")
+    expect answer.starts_with("ERR usage: ") and answer.contains(form)
   }
 }
 

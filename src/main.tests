@@ -62,6 +62,16 @@ test "a shutdown doesn't wait for an idle technician" {
   })
 }
 
+test "a connection is closed after 30 minutes of silence, and not before" {
+  with_server(() => {
+    log_in("a", "rui")
+    scenarios.wait(29m)
+    expect send("a", "open office") == "OK office is open"
+    scenarios.wait(31m)
+    expect write_bytes("a", "", 1s).is_closed()
+  })
+}
+
 test "a draft outlives its connection, and a power failure" {
   with_server(() => {
     log_in("before", "rui")
@@ -89,6 +99,30 @@ test "when two technicians take the same output at once, only one gets it" {
       simulate(only: [], () => tasks.map(["rui", "eva"], who => last_line(send(who, "confirm"))))
     expect replies.count(reply => reply.starts_with("OK order 2,")) == 1
     expect replies.count(reply => reply.starts_with("ERR step 2 no longer fits: s1/2 is")) == 1
+  })
+}
+
+test "a draft that's confirmed and abandoned from three connections at once has just one fate" {
+  with_server(() => {
+    set_up()
+    log_in("phone", "rui")
+    log_in("tablet", "rui")
+    send_all("rui", "open office; cut ana")
+    requests = [("rui", "confirm ana"), ("phone", "confirm ana"), ("tablet", "abandon")]
+    replies = simulate(
+      only: [],
+      () => tasks.map(requests, ((connection, line)) => last_line(send(connection, line))),
+    )
+    expect replies.count(reply => reply == "ERR you have no draft; open a box first") == 2
+
+    if replies[2] == "OK draft abandoned" {
+      expect last_line(send("eva", "trace ana")) == "OK ana: -11.22 dBm"
+      expect last_line(send("eva", "orders")) == "OK 1 of 1 order"
+    } else {
+      expect replies.any(reply => reply.starts_with("OK order 2, by rui"))
+      expect last_line(send("eva", "trace ana")) == "OK ana: dark; ana isn't joined in office"
+      expect last_line(send("eva", "orders")) == "OK 2 of 2 orders"
+    }
   })
 }
 
@@ -156,10 +190,12 @@ test "whatever fails, a draft is recorded whole or not at all, and a confirmed o
     log_in("rui again", "rui")
     log_in("eva again", "eva")
     route = send("eva again", "trace ana")
-    has_order = last_line(send("eva again", "order 2")).starts_with("OK")
+    order = send("eva again", "order 2")
+    has_order = last_line(order).starts_with("OK")
     has_draft = last_line(send("rui again", "draft")) == "OK 2 steps; office is open"
     was_saved = route.contains("s1/2") and has_order and not has_draft
     was_dropped = route.contains("s1/1") and not has_order and has_draft
     expect was_saved or (was_dropped and not reply.contains("OK order"))
+    if reply.contains("OK order") { expect order == reply }
   })
 }

@@ -59,6 +59,15 @@ test "a draft that someone else's work has overtaken is refused whole" {
   send_all(edit state, "undo 2; join bia s1/3; confirm")
 }
 
+test "a customer who's too weak already has to be named for a cut, and extra names are ignored" {
+  var state = street()
+  send_all(edit state, "open p1; add home bia 60000; join bia s1/2; confirm bia")
+  send_all(edit state, "open p1; cut bia")
+  expect send(edit state, "confirm ana") == "ERR you have to name: bia"
+  expect send(edit state, "confirm ana bia nobody bia")
+    .contains("  customers:\n    bia is disconnected\nOK order 3")
+}
+
 test "an abandoned draft leaves the network as it was, and an empty one gets no order" {
   var state = street()
   before = send(edit state, "trace ana")
