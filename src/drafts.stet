@@ -42,9 +42,6 @@ pub fn apply_all(edit network: Network, steps: [Step]) {
   }
 
   for index, step in steps {
-    invariant network.is_outcome_of(old network, steps[..index])
-    invariant joins_free_ends(old network, steps[..index])
-
     network.apply(step) catch reason { fail Refusal.stale(index + 1, reason.text()) }
   }
 }

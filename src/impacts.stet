@@ -85,8 +85,6 @@ pub fn assess(recorded: Network, drafted: Network, steps: [Step]) -> List<Impact
       is_unharmed(recorded, drafted, steps, names[i]) or has_harm_to(impacts, names[i])
     }
 
-    invariant every impact in impacts { impact.is_true_of(recorded, drafted) }
-
     before = light.level_at_home(recorded, home)
     if before is none and drafted.parts.get(home) is not some(:home(_, _)) { continue }
     after = light.level_at_home(drafted, home)

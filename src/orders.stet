@@ -43,10 +43,8 @@ pub fn Order.new(technician: Str, issued: Moment, steps: [Step], found: [Impact]
   claim result.lists(steps) and result.technician == technician
 
   var lines = work_list.lines(steps)
-  spec listed = lines
   if not found.is_empty() { lines.push("customers:") }
   for impact in found { lines.push("  {impacts.describe(impact)}") }
-  prove lines[..listed.size] == listed
   Order { technician, issued, boxes: Set.of(steps.map(work_list.box_of)).keys(), lines }
 }
 

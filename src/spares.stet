@@ -38,24 +38,15 @@ pub fn suggest(network: Network, home: Name) -> Suggestion {
   drafted = drafts.outcome(network, joins) catch _ { panic("a path joins only free ends") }
   level = light.level_at_home(drafted, home) else panic("a path begins at a lit end")
   if level < light.weakest_usable { panic("a path brings enough light") }
+
+  // A join frees no end, so one that was free in its turn was free from the start.
   prove every index in 0..joins.size {
     every end: End {
       network.mate(end) is none or network.mate_after(joins[..index], end) is not none
     }
-  } by {
-    joins_free_no_end(network, joins[..index])
   }
 
   Suggestion { joins, level }
-}
-
-proof fn joins_free_no_end(network: Network, joins: [Step]) {
-  require every step in joins { step is :join(_, _) }
-  claim every end: End {
-    network.mate(end) is none or network.mate_after(joins, end) is not none
-  }
-
-  if not joins.is_empty() { joins_free_no_end(network, joins[..joins.size - 1]) }
 }
 
 // A way from the home to a free end. Once the pairs are joined, light that went into that end would

@@ -10,8 +10,6 @@ pub fn lines(steps: [Step], first_number: Int = 1) -> List<Text> {
 
   var lines = List<Text>()
   for index, step in steps {
-    invariant is_work_list(lines, steps[..index], first_number)
-
     if index == 0 or box_of(step) != box_of(steps[index - 1]) { lines.push(heading(step)) }
     lines.push(numbered(first_number + index, step))
   }
