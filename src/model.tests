@@ -130,7 +130,7 @@ fn World.abandon(edit self, who: Str) {
 
 // A stale draft can't be confirmed, whoever is named. It can only be listed, undone or abandoned.
 fn World.mend(edit self, who: Str, stale: Int) {
-  everyone = street.map(((name, _)) => name).join(" ")
+  everyone = part_names.join(" ")
   for line in ["confirm {everyone}", "check", "open office", "add home new 9", "connect h1"] {
     expect @send(who, line).starts_with("ERR step {stale} no longer fits: ")
   }
@@ -244,6 +244,10 @@ const street: List<(Text, Piece)> = [
   ("h5", :home("p2", 100)),
 ]
 
+// Any kind of part may get any of these, so a name can come back as something else.
+const part_names: List<Text> =
+  street.map(((name, _)) => name) + ["n1", "n2", "n3", "n4", "n5", "n6"]
+
 // Only two outputs of each splitter are left free. The others are joined to each other.
 fn World.new(seed: Int) -> World {
   var world = World { rng: random.new(seed) }
@@ -296,6 +300,19 @@ fn World.random_piece(edit self, view: Plant) -> Piece {
   }
 }
 
+// Joins an end to a free one that's lit, if its box has any.
+fn World.feed(edit self, who: Str, tip: Tip) {
+  view = @view(who)
+  spare = view.beams().filter(beam => beam.tip.box == tip.box and view.partner(beam.tip) is none)
+  if @rng.choice(spare) is some(beam) { @draft(who, :join(beam.tip, tip)) }
+}
+
+fn World.install(edit self, who: Str, name: Str) {
+  piece = @random_piece(@view(who))
+  @draft(who, :install(name, piece))
+  if @rng.below(2) == 0 { @feed(who, piece.tips(name)[0]) }
+}
+
 type Action = join | cut | move | connect | install | remove | undo | undo_any | abandon | confirm
 
 fn World.act(edit self, who: Str, action: Action) {
@@ -317,12 +334,10 @@ fn World.act(edit self, who: Str, action: Action) {
       // Cuts an end loose and joins it to a lit one, which may be the one that it had.
       tip = @pick(tips)
       @draft(who, :cut(tip, view.partner(tip) else return))
-      cut = @view(who)
-      spare = cut.beams().filter(beam => beam.tip.box == tip.box and cut.partner(beam.tip) is none)
-      if @rng.choice(spare) is some(beam) { @draft(who, :join(beam.tip, tip)) }
+      @feed(who, tip)
     }
     :connect => if @rng.choice(view.homes()) is some(home) { @connect(who, home) }
-    :install => @draft(who, :install(@pick(street).0, @random_piece(view)))
+    :install => @install(who, @pick(part_names))
     :remove => {
       (name, piece) = @pick(view.pieces.map((name, piece) => (name, piece)))
       if @rng.below(3) > 0 {
@@ -332,7 +347,7 @@ fn World.act(edit self, who: Str, action: Action) {
       }
 
       @draft(who, :remove(name, piece))
-      if @rng.below(2) == 0 { @draft(who, :install(name, @random_piece(@view(who)))) }
+      if @rng.below(2) == 0 { @install(who, name) }
     }
     :undo | :undo_any | :abandon | :confirm if @jobs(who).is_empty() => {}
     :undo => @undo(who, @jobs(who).size)

@@ -72,3 +72,15 @@ test "connect gives its joins the numbers that they have in the draft" {
   expect send(edit state, "connect ana").lines()[1].starts_with("    9. join s1 output 1")
   expect send(edit state, "undo 9").starts_with("OK took out: join s1 output 1")
 }
+
+// The search adds up the losses for itself, so it has to agree with a trace to the last 0.01 dB.
+test "a path that brings just -25 dBm is offered, and one that brings any less isn't" {
+  for (meters, answer) in [(6_540, "OK ana would get -25.00 dBm;"), (6_560, no_path)] {
+    var state = State()
+    send_all(edit state, "open office; add port pon1 10; add splitter s1 1:2; join pon1 s1/in")
+    send_all(edit state, "add cable f1 p1 1x1 40000; open p1; add cable f2 p2 1x1 40000")
+    send_all(edit state, "join f1/1/1 f2/1/1; open p2; add cable f3 p3 1x1 {meters}")
+    send_all(edit state, "open p3; add home ana 1")
+    expect send(edit state, "suggest ana").contains(answer)
+  }
+}

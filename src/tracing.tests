@@ -69,3 +69,19 @@ test "a trace follows 350 joins and no more" {
   send_all(edit state, "open p349; cut c349/1/1; add home bia 1; join bia c349/1/1")
   expect send(edit state, "trace bia").ends_with("OK bia: -29.00 dBm, too weak")
 }
+
+test "each size of splitter loses what the README says" {
+  for (size, loss) in [
+    (2, "3.70"),
+    (4, "7.30"),
+    (8, "10.50"),
+    (16, "13.70"),
+    (32, "17.10"),
+    (64, "20.50"),
+  ] {
+    var state = State()
+    send_all(edit state, "open office; add port pon1 0.10; add splitter s1 1:{size}")
+    send_all(edit state, "join pon1 s1/in")
+    expect send(edit state, "show s1").ends_with("lit, -{loss} dBm\nOK splitter s1 (1:{size})")
+  }
+}
