@@ -21,6 +21,8 @@
 - A draft reserves nothing, and the first to be confirmed wins. If a step no longer fits, its draft can only be listed, undone or abandoned until that step is gone.
 - `confirm` works out the names afresh, so it can ask for more than `check` did. Extra names are ignored. Removing a home that's already dark needs no name.
 - A customer who was too weak already still has to be named if their fiber is cut.
+- A cut's warning lists only the homes that lose light by that cut, and none that were dark already.
+- A work list puts a cable's removal under the box that it was installed from, even if it was drafted at the other end.
 - A work list keeps the order in which its steps were drafted, and is never changed or removed.
 - There's one office. Any other box exists for as long as it has a part in it, and a cable makes the box at its far end.
 - Parts of all kinds share one set of names, which are up to 32 of a-z, 0-9 and -. Capitals are read as small letters.

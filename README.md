@@ -109,19 +109,40 @@ A home needs -25 dBm. A join loses 0.1 dB, fiber 0.35 dB a kilometer, and the ho
 The network has room for 20,000 parts, and a draft for 1,000 steps. With 16,000 homes, checking a draft that cuts off all of them takes about 0.2 s. In the worst networks that we could contrive (slow/worst_cases.py), a command takes about 5 s, and other writes wait if it's a write.
 
 ## What's proved
-The proofs take the store library's word for how its tables work.
+The proofs take the libraries' word for how the store's tables work, and for checking a token.
+
+**The network**
 - In every network that the server saves, a fiber end joins at most one other end, which is in the same box and joins it back.
-- When a draft is confirmed, each customer who had light and wasn't named keeps exactly the same level, and no step cuts their route even for a moment. A home that had none and wasn't named stays dark, or gets enough.
-- No command but `confirm` changes the recorded network, so abandoning a draft leaves it exactly as it was.
-- The level that reaches a drop cable is its port's power less each hop's loss, for routes of up to 350 joins. What each kind of part does to the light, and the drop cable's own loss, are only tested. The promise to customers above relies on those too.
-- A suggested path has only joins, and never a cut.
+- A step that fits does just what it says, and any other is refused and changes nothing. Which ends a part has is only tested.
+- No command but `confirm` changes the recorded network, so abandoning a draft leaves it exactly as it was. Only an accepted confirmation gets an order, no change to the network is saved without one, and no order is ever changed or removed.
+
+**An accepted confirmation.** This is proved of `commands.run`, which the server calls and which is the only way to confirm. That a fair confirmation is accepted is only tested.
+- The network becomes just what the steps of the caller's draft make of it, and the draft is gone.
+- Each customer who had light and wasn't named keeps exactly the same level, after every step of the work. A dark home that the draft adds or reroutes, and doesn't remove, gets enough light or was named.
+- The saved work list has a numbered line for each of those steps, in order and under a heading for its box, and then only the note on customers. The reply has the same lines. Choosing the box, and the words and colors of each line, are only tested.
+
+**Light**
+- A home's level is its port's power less each hop's loss and the drop cable's, for routes of up to 350 joins. What each kind of part does to the light, and the figures above, are only tested. Every promise here about light relies on those too.
+- The homes that are found for a cut's warning are just those that had light and lose it. Each home that's found for `check` has its real levels, and nobody who'd be harmed is left out. Putting them in the reply is only tested.
+- A suggested path has only joins, and never a cut, and the level that it promises is the one that the home would get.
+
+**Technicians**
+- No line is run before its connection has signed in, and it's handed on with the name that the token gave.
+- No command changes another technician's draft, and no reply or refusal of a command depends on one (src/privacy.stet). That doesn't cover how long a reply takes, or a full disk.
+
+The proofs begin at a parsed command and end at a reply's lines. Reading a line, running it in the store under that name, turning a command into the steps of a draft, and sending the reply are only tested.
 
 ## What's checked as it runs
 - Each suggested path is tried and traced before it's offered, so it uses only free ends and brings enough light.
-- Nothing is saved if the network changed without a new order, or if an old order changed.
+- Besides being proved, the two rules about orders are checked before each change is saved.
 
 ## What's only tested
-- Against a plain model, on random work: the levels in traces, which joins and cuts are accepted, that nobody who keeps their light has to be named, and that the best spare path is found whenever there is one.
-- On a simulated disk and network: technicians who confirm at the same time, and that a draft is recorded whole or not at all, and kept once it's confirmed, through crashes and power failures.
-- By examples: signing in, reading commands, and the wording and colors of replies and work lists.
+- Against a plain model, on the random work of three technicians who add and remove parts, join, cut, connect, undo any step and overtake each other (src/model.tests):
+  - which steps and confirmations are accepted, and exactly who has to be named
+  - the levels in traces, and that their rows add up
+  - warnings, checks and work lists, word for word, and the whole recorded network after each confirmation
+  - that the best spare path is found whenever there is one, and changes nobody else's route, even a dark one
+- On generated steps, and every tube and fiber color: that a work list reads back as just the steps that it was made from.
+- On a simulated disk and network: technicians who confirm at the same time, that a refused confirmation leaves nothing behind, and that a draft is recorded whole or not at all, and kept once it's confirmed, through crashes and power failures.
+- By examples: signing in, reading commands, the color code, each splitter's loss, the limit of -25 dBm, and the wording of other replies.
 - On the built server: the largest network and the longest draft (test/city.py).
