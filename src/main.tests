@@ -179,23 +179,40 @@ test "a confirmation that can't be saved changes nothing, and can be sent again"
   })
 }
 
+// Has Rui move Ana to another output. `confirm` sends the confirmation, and returns its reply.
+fn expect_all_or_nothing(confirm: fn() -> Text) {
+  set_up()
+  send_all("rui", "open office; cut ana; join ana s1/2")
+  reply = confirm()
+
+  // A save can outlast its connection, and the reads below mustn't fall on both sides of it.
+  scenarios.wait(10s)
+  log_in("rui again", "rui")
+  log_in("eva again", "eva")
+  route = send("eva again", "trace ana")
+  order = send("eva again", "order 2")
+  has_order = last_line(order).starts_with("OK")
+  has_draft = last_line(send("rui again", "draft")) == "OK 2 steps; office is open"
+  was_saved = route.contains("s1/2") and has_order and not has_draft
+  was_dropped = route.contains("s1/1") and not has_order and has_draft
+  expect was_saved or (was_dropped and not reply.contains("OK order"))
+  if reply.contains("OK order") { expect order == reply }
+}
+
 // This runs many times, each with a different fault inside `simulate`: a crash, a power loss, a
 // full disk or a failed sync, at each write and sync in turn.
 test "whatever fails, a draft is recorded whole or not at all, and a confirmed one is kept" {
-  with_server(() => {
-    set_up()
-    send_all("rui", "open office; cut ana; join ana s1/2")
-    reply = simulate(() => send("rui", "confirm ana"))
+  with_server(() => expect_all_or_nothing(() => simulate(() => send("rui", "confirm ana"))))
+}
 
-    log_in("rui again", "rui")
-    log_in("eva again", "eva")
-    route = send("eva again", "trace ana")
-    order = send("eva again", "order 2")
-    has_order = last_line(order).starts_with("OK")
-    has_draft = last_line(send("rui again", "draft")) == "OK 2 steps; office is open"
-    was_saved = route.contains("s1/2") and has_order and not has_draft
-    was_dropped = route.contains("s1/1") and not has_order and has_draft
-    expect was_saved or (was_dropped and not reply.contains("OK order"))
-    if reply.contains("OK order") { expect order == reply }
+test "a confirmation is recorded whole if its connection is reset while a slow disk saves it" {
+  with_server(() => {
+    expect_all_or_nothing(
+      () => simulate(
+        replay: "random_fault(step, 1), random_fault(step, 2), random_fault(step, 5), order(4268907648), dice(530356)",
+        () => send("rui", "confirm ana"),
+      )
+    )
+    expect send("eva again", "trace ana").contains("s1/2")
   })
 }
