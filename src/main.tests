@@ -52,6 +52,12 @@ test "without a token, nothing is run and the connection is closed" {
   })
 }
 
+test "a technician can sign in from a phone that begins each line with a capital" {
+  with_server(() => {
+    expect last_line(send("phone", "Login the-secret-token-of-rui")) == "OK hello, rui"
+  })
+}
+
 test "a shutdown doesn't wait for an idle technician" {
   with_server(() => {
     log_in("a", "rui")
