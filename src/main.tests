@@ -1,6 +1,8 @@
 // These tests run the real main on a simulated network, disk and clock.
+import random
 import tasks
 import server/scenarios { checkpoint, power_loss, set_disk_fault, start, send_sigterm, write_bytes }
+import ./protocol
 
 with scenarios
 
@@ -44,7 +46,12 @@ test "a new network has only the office" {
 
 test "without a token, nothing is run and the connection is closed" {
   with_server(() => {
-    for (line, refusal) in [("boxes", "begin with: login TOKEN"), ("login guess", "wrong token")] {
+    for (line, refusal) in [
+      ("boxes", "begin with: login TOKEN"),
+      ("open the-secret-token-of-rui", "begin with: login TOKEN"),
+      ("login guess", "wrong token"),
+      ("login THE-SECRET-TOKEN-OF-RUI", "wrong token"),
+    ] {
       reply = write_bytes(line, "{line}\nboxes\n", 1s)
       expect reply.bytes() == "OK splice console; begin with: login TOKEN\nERR {refusal}\n"
       expect reply.is_closed()
@@ -55,6 +62,42 @@ test "without a token, nothing is run and the connection is closed" {
 test "a technician can sign in from a phone that begins each line with a capital" {
   with_server(() => {
     expect last_line(send("phone", "Login the-secret-token-of-rui")) == "OK hello, rui"
+  })
+}
+
+// The same words with capitals and blanks at random, though a token is left as it is.
+fn retyped(line: Str, edit rng: random.Rng) -> Text {
+  var typed = " ".repeat(rng.below(2))
+  for word in line.words() {
+    for letter in word.bytes {
+      is_capital = rng.below(2) == 0 and not word.starts_with("the-secret-token")
+      typed.push_char(Char(if is_capital { letter.upper_ascii() } else { letter }))
+    }
+
+    typed.add([" ", "  ", "\t"][rng.below(3)])
+  }
+
+  typed + "\r".repeat(rng.below(2))
+}
+
+test "every line of a session is accepted, whatever its capitals and blanks" {
+  session = """
+    login the-secret-token-of-rui; help; open office; add port pon1 3; add cable f1 p1 2x6 800
+    add splitter s1 1:8; join pon1 s1/in; open p1; add home ana 9; suggest ana; connect ana; boxes
+    show; show f1; cut f1/green/verde; remove ana; undo; undo 8; draft; trace ana; check
+    confirm ana; orders; order 1; open p1; abandon; quit
+    """
+  lines = session.split_in(ascii_set(";\n")).list()
+  for (form, _) in protocol.usages {
+    expect lines.any(line => line.words().first() == form.words().first())
+  }
+
+  seed = each(0..10)
+  with_server(() => {
+    var rng = random.new(seed)
+    for line in lines {
+      expect last_line(send("a", retyped(line, edit rng))).starts_with("OK")
+    }
   })
 }
 
