@@ -25,7 +25,8 @@
 - A work list puts a cable's removal under the box that it was installed from, even if it was drafted at the other end.
 - A work list keeps the order in which its steps were drafted, and is never changed or removed.
 - There's one office. Any other box exists for as long as it has a part in it, and a cable makes the box at its far end.
-- Parts of all kinds share one set of names, which are up to 32 of a-z, 0-9 and -. Capitals are read as small letters.
+- Parts of all kinds share one set of names, which are up to 32 of a-z, 0-9 and -.
+- Capitals are read as small letters, except in a token.
 - A cable runs between two boxes, so a fiber that passes through a box counts as a join there.
 - Light goes through a splitter only from its input to its outputs. A route of more than 350 joins counts as dark.
 - Each cable's loss is rounded up to 0.01 dB.

@@ -67,6 +67,13 @@ pub const usages: List<(Text, Text)> = [
   ("quit", "leave, and keep your draft for later"),
 ]
 
+// Returns the token in a connection's first line. A token is the only word whose capitals matter.
+pub fn parse_login(line: [u8]) -> Text? {
+  text = line.utf8_lossy()
+  [word, token] = text.words().list() else return none
+  if word.equals_no_case_ascii("login") { token } else { none }
+}
+
 pub fn parse(line: [u8]) -> Request {
   text = line.utf8_lossy().lower_ascii()  // Phones like to begin a line with a capital.
   words = text.words().list()

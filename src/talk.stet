@@ -76,8 +76,7 @@ fn sign_in(edit connection: listener.Connection, tokens: config.Tokens) -> Text?
 
   connection.send("OK splice console; begin with: login TOKEN\n")
   connection.mark_idle()
-  line = connection.read_line(max_login_size).utf8_lossy()
-  ["login", token] = line.words().list() else {
+  token = protocol.parse_login(connection.read_line(max_login_size)) else {
     connection.send("ERR begin with: login TOKEN\n")
     return none
   }
