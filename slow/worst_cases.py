@@ -1,5 +1,5 @@
 #!/usr/bin/env python3
-"""Times the built server on two networks that the limits allow, though nobody would build them.
+"""Times the built server on networks that the limits allow, though nobody would build them.
 
 Run it in an empty folder, with the program's path in PROGRAM and a free port in PORT.
 """
@@ -9,10 +9,16 @@ import sys
 
 sys.path.insert(0, str(pathlib.Path(__file__).resolve().parent.parent / "test"))
 from city import MAX_PARTS, Console, start
+from crowds import CASES, confirm, measure
+
+MAX_SECONDS, MAX_MEGABYTES = 20, 300
 
 
-def confirm(console):
-    return console.ok(console.ok("check")[-1].removeprefix("OK to go ahead: "))
+def check_memory(server):
+    status = pathlib.Path(f"/proc/{server.pid}/status").read_text()
+    megabytes = int(status.split("VmHWM:")[1].split()[0]) // 1024
+    print(f"{megabytes:6} MB at most")
+    assert megabytes < MAX_MEGABYTES
 
 
 def longest_routes(console):
@@ -61,3 +67,6 @@ for case in [longest_routes, most_fibers]:
         server.kill()
         server.wait()
         shutil.rmtree("data")
+
+for route, crowd in CASES:
+    assert measure(route, crowd, MAX_PARTS - 500, check_memory) < MAX_SECONDS
