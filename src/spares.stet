@@ -56,13 +56,16 @@ data Lead { end: End, loss: Db, pairs: List<(End, End)> = [] }
 // Each round makes one more join. A box is entered again only by a lead that loses less than the
 // earlier ones, so no path visits a box twice. Returns the pairs to join, from the home outward.
 fn search(network: Network, take start: Lead) -> List<(End, End)>? {
-  var surveys = Map<Name, Survey>()
+  var surveys = Map<Name, Survey>(), input_levels = Map<End, Db?>()
   var least_loss = Map<Name, Db>.of_pairs([(start.end.box, start.loss)])
   var leads: List<Lead> = [start]
   while not leads.is_empty() {
     var finished = List<(Db, List<(End, End)>)>(), next_leads = Map<Name, Lead>()
     for lead in leads {
-      spares = surveys.get_or_insert_by(lead.end.box, () => survey(network, lead.end.box))
+      spares = surveys.get_or_insert_by(
+        lead.end.box,
+        () => survey(network, lead.end.box, edit input_levels),
+      )
       if spares.source is some(source) {
         level = source.level - light.join_loss - lead.loss
         if light.is_enough(level) {
@@ -101,13 +104,16 @@ data Strand { near: End, far: End, loss: Db }
 // The box's strongest source, and its best strand to each other box.
 data Survey { source: Source? = none, strands: Map<Name, Strand> = Map() }
 
-fn survey(network: Network, box: Name) -> Survey {
+// `input_levels` has the light that goes into each splitter seen so far, so none is traced twice.
+fn survey(network: Network, box: Name, edit input_levels: Map<End, Db?>) -> Survey {
   var found = Survey {}
   for (name, part) in network.parts_in(box) {
     for end in ends.of_part(name, part, box) {
       if network.mate(end) is not none { continue }
       match follow(network, end) {
-        :source(source) => {
+        :splitter(input, loss) => {
+          level = input_levels.get_or_insert_by(input, () => light.level_into(network, input))
+          source = Source { end, level: (level else continue) - loss }
           if found.source is some(best) and best.level >= source.level { continue }
           found.source = source
         }
@@ -123,19 +129,15 @@ fn survey(network: Network, box: Name) -> Survey {
   found
 }
 
-type Spare = source(Source) | strand(Strand) | unusable
+type Spare = splitter(input: End, loss: Db) | strand(Strand) | unusable
 
 // Follows a free end through cables, to see what's behind it.
 fn follow(network: Network, near: End) -> Spare {
   var at = near, loss: Db = 0
   for _ in 0..light.max_joins {
-    if at.pin is :output(_) {
-      level = light.level_out_of(network, near) else return :unusable
-      return :source(Source { end: near, level })
-    }
-
-    :passed(far, cable_loss) = light.origin(network, at) else return :unusable
-    loss += cable_loss
+    :passed(far, part_loss) = light.origin(network, at) else return :unusable
+    loss += part_loss
+    if far.pin is :input { return :splitter(far, loss) }
     at = network.mate(far) else return :strand(Strand { near, far, loss })
     loss += light.join_loss
   }
