@@ -34,7 +34,7 @@ pub fn suggest(network: Network, home: Name) -> Suggestion {
     else fail Refusal.no_spare_path(home)
 
   // The search only proposes. Its path is tried and traced as any draft is.
-  joins: List<Step> = pairs.reversed().map(((upstream, downstream)) => :join(upstream, downstream))
+  joins: List<Step> = pairs.map(((upstream, downstream)) => :join(upstream, downstream))
   drafted = drafts.outcome(network, joins) catch _ { panic("a path joins only free ends") }
   level = light.level_at_home(drafted, home) else panic("a path begins at a lit end")
   if level < light.weakest_usable { panic("a path brings enough light") }
@@ -49,18 +49,28 @@ pub fn suggest(network: Network, home: Name) -> Suggestion {
   Suggestion { joins, level }
 }
 
-// A way from the home to a free end. Once the pairs are joined, light that went into that end would
-// reach the home, less `loss`.
-data Lead { end: End, loss: Db, pairs: List<(End, End)> = [] }
+// A way from a free end to the home. Once it's joined up, light that went into that end would reach
+// the home, less `loss`. Leads share the rest of their way, since thousands can branch off one.
+data Lead { end: End, loss: Db, onward: Onward? = none }
+
+// Where that light comes out, and the lead that it's to be joined to there.
+data Onward { exit: End, lead: Frozen<Lead> }
+
+// The ends to join, in the order that the light from this source takes.
+fn Lead.pairs_from(self, source: End) -> List<(End, End)> {
+  var pairs: List<(End, End)> = [(source, @end)]
+  if @onward is some(onward) { pairs.append(onward.lead.pairs_from(onward.exit)) }
+  pairs
+}
 
 // Each round makes one more join. A box is entered again only by a lead that loses less than the
-// earlier ones, so no path visits a box twice. Returns the pairs to join, from the home outward.
+// earlier ones, so no path visits a box twice. Returns the pairs to join.
 fn search(network: Network, take start: Lead) -> List<(End, End)>? {
   var surveys = Map<Name, Survey>(), input_levels = Map<End, Db?>()
   var least_loss = Map<Name, Db>.of_pairs([(start.end.box, start.loss)])
-  var leads: List<Lead> = [start]
+  var leads: List<Frozen<Lead>> = [Frozen.of(start)]
   while not leads.is_empty() {
-    var finished = List<(Db, List<(End, End)>)>(), next_leads = Map<Name, Lead>()
+    var finished = List<(Db, End, Frozen<Lead>)>(), next_leads = Map<Name, Lead>()
     for lead in leads {
       spares = surveys.get_or_insert_by(
         lead.end.box,
@@ -68,9 +78,7 @@ fn search(network: Network, take start: Lead) -> List<(End, End)>? {
       )
       if spares.source is some(source) {
         level = source.level - light.join_loss - lead.loss
-        if light.is_enough(level) {
-          finished.push((level, lead.pairs + [(source.end, lead.end)]))
-        }
+        if light.is_enough(level) { finished.push((level, source.end, lead)) }
       }
 
       for box, strand in spares.strands {
@@ -78,16 +86,15 @@ fn search(network: Network, take start: Lead) -> List<(End, End)>? {
         if not light.is_enough(parts.max_power - loss) { continue }
         if least_loss.get(box) is some(least) and least <= loss { continue }
         least_loss[box] = loss
-        next_leads[box] = Lead {
-          end: strand.far,
-          loss,
-          pairs: lead.pairs + [(strand.near, lead.end)],
-        }
+        next_leads[box] = Lead { end: strand.far, loss, onward: Onward { exit: strand.near, lead } }
       }
     }
 
-    if finished.min_by(((level, _)) => -level) is some((_, pairs)) { return pairs }
-    leads = next_leads.values()
+    if finished.min_by(((level, _, _)) => -level) is some((_, source, lead)) {
+      return lead.pairs_from(source)
+    }
+
+    leads = next_leads.map((_, lead) => Frozen.of(lead))
   }
 
   none
