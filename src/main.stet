@@ -13,8 +13,9 @@ import ./privacy
 import ./state { database }
 import ./talk
 
-// There's only one path to a saved change and to a confirmation, so none can skip the claims on it.
+// There's only one path to the saved data and to a confirmation, so none can skip the claims on it.
 claim never uses talk.respond except [talk.handle_connection]
+claim never uses saved_state.Database.state except [talk.respond]
 claim never uses saved_state.Database.change except [talk.respond]
 claim never uses state.State.confirm except [commands.run]
 
