@@ -1,11 +1,17 @@
 # Notes
 
 ## Open questions about the spec
-- **How weak is too weak?** The spec gives no figures. A home needs -25 dBm, which leaves 2 dB to spare on a common GPON receiver, and the losses are the usual catalog values. Too much light isn't checked.
+- **Does naming a customer allow any harm to them?** Here it does. Rui drafts moving Ana to another splitter, and `check` says that she's only down during the work. Eva then cuts that splitter's feed, with no warning, since it has no customers yet. Rui's `confirm ana` is accepted, and only its work list says that Ana is disconnected. The alternative is to refuse a confirmation whose harm is worse than the last `check` showed.
+- **Can a home get too much light?** It isn't checked, and a spare path prefers the strongest output. So a home may be offered -2 dBm from a 1:2 splitter that's meant to feed other splitters, though a common GPON receiver overloads above about -8 dBm. The alternative is an upper limit.
+- **How weak is too weak?** The spec gives no figures. A home needs -25 dBm, which leaves 2 dB to spare on a common GPON receiver, and the losses are the usual catalog values.
 - **Does a short outage count as a disconnection?** Here it does. A customer whose fiber is cut and then joined again in the same draft loses service during the work, so they have to be named.
 - **What about a home that had no service to lose?** If a draft adds it or changes its route, and leaves it dark or too weak, it has to be named as well.
 - **Which color code?** Brazil's (ABNT), for tubes and fibers alike. Cables in the American order, or with only a pilot and a direction tube colored, would get the wrong names.
 - **When does the record change?** At the confirmation, which is also when the work list is issued. There's no later step to say that the work was done.
+- **Should a draft notice that a part was replaced?** Only a removal does. If someone replaces a cable with another of the same name, even to another box, a join that was drafted earlier is made on the new one. Harmed customers still have to be named. The alternative is to refuse the step.
+- **May a part be added in a box that's gone?** Here it may, while the draft still has the box open. That lets a box's only cable be replaced from inside it, but can also record a box that no cable reaches. The alternative is to allow only a cable there.
+- **Which fibers should `show` call lit?** Here, those that light comes out of in this box. So a cable's fiber that carries a customer's light away from the box has no mark, though cutting it gives a warning. The alternative is to mark both ends of a live join.
+- **Under which box does a work list put a cable's removal?** The one that it was installed from, even if it was drafted at the other end. The alternative is the box that was open.
 
 ## Rules that must always hold
 1. A fiber end joins at most one other end, and that end joins it back.
@@ -22,7 +28,6 @@
 - `confirm` works out the names afresh, so it can ask for more than `check` did. Extra names are ignored. Removing a home that's already dark needs no name.
 - A customer who was too weak already still has to be named if their fiber is cut.
 - A cut's warning lists only the homes that lose light by that cut, and none that were dark already.
-- A work list puts a cable's removal under the box that it was installed from, even if it was drafted at the other end.
 - A work list keeps the order in which its steps were drafted, and is never changed or removed.
 - There's one office. Any other box exists for as long as it has a part in it, and a cable makes the box at its far end.
 - Parts of all kinds share one set of names, which are up to 32 of a-z, 0-9 and -.

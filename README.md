@@ -7,7 +7,7 @@ A TCP console for the technicians of a small fiber provider. Open a box, and dra
     stet build
     TECHNICIANS=rui:a-long-random-token tmp/main --listen 127.0.0.1:7000 --data data
 
-TECHNICIANS has `name:token` pairs, separated by commas. Connect with any line client, such as `nc 127.0.0.1 7000`. Nothing is encrypted, so reach it from the street through a VPN or SSH.
+TECHNICIANS has `name:token` pairs, separated by commas. Connect with any line client, such as `nc 127.0.0.1 7000`. Nothing is encrypted, so reach it from the street through a VPN or SSH. A Linux terminal cuts a typed line off at 4,095 bytes, so pipe in a `confirm` that names hundreds of customers.
 
 A command is one line. Its reply is any number of indented lines, and then one that begins with `OK` or `ERR`. These record a small network:
 
@@ -119,7 +119,7 @@ The proofs take the libraries' word for how the store's tables work, and for che
 **An accepted confirmation.** This is proved of `commands.run`, which the server calls and which is the only way to confirm. That a fair confirmation is accepted is only tested.
 - The network becomes just what the steps of the caller's draft make of it, and the draft is gone.
 - Each customer who had light and wasn't named keeps exactly the same level, after every step of the work. A dark home that the draft adds or reroutes, and doesn't remove, gets enough light or was named.
-- The saved work list has a numbered line for each of those steps, in order and under a heading for its box, and then only the note on customers. The reply has the same lines. Choosing the box, and the words and colors of each line, are only tested.
+- The saved work list has a numbered line for each of those steps, in order and under a heading for its box. The reply has the same lines. Choosing the box, the words and colors of each line, and the note on customers at the end are only tested.
 
 **Light**
 - A home's level is its port's power less each hop's loss and the drop cable's, for routes of up to 350 joins. What each kind of part does to the light, and the figures above, are only tested. Every promise here about light relies on those too.
@@ -127,7 +127,7 @@ The proofs take the libraries' word for how the store's tables work, and for che
 - A suggested path has only joins, and never a cut, and the level that it promises is the one that the home would get.
 
 **Technicians**
-- No line is run before its connection has signed in, and it's handed on with the name that the token gave.
+- No line is run before its connection has signed in, and it's handed on with the name that the token gave. The calls that read and change the saved data are made only to run a line.
 - No command changes another technician's draft, and no reply or refusal of a command depends on one (src/privacy.stet). That doesn't cover how long a reply takes, or a full disk.
 
 The proofs begin at a parsed command and end at a reply's lines. Reading a line, running it in the store under that name, turning a command into the steps of a draft, and sending the reply are only tested.
@@ -144,5 +144,6 @@ The proofs begin at a parsed command and end at a reply's lines. Reading a line,
   - that the best spare path is found whenever there is one, and changes nobody else's route, even a dark one
 - On generated steps, and every tube and fiber color: that a work list reads back as just the steps that it was made from.
 - On a simulated disk and network: technicians who confirm at the same time, that a refused confirmation leaves nothing behind, and that a draft is recorded whole or not at all, and kept once it's confirmed, through crashes and power failures.
+- With random capitals and blanks: that the sign-in and every command are accepted.
 - By examples: signing in, reading commands, the color code, each splitter's loss, the limit of -25 dBm, and the wording of other replies.
-- On the built server: the largest network and the longest draft (test/city.py).
+- On the built server: the largest network and the longest draft (test/city.py), and how long commands take where a long route ends in a crowded box (test/crowds.py). slow/worst_cases.py, which is run by hand, does that at full size and checks memory too.

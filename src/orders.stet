@@ -31,7 +31,7 @@ pub fn record(edit network: Network, steps: [Step], named: [Name]) -> List<Impac
   found
 }
 
-// The order has the work list for these steps, and after that only its note on the customers.
+// The order begins with the work list for these steps. Anything after it is under "customers:".
 pub spec fn Order.lists(self, steps: [Step]) -> Bool {
   any size in 0..=@lines.size {
     work_list.is_work_list(@lines[..size], steps, 1)
