@@ -1,0 +1,36 @@
+// Examples that begin with the small network in README.md, where Ana has -12.15 dBm.
+import ./console { send, send_all }
+import ./state { State }
+
+fn small_network() -> State {
+  var state = State()
+  send_all(edit state, "open office; add port pon1 3; add cable f1 p1 2x6 1800")
+  send_all(edit state, "join pon1 f1/green/green; open p1; add splitter s1 1:16")
+  send_all(edit state, "join f1/green/green s1/in; add home ana 45; join s1/1 ana")
+  send_all(edit state, "add cable f2 p2 1x6 300; confirm")
+  state
+}
+
+// A second port lights the splitter s2 in p1, which has no customers.
+fn with_s2(ratio: Str) -> State {
+  var state = small_network()
+  send_all(edit state, "open office; add port pon2 3; join pon2 f1/green/yellow")
+  send_all(edit state, "open p1; add splitter s2 {ratio}; join f1/green/yellow s2/in; confirm")
+  state
+}
+
+// ## Naming customers
+
+const ana_is_down = "  ana is down during the work (-12.15 dBm, was -12.15 dBm)"
+
+test "agreeing to a short outage doesn't cover a disconnection that a colleague's work makes of it" {
+  var state = with_s2("1:16")
+  send_all(edit state, "open p1; cut ana; join s2/1 ana")
+  expect send(edit state, "check") == "{ana_is_down}\nOK to go ahead: confirm ana"
+  send_all(edit state, "open p1; cut s2/in; confirm", "eva")
+
+  expect send(edit state, "confirm ana") == "  ana is disconnected\nERR you have to name: ana!"
+  expect send(edit state, "draft").ends_with("OK 2 steps; p1 is open")
+  expect send(edit state, "trace ana", "eva").ends_with("OK ana: -12.15 dBm")
+  expect send(edit state, "confirm ana!").contains("    ana is disconnected\nOK order 4,")
+}
