@@ -1,6 +1,7 @@
 // Confirming a draft records its steps, and issues an order with the work list.
 import ./drafts
 import ./impacts { Impact }
+import ./naming { Named }
 import ./network { Network, Step }
 import ./parts { Name }
 import ./refusal { Refusal }
@@ -11,13 +12,8 @@ pub data Order { technician: Text, issued: Moment, boxes: List<Name>, lines: Lis
 
 // Applies the steps if every customer that they'd harm is named. If this fails, discard the
 // network, which may have been changed.
-pub fn record(edit network: Network, steps: [Step], named: [Name]) -> List<Impact> {
-  // **Naming.** Nobody loses light, even during the work, or is left too weak without being named.
-  claim if succeeds and (old network).is_sound() {
-    every home: Name {
-      named.has(home) or impacts.is_unharmed(old network, network, steps, home)
-    }
-  }
+pub fn record(edit network: Network, steps: [Step], named: Named) -> List<Impact> {
+  claim if succeeds and (old network).is_sound() { named.agrees_to(old network, network, steps) }
 
   claim if succeeds { network.is_outcome_of(old network, steps) }
   claim if (old network).is_sound() { network.is_sound() }
@@ -25,8 +21,7 @@ pub fn record(edit network: Network, steps: [Step], named: [Name]) -> List<Impac
   recorded = copy network
   drafts.apply_all(edit network, steps)
   found = impacts.assess(recorded, network, steps)
-  named_set = Set.of(named)
-  unnamed = impacts.harmed(found).filter(home => not named_set.has(home))
+  unnamed = impacts.harmed(found).filter(home => not named.has(home))
   if not unnamed.is_empty() { fail Refusal.unnamed(unnamed) }
   found
 }

@@ -1,6 +1,7 @@
 // Parses a line into a request.
 import ./colors
 import ./ends { End, Output, Pin }
+import ./naming { Named }
 import ./parts { Db, Meters, Name, Position, Power, Ratio }
 import ./refusal { Refusal }
 
@@ -26,7 +27,7 @@ pub type Command =
   | cut(end: EndName)
   | connect(home: Name)
   | undo(number: Int?)
-  | confirm(named: List<Name>)
+  | confirm(named: Named)
   | abandon
 
 // A part for whichever box is open.
@@ -102,7 +103,7 @@ pub fn parse(line: [u8]) -> Request {
     ["connect", home] => :command(:connect(parse_name(home)))
     ["undo"] => :command(:undo(none))
     ["undo", number] => :command(:undo(parse_number(number)))
-    ["confirm", ..] => :command(:confirm(words[1..].map(word => parse_name(word))))
+    ["confirm", ..] => :command(:confirm(parse_named(words[1..])))
     ["abandon"] => :command(:abandon)
     ["quit"] => :quit
     [word, ..] => fail misuse_of(word)
@@ -117,6 +118,18 @@ fn misuse_of(word: Str) -> Refusal {
 
 fn parse_name(word: Str) -> Name {
   Name.of(word) else fail Refusal.malformed("a name is up to 32 of a-z, 0-9 and -")
+}
+
+fn parse_named(words: [Str]) -> Named {
+  var named = Named {}
+  for word in words {
+    match word.strip_suffix("!") {
+      some(name) => _ = named.marked.add(parse_name(name))
+      none => _ = named.plain.add(parse_name(word))
+    }
+  }
+
+  named
 }
 
 fn parse_number(word: Str) -> Int {

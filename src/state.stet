@@ -2,7 +2,7 @@
 import server/saved_state
 import server/store
 import ./drafts { Draft }
-import ./impacts
+import ./naming { Named }
 import ./network { Network, Step }
 import ./orders { Order }
 import ./parts { Name }
@@ -86,24 +86,20 @@ pub fn State.undo(edit self, technician: Str, number: Int) -> Step {
 }
 
 // The network is just what the technician's draft made of it, and the draft is gone. The next
-// order lists those same steps, and whoever they harmed was named.
-pub spec fn State.has_confirmed(self, was: State, technician: Str, named: [Name]) -> Bool {
+// order lists those same steps, and the names agree to whatever harm they did.
+pub spec fn State.has_confirmed(self, was: State, technician: Str, named: Named) -> Bool {
   steps = was.saved_draft(technician)?.steps else return false
   order = @orders.get(was.orders.size() + 1) else return false
   @network.is_outcome_of(was.network, steps)
     and order.lists(steps)
     and order.technician == technician
     and @saved_draft(technician) is none
-    and if was.network.is_sound() {
-      every home: Name {
-        named.has(home) or impacts.is_unharmed(was.network, @network, steps, home)
-      }
-    }
+    and if was.network.is_sound() { named.agrees_to(was.network, @network, steps) }
 }
 
 // Returns the new order's number. The draft is checked here again, since others may have changed
 // the network after the technician last looked.
-pub fn State.confirm(edit self, technician: Str, named: [Name], now: Moment) -> Int {
+pub fn State.confirm(edit self, technician: Str, named: Named, now: Moment) -> Int {
   claim if succeeds { @has_confirmed(old self, technician, named) }
   claim if succeeds { result == (old @orders).size() + 1 }
   claim if fails { identical(@orders, old @orders) }

@@ -4,7 +4,7 @@
 fn is_allowed(make_edit: fn(edit State) fails Refusal) -> Bool {
   var before = State()
   before.draft_port("pon1")
-  _ = before.confirm("rui", [], Moment.epoch())
+  _ = before.confirm("rui", Named {}, Moment.epoch())
   before.draft_port("pon2")
 
   var after = copy before, tx = saved_state.fake_tx("", Moment.epoch())
@@ -19,7 +19,7 @@ fn State.draft_port(edit self, name: Name) {
 }
 
 test "the network can't change without an order" {
-  expect is_allowed(state => { _ = state.confirm("rui", [], Moment.epoch()) })
+  expect is_allowed(state => { _ = state.confirm("rui", Named {}, Moment.epoch()) })
   expect is_allowed(state => state.abandon("rui"))
   expect not is_allowed(state => state.network.apply(:add("pon2", :port(3))))
 }
