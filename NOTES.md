@@ -1,7 +1,6 @@
 # Notes
 
 ## Open questions about the spec
-- **Does naming a customer allow any harm to them?** Here it does. Rui drafts moving Ana to another splitter, and `check` says that she's only down during the work. Eva then cuts that splitter's feed, with no warning, since it has no customers yet. Rui's `confirm ana` is accepted, and only its work list says that Ana is disconnected. The alternative is to refuse a confirmation whose harm is worse than the last `check` showed.
 - **Can a home get too much light?** It isn't checked, and a spare path prefers the strongest output. So a home may be offered -2 dBm from a 1:2 splitter that's meant to feed other splitters, though a common GPON receiver overloads above about -8 dBm. The alternative is an upper limit.
 - **How weak is too weak?** The spec gives no figures. A home needs -25 dBm, which leaves 2 dB to spare on a common GPON receiver, and the losses are the usual catalog values.
 - **Does a short outage count as a disconnection?** Here it does. A customer whose fiber is cut and then joined again in the same draft loses service during the work, so they have to be named.
@@ -15,7 +14,7 @@
 
 ## Rules that must always hold
 1. A fiber end joins at most one other end, and that end joins it back.
-2. Nobody loses service, even for a moment, or is left too weak, unless the technician named them when confirming.
+2. No confirmation leaves a customer whom it affects dark or too weak unless their name was marked with `!`, whatever anyone else confirmed in the meantime. Nobody is down even for a moment without being named.
 3. Only a confirmation changes the recorded network. Abandoning a draft leaves it exactly as it was.
 4. A home's strength is the power of its port, less every loss on the way.
 5. A suggested path takes nobody's fiber, and gives the new customer enough light.
@@ -25,7 +24,8 @@
 - Every technician may do everything. A wrong first line or token closes the connection, and so do 30 minutes of silence after signing in.
 - A technician has one draft, which may cover several boxes. It's saved, and is shared by all of their connections. They see the network as it would leave it, and everyone else sees the recorded one.
 - A draft reserves nothing, and the first to be confirmed wins. If a step no longer fits, its draft can only be listed, undone or abandoned until that step is gone.
-- `confirm` works out the names afresh, so it can ask for more than `check` did. Extra names are ignored. Removing a home that's already dark needs no name.
+- `confirm` works out the harm afresh, whether or not `check` was run, so it can ask for more names or marks than `check` did. Extra names are ignored, marked or not, and a name that's given both ways counts as marked. A `!` anywhere but once at the end of a name is refused.
+- Removing a home that's already dark needs no name.
 - A customer who was too weak already still has to be named if their fiber is cut.
 - A cut's warning lists only the homes that lose light by that cut, and none that were dark already.
 - A work list keeps the order in which its steps were drafted, and is never changed or removed.

@@ -71,11 +71,14 @@ Next, connect a new customer, and try a change that turns out to be a bad idea:
     > check
       ana is left too weak (-29.35 dBm, was -12.15 dBm)
       bia is left too weak (-29.57 dBm, was -12.37 dBm)
-    OK to go ahead: confirm ana bia
-    > confirm ana
-    ERR you have to name: bia
+    OK to go ahead: confirm ana! bia!
+    > confirm ana! bia
+      bia is left too weak (-29.57 dBm, was -12.37 dBm)
+    ERR you have to name: bia!
     > abandon
     OK draft abandoned
+
+A plain name in `confirm` agrees only to that customer being down during the work. Any harm that lasts needs a `!` after the name, which covers a short outage too. `check` ends with the command that would be accepted, and a refusal lists the customers whose name or mark is missing, in order of name.
 
 ## Commands
 
@@ -95,7 +98,7 @@ Next, connect a new customer, and try a change that turns out to be a bad idea:
     draft                                   list your steps
     undo [STEP]                             take out a step, or the last one
     check                                   list the customers whom your draft affects
-    confirm [HOME ...]                      record your draft, naming each customer that it harms
+    confirm [HOME[!] ...]                   record your draft, naming whom it harms, with ! if the harm lasts
     abandon                                 throw your draft away
     orders [BEFORE]                         list the newest orders, or those before a number
     order NUMBER                            show an order's work list again

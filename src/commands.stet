@@ -24,7 +24,7 @@ pub fn run(edit state: State, technician: Str, command: Command, now: Moment) ->
     other == technician or state.saved_draft(other) == (old state).saved_draft(other)
   }
 
-  // **Confirming.** It records the caller's draft, harms only the customers that it names, and
+  // **Confirming.** It records the caller's draft, does only the harm that its names agree to, and
   // replies with the work list that it saved.
   claim if succeeds and command is :confirm(named) {
     state.has_confirmed(old state, technician, named)

@@ -28,6 +28,6 @@ fn respond(edit state: State, technician: Str, line: Str) -> Reply {
 pub fn send_all(edit state: State, script: Str, technician: Str = "rui") {
   for line in script.split(';') {
     answer = send(edit state, line, technician)
-    if answer.starts_with("ERR") { panic("{line.trim()}: {answer}") }
+    if answer.lines().any(each => each.starts_with("ERR")) { panic("{line.trim()}: {answer}") }
   }
 }

@@ -19,6 +19,12 @@ fn with_s2(ratio: Str) -> State {
   state
 }
 
+fn with_bia() -> State {
+  var state = small_network()
+  send_all(edit state, "open p2; add home bia 60; connect bia; confirm")
+  state
+}
+
 // ## Naming customers
 
 const ana_is_down = "  ana is down during the work (-12.15 dBm, was -12.15 dBm)"
@@ -33,4 +39,35 @@ test "agreeing to a short outage doesn't cover a disconnection that a colleague'
   expect send(edit state, "draft").ends_with("OK 2 steps; p1 is open")
   expect send(edit state, "trace ana", "eva").ends_with("OK ana: -12.15 dBm")
   expect send(edit state, "confirm ana!").contains("    ana is disconnected\nOK order 4,")
+}
+
+test "a short outage needs a name, marked or not, and a ! anywhere but after a name is refused" {
+  var state = with_s2("1:16")
+  send_all(edit state, "open p1; cut ana; join s2/1 ana")
+  expect send(edit state, "confirm") == "{ana_is_down}\nERR you have to name: ana"
+  for names in ["ana!!", "!ana", "ana !", "a!na", "ana!zeca", "ana! zeca!!"] {
+    expect send(edit state, "confirm {names}") == "ERR a name is up to 32 of a-z, 0-9 and -"
+  }
+
+  expect send(edit state, "trace ana!") == "ERR a name is up to 32 of a-z, 0-9 and -"
+  expect send(edit state, "confirm! ana") == "ERR unknown command; try help"
+  names = each("ana", "ANA!", "ana ana! zeca!")
+  expect send(edit state, "confirm {names}").contains("{ana_is_down}\nOK order 3,")
+}
+
+test "check marks only the names that need it, and a refusal lists only what's missing" {
+  var state = with_bia()
+  send_all(edit state, "open p1; cut ana; join s1/1 ana; cut s1/2")
+  expect send(edit state, "check").ends_with("OK to go ahead: confirm ana bia!")
+  expect send(edit state, "confirm ana bia") == "  bia is disconnected\nERR you have to name: bia!"
+  expect send(edit state, "confirm")
+    == "{ana_is_down}\n  bia is disconnected\nERR you have to name: ana bia!"
+
+  send_all(edit state, "abandon; open p1; cut s1/in; add splitter s0 1:32")
+  send_all(edit state, "join f1/green/green s0/in; join s0/1 s1/in")
+  expect send(edit state, "check").ends_with("OK to go ahead: confirm ana! bia!")
+  expect send(edit state, "confirm ana! bia") == """
+      bia is left too weak (-29.57 dBm, was -12.37 dBm)
+    ERR you have to name: bia!
+    """
 }

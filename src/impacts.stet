@@ -7,12 +7,13 @@ import ./light { Joins }
 import ./network { Network, Step }
 import ./parts { Db, Name }
 
-pub table Effect | phrase: Str               | is_harm: Bool {
-  connected      | "is connected"            | false
-  interrupted    | "is down during the work" | true
-  too_weak       | "is left too weak"        | true
-  disconnected   | "is disconnected"         | true
-  left_dark      | "is left dark"            | true
+// A harm needs the customer's name in the confirmation, and one that lasts needs it marked.
+pub table Effect | phrase: Str               | is_harm: Bool | is_lasting: Bool {
+  connected      | "is connected"            | false         | false
+  interrupted    | "is down during the work" | true          | false
+  too_weak       | "is left too weak"        | true          | true
+  disconnected   | "is disconnected"         | true          | true
+  left_dark      | "is left dark"            | true          | true
 }
 
 pub data Impact { home: Name, effect: Effect, before: Db?, after: Db? }
@@ -132,15 +133,6 @@ fn effect_of(before: Db?, after: Db?) -> Effect {
 
   if not light.is_enough(after) { return :too_weak }
   if before is none { :connected } else { :interrupted }
-}
-
-// The customers who have to be named before the draft is confirmed.
-pub fn harmed(impacts: [Impact]) -> List<Name> {
-  claim every home: Name {
-    if has_harm_to(impacts, home) { result.has(home) }
-  }
-
-  impacts.filter(impact => impact.effect.is_harm).map(impact => impact.home)
 }
 
 // The homes that a cut's warning lists.

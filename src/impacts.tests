@@ -62,7 +62,7 @@ test "a cut warns at once, and check says how to confirm" {
       bia is left dark
       caio is connected (-11.07 dBm)
       dora is left dark
-    OK to go ahead: confirm ana bia dora
+    OK to go ahead: confirm ana! bia! dora!
     """
 }
 

@@ -85,7 +85,7 @@ test "every line of a session is accepted, whatever its capitals and blanks" {
     login the-secret-token-of-rui; help; open office; add port pon1 3; add cable f1 p1 2x6 800
     add splitter s1 1:8; join pon1 s1/in; open p1; add home ana 9; suggest ana; connect ana; boxes
     show; show f1; cut f1/green/verde; remove ana; undo; undo 8; draft; trace ana; check
-    confirm ana; orders; order 1; open p1; abandon; quit
+    confirm ana!; orders; order 1; open p1; abandon; quit
     """
   lines = session.split_in(ascii_set(";\n")).list()
   for (form, _) in protocol.usages {
@@ -157,7 +157,7 @@ test "a draft that's confirmed and abandoned from three connections at once has 
     log_in("phone", "rui")
     log_in("tablet", "rui")
     send_all("rui", "open office; cut ana")
-    requests = [("rui", "confirm ana"), ("phone", "confirm ana"), ("tablet", "abandon")]
+    requests = [("rui", "confirm ana!"), ("phone", "confirm ana!"), ("tablet", "abandon")]
     replies = simulate(
       only: [],
       () => tasks.map(requests, ((connection, line)) => last_line(send(connection, line))),
@@ -183,12 +183,30 @@ test "when one technician cuts as another connects, the new customer isn't left 
     (cutting, connecting) = simulate(
       only: [],
       () => tasks.all(
-        () => last_line(send("rui", "confirm ana")),
+        () => last_line(send("rui", "confirm ana!")),
         () => last_line(send("eva", "confirm")),
       ),
     )
     [refused, accepted] = [cutting, connecting].sorted() else panic("there are two")
-    expect refused == "ERR you have to name: bia" and accepted.starts_with("OK order 2,")
+    expect refused == "ERR you have to name: bia!" and accepted.starts_with("OK order 2,")
+  })
+}
+
+test "when one technician moves a customer as another cuts the new feed, she keeps her light" {
+  with_server(() => {
+    set_up()
+    send_all("rui", "open office; add port pon2 0; add splitter s2 1:8; join pon2 s2/in; confirm")
+    send_all("rui", "open office; cut ana; join ana s2/1")
+    send_all("eva", "open office; cut s2/in")
+    (moving, cutting) = simulate(
+      only: [],
+      () => tasks.all(() => send("rui", "confirm ana"), () => send("eva", "confirm")),
+    )
+    [refused, accepted] = [moving, cutting].sorted() else panic("there are two")
+    expect refused == "  ana is disconnected\nERR you have to name: ana!"
+    expect last_line(accepted).starts_with("OK order 3,")
+    if refused == cutting { send_all("eva", "abandon") }  // or she'd see her own draft
+    expect last_line(send("eva", "trace ana")) == "OK ana: -11.22 dBm"
   })
 }
 
@@ -199,7 +217,7 @@ test "a refused confirmation and an abandoned draft leave nothing behind, even a
     send_all("eva", "open office")
     before = send("eva", "show s1")
     send_all("rui", "open office; cut ana; add home bia 9; join bia s1/1")
-    expect send("rui", "confirm bia") == "ERR you have to name: ana"
+    expect send("rui", "confirm bia") == "  ana is disconnected\nERR you have to name: ana!"
     expect send("eva", "show s1") == before
     expect send("rui", "draft").ends_with("OK 3 steps; office is open")
 
@@ -219,11 +237,11 @@ test "a confirmation that can't be saved changes nothing, and can be sent again"
     set_up()
     send_all("rui", "open office; cut ana")
     set_disk_fault(:full)
-    expect send("rui", "confirm ana") == "ERR that couldn't be saved; try later"
+    expect send("rui", "confirm ana!") == "ERR that couldn't be saved; try later"
     expect send("eva", "trace ana").ends_with("OK ana: -11.22 dBm")
 
     set_disk_fault(:ok)
-    send_all("rui", "confirm ana")
+    send_all("rui", "confirm ana!")
     expect send("eva", "trace ana").ends_with("OK ana: dark; ana isn't joined in office")
   })
 }

@@ -90,25 +90,57 @@ fn affected_homes(history: [Plant]) -> List<Affected> {
   found
 }
 
-// Everyone who's affected has to be named, unless they had no light and get enough.
+fn Affected.note(self) -> Text { "  {@home} {wording.effect(@before, @after)}\n" }
+
+// A customer who's left with no working line has to be marked. One who has a working line afterward
+// has to be named if they had light to lose.
+fn Affected.word(self) -> Text? {
+  if not (@after is some(level) and level >= enough) { return "{@home}!" }
+  if @before is none { none } else { @home }
+}
+
+// The refusal for a confirmation with these words, if it's refused.
+fn refusal_for(affected: [Affected], words: [Text]) -> Text? {
+  missing = affected.filter(
+    each => each.word() is some(word) and not words.has(word) and not words.has("{each.home}!")
+  )
+  if missing.is_empty() { return none }
+  names = missing.filter_map(each => each.word()).join(" ")
+  "{missing.map(each => each.note()).join("")}ERR you have to name: {names}"
+}
+
+// The right words with each one left out or unmarked in turn, and some that are picked at random.
+fn World.other_namings(edit self, words: [Text]) -> List<List<Text>> {
+  var namings = List<List<Text>>()
+  for word in words {
+    others = words.filter(other => other != word)
+    namings.extend([others, others + ["{word.trim_suffix("!")}"]])
+  }
+
+  var picked = part_names.flat_map(name => [name, "{name}!"])
+  @rng.shuffle(edit picked)
+  picked.truncate(@rng.below(picked.size))
+  namings + [picked]
+}
+
 fn World.confirm(edit self, who: Str) {
   jobs = @jobs(who)
   affected = affected_homes(@recorded.history(jobs))
-  notes = affected.map(each => "  {each.home} {wording.effect(each.before, each.after)}\n")
-  names = affected
-    .filter(each => not (each.before is none and each.after is some(level) and level >= enough))
-    .map(each => each.home)
-  confirmation = "confirm {names.join(" ")}".trim_end()
+  notes = affected.map(each => each.note())
+  words = affected.filter_map(each => each.word())
+  confirmation = "confirm {words.join(" ")}".trim_end()
   expect @send(who, "check") == "{notes.join("")}OK to go ahead: {confirmation}"
-  for name in names {
-    others = names.filter(other => other != name)
-    expect @send(who, "confirm {others.join(" ")}") == "ERR you have to name: {name}"
-  }
 
   var order = wording.work_list(jobs)
   if not notes.is_empty() { order.add("  customers:\n  {notes.join("  ")}") }
   boxes = Set.of(jobs.map(wording.box_for)).keys().join(", ")
   order.add("OK order {@orders.size + 1}, by {who} at 1970-01-01T00:00:00.000Z, in {boxes}")
+  for naming in @other_namings(words) {
+    var trial = copy @state
+    answer = send(edit trial, "confirm {naming.join(" ")}", who)
+    expect answer == (refusal_for(affected, naming) else order)
+  }
+
   expect @send(who, confirmation) == order
 
   @orders.push(order)
@@ -130,7 +162,7 @@ fn World.abandon(edit self, who: Str) {
 
 // A stale draft can't be confirmed, whoever is named. It can only be listed, undone or abandoned.
 fn World.mend(edit self, who: Str, stale: Int) {
-  everyone = part_names.join(" ")
+  everyone = part_names.map(name => "{name}!").join(" ")
   for line in ["confirm {everyone}", "check", "open office", "add home new 9", "connect h1"] {
     expect @send(who, line).starts_with("ERR step {stale} no longer fits: ")
   }

@@ -1,13 +1,11 @@
 // The customers whom a confirmation names. A plain name agrees to a short outage, and one that's
 // marked with a ! agrees to any harm.
-import ./impacts
+import ./impacts { Impact }
 import ./light
 import ./network { Network, Step }
 import ./parts { Name }
 
 pub data Named { plain: Set<Name> = Set(), marked: Set<Name> = Set() }
-
-pub fn Named.has(self, home: Name) -> Bool { @plain.has(home) or @marked.has(home) }
 
 // **Naming.** Nobody loses light, even during the work, without being named. And whoever isn't
 // marked is either unharmed or has a working line afterward.
@@ -17,4 +15,17 @@ pub spec fn Named.agrees_to(self, recorded: Network, drafted: Network, steps: [S
       or (@plain.has(home) and light.is_enough(light.level_at_home(drafted, home)))
       or impacts.is_unharmed(recorded, drafted, steps, home)
   }
+}
+
+pub fn Named.covers(self, impact: Impact) -> Bool {
+  not impact.effect.is_harm
+    or @marked.has(impact.home)
+    or (@plain.has(impact.home) and not impact.effect.is_lasting)
+}
+
+// The names that cover these impacts, as they're typed, with no mark that isn't needed.
+pub fn words_for(found: [Impact]) -> List<Text> {
+  found
+    .filter(impact => impact.effect.is_harm)
+    .map(impact => "{impact.home}{if impact.effect.is_lasting { "!" } else { "" }}")
 }

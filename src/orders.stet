@@ -10,7 +10,7 @@ import ./work_list
 // The work list is saved as it was issued, since the levels in it will change.
 pub data Order { technician: Text, issued: Moment, boxes: List<Name>, lines: List<Text> }
 
-// Applies the steps if every customer that they'd harm is named. If this fails, discard the
+// Applies the steps if the names cover every harm that they'd do. If this fails, discard the
 // network, which may have been changed.
 pub fn record(edit network: Network, steps: [Step], named: Named) -> List<Impact> {
   claim if succeeds and (old network).is_sound() { named.agrees_to(old network, network, steps) }
@@ -21,7 +21,7 @@ pub fn record(edit network: Network, steps: [Step], named: Named) -> List<Impact
   recorded = copy network
   drafts.apply_all(edit network, steps)
   found = impacts.assess(recorded, network, steps)
-  unnamed = impacts.harmed(found).filter(home => not named.has(home))
+  unnamed = found.filter(impact => not named.covers(impact))
   if not unnamed.is_empty() { fail Refusal.unnamed(unnamed) }
   found
 }

@@ -17,8 +17,9 @@ test "a draft is confirmed only with every name, and gets a work list" {
     edit state,
     "open p1; cut s1/in; join f1/yellow/red s1/in; add home bia 20; join bia s1/2",
   )
-  expect send(edit state, "confirm") == "ERR you have to name: ana"
-  expect send(edit state, "confirm bia") == "ERR you have to name: ana"
+  refusal = "  ana is down during the work (-8.67 dBm, was -8.67 dBm)\nERR you have to name: ana"
+  expect send(edit state, "confirm") == refusal
+  expect send(edit state, "confirm bia") == refusal
 
   work_list = send(edit state, "confirm ana")
   expect work_list == """
@@ -43,10 +44,10 @@ test "a draft is confirmed only with every name, and gets a work list" {
 test "a customer who was connected after the check has to be named too" {
   var state = street()
   send_all(edit state, "open office; cut pon1")
-  expect send(edit state, "check").ends_with("OK to go ahead: confirm ana")
+  expect send(edit state, "check").ends_with("OK to go ahead: confirm ana!")
   send_all(edit state, "open p1; add home bia 20; join bia s1/2; confirm", "eva")
-  expect send(edit state, "confirm ana") == "ERR you have to name: bia"
-  expect send(edit state, "confirm ana bia").starts_with("  in office:")
+  expect send(edit state, "confirm ana!") == "  bia is disconnected\nERR you have to name: bia!"
+  expect send(edit state, "confirm ana! bia!").starts_with("  in office:")
 }
 
 test "a draft that someone else's work has overtaken is refused whole" {
@@ -61,10 +62,10 @@ test "a draft that someone else's work has overtaken is refused whole" {
 
 test "a customer who's too weak already has to be named for a cut, and extra names are ignored" {
   var state = street()
-  send_all(edit state, "open p1; add home bia 60000; join bia s1/2; confirm bia")
+  send_all(edit state, "open p1; add home bia 60000; join bia s1/2; confirm bia!")
   send_all(edit state, "open p1; cut bia")
-  expect send(edit state, "confirm ana") == "ERR you have to name: bia"
-  expect send(edit state, "confirm ana bia nobody bia")
+  expect send(edit state, "confirm ana!") == "  bia is disconnected\nERR you have to name: bia!"
+  expect send(edit state, "confirm ana bia nobody bia!")
     .contains("  customers:\n    bia is disconnected\nOK order 3")
 }
 

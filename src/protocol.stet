@@ -60,7 +60,7 @@ pub const usages: List<(Text, Text)> = [
   ("draft", "list your steps"),
   ("undo [STEP]", "take out a step, or the last one"),
   ("check", "list the customers whom your draft affects"),
-  ("confirm [HOME ...]", "record your draft, naming each customer that it harms"),
+  ("confirm [HOME[!] ...]", "record your draft, naming whom it harms, with ! if the harm lasts"),
   ("abandon", "throw your draft away"),
   ("orders [BEFORE]", "list the newest orders, or those before a number"),
   ("order NUMBER", "show an order's work list again"),

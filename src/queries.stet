@@ -2,6 +2,7 @@
 import ./ends
 import ./impacts { Impact }
 import ./light
+import ./naming
 import ./network { Network }
 import ./parts { Name }
 import ./protocol { Query }
@@ -58,7 +59,7 @@ pub fn show_order(state: State, number: Int) -> Reply {
 
 fn show_impacts(found: [Impact]) -> Reply {
   var summary = "to go ahead: confirm"
-  for home in impacts.harmed(found) { summary.add(" {home}") }
+  for word in naming.words_for(found) { summary.add(" {word}") }
   Reply { lines: found.map(impacts.describe), summary }
 }
 

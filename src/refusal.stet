@@ -1,5 +1,7 @@
 // Why a command was refused. The technician gets ERR and this text, and nothing is changed.
 import ./ends { End }
+import ./impacts { Impact }
+import ./naming
 import ./parts { Name }
 
 pub type Refusal =
@@ -9,7 +11,7 @@ pub type Refusal =
   | interrupted
   | no_draft
   | empty_draft
-  | unnamed(homes: List<Name>)
+  | unnamed(harms: List<Impact>)
   | no_such_order
   | no_such_step
   | too_many_steps(limit: Int)
@@ -41,7 +43,7 @@ pub Refusal is Shown {
       :interrupted => "the server is busy or stopping; try later"
       :no_draft => "you have no draft; open a box first"
       :empty_draft => "your draft has no steps"
-      :unnamed(homes) => "you have to name: {parts.join_names(homes, " ")}"
+      :unnamed(harms) => "you have to name: {naming.words_for(harms).join(" ")}"
       :no_such_order => "there's no such order"
       :no_such_step => "there's no such step"
       :too_many_steps(limit) => "a draft has room for only {limit} steps"
@@ -65,4 +67,9 @@ pub Refusal is Shown {
       :not_joined(end, mate) => "{end.label()} isn't joined to {mate.label()}"
     }
   }
+}
+
+// The lines that go above the reason.
+pub fn Refusal.details(self) -> List<Text> {
+  if self is :unnamed(harms) { harms.map(impacts.describe) } else { [] }
 }

@@ -18,7 +18,7 @@ fn suggestion(more: Str) -> Text {
 const no_path = "ERR no spare splitter output reaches ana with enough light"
 
 test "a path is suggested across boxes, and connect drafts it" {
-  var state = street("confirm ana")
+  var state = street("confirm ana!")
   expect send(edit state, "suggest ana") == """
       in p1:
         1. join s1 output 1 to f2 green tube, green fiber

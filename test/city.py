@@ -121,8 +121,18 @@ def exercise():
     confirmation = console.timed("check")[-1].removeprefix("OK to go ahead: ")
     names = confirmation.split()[1:]
     assert len(names) == PORTS * BOXES_PER_PORT * HOMES_PER_BOX
-    assert console.send("confirm " + " ".join(names[1:])) == [f"ERR you have to name: {names[0]}"]
+    assert console.send("confirm " + " ".join(names[1:])) == [
+        f"  {names[0]} is down during the work (-21.03 dBm, was -21.03 dBm)",
+        f"ERR you have to name: {names[0]}",
+    ]
     work_list = console.timed(confirmation)
+
+    # The longest refusal and the longest confirmation, in which every name needs its mark.
+    console.ok("open office", *[f"cut pon{port}" for port in range(PORTS)])
+    marked = " ".join(f"{name}!" for name in names)
+    harms = [f"  {name} is disconnected" for name in names]
+    assert console.send(confirmation) == [*harms, f"ERR you have to name: {marked}"]
+    console.timed(f"confirm {marked}")
 
     # Everyone goes for the same fiber at once.
     rivals = [Console(name) for name in TECHNICIANS]
