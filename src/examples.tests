@@ -71,3 +71,82 @@ test "check marks only the names that need it, and a refusal lists only what's m
     ERR you have to name: bia!
     """
 }
+
+// ## Too much light
+
+test "a home isn't offered too much light, and needs a mark to be left with it" {
+  var state = with_s2("1:2")
+  send_all(edit state, "open p1; add home bia 60")
+  expect send(edit state, "suggest bia") == """
+      in p1:
+        1. join s1 output 2 to bia
+    OK bia would get -12.16 dBm; to draft this: connect bia
+    """
+
+  send_all(edit state, "join s2/1 bia")
+  harm = "  bia is left too strong (-2.16 dBm)"
+  expect send(edit state, "check") == "{harm}\nOK to go ahead: confirm bia!"
+  expect send(edit state, "confirm bia") == "{harm}\nERR you have to name: bia!"
+  expect send(edit state, "confirm bia!").contains("  customers:\n  {harm}\nOK order 3,")
+  expect send(edit state, "trace bia").ends_with("OK bia: -2.16 dBm, too strong")
+
+  // She needs no name while she's left alone, and only a plain one to be put right.
+  send_all(edit state, "open p1; add splitter s3 1:8; confirm")
+  send_all(edit state, "open p1; cut bia; join s2/1 bia")
+  expect send(edit state, "check")
+    == "  bia is left too strong (-2.16 dBm, was -2.16 dBm)\nOK to go ahead: confirm bia!"
+  send_all(edit state, "undo; connect bia")
+  expect send(edit state, "check")
+    == "  bia is down during the work (-12.16 dBm, was -2.16 dBm)\nOK to go ahead: confirm bia"
+}
+
+test "-8 dBm is just weak enough" {
+  for (power, answer) in [
+    ("-7.38", "  caio is connected (-8.00 dBm)\nOK to go ahead: confirm"),
+    ("-7.37", "  caio is left too strong (-7.99 dBm)\nOK to go ahead: confirm caio!"),
+  ] {
+    var state = small_network()
+    send_all(edit state, "open office; add port pon3 {power}; add home caio 45; join pon3 caio")
+    expect send(edit state, "check") == answer
+  }
+}
+
+// Caio waits in the office, beside a 1:2 splitter on a port with this power.
+fn with_s3(power: Str) -> State {
+  var state = small_network()
+  send_all(edit state, "open office; add port pon3 {power}; add splitter s3 1:2")
+  send_all(edit state, "join pon3 s3/in; add home caio 45")
+  state
+}
+
+test "a path begins at -8 dBm or less, however much the rest of it would lose" {
+  var usable = with_s3("-4.20"), strong = with_s3("-4.19")
+  expect send(edit usable, "suggest caio") == """
+      in office:
+        1. join s3 output 1 to caio
+    OK caio would get -8.62 dBm; to draft this: connect caio
+    """
+  expect send(edit strong, "suggest caio") == """
+      in p1:
+        1. join s1 output 2 to f1 green tube, yellow fiber
+      in office:
+        2. join f1 green tube, yellow fiber to caio
+    OK caio would get -12.88 dBm; to draft this: connect caio
+    """
+
+  send_all(edit strong, "open p1; cut s1/in")
+  for line in ["suggest caio", "connect caio"] {
+    expect send(edit strong, line)
+      == "ERR no spare splitter output reaches caio with a usable level"
+  }
+}
+
+test "a path may begin at the far end of a fiber whose splitter output is too strong" {
+  var state = with_s3("-4.19")
+  send_all(edit state, "join s3/1 f1/green/yellow; open p1; add home bia 60")
+  expect send(edit state, "suggest bia") == """
+      in p1:
+        1. join f1 green tube, yellow fiber to bia
+    OK bia would get -9.35 dBm; to draft this: connect bia
+    """
+}
