@@ -39,13 +39,13 @@ pub spec fn is_left_alone(recorded: Network, steps: [Step], home: Name) -> Bool 
 }
 
 // The home is left alone, and keeps just the same level. Or it had no light to lose, and either
-// gets enough or isn't in the network any more.
+// gets a working line or isn't in the network any more.
 pub spec fn is_unharmed(recorded: Network, drafted: Network, steps: [Step], home: Name) -> Bool {
   before = light.level_at_home(recorded, home)
   after = light.level_at_home(drafted, home)
   is_gone = drafted.parts.get(home) is not some(:home(_, _))
   (is_left_alone(recorded, steps, home) and after == before)
-    or (before is none and (light.is_enough(after) or is_gone))
+    or (before is none and (light.is_working(after) or is_gone))
 }
 
 // **During the work.** However many of the steps have been done, an unharmed customer has the
@@ -116,9 +116,9 @@ pub spec fn Impact.is_true_of(self, recorded: Network, drafted: Network) -> Bool
   @before == light.level_at_home(recorded, @home)
     and @after == light.level_at_home(drafted, @home)
     and match @effect {
-      :connected => @before is none and light.is_enough(@after)
-      :interrupted => @before is not none and light.is_enough(@after)
-      :too_weak => @after is not none and not light.is_enough(@after)
+      :connected => @before is none and light.is_working(@after)
+      :interrupted => @before is not none and light.is_working(@after)
+      :too_weak => @after is some(level) and level < -25
       :disconnected => @before is not none and @after is none
       :left_dark => @before is none and @after is none
     }

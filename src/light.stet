@@ -37,6 +37,9 @@ table splitter_loss(ratio: Ratio) -> Loss {
 
 pub fn is_enough(level: Db?) -> Bool { level is some(dbm) and dbm >= weakest_usable }
 
+// **A working line.** The claims have the figures here, so that they don't share a slip in the code's.
+pub spec fn is_working(level: Db?) -> Bool { level is some(dbm) and -25 <= dbm <= -8 }
+
 // ## One hop
 
 // Where the light that comes out of an end is from. `from` is the end of the same part at which it

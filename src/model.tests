@@ -1,7 +1,7 @@
 // Has technicians do random work, and compares the console's replies with the plain model's.
 import random
 import ./console { send, send_all }
-import ./plant { Job, Piece, Plant, Tip, enough }
+import ./plant { Job, Piece, Plant, Tip, enough, most }
 import ./state { State }
 import ./wording { db, read_tip, typed }
 
@@ -95,7 +95,7 @@ fn Affected.note(self) -> Text { "  {@home} {wording.effect(@before, @after)}\n"
 // A customer who's left with no working line has to be marked. One who has a working line afterward
 // has to be named if they had light to lose.
 fn Affected.word(self) -> Text? {
-  if not (@after is some(level) and level >= enough) { return "{@home}!" }
+  if not (@after is some(level) and enough <= level <= most) { return "{@home}!" }
   if @before is none { none } else { @home }
 }
 
@@ -188,7 +188,11 @@ fn World.expect_trace(edit self, who: Str, home: Tip) {
   // The model doesn't say why a home is dark, which comes after a semicolon.
   expected: Text = match view.levels().get(home.name) {
     none => "dark"
-    some(level) => if level >= enough { "{db(level)} dBm" } else { "{db(level)} dBm, too weak" }
+    some(level) => if wording.fault(level) is some(wrong) {
+      "{db(level)} dBm, {wrong}"
+    } else {
+      "{db(level)} dBm"
+    }
   }
 
   expect answer.cut(';').0.ends_with("OK {home.name}: {expected}")
@@ -231,6 +235,9 @@ fn World.expect_suggestion(edit self, who: Str, home: Tip) -> (List<Job>, Int)? 
   joins = wording.read_joins(view, answer)
   summary = "OK {home.name} would get {db(level)} dBm; to draft this: connect {home.name}"
   expect joins.size == count and answer == wording.work_list(joins) + summary
+
+  expect joins[0] is :join(start, _) and view.sources().any(beam => beam.tip == start)
+  expect enough <= level <= most
 
   // The joins all fit and bring that light, and nobody else's route changes, even a dark one.
   history = view.history(joins)

@@ -12,7 +12,7 @@ pub data Named { plain: Set<Name> = Set(), marked: Set<Name> = Set() }
 pub spec fn Named.agrees_to(self, recorded: Network, drafted: Network, steps: [Step]) -> Bool {
   every home: Name {
     @marked.has(home)
-      or (@plain.has(home) and light.is_enough(light.level_at_home(drafted, home)))
+      or (@plain.has(home) and light.is_working(light.level_at_home(drafted, home)))
       or impacts.is_unharmed(recorded, drafted, steps, home)
   }
 }

@@ -2,6 +2,7 @@
 // forward from the ports, and tries every spare path. Levels and losses are in hundredths of a dB.
 
 pub const enough = -2_500
+pub const most = -800
 
 // `pin` is [] on a port or a home, [0] for a splitter's input, [n] for an output, or [tube, fiber].
 pub data Tip { box: Text, name: Text, pin: List<Int> = [] }
@@ -186,9 +187,14 @@ pub fn Plant.levels(self) -> Map<Text, Int> {
 
 // ## Spare paths
 
+// The light that a spare path may begin with.
+pub fn Plant.sources(self) -> List<Beam> {
+  @beams().filter(beam => beam.is_split and beam.level <= most and @partner(beam.tip) is none)
+}
+
 // The count of joins and the level of the best spare path to a home.
 pub fn Plant.best_path(self, home: Tip) -> (Int, Int)? {
-  var sources = @beams().filter(beam => beam.is_split and @partner(beam.tip) is none)
+  var sources = @sources()
   sources.dedup_by(beam => (beam.tip.box, beam.level))
   sources.flat_map(beam => @paths(beam, home, [])).min_by(((count, level)) => (count, -level))
 }

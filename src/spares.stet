@@ -14,7 +14,7 @@ pub data Suggestion { joins: List<Step>, level: Db }
 // Of the paths that bring enough light, this is the strongest of those with the fewest joins.
 pub fn suggest(network: Network, home: Name) -> Suggestion {
   // **Suggestions.** A path never cuts anything, and joins only ends that were free. The level that
-  // it promises is the one that the home would get, and is enough.
+  // it promises is the one that the home would get, and makes a working line.
   claim if succeeds {
     every step in result.joins {
       step is :join(first, second) and network.mate(first) is none and network.mate(second) is none
@@ -26,7 +26,7 @@ pub fn suggest(network: Network, home: Name) -> Suggestion {
       and light.level_at_home(drafted, home) == result.level
   }
 
-  claim if succeeds { result.level >= light.weakest_usable }
+  claim if succeeds { light.is_working(result.level) }
 
   (start, drop) = network.drop_of(home)
   if network.mate(start) is some(mate) { fail Refusal.already_joined(start, mate) }

@@ -1,5 +1,5 @@
 // How the console should put the plain model into words, written without the console's code.
-import ./plant { Job, Piece, Plant, Tip, enough }
+import ./plant { Job, Piece, Plant, Tip, enough, most }
 
 const colors: List<Text> = ["green", "yellow"]  // The model's cables are no larger than 2x2.
 
@@ -82,15 +82,23 @@ pub fn read_tip(plant: Plant, box: Str, text: Str) -> Tip {
   tips.first_where(tip => tip.box == box and spoken(tip) == text) else panic("no {text} in {box}")
 }
 
+// What's wrong with a home's level, if anything is.
+pub fn fault(level: Int) -> Text? {
+  if level < enough { return "too weak" }
+  if level > most { "too strong" } else { none }
+}
+
 // What's said of a customer whom a draft affects.
 pub fn effect(before: Int?, after: Int?) -> Text {
   match (before, after) {
     (none, none) => "is left dark"
     (some(_), none) => "is disconnected"
-    (none, some(now)) =>
-      "is {if now < enough { "left too weak" } else { "connected" }} ({db(now)} dBm)"
+    (none, some(now)) => {
+      phrase: Text = if fault(now) is some(wrong) { "left {wrong}" } else { "connected" }
+      "is {phrase} ({db(now)} dBm)"
+    }
     (some(was), some(now)) => {
-      phrase: Text = if now < enough { "left too weak" } else { "down during the work" }
+      phrase: Text = if fault(now) is some(wrong) { "left {wrong}" } else { "down during the work" }
       "is {phrase} ({db(now)} dBm, was {db(was)} dBm)"
     }
   }
