@@ -1,6 +1,6 @@
 # Splice console
 
-A TCP console for the technicians of a small fiber provider. Open a box, and draft cuts, joins and splitters. The server traces each affected home back to the office, and says who would lose service or be left too weak. It also finds spare paths for new customers. Confirming a draft records it, and issues a work list by tube and fiber color.
+A TCP console for the technicians of a small fiber provider. Open a box, and draft cuts, joins and splitters. The server traces each affected home back to the office, and says who would lose service or be left too weak or too strong. It also finds spare paths for new customers. Confirming a draft records it, and issues a work list by tube and fiber color.
 
 ## Running it
 
@@ -107,7 +107,9 @@ A plain name in `confirm` agrees only to that customer being down during the wor
 
 Tubes and fibers follow Brazil's color code: green, yellow, white, blue, red, violet, brown, pink, black, gray, orange and aqua. You can also give them in Portuguese or by number, so `f1/green/blue`, `f1/verde/azul` and `f1/1/4` are the same end.
 
-A home needs -25 dBm. A join loses 0.1 dB, fiber 0.35 dB a kilometer, and the home's connector 0.5 dB. Splitters from 1:2 to 1:64 lose 3.7, 7.3, 10.5, 13.7, 17.1 and 20.5 dB. These figures are at the top of src/light.stet.
+A home needs from -25 to -8 dBm. Below that it's too weak, and above that it's too strong, and overloads its receiver. A suggested path never begins at an end that `show` gives as above -8.00 dBm, however much the rest of the path would lose.
+
+A join loses 0.1 dB, fiber 0.35 dB a kilometer, and the home's connector 0.5 dB. Splitters from 1:2 to 1:64 lose 3.7, 7.3, 10.5, 13.7, 17.1 and 20.5 dB. These figures are at the top of src/light.stet.
 
 The network has room for 20,000 parts, and a draft for 1,000 steps. With 16,000 homes, checking a draft that cuts off all of them takes about 0.2 s. In the worst networks that we could contrive (slow/worst_cases.py), a command takes about 5 s, and other writes wait if it's a write.
 

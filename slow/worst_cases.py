@@ -46,7 +46,7 @@ def longest_routes(console):
 
 def most_fibers(console):
     """Nearly every part is a cable of 144 spare fibers, and the search has to look at them all."""
-    console.ok("open office", "add port pon 10", "add splitter s 1:2", "join pon s/in")
+    console.ok("open office", "add port pon -5", "add splitter s 1:2", "join pon s/in")
     console.ok("add cable feeder p0 1x1 1", "open p0", "add cable link p1 1x1 1")
     for n in range(MAX_PARTS - 5):
         console.ok("open p1", f"add cable c{n} q{n % 100} 12x12 1")

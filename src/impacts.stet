@@ -12,6 +12,7 @@ pub table Effect | phrase: Str               | is_harm: Bool | is_lasting: Bool 
   connected      | "is connected"            | false         | false
   interrupted    | "is down during the work" | true          | false
   too_weak       | "is left too weak"        | true          | true
+  too_strong     | "is left too strong"      | true          | true
   disconnected   | "is disconnected"         | true          | true
   left_dark      | "is left dark"            | true          | true
 }
@@ -119,6 +120,7 @@ pub spec fn Impact.is_true_of(self, recorded: Network, drafted: Network) -> Bool
       :connected => @before is none and light.is_working(@after)
       :interrupted => @before is not none and light.is_working(@after)
       :too_weak => @after is some(level) and level < -25
+      :too_strong => @after is some(level) and level > -8
       :disconnected => @before is not none and @after is none
       :left_dark => @before is none and @after is none
     }
@@ -127,12 +129,12 @@ pub spec fn Impact.is_true_of(self, recorded: Network, drafted: Network) -> Bool
 // For a home that the steps affect. Every end on a lit route is joined, so a step can reach such a
 // route only by cutting it.
 fn effect_of(before: Db?, after: Db?) -> Effect {
-  if after is none {
-    return if before is none { :left_dark } else { :disconnected }
+  level = after else return if before is none { :left_dark } else { :disconnected }
+  match light.strength(level) {
+    :too_weak => :too_weak
+    :too_strong => :too_strong
+    :usable => if before is none { :connected } else { :interrupted }
   }
-
-  if not light.is_enough(after) { return :too_weak }
-  if before is none { :connected } else { :interrupted }
 }
 
 // The homes that a cut's warning lists.

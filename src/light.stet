@@ -4,7 +4,8 @@ import ./network { Network }
 import ./parts { Db, Meters, Name, Part, Ratio }
 
 // A common GPON receiver works down to -27 dBm. The other 2 dB allow for aging and repairs.
-pub const weakest_usable: Db = -25
+const weakest_usable: Db = -25
+const strongest_usable: Db = -8  // It overloads above this.
 
 pub const join_loss: Db = 0.10
 const connector_loss: Db = 0.50  // At the home's end of a drop cable.
@@ -35,9 +36,15 @@ table splitter_loss(ratio: Ratio) -> Loss {
   :sixty_four => 20.50
 }
 
-pub fn is_enough(level: Db?) -> Bool { level is some(dbm) and dbm >= weakest_usable }
+pub type Strength = too_weak | usable | too_strong
 
-// **A working line.** The claims have the figures here, so that they don't share a slip in the code's.
+pub fn strength(level: Db) -> Strength {
+  if level < weakest_usable { return :too_weak }
+  if level > strongest_usable { :too_strong } else { :usable }
+}
+
+// **A working line.** The claims have the figures here, so that they don't share a slip in the
+// code's.
 pub spec fn is_working(level: Db?) -> Bool { level is some(dbm) and -25 <= dbm <= -8 }
 
 // ## One hop

@@ -82,7 +82,7 @@ fn retyped(line: Str, edit rng: random.Rng) -> Text {
 
 test "every line of a session is accepted, whatever its capitals and blanks" {
   session = """
-    login the-secret-token-of-rui; help; open office; add port pon1 3; add cable f1 p1 2x6 800
+    login the-secret-token-of-rui; help; open office; add port pon1 0; add cable f1 p1 2x6 800
     add splitter s1 1:8; join pon1 s1/in; open p1; add home ana 9; suggest ana; connect ana; boxes
     show; show f1; cut f1/green/verde; remove ana; undo; undo 8; draft; trace ana; check
     confirm ana!; orders; order 1; open p1; abandon; quit

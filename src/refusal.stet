@@ -53,7 +53,7 @@ pub Refusal is Shown {
       :port_outside_office => "a port has to be in the office"
       :no_such_part(name) => "there's no part named {name}"
       :not_a_home(name) => "{name} isn't a home"
-      :no_spare_path(home) => "no spare splitter output reaches {home} with enough light"
+      :no_spare_path(home) => "no spare splitter output reaches {home} with a usable level"
       :no_such_end(end) => "there's no end {end.label()} in {end.box}"
       :name_in_use(name) => "there's already a part named {name}"
       :too_many_parts(limit) => "the network has room for only {limit} parts"

@@ -1,6 +1,6 @@
 // Finds a spare path for a home: from a splitter output that has light to spare, along fibers that
 // nobody uses. A fiber that's lit straight from a port isn't offered, since one home would then
-// take the whole port.
+// take the whole port. Nor is one that's too strong for a home, which is meant for other splitters.
 import ./drafts
 import ./ends { End }
 import ./light
@@ -11,7 +11,7 @@ import ./refusal { Refusal }
 // The joins are in the order that the light takes, and `level` is what the home would get.
 pub data Suggestion { joins: List<Step>, level: Db }
 
-// Of the paths that bring enough light, this is the strongest of those with the fewest joins.
+// Of the paths that bring a usable level, this is the strongest of those with the fewest joins.
 pub fn suggest(network: Network, home: Name) -> Suggestion {
   // **Suggestions.** A path never cuts anything, and joins only ends that were free. The level that
   // it promises is the one that the home would get, and makes a working line.
@@ -37,7 +37,7 @@ pub fn suggest(network: Network, home: Name) -> Suggestion {
   joins: List<Step> = pairs.map(((upstream, downstream)) => :join(upstream, downstream))
   drafted = drafts.outcome(network, joins) catch _ { panic("a path joins only free ends") }
   level = light.level_at_home(drafted, home) else panic("a path begins at a lit end")
-  if level < light.weakest_usable { panic("a path brings enough light") }
+  if light.strength(level) is not :usable { panic("a path brings a usable level") }
 
   // A join frees no end, so one that was free in its turn was free from the start.
   prove every index in 0..joins.size {
@@ -78,12 +78,12 @@ fn search(network: Network, take start: Lead) -> List<(End, End)>? {
       )
       if spares.source is some(source) {
         level = source.level - light.join_loss - lead.loss
-        if light.is_enough(level) { finished.push((level, source.end, lead)) }
+        if light.strength(level) is :usable { finished.push((level, source.end, lead)) }
       }
 
       for box, strand in spares.strands {
         loss = lead.loss + light.join_loss + strand.loss
-        if not light.is_enough(parts.max_power - loss) { continue }
+        if light.strength(parts.max_power - loss) is :too_weak { continue }
         if least_loss.get(box) is some(least) and least <= loss { continue }
         least_loss[box] = loss
         next_leads[box] = Lead { end: strand.far, loss, onward: Onward { exit: strand.near, lead } }
@@ -102,7 +102,8 @@ fn search(network: Network, take start: Lead) -> List<(End, End)>? {
 
 // ## What's spare in one box
 
-// A free end that's lit by a splitter's output, either right there or through cables.
+// A free end that's lit by a splitter's output, either right there or through cables, and isn't too
+// strong for a home.
 data Source { end: End, level: Db }
 
 // A fiber that's free at both ends. It may already be joined through other boxes on the way.
@@ -121,6 +122,7 @@ fn survey(network: Network, box: Name, edit input_levels: Map<End, Db?>) -> Surv
         :splitter(input, loss) => {
           level = input_levels.get_or_insert_by(input, () => light.level_into(network, input))
           source = Source { end, level: (level else continue) - loss }
+          if light.strength(source.level) is :too_strong { continue }
           if found.source is some(best) and best.level >= source.level { continue }
           found.source = source
         }

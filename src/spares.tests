@@ -4,7 +4,7 @@ import ./state { State }
 // Poles p1, p2 and p3 are in a row, and p1 has a lit 1:2 splitter. Ana waits at p3.
 fn street(more: Str) -> State {
   var state = State()
-  send_all(edit state, "open office; add port pon1 0; add cable f1 p1 1x2 1000; join pon1 f1/1/1")
+  send_all(edit state, "open office; add port pon1 -5; add cable f1 p1 1x2 1000; join pon1 f1/1/1")
   send_all(edit state, "open p1; add splitter s1 1:2; join f1/1/1 s1/in; add cable f2 p2 1x2 1000")
   send_all(edit state, "open p2; add cable f3 p3 1x2 1000; open p3; add home ana 50; {more}")
   state
@@ -15,7 +15,7 @@ fn suggestion(more: Str) -> Text {
   send(edit state, "suggest ana")
 }
 
-const no_path = "ERR no spare splitter output reaches ana with enough light"
+const no_path = "ERR no spare splitter output reaches ana with a usable level"
 
 test "a path is suggested across boxes, and connect drafts it" {
   var state = street("confirm ana!")
@@ -26,10 +26,10 @@ test "a path is suggested across boxes, and connect drafts it" {
         2. join f2 green tube, green fiber to f3 green tube, green fiber
       in p3:
         3. join f3 green tube, green fiber to ana
-    OK ana would get -5.77 dBm; to draft this: connect ana
+    OK ana would get -10.77 dBm; to draft this: connect ana
     """
   send_all(edit state, "open p3; connect ana")
-  expect send(edit state, "confirm").contains("ana is connected (-5.77 dBm)")
+  expect send(edit state, "confirm").contains("ana is connected (-10.77 dBm)")
   expect send(edit state, "suggest ana") == "ERR ana is already joined to f3/green/green"
 }
 
@@ -75,10 +75,10 @@ test "connect gives its joins the numbers that they have in the draft" {
 
 // The search adds up the losses for itself, so it has to agree with a trace to the last 0.01 dB.
 test "a path that brings just -25 dBm is offered, and one that brings any less isn't" {
-  for (meters, answer) in [(6_540, "OK ana would get -25.00 dBm;"), (6_560, no_path)] {
+  for (meters, answer) in [(5_960, "OK ana would get -25.00 dBm;"), (5_980, no_path)] {
     var state = State()
-    send_all(edit state, "open office; add port pon1 10; add splitter s1 1:2; join pon1 s1/in")
-    send_all(edit state, "add cable f1 p1 1x1 40000; open p1; add cable f2 p2 1x1 40000")
+    send_all(edit state, "open office; add port pon1 -4.20; add splitter s1 1:2; join pon1 s1/in")
+    send_all(edit state, "add cable f1 p1 1x1 20000; open p1; add cable f2 p2 1x1 20000")
     send_all(edit state, "join f1/1/1 f2/1/1; open p2; add cable f3 p3 1x1 {meters}")
     send_all(edit state, "open p3; add home ana 1")
     expect send(edit state, "suggest ana").contains(answer)

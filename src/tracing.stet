@@ -44,5 +44,9 @@ fn why_dark(network: Network, start: End, route: [End]) -> Text {
 
 fn describe_level(level: Db?) -> Text {
   dbm = level else return "dark"
-  if light.is_enough(dbm) { "{dbm} dBm" } else { "{dbm} dBm, too weak" }
+  match light.strength(dbm) {
+    :too_weak => "{dbm} dBm, too weak"
+    :usable => "{dbm} dBm"
+    :too_strong => "{dbm} dBm, too strong"
+  }
 }
