@@ -207,6 +207,7 @@ fn World.expect_trace(edit self, who: Str, home: Tip) {
 
 // Reads the whole of the recorded network back, with the light at each end, and an old order.
 fn World.expect_record(edit self) {
+  live = @recorded.levels().keys().flat_map(home => @recorded.route(home) else panic("no home"))
   boxes = @recorded.boxes()
   expect @send("ida", "boxes").starts_with("  {boxes.join("\n  ")}\nOK")
   for box in boxes {
@@ -214,8 +215,15 @@ fn World.expect_record(edit self) {
     names = @recorded.pieces.filter((_, piece) => piece.boxes().has(box))
     expect @send("ida", "show").lines().size == names.size + 1
     for name, piece in names {
-      shown = @send("ida", "show {name}").words().list().join(" ")
-      expect shown == wording.shown(@recorded, box, name, piece)
+      shown = @send("ida", "show {name}")
+
+      // No end that a customer's light passes through looks safe to cut.
+      for tip in live.filter(each => each.box == box and each.name == name) {
+        expect shown.lines()
+          .any(row => row.starts_with("  {typed(tip)} ") and row.contains(" lit, "))
+      }
+
+      expect shown.words().list().join(" ") == wording.shown(@recorded, box, name, piece)
     }
   }
 

@@ -113,9 +113,9 @@ pub fn shown(plant: Plant, box: Str, name: Str, piece: Piece) -> Text {
     text.add(
       if plant.partner(tip) is some(other) { " joined to {typed(other)} " } else { " free " }
     )
-    if beams.first_where(beam => beam.tip == tip) is some(beam) {
-      text.add("lit, {db(beam.level)} dBm ")
-    }
+    own = beams.first_where(beam => beam.tip == tip)
+    incoming = beams.first_where(beam => beam.tip == plant.partner(tip))
+    if (own else incoming) is some(beam) { text.add("lit, {db(beam.level)} dBm ") }
   }
 
   text + "OK {described(name, piece)}"
