@@ -8,7 +8,6 @@
 - **When does the record change?** At the confirmation, which is also when the work list is issued. There's no later step to say that the work was done.
 - **Should a draft notice that a part was replaced?** Only a removal does. If someone replaces a cable with another of the same name, even to another box, a join that was drafted earlier is made on the new one. Harmed customers still have to be named. The alternative is to refuse the step.
 - **May a part be added in a box that's gone?** Here it may, while the draft still has the box open. That lets a box's only cable be replaced from inside it, but can also record a box that no cable reaches. The alternative is to allow only a cable there.
-- **Which fibers should `show` call lit?** Here, those that light comes out of in this box. So a cable's fiber that carries a customer's light away from the box has no mark, though cutting it gives a warning. The alternative is to mark both ends of a live join.
 - **Under which box does a work list put a cable's removal?** The one that it was installed from, even if it was drafted at the other end. The alternative is the box that was open.
 
 ## Rules that must always hold

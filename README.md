@@ -107,6 +107,8 @@ A plain name in `confirm` agrees only to that customer being down during the wor
 
 Tubes and fibers follow Brazil's color code: green, yellow, white, blue, red, violet, brown, pink, black, gray, orange and aqua. You can also give them in Portuguese or by number, so `f1/green/blue`, `f1/verde/azul` and `f1/1/4` are the same end.
 
+`show PART` marks an end as `lit` if it gives out light, with its level. One that gives out none is marked too if it's joined to an end that does, with that end's level.
+
 A home needs from -25 to -8 dBm. Below that it's too weak, and above that it's too strong, and overloads its receiver. A suggested path never begins at an end that `show` gives as above -8.00 dBm, however much the rest of the path would lose.
 
 A join loses 0.1 dB, fiber 0.35 dB a kilometer, and the home's connector 0.5 dB. Splitters from 1:2 to 1:64 lose 3.7, 7.3, 10.5, 13.7, 17.1 and 20.5 dB. These figures are at the top of src/light.stet.

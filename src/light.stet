@@ -110,12 +110,17 @@ pub fn level_into(network: Network, end: End) -> Db? {
 }
 
 // The level that comes out of an end, whether or not it's joined.
-pub fn level_out_of(network: Network, end: End) -> Db? {
+fn level_out_of(network: Network, end: End) -> Db? {
   match origin(network, end) {
     :laser(power) => power
     :passed(from, loss) => (try level_into(network, from)) - loss
     :nowhere => none
   }
+}
+
+// The level that an end gives out, or else the level that the end it's joined to does.
+pub fn level_at_end(network: Network, end: End) -> Db? {
+  level_out_of(network, end) else level_out_of(network, try network.mate(end))
 }
 
 // The level at a customer's receiver. It's none too if the network has no such home.

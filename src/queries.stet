@@ -80,7 +80,7 @@ fn show_part(network: Network, box: Name, name: Name) -> Reply {
   for end in ends.of_part(name, part, box) {
     status: Text = if network.mate(end) is some(mate) { "joined to {mate.label()}" } else { "free" }
     var row: List<Text> = [end.label(), status]
-    if light.level_out_of(network, end) is some(level) { row.push("lit, {level} dBm") }
+    if light.level_at_end(network, end) is some(level) { row.push("lit, {level} dBm") }
     rows.push(row)
   }
 
