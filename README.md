@@ -125,12 +125,13 @@ The proofs take the libraries' word for how the store's tables work, and for che
 
 **An accepted confirmation.** This is proved of `commands.run`, which the server calls and which is the only way to confirm. That a fair confirmation is accepted is only tested.
 - The network becomes just what the steps of the caller's draft make of it, and the draft is gone.
-- Each customer who had light and wasn't named keeps exactly the same level, after every step of the work. A dark home that the draft adds or reroutes, and doesn't remove, gets enough light or was named.
+- Each customer who had light and wasn't named keeps exactly the same level, after every step of the work.
+- Each home that the draft affects ends with from -25 to -8 dBm, unless its name was marked with `!`, or it was dark already and is removed. That's judged on the network as it is at the confirmation, whatever others confirmed before it.
 - The saved work list has a numbered line for each of those steps, in order and under a heading for its box. The reply has the same lines. Choosing the box, the words and colors of each line, and the note on customers at the end are only tested.
 
 **Light**
-- A home's level is its port's power less each hop's loss and the drop cable's, for routes of up to 350 joins. What each kind of part does to the light, and the figures above, are only tested. Every promise here about light relies on those too.
-- The homes that are found for a cut's warning are just those that had light and lose it. Each home that's found for `check` has its real levels, and nobody who'd be harmed is left out. Putting them in the reply is only tested.
+- A home's level is its port's power less each hop's loss and the drop cable's, for routes of up to 350 joins. What each kind of part does to the light, and the losses above, are only tested. Every promise here about light relies on those too.
+- The homes that are found for a cut's warning are just those that had light and lose it. Each home that's found for `check` has its real levels, and nobody who'd be harmed is left out. Putting them in the reply, and marking the names there, are only tested.
 - A suggested path has only joins, and never a cut, and the level that it promises is the one that the home would get.
 
 **Technicians**
@@ -140,17 +141,18 @@ The proofs take the libraries' word for how the store's tables work, and for che
 The proofs begin at a parsed command and end at a reply's lines. Reading a line, running it in the store under that name, turning a command into the steps of a draft, and sending the reply are only tested.
 
 ## What's checked as it runs
-- Each suggested path is tried and traced before it's offered, so it uses only free ends and brings enough light.
+- Each suggested path is tried and traced before it's offered, so it uses only free ends and brings from -25 to -8 dBm.
 - Besides being proved, the two rules about orders are checked before each change is saved.
 
 ## What's only tested
 - Against a plain model, on the random work of three technicians who add and remove parts, join, cut, connect, undo any step and overtake each other (src/model.tests):
-  - which steps and confirmations are accepted, and exactly who has to be named
+  - which steps and confirmations are accepted, and exactly who has to be named or marked
   - the levels in traces, and that their rows add up
-  - warnings, checks and work lists, word for word, and the whole recorded network after each confirmation
-  - that the best spare path is found whenever there is one, and changes nobody else's route, even a dark one
+  - warnings, checks, refused confirmations and work lists, word for word, and the whole recorded network after each confirmation
+  - which ends are shown as lit, and that those include every end on a customer's lit route
+  - that the best spare path is found whenever there is one, begins at -8 dBm or less, and changes nobody else's route, even a dark one
 - On generated steps, and every tube and fiber color: that a work list reads back as just the steps that it was made from.
 - On a simulated disk and network: technicians who confirm at the same time, that a refused confirmation leaves nothing behind, and that a draft is recorded whole or not at all, and kept once it's confirmed, through crashes and power failures.
 - With random capitals and blanks: that the sign-in and every command are accepted.
-- By examples: signing in, reading commands, the color code, each splitter's loss, the limit of -25 dBm, and the wording of other replies.
+- By examples: signing in, reading commands, the color code, each splitter's loss, the limits of -25 and -8 dBm, and the wording of other replies.
 - On the built server: the largest network and the longest draft (test/city.py), and how long commands take where a long route ends in a crowded box (test/crowds.py). slow/worst_cases.py, which is run by hand, does that at full size and checks memory too.
