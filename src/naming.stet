@@ -25,7 +25,13 @@ pub fn Named.covers(self, impact: Impact) -> Bool {
 
 // The names that cover these impacts, as they're typed, with no mark that isn't needed.
 pub fn words_for(found: [Impact]) -> List<Text> {
-  found
-    .filter(impact => impact.effect.is_harm)
-    .map(impact => "{impact.home}{if impact.effect.is_lasting { "!" } else { "" }}")
+  claim every impact in found {
+    if impact.effect.is_harm { result.has(word_for(impact)) }
+  }
+
+  found.filter(impact => impact.effect.is_harm).map(impact => word_for(impact))
+}
+
+fn word_for(impact: Impact) -> Text {
+  if impact.effect.is_lasting { "{impact.home}!" } else { impact.home }
 }
