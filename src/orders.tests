@@ -74,7 +74,10 @@ test "an abandoned draft leaves the network as it was, and an empty one gets no 
   before = send(edit state, "trace ana")
   send_all(edit state, "open p1; cut ana; remove ana; abandon; open p1")
   expect send(edit state, "trace ana") == before
-  expect send(edit state, "confirm") == "ERR your draft has no steps"
+  for line in ["check", "confirm"] {
+    expect send(edit state, line) == "ERR your draft has no steps"
+  }
+
   expect send(edit state, "order 2") == "ERR there's no such order"
 }
 

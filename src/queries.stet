@@ -40,6 +40,7 @@ pub fn run(state: State, technician: Str, query: Query) -> Reply {
     }
     :check => {
       steps = state.draft_of(technician).steps
+      if steps.is_empty() { fail Refusal.empty_draft }
       show_impacts(impacts.assess(state.network, state.view_of(technician), steps))
     }
     :orders(before) => {
