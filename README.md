@@ -92,7 +92,9 @@ A plain name in `confirm` agrees only to that customer being down during the wor
     add home NAME METERS                    draft a customer's drop cable
     remove NAME                             draft the removal of a part that has no joins
     join END END                            draft a join; an END is like f1/green/blue, s1/in, s1/3 or ana
+    join CABLE CABLE                        draft a join for each tube and color that's free in both
     cut END                                 draft a cut
+    cut CABLE                               draft a cut for each of its fibers that isn't free in the open box
     suggest HOME                            find a spare path for a home
     connect HOME                            draft the joins of that path
     draft                                   list your steps

@@ -5,12 +5,13 @@ import ./ends { End }
 import ./impacts
 import ./network { Network, Step }
 import ./parts { Cable, Name, Part, office }
-import ./protocol { Command, NewPart }
+import ./protocol { Command, EndName, NewPart }
 import ./queries
 import ./refusal { Refusal }
 import ./reply { Reply }
 import ./spares
 import ./state { State }
+import ./whole_cables
 import ./work_list
 
 pub fn run(edit state: State, technician: Str, command: Command, now: Moment) -> Reply {
@@ -47,21 +48,12 @@ pub fn run(edit state: State, technician: Str, command: Command, now: Moment) ->
       part = state.view_of(technician).part_in(state.draft_of(technician).box, name)
       add_step(edit state, technician, :remove(name, part))
     }
-    :join(first, second) => {
-      box = state.draft_of(technician).box
-      add_step(edit state, technician, :join(first.in_box(box), second.in_box(box)))
-    }
-    :cut(name) => {
-      end = name.in_box(state.draft_of(technician).box)
-      view = state.view_of(technician)
-      step = cut_at(view, end)
-      Reply { ..add_step(edit state, technician, step), lines: warnings(view, step) }
-    }
+    :join(first, second) => join(edit state, technician, first, second)
+    :cut(name) => cut(edit state, technician, name)
     :connect(home) => {
       path = spares.suggest(state.view_of(technician), home)
-      last = state.add_steps(technician, path.joins)
-      summary = "drafted {path.joins.size.with_noun("join", "joins")}; {home} gets {path.level} dBm"
-      Reply { lines: work_list.lines(path.joins, last - path.joins.size + 1), summary }
+      Reply { lines, summary } = add_splices(edit state, technician, path.joins)
+      Reply { lines, summary: "{summary}; {home} gets {path.level} dBm" }
     }
     :undo(number) => {
       step = state.undo(technician, number else state.draft_of(technician).steps.size)
@@ -88,17 +80,55 @@ fn place(part: NewPart, box: Name) -> Part {
   }
 }
 
+fn join(edit state: State, technician: Str, first: EndName, second: EndName) -> Reply {
+  box = state.draft_of(technician).box
+  if first.pin is :only and second.pin is :only {
+    view = state.view_of(technician)
+    if whole_cables.is_cable(view, first) and whole_cables.is_cable(view, second) {
+      steps = whole_cables.joins(view, box, first.part, second.part)
+      return add_splices(edit state, technician, steps)
+    }
+  }
+
+  add_step(edit state, technician, :join(first.in_box(box), second.in_box(box)))
+}
+
+fn cut(edit state: State, technician: Str, name: EndName) -> Reply {
+  box = state.draft_of(technician).box
+  view = state.view_of(technician)
+  if whole_cables.is_cable(view, name) {
+    steps = whole_cables.cuts(view, box, name.part)
+    Reply { lines, summary } = add_splices(edit state, technician, steps)
+    return Reply { lines: lines + warnings(view, steps), summary }
+  }
+
+  step = cut_at(view, name.in_box(box))
+  Reply { ..add_step(edit state, technician, step), lines: warnings(view, [step]) }
+}
+
 fn cut_at(network: Network, end: End) -> Step {
   if not network.has_end(end) { fail Refusal.no_such_end(end) }
   :cut(end, network.mate(end) else fail Refusal.already_free(end))
 }
 
-fn warnings(network: Network, cut: Step) -> List<Text> {
-  homes = impacts.cut_off(network, drafts.outcome(network, [cut]), [cut])
+fn warnings(network: Network, cuts: [Step]) -> List<Text> {
+  homes = impacts.cut_off(network, drafts.outcome(network, cuts), cuts)
   if homes.is_empty() { [] } else { ["warning: this cuts off {parts.join_names(homes, " ")}"] }
 }
 
 fn add_step(edit state: State, technician: Str, step: Step) -> Reply {
   number = state.add_steps(technician, [step])
   Reply { summary: "step {number}: {work_list.instruction(step)}" }
+}
+
+// Drafts cuts and joins, and lists them with the numbers that they have in the draft.
+fn add_splices(edit state: State, technician: Str, steps: [Step]) -> Reply {
+  last = state.add_steps(technician, steps)
+  cuts = steps.count(step => step is :cut(_, _))
+  joins = steps.count(step => step is :join(_, _))
+  var counts = List<Text>()
+  if cuts > 0 { counts.push(cuts.with_noun("cut", "cuts")) }
+  if joins > 0 { counts.push(joins.with_noun("join", "joins")) }
+  lines = work_list.lines(steps, last - steps.size + 1)
+  Reply { lines, summary: "drafted {counts.join(" and ")}" }
 }

@@ -33,6 +33,9 @@ pub type Refusal =
   | already_joined(end: End, mate: End)
   | already_free(End)
   | not_joined(end: End, mate: End)
+  | same_cable
+  | nothing_to_join(first: Name, second: Name)
+  | nothing_to_cut(cable: Name, box: Name)
 
 pub Refusal is Shown {
   fn text(self) -> Text {
@@ -65,6 +68,9 @@ pub Refusal is Shown {
       :already_joined(end, mate) => "{end.label()} is already joined to {mate.label()}"
       :already_free(end) => "{end.label()} isn't joined to anything"
       :not_joined(end, mate) => "{end.label()} isn't joined to {mate.label()}"
+      :same_cable => "a whole cable can't be joined to itself"
+      :nothing_to_join(first, second) => "{first} and {second} have no free fibers that match"
+      :nothing_to_cut(cable, box) => "{cable} has nothing to cut in {box}"
     }
   }
 }
