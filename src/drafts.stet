@@ -13,7 +13,7 @@ pub data Draft { box: Name, steps: List<Step> = [] }
 pub spec fn joins_free_ends(recorded: Network, steps: [Step]) -> Bool {
   every index, step in steps {
     if step is :join(first, second) {
-      every end in [first, second] { recorded.mate_after(steps[..index], end) is none }
+      every end in [first, second] { recorded.link_after(steps[..index], end) is none }
     }
   }
 }

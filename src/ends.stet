@@ -1,6 +1,6 @@
 // The fiber ends that a technician finds in a box.
 import ./colors
-import ./parts { Name, Part, Position }
+import ./parts { Cable, Name, Part, Position }
 
 pub type Output = Int where 1 <= it <= 64
 
@@ -64,4 +64,26 @@ pub fn of_part(name: Name, part: Part, box: Name) -> List<End> {
   }
 
   pins.map(pin => End { part: name, box, pin })
+}
+
+// Some of a cable's fibers.
+pub data Fibers { by_tube: [[Bool; 12]; 12] = [[false; 12]; 12] }
+
+pub fn Fibers.all_of(cable: Cable) -> Fibers {
+  var all = Fibers {}
+  for tube in 0..cable.tubes {
+    for fiber in 0..cable.fibers_per_tube { all.by_tube[tube][fiber] = true }
+  }
+
+  all
+}
+
+pub fn Fibers.has(self, pin: Pin) -> Bool {
+  pin is :fiber(tube, fiber) and @by_tube[tube - 1][fiber - 1]
+}
+
+pub fn Fibers.is_empty(self) -> Bool { @by_tube == [[false; 12]; 12] }
+
+pub fn Fibers.remove(edit self, pin: Pin) {
+  if pin is :fiber(tube, fiber) { @by_tube[tube - 1][fiber - 1] = false }
 }

@@ -176,6 +176,7 @@ fn affected_parts(recorded: Network, steps: [Step]) -> Set<Name> {
 
     match step {
       :add(name, _) | :remove(name, _) => _ = names.add(name)
+      :add_box(_) => {}
       :join(first, second) | :cut(first, second) => touched.extend([first, second])
     }
   }

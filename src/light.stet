@@ -1,7 +1,7 @@
 // Traces light back to the office, and adds up what's lost on the way.
 import ./ends { End }
 import ./network { Network }
-import ./parts { Db, Meters, Name, Part, Ratio }
+import ./parts { Cable, Db, Loss, Meters, Name, Part, Ratio }
 
 // A common GPON receiver works down to -27 dBm. The other 2 dB allow for aging and repairs.
 const weakest_usable: Db = -25
@@ -16,14 +16,15 @@ const loss_per_km: Db = 0.35     // At 1310 nm, the worse of the two directions.
 pub const max_joins = 350
 
 pub type Joins = Int where 0 <= it <= max_joins
-pub type Loss = Db where 0 <= it <= 40
 
 // Rounded up, so that the figures in a trace add up and never flatter.
-fn fiber_loss(length: Meters) -> Loss {
+pub fn fiber_loss(length: Meters) -> Loss {
   claim 0 <= result.units * 1_000 - loss_per_km.units * length < 1_000
 
   (loss_per_km * length).div(1_000, :ceiling)
 }
+
+pub fn cable_loss(cable: Cable) -> Loss { cable.loss else fiber_loss(cable.length) }
 
 pub fn drop_loss(length: Meters) -> Loss { fiber_loss(length) + connector_loss }
 
@@ -57,8 +58,7 @@ pub type Origin = laser(power: parts.Power) | passed(from: End, loss: Loss) | no
 pub fn origin_in(part: Part, end: End) -> Origin {
   match (part, end.pin) {
     (:port(power), _) => :laser(power)
-    (:cable(cable), _) =>
-      :passed(End { ..end, box: cable.far_from(end.box) }, fiber_loss(cable.length))
+    (:cable(cable), _) => :passed(End { ..end, box: cable.far_from(end.box) }, cable_loss(cable))
     (:splitter(_, ratio), :output(_)) => :passed(End { ..end, pin: :input }, splitter_loss(ratio))
     (:splitter(_, _), _) | (:home(_, _), _) => :nowhere
   }

@@ -1,18 +1,24 @@
-// The parts of the network, and the joins between their ends. A Network changes only by a Step.
+// The parts of the network, and the links between their ends. A Network changes only by a Step.
 import server/store
 import ./ends { End }
 import ./parts { Name, Part, office }
+import ./passages { Passage }
 import ./refusal { Refusal }
+import ./taps { Tap }
 
 const max_parts = 20_000
 
-// A removal and a cut say what they expect to find, so that a step that was drafted before someone
-// else's work is refused, and isn't done to something else.
+// A removal, a cut and a new box say what they expect to find, so that a step that was drafted
+// before someone else's work is refused, and isn't done to something else.
 pub type Step =
   | add(name: Name, part: Part)
   | remove(name: Name, part: Part)
   | join(first: End, second: End)
   | cut(first: End, second: End)
+  | add_box(Tap)
+
+// How an end leads on to another in its box: by a join, or because its fiber was never cut there.
+pub data Link { mate: End, is_uncut: Bool = false }
 
 data PartIndexes { box: store.Index<Name> }
 
@@ -27,6 +33,9 @@ pub type Network {
 
   // Each join has two rows, which lead from either end to the other.
   pub readonly joins: store.Table<ends.Key, End> = store.Table(),
+
+  // By box, for as long as one of its fibers is uncut.
+  pub readonly passages: store.Table<Name, Passage> = store.Table(),
 }
 
 pub Network is store.Tables { may edit }
@@ -37,18 +46,31 @@ pub fn Network.new() -> Network {
   Network {}
 }
 
-// **Joins.** A joined end exists, and its mate is another end in the same box that's joined to it.
-// So no two ends have the same mate.
+// **Joins.** A joined or uncut end exists, and its mate is another end in the same box that's
+// linked to it in the same way. So no two ends have the same mate. No end is both joined and uncut.
 pub spec fn Network.is_sound(self) -> Bool {
   every end: End {
-    if @mate(end) is some(mate) {
-      @has_end(end) and mate != end and mate.box == end.box and @mate(mate) == end
+    if @link(end) is some(link) {
+      @has_end(end)
+        and link.mate != end
+        and link.mate.box == end.box
+        and @link(link.mate) == Link { ..link, mate: end }
+        and link.is_uncut == @is_uncut(end)
     }
   }
 }
 
-// The end that this one is joined to.
-pub fn Network.mate(self, end: End) -> End? { @joins.get(end.key()) }
+pub fn Network.link(self, end: End) -> Link? {
+  if @joins.get(end.key()) is some(mate) { return Link { mate } }
+  Link { mate: try @uncut_mate(end), is_uncut: true }
+}
+
+// The end that this one is joined or uncut to. It's free if there's none.
+pub fn Network.mate(self, end: End) -> End? { @link(end)?.mate }
+
+pub fn Network.uncut_mate(self, end: End) -> End? { (try @passages.get(end.box)).other_side(end) }
+
+pub fn Network.is_uncut(self, end: End) -> Bool { @uncut_mate(end) is not none }
 
 pub fn Network.has_end(self, end: End) -> Bool {
   @parts.get(end.part) is some(part) and end.fits(part)
@@ -90,23 +112,34 @@ pub fn Network.boxes(self) -> List<Name> {
 pub spec fn Step.touches(self, end: End) -> Bool {
   match self {
     :join(first, second) | :cut(first, second) => end == first or end == second
-    :add(_, _) | :remove(_, _) => false
+    :add(_, _) | :remove(_, _) | :add_box(_) => false
   }
 }
 
 pub spec fn Step.adds_or_removes(self, name: Name) -> Bool {
   match self {
     :add(part, _) | :remove(part, _) => part == name
-    :join(_, _) | :cut(_, _) => false
+    :join(_, _) | :cut(_, _) | :add_box(_) => false
   }
 }
 
-// An end's mate after this step, given the one that it had.
-pub spec fn Step.mate_after(self, end: End, was: End?) -> End? {
+// What an end was called before this step.
+pub spec fn Step.end_before(self, end: End) -> End {
+  if self is :add_box(tap) { tap.end_before(end) } else { end }
+}
+
+// An end's link after this step, given the one that it had under its old name.
+pub spec fn Step.link_after(self, end: End, was: Link?) -> Link? {
   match self {
-    :join(first, second) if end == first => second
-    :join(first, second) if end == second => first
+    :join(first, second) if end == first => Link { mate: second }
+    :join(first, second) if end == second => Link { mate: first }
     :cut(first, second) if end == first or end == second => none
+    :add_box(tap) if end.box == tap.box => {
+      mate = try tap.passage().other_side(end)
+      Link { mate, is_uncut: true }
+    }
+    :add_box(tap) if tap.end_after(end) != end => none
+    :add_box(tap) => was.map(link => Link { ..link, mate: tap.end_after(link.mate) })
     else => was
   }
 }
@@ -116,13 +149,15 @@ pub spec fn Step.part_after(self, name: Name, was: Part?) -> Part? {
   match self {
     :add(added, part) if added == name => part
     :remove(removed, _) if removed == name => none
+    :add_box(tap) if tap.name == name => :cable(tap.stretches().0)
+    :add_box(tap) if tap.new_name == name => :cable(tap.stretches().1)
     else => was
   }
 }
 
-pub spec fn Network.mate_after(self, steps: [Step], end: End) -> End? {
-  last = steps.last() else return @mate(end)
-  last.mate_after(end, @mate_after(steps[..steps.size - 1], end))
+pub spec fn Network.link_after(self, steps: [Step], end: End) -> Link? {
+  last = steps.last() else return @link(end)
+  last.link_after(end, @link_after(steps[..steps.size - 1], last.end_before(end)))
 }
 
 pub spec fn Network.part_after(self, steps: [Step], name: Name) -> Part? {
@@ -132,7 +167,7 @@ pub spec fn Network.part_after(self, steps: [Step], name: Name) -> Part? {
 
 // Every step has been done, in order, and nothing else has.
 pub spec fn Network.is_outcome_of(self, was: Network, steps: [Step]) -> Bool {
-  (every end: End { @mate(end) == was.mate_after(steps, end) })
+  (every end: End { @link(end) == was.link_after(steps, end) })
     and every name: Name { @parts.get(name) == was.part_after(steps, name) }
 }
 
@@ -144,7 +179,18 @@ pub spec fn Network.allows(self, step: Step) -> Bool {
         and @parts.size() < max_parts
         and if part is :cable(cable) { cable.from != cable.to }
     }
-    :remove(name, part) => @parts.get(name) == part and @joins.count_in(:under(name)) == 0
+    :remove(name, part) => {
+      @parts.get(name) == part
+        and @joins.count_in(:under(name)) == 0
+        and not @has_uncut_fibers(name, part)
+    }
+    :add_box(tap) => {
+      @parts.get(tap.name) == :cable(tap.cable)
+        and (tap.near_box == tap.cable.from or tap.near_box == tap.cable.to)
+        and not @has_box(tap.box)
+        and @parts.get(tap.new_name) is none
+        and @parts.size() < max_parts
+    }
     :join(first, second) => {
       first != second
         and first.box == second.box
@@ -173,7 +219,9 @@ pub fn Network.apply(edit self, step: Step) {
   // **Steps.** A step that fits does just what it says, and any other is refused.
   claim succeeds == (old self).allows(step)
   claim if succeeds {
-    (every end: End { @mate(end) == step.mate_after(end, (old self).mate(end)) })
+    (every end: End {
+      @link(end) == step.link_after(end, (old self).link(step.end_before(end)))
+    })
       and every name: Name {
         @parts.get(name) == step.part_after(name, (old self).parts.get(name))
       }
@@ -193,6 +241,7 @@ pub fn Network.apply(edit self, step: Step) {
   match step {
     :add(name, part) => @add(name, part)
     :remove(name, part) => @remove(name, part)
+    :add_box(tap) => @add_box(tap)
     :join(first, second) => @join(first, second)
     :cut(first, second) => @cut(first, second)
   }
@@ -208,7 +257,35 @@ fn Network.add(edit self, name: Name, part: Part) {
 fn Network.remove(edit self, name: Name, part: Part) {
   if @part(name) != part { fail Refusal.replaced(name) }
   if @joins.count_under(name) > 0 { fail Refusal.still_joined(name) }
+  if @has_uncut_fibers(name, part) { fail Refusal.still_uncut(name) }
   @parts.remove(name)
+}
+
+fn Network.has_uncut_fibers(self, name: Name, part: Part) -> Bool {
+  part.boxes().any(box => @passages.get(box) is some(passage) and passage.has_cable(name))
+}
+
+fn Network.add_box(edit self, tap: Tap) {
+  if @part_in(tap.near_box, tap.name) != :cable(tap.cable) { fail Refusal.changed(tap.name) }
+  if @has_box(tap.box) { fail Refusal.box_exists(tap.box) }
+  (near, far) = tap.stretches()
+  @add(tap.new_name, :cable(far))
+  @parts.put(tap.name, :cable(near))
+  @relabel_far_end(tap)
+  @passages.put(tap.box, tap.passage())
+}
+
+// Hands the joins and uncut fibers at the cable's far end over to the new stretch.
+fn Network.relabel_far_end(edit self, tap: Tap) {
+  for end in ends.of_part(tap.name, :cable(tap.cable), tap.far_box()) {
+    mate = @joins.get(end.key()) else continue
+    relabeled = tap.end_after(end)
+    @joins.remove(end.key())
+    @joins.put(relabeled.key(), mate)
+    @joins.put(mate.key(), relabeled)
+  }
+
+  _ = @passages.update(tap.far_box(), passage => passage.rename(tap.name, tap.new_name))
 }
 
 fn Network.join(edit self, first: End, second: End) {
@@ -222,11 +299,19 @@ fn Network.join(edit self, first: End, second: End) {
 
 fn Network.check_free(self, end: End) {
   if not @has_end(end) { fail Refusal.no_such_end(end) }
-  if @mate(end) is some(mate) { fail Refusal.already_joined(end, mate) }
+  link = @link(end) else return
+  if link.is_uncut { fail Refusal.uncut(end, link.mate) }
+  fail Refusal.already_joined(end, link.mate)
 }
 
 fn Network.cut(edit self, first: End, second: End) {
   if @mate(first) != second { fail Refusal.not_joined(first, second) }
-  @joins.remove(first.key())
-  @joins.remove(second.key())
+  if @passages.get(first.box) is some(passage) and passage.other_side(first) is not none {
+    var rest = passage
+    rest.uncut.remove(first.pin)
+    if rest.uncut.is_empty() { @passages.remove(first.box) } else { @passages.put(first.box, rest) }
+  } else {
+    @joins.remove(first.key())
+    @joins.remove(second.key())
+  }
 }

@@ -62,3 +62,69 @@ test "a new part needs a new name, and a cable has to lead somewhere" {
   expect network.apply(:add("ana", :port(3))) fails :name_in_use(_)
   expect network.apply(:add("c2", :cable(Cable { ..cable, to: "p2" }))) fails :cable_to_same_box
 }
+
+// ## A box in the middle of a cable
+
+// The box p3 goes on c1, 30 m from p2, so the stretch to Ana in p1 becomes c2.
+const tap = Tap { name: "c1", cable, near_box: "p2", box: "p3", distance: 30, new_name: "c2" }
+
+fn far_fiber(box: Name, number: parts.Position) -> End { End { ..fiber(box, number), part: "c2" } }
+
+fn tapped_street() -> Network {
+  var network = street()
+  network.apply(:add_box(tap))
+  network
+}
+
+test "a box makes two stretches of a cable, and the far one keeps the joins at its end" {
+  network = tapped_street()
+  expect network.part("c1") == :cable(Cable { ..cable, to: "p3", length: 30, loss: 0.02 })
+  expect network.part("c2") == :cable(Cable { ..cable, from: "p3", length: 50, loss: 0.01 })
+  expect network.link(ana) == Link { mate: far_fiber("p1", 1) }
+  expect network.mate(far_fiber("p1", 1)) == ana and network.mate(fiber("p1", 1)) is none
+  expect network.link(fiber("p3", 2)) == Link { mate: far_fiber("p3", 2), is_uncut: true }
+  expect network.mate(fiber("p3", 3)) is none
+}
+
+test "the far stretch keeps its uncut fibers, and a join between two of its own" {
+  var network = tapped_street()
+  near = tap.stretches().0
+  network.apply(:add_box(Tap { ..tap, cable: near, box: "p4", distance: 9, new_name: "c3" }))
+  expect network.uncut_mate(far_fiber("p3", 1)) == End { ..fiber("p3", 1), part: "c3" }
+
+  var looped = Network()
+  looped.apply(:add("c1", :cable(cable)))
+  looped.apply(:join(fiber("p1", 1), fiber("p1", 2)))
+  looped.apply(:add_box(tap))
+  expect looped.mate(far_fiber("p1", 1)) == far_fiber("p1", 2)
+  expect looped.mate(far_fiber("p1", 2)) == far_fiber("p1", 1) and looped.joins.size() == 2
+}
+
+test "an uncut fiber has to be cut before it's joined, or its cable is removed" {
+  var network = tapped_street()
+  removal: Step = :remove("c1", network.part("c1"))
+  expect network.apply(:join(fiber("p3", 1), fiber("p3", 2))) fails :uncut(_, _)
+
+  network.apply(:cut(far_fiber("p3", 1), fiber("p3", 1)))
+  expect network.mate(fiber("p3", 1)) is none and network.mate(far_fiber("p3", 1)) is none
+  expect network.apply(removal) fails :still_uncut(_)
+
+  var rejoined = copy network
+  rejoined.apply(:join(fiber("p3", 1), far_fiber("p3", 1)))
+  expect rejoined.link(fiber("p3", 1)) == Link { mate: far_fiber("p3", 1) }
+
+  network.apply(:cut(fiber("p3", 2), far_fiber("p3", 2)))
+  network.apply(removal)
+}
+
+test "a box needs two new names, and the cable that it was drafted on" {
+  var network = street()
+  expect network.apply(:add_box(Tap { ..tap, box: each("office", "p1", "p2") })) fails :box_exists(
+    _
+  )
+  expect network.apply(:add_box(Tap { ..tap, new_name: each("c1", "ana") })) fails :name_in_use(_)
+  expect network.apply(:add_box(Tap { ..tap, near_box: "office" })) fails :not_in_box(_, _)
+
+  network.apply(:add_box(tap))
+  expect network.apply(:add_box(Tap { ..tap, box: "p4", new_name: "c3" })) fails :changed(_)
+}

@@ -17,6 +17,7 @@ pub const office: Name = "office"
 pub type Db = Decimal(2)  // A loss in dB, or a level in dBm.
 pub const max_power: Db = 10
 pub type Power = Db where -10 <= it <= max_power
+pub type Loss = Db where 0 <= it <= 40  // What one part loses.
 pub type Meters = Int where 1 <= it <= 100_000
 
 // A tube's place in its cable, or a fiber's in its tube. The color code has twelve.
@@ -31,7 +32,14 @@ pub table Ratio | outputs: Int {
   sixty_four    | 64
 }
 
-pub data Cable { from: Name, to: Name, tubes: Position, fibers_per_tube: Position, length: Meters }
+pub data Cable {
+  from: Name,
+  to: Name,
+  tubes: Position,
+  fibers_per_tube: Position,
+  length: Meters,
+  loss: Loss? = none,  // A stretch's share of a longer cable's loss. Others go by their length.
+}
 
 pub fn Cable.far_from(self, box: Name) -> Name {
   if box == @from { @to } else { @from }

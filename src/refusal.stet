@@ -17,6 +17,7 @@ pub type Refusal =
   | too_many_steps(limit: Int)
   | stale(step: Int, reason: Text)
   | no_such_box(Name)
+  | box_exists(Name)
   | not_in_box(part: Name, box: Name)
   | port_outside_office
   | no_such_part(Name)
@@ -27,10 +28,13 @@ pub type Refusal =
   | too_many_parts(limit: Int)
   | cable_to_same_box
   | still_joined(Name)
+  | still_uncut(Name)
   | replaced(Name)
+  | changed(Name)
   | same_end
   | different_boxes
   | already_joined(end: End, mate: End)
+  | uncut(end: End, mate: End)
   | already_free(End)
   | not_joined(end: End, mate: End)
   | same_cable
@@ -52,6 +56,7 @@ pub Refusal is Shown {
       :too_many_steps(limit) => "a draft has room for only {limit} steps"
       :stale(step, reason) => "step {step} no longer fits: {reason}; undo it or abandon the draft"
       :no_such_box(name) => "there's no box named {name}"
+      :box_exists(name) => "there's already a box named {name}"
       :not_in_box(part, box) => "{part} isn't in {box}"
       :port_outside_office => "a port has to be in the office"
       :no_such_part(name) => "there's no part named {name}"
@@ -62,10 +67,13 @@ pub Refusal is Shown {
       :too_many_parts(limit) => "the network has room for only {limit} parts"
       :cable_to_same_box => "a cable has to go to another box"
       :still_joined(name) => "{name} still has joins; cut them first"
+      :still_uncut(name) => "{name} still has uncut fibers; cut them first"
       :replaced(name) => "{name} has been replaced by another part"
+      :changed(name) => "{name} has changed"
       :same_end => "an end can't be joined to itself"
       :different_boxes => "those ends are in different boxes"
       :already_joined(end, mate) => "{end.label()} is already joined to {mate.label()}"
+      :uncut(end, mate) => "{end.label()} is uncut to {mate.label()}; cut it first"
       :already_free(end) => "{end.label()} isn't joined to anything"
       :not_joined(end, mate) => "{end.label()} isn't joined to {mate.label()}"
       :same_cable => "a whole cable can't be joined to itself"

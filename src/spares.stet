@@ -42,7 +42,7 @@ pub fn suggest(network: Network, home: Name) -> Suggestion {
   // A join frees no end, so one that was free in its turn was free from the start.
   prove every index in 0..joins.size {
     every end: End {
-      network.mate(end) is none or network.mate_after(joins[..index], end) is not none
+      network.mate(end) is none or network.link_after(joins[..index], end) is not none
     }
   }
 

@@ -32,10 +32,11 @@ pub State is saved_state.Stored {
   // This runs after every change, and nothing is saved if a rule is broken.
   fn rules(before: State, after: State, edit tx: saved_state.Tx) {
     has_new_order = after.orders.size() > before.orders.size()
-    is_same_network = after.network.parts.all_changes(
-      before.network.parts,
-      (_, was, now) => was == now,
-    ) and after.network.joins.all_changes(before.network.joins, (_, was, now) => was == now)
+    earlier = before.network
+    later = after.network
+    is_same_network = later.parts.all_changes(earlier.parts, (_, was, now) => was == now)
+      and later.joins.all_changes(earlier.joins, (_, was, now) => was == now)
+      and later.passages.all_changes(earlier.passages, (_, was, now) => was == now)
     kept_network =
       tx.keeps_rule("the network changes only with a new order", has_new_order or is_same_network)
     proved require kept_network

@@ -38,6 +38,7 @@ fn numbered(number: Int, step: Step) -> Text { "  {number}. {instruction(step)}"
 pub fn box_of(step: Step) -> Name {
   match step {
     :add(_, part) | :remove(_, part) => part.boxes()[0]
+    :add_box(tap) => tap.box
     :join(end, _) | :cut(end, _) => end.box
   }
 }
@@ -46,6 +47,10 @@ pub fn instruction(step: Step) -> Text {
   match step {
     :add(name, part) => "install {describe_part(name, part)}"
     :remove(name, part) => "remove {describe_part(name, part)}"
+    :add_box(tap) => {
+      place = "on {tap.name}, {tap.distance} m from {tap.near_box}"
+      "install box {tap.box} {place}; relabel the stretch to {tap.far_box()} as {tap.new_name}"
+    }
     :join(first, second) => "join {describe_end(first)} to {describe_end(second)}"
     :cut(first, second) => "cut {describe_end(first)} from {describe_end(second)}"
   }

@@ -1,6 +1,7 @@
 // Reads a work list back, as someone up a pole would, from nothing but its words.
 import ./ends { Pin }
 import ./parts { Cable, Db, Position, Ratio }
+import ./taps { Tap }
 
 const color_code = "green yellow white blue red violet brown pink black gray orange aqua"
 
@@ -45,10 +46,26 @@ fn read_part(words: [Str], box: Name) -> Part {
   }
 }
 
+fn read_tap(words: [Str], box: Name) -> Tap {
+  ["install", "box", new_box, "on", name, distance, "m", "from", near_box, ..] =
+    words else panic("that isn't a box: {words}")
+  ["relabel", "the", "stretch", "to", far_box, "as", new_name] =
+    words[9..] else panic("that isn't a new label: {words}")
+  expect new_box == box
+  cable = cable_between(near_box, far_box)
+  Tap { name, cable, near_box, box, distance: read_number(distance), new_name }
+}
+
+// A new box's line gives only the name and the ends of its cable.
+fn cable_between(from: Name, to: Name) -> Cable {
+  Cable { from, to, tubes: 1, fibers_per_tube: 1, length: 100_000 }
+}
+
 fn read_step(text: Str, box: Name) -> Step {
   words = text.words().list()
-  unpunctuated = words.map(word => word.trim_chars(ascii_set("(,)")))
+  unpunctuated = words.map(word => word.trim_chars(ascii_set("(,;)")))
   match words[0] {
+    "install" if words[1] == "box" => :add_box(read_tap(unpunctuated, box))
     "install" => :add(words[2], read_part(unpunctuated[1..], box))
     "remove" => :remove(words[2], read_part(unpunctuated[1..], box))
     "join" => {
@@ -78,17 +95,21 @@ fn read_steps(work_list: [Text]) -> List<Step> {
   steps
 }
 
-// The network refuses a join or a cut between two boxes, so no work list has one.
-fn in_one_box(step: Step) -> Step {
+// The network refuses a join or a cut between two boxes, so no work list has one. Nor does it give
+// a stretch's loss, or the size of a cable that gets a box.
+fn as_listed(step: Step) -> Step {
   match step {
     :join(first, second) => :join(first, End { ..second, box: first.box })
     :cut(first, second) => :cut(first, End { ..second, box: first.box })
+    :add(name, :cable(cable)) => :add(name, :cable(Cable { ..cable, loss: none }))
+    :remove(name, :cable(cable)) => :remove(name, :cable(Cable { ..cable, loss: none }))
     :add(_, _) | :remove(_, _) => step
+    :add_box(tap) => :add_box(Tap { ..tap, cable: cable_between(tap.near_box, tap.far_box()) })
   }
 }
 
 test "a work list reads back as just the steps that it was made from" (drawn: List<Step>) {
-  steps = drawn.map(in_one_box)
+  steps = drawn.map(as_listed)
   expect read_steps(lines(steps)) == steps
 }
 
