@@ -1,7 +1,7 @@
 // Traces light back to the office, and adds up what's lost on the way.
 import ./ends { End }
 import ./network { Network }
-import ./parts { Cable, Db, Loss, Meters, Name, Part, Ratio }
+import ./parts { Cable, Db, Loss, Meters, Name, Part, Ratio, max_meters }
 
 // A common GPON receiver works down to -27 dBm. The other 2 dB allow for aging and repairs.
 const weakest_usable: Db = -25
@@ -50,9 +50,8 @@ pub spec fn is_working(level: Db?) -> Bool { level is some(dbm) and -25 <= dbm <
 
 // ## One hop
 
-// Where the light that comes out of an end is from. `from` is the end of the same part at which it
-// went in.
-pub type Origin = laser(power: parts.Power) | passed(from: End, loss: Loss) | nowhere
+// Where the light that comes out of an end is from. `from` is the end at which it went in.
+pub type Origin = laser(power: parts.Power) | passed(from: End, loss: Db) | nowhere
 
 // Light passes along a cable either way, but through a splitter only from its input.
 pub fn origin_in(part: Part, end: End) -> Origin {
@@ -68,19 +67,59 @@ pub fn origin(network: Network, end: End) -> Origin {
   if network.parts.get(end.part) is some(part) { origin_in(part, end) } else { :nowhere }
 }
 
-// The origin of the light that reaches an end across its join.
+// The origin of the light that reaches an end from its mate.
 pub fn feed(network: Network, end: End) -> Origin {
   if network.mate(end) is some(mate) { origin(network, mate) } else { :nowhere }
 }
 
+// ## Through uncut boxes
+
+// Like `origin`, but a fiber is followed on through the boxes where it's uncut, and loses just what
+// its stretches do. They were all one cable, so `max_meters` is enough to reach the end.
+pub spec fn expected_origin(network: Network, exit: End, meters_left: Int) -> Origin {
+  claim if result is :passed(_, loss) { 0 <= loss.units <= 4_000 * max(meters_left, 1) }
+  decreases meters_left
+
+  some(:cable(cable)) = network.parts.get(exit.part) else return origin(network, exit)
+  if not cable.length <= meters_left <= max_meters { return :nowhere }
+  entry = End { ..exit, box: cable.far_from(exit.box) }
+  next = network.uncut_mate(entry) else return :passed(entry, cable_loss(cable))
+  :passed(from, loss) =
+    expected_origin(network, next, meters_left - cable.length) else return :nowhere
+  :passed(from, loss + cable_loss(cable))
+}
+
+fn farthest_origin(network: Network, exit: End) -> Origin {
+  claim result == expected_origin(network, exit, max_meters)
+
+  nearest = origin(network, exit)
+  if nearest is :passed(from, _) and network.is_uncut(from) { return follow_uncut(network, exit) }
+  nearest
+}
+
+fn follow_uncut(network: Network, exit: End) -> Origin {
+  claim result == expected_origin(network, exit, max_meters)
+
+  var at = exit, length = 0, lost: Db = 0
+  loop {
+    some(:cable(cable)) = network.parts.get(at.part) else panic("only a cable has uncut fibers")
+    length += cable.length
+    if length > max_meters { panic("an uncut fiber is no longer than a cable") }
+    lost += cable_loss(cable)
+    entry = End { ..at, box: cable.far_from(at.box) }
+    at = network.uncut_mate(entry) else return :passed(entry, lost)
+  }
+}
+
 // ## Levels, in dBm, with none for darkness
 
-// **Strength.** The level that goes into an end is its port's power, less every loss on the way.
+// **Strength.** The level that goes into an end across a join is its port's power, less every loss
+// on the way.
 pub spec fn expected_level(network: Network, end: End, joins_left: Joins) -> Db? {
-  claim if result is some(level) { -1_000 - 4_010 * joins_left <= level.units <= 1_000 }
+  claim if result is some(level) { -1_000 - 400_000_010 * joins_left <= level.units <= 1_000 }
 
   if joins_left <= 0 { return none }
-  match feed(network, end) {
+  match expected_origin(network, try network.mate(end), max_meters) {
     :laser(power) => power - join_loss
     :passed(from, loss) => (try expected_level(network, from, joins_left - 1)) - loss - join_loss
     :nowhere => none
@@ -96,7 +135,7 @@ pub fn level_into(network: Network, end: End) -> Db? {
       == expected_level(network, at, max_joins - joins).map(level => level - lost)
 
     lost += join_loss
-    match feed(network, at) {
+    match farthest_origin(network, try network.mate(at)) {
       :laser(power) => return power - lost
       :passed(from, loss) => {
         at = from
@@ -111,14 +150,14 @@ pub fn level_into(network: Network, end: End) -> Db? {
 
 // The level that comes out of an end, whether or not it's joined.
 fn level_out_of(network: Network, end: End) -> Db? {
-  match origin(network, end) {
+  match farthest_origin(network, end) {
     :laser(power) => power
     :passed(from, loss) => (try level_into(network, from)) - loss
     :nowhere => none
   }
 }
 
-// The level that an end gives out, or else the level that the end it's joined to does.
+// The level that an end gives out, or else the level that its mate does.
 pub fn level_at_end(network: Network, end: End) -> Db? {
   level_out_of(network, end) else level_out_of(network, try network.mate(end))
 }

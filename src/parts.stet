@@ -18,7 +18,8 @@ pub type Db = Decimal(2)  // A loss in dB, or a level in dBm.
 pub const max_power: Db = 10
 pub type Power = Db where -10 <= it <= max_power
 pub type Loss = Db where 0 <= it <= 40  // What one part loses.
-pub type Meters = Int where 1 <= it <= 100_000
+pub const max_meters = 100_000
+pub type Meters = Int where 1 <= it <= max_meters
 
 // A tube's place in its cable, or a fiber's in its tube. The color code has twelve.
 pub type Position = Int where 1 <= it <= 12
