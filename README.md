@@ -90,7 +90,8 @@ A plain name in `confirm` agrees only to that customer being down during the wor
     add cable NAME BOX TUBESxFIBERS METERS  draft a cable to another box, which may be new
     add splitter NAME 1:N                   draft a splitter
     add home NAME METERS                    draft a customer's drop cable
-    remove NAME                             draft the removal of a part that has no joins
+    add box BOX CABLE METERS NEW            draft a box that far along a cable, whose far stretch is NEW
+    remove NAME                             draft the removal of a part whose ends are all free
     join END END                            draft a join; an END is like f1/green/blue, s1/in, s1/3 or ana
     join CABLE CABLE                        draft a join for each tube and color that's free in both
     cut END                                 draft a cut

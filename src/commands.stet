@@ -11,6 +11,7 @@ import ./refusal { Refusal }
 import ./reply { Reply }
 import ./spares
 import ./state { State }
+import ./taps { Tap }
 import ./whole_cables
 import ./work_list
 
@@ -43,6 +44,14 @@ pub fn run(edit state: State, technician: Str, command: Command, now: Moment) ->
     :add(name, new_part) => {
       part = place(new_part, state.draft_of(technician).box)
       add_step(edit state, technician, :add(name, part))
+    }
+    :add_box(box, name, distance, new_name) => {
+      near_box = state.draft_of(technician).box
+      :cable(cable) =
+        state.view_of(technician).part_in(near_box, name) else fail Refusal.not_a_cable(name)
+      if distance >= cable.length { fail Refusal.past_cable_end(name, cable.length) }
+      tap = Tap { name, cable, near_box, box, distance, new_name }
+      add_step(edit state, technician, :add_box(tap))
     }
     :remove(name) => {
       part = state.view_of(technician).part_in(state.draft_of(technician).box, name)

@@ -180,3 +180,143 @@ test "two joined ends that both give out light are each shown with their own" {
   expect send(edit state, "show s1").lines()[2].ends_with("lit, -11.53 dBm")
   expect send(edit state, "show s2").lines()[1].ends_with("lit, -1.53 dBm")
 }
+
+// ## A box in the middle of a cable
+
+const add_p3 = "add box p3 f2 120 f3"
+const p3_step = "install box p3 on f2, 120 m from p1; relabel the stretch to p2 as f3"
+
+fn with_p3() -> State {
+  var state = with_bia()
+  send_all(edit state, "open p1; {add_p3}; confirm")
+  state
+}
+
+test "a box on a live cable is one step, and affects nobody" {
+  var state = with_bia()
+  send_all(edit state, "open p1")
+  expect send(edit state, "check") == "ERR your draft has no steps"
+  expect send(edit state, add_p3) == "OK step 1: {p3_step}"
+  expect send(edit state, "draft").ends_with("OK 1 step; p1 is open")
+  expect send(edit state, "check") == "OK to go ahead: confirm"
+  expect send(edit state, "confirm")
+    == "  in p3:\n    1. {p3_step}\nOK order 3, by rui at 1970-01-01T00:00:00.000Z, in p3"
+
+  send_all(edit state, "open p3")
+  expect send(edit state, "show") == """
+      cable f2 (1x6, 120 m, p1 to p3)  0 of 6 free
+      cable f3 (1x6, 180 m, p3 to p2)  0 of 6 free
+    OK 2 parts in p3
+    """
+}
+
+test "a box affects no home that's dark, too weak or too strong" {
+  var state = with_s2("1:2")
+  send_all(edit state, "open p1; join s1/2 f2/1/1; join s2/1 f2/1/2; open p2; add home weak 60000")
+  send_all(edit state, "add home strong 9; add home dark 9; join weak f2/1/1; join strong f2/1/2")
+  send_all(edit state, "join dark f2/1/3; confirm weak! strong! dark!; open {each("p1", "p2")}")
+  send_all(edit state, add_p3)
+  expect send(edit state, "check") == "OK to go ahead: confirm"
+}
+
+test "a box that doesn't fit is refused, and drafts nothing" {
+  var state = with_bia()
+  for (box, line, reason) in [
+    ("p1", "add box p3 f2 0 f3", "a length is from 1 to 100000 whole meters"),
+    ("p1", "add box p3 f2 300 f3", "a box on f2 has to be less than 300 m away"),
+    ("p1", "add box p2 f2 120 f3", "there's already a box named p2"),
+    ("p1", "add box office f2 120 f3", "there's already a box named office"),
+    ("p1", "add box p3 f2 120 ana", "there's already a part named ana"),
+    ("p1", "add box p3 s1 120 f3", "s1 isn't a cable"),
+    ("office", add_p3, "f2 isn't in office"),
+  ] {
+    send_all(edit state, "open {box}")
+    expect send(edit state, line) == "ERR {reason}"
+    expect send(edit state, "draft") == "OK 0 steps; {box} is open"
+  }
+}
+
+test "an uncut fiber can't be joined, and its cable can't be removed" {
+  var state = with_p3()
+  send_all(edit state, "open p2; cut bia; open p3; add home caio 60")
+  expect send(edit state, "remove f3") == "ERR f3 still has uncut fibers; cut them first"
+  expect send(edit state, "join caio f2/green/yellow")
+    == "ERR f2/green/yellow is uncut to f3/green/yellow; cut it first"
+  send_all(edit state, "cut f2/green/yellow; join caio f2/green/yellow")
+}
+
+test "a customer has to be named for a cut on a stretch that the same draft made" {
+  var state = with_bia()
+  before = send(edit state, "trace bia")
+  (script, cable) = each(
+    ("open p2", "f3"),
+    ("open p3", "f3"),
+    ("open p3", "f2"),
+    ("open p1", "f2"),
+    ("open p2; add box p4 f3 9 f4; open p3", "f4"),
+    ("add box p4 f2 9 f4; open p4; add box p5 f4 9 f5; open p5", "f5"),
+  )
+  send_all(edit state, "open p1; {add_p3}; {script}")
+  expect send(edit state, "cut {cable}/green/green").starts_with("  warning: this cuts off bia\nOK")
+  expect send(edit state, "confirm") == "  bia is disconnected\nERR you have to name: bia!"
+
+  send_all(edit state, "abandon")
+  expect send(edit state, "open p3") == "ERR there's no box named p3"
+  expect send(edit state, "trace f3") == "ERR there's no part named f3"
+  expect send(edit state, "trace bia") == before
+  expect before.contains("f2/green/green  300 m from p1")
+}
+
+test "a colleague's box makes a step on that cable stale, unless it's at the near end" {
+  var state = with_bia()
+  send_all(edit state, "open p1; add box p4 f2 50 f4", "eva")
+  send_all(edit state, "open p2; cut f2/green/green", "leo")
+  send_all(edit state, "open p1; cut f2/green/green", "ida")
+  send_all(edit state, "open p1; {add_p3}; confirm")
+
+  expect send(edit state, "check", "eva")
+    == "ERR step 1 no longer fits: f2 has changed; undo it or abandon the draft"
+  expect send(edit state, "confirm bia!", "leo").starts_with("ERR step 1 no longer fits: ")
+  expect send(edit state, "confirm", "ida") == "  bia is disconnected\nERR you have to name: bia!"
+  send_all(edit state, "confirm bia!", "ida")
+}
+
+test "a torn cable is mended by splicing every fiber in a new box" {
+  var state = with_p3()
+  send_all(edit state, "open p3")
+  var cuts = "  in p3:\n", joins = "  in p3:\n"
+  for index, color in ["green", "yellow", "white", "blue", "red", "violet"] {
+    (near, far) = ("f2 green tube, {color} fiber", "f3 green tube, {color} fiber")
+    cuts.add("    {index + 1}. cut {near} from {far}\n")
+    joins.add("    {index + 7}. join {near} to {far}\n")
+  }
+
+  expect send(edit state, "cut f2") == "{cuts}  warning: this cuts off bia\nOK drafted 6 cuts"
+  expect send(edit state, "cut f2") == "ERR f2 has nothing to cut in p3"
+  expect send(edit state, "join f2 f3") == "{joins}OK drafted 6 joins"
+  expect send(edit state, "check")
+    == "  bia is down during the work (-12.47 dBm, was -12.37 dBm)\nOK to go ahead: confirm bia"
+
+  send_all(edit state, "abandon; open p3")
+  expect send(edit state, "join f2 f3") == "ERR f2 and f3 have no free fibers that match"
+}
+
+test "two cables are joined where both are free, if the draft has room for every join" {
+  var state = with_p3()
+  send_all(edit state, "open p1")
+  expect send(edit state, "join f1 f2") == """
+      in p1:
+        1. join f1 green tube, yellow fiber to f2 green tube, yellow fiber
+        2. join f1 green tube, white fiber to f2 green tube, white fiber
+        3. join f1 green tube, blue fiber to f2 green tube, blue fiber
+        4. join f1 green tube, red fiber to f2 green tube, red fiber
+        5. join f1 green tube, violet fiber to f2 green tube, violet fiber
+    OK drafted 5 joins
+    """
+
+  send_all(edit state, "abandon; open p1")
+  expect send(edit state, "join f2 f2") == "ERR a whole cable can't be joined to itself"
+  for _ in 0..498 { send_all(edit state, "add home x 1; remove x") }
+  expect send(edit state, "join f1 f2") == "ERR a draft has room for only 1000 steps"
+  expect send(edit state, "draft").ends_with("OK 996 steps; p1 is open")
+}

@@ -163,25 +163,12 @@ pub fn describe(impact: Impact) -> Text {
 fn affected_parts(recorded: Network, steps: [Step]) -> Set<Name> {
   claim if recorded.is_sound() { has_all_affected(result, recorded, steps) }
 
-  var names = Set<Name>(), touched = List<End>()
-  for index, step in steps {
-    invariant every i in 0..index {
-      (every name: Name {
-        if steps[i].adds_or_removes(name) { names.has(name) }
-      })
-        and every end: End {
-          if steps[i].touches(end) { touched.has(end) }
-        }
-    }
-
-    match step {
-      :add(name, _) | :remove(name, _) => _ = names.add(name)
-      :add_box(_) => {}
-      :join(first, second) | :cut(first, second) => touched.extend([first, second])
-    }
+  var names = Set<Name>()
+  for step in steps {
+    if step is :add(name, _) | :remove(name, _) { _ = names.add(name) }
   }
 
-  downstream = downstream_of(recorded, touched)
+  downstream = downstream_of(recorded, touched_ends(steps))
   for end in downstream { _ = names.add(end.part) }
   prove every end: End {
     if downstream.has(end) { names.has(end.part) }
@@ -200,6 +187,21 @@ fn affected_parts(recorded: Network, steps: [Step]) -> Set<Name> {
   }
 
   names
+}
+
+// The ends that the steps join or cut, as the network knew them before the first. A new box renames
+// ends and makes others, so this works back from the last step.
+fn touched_ends(steps: [Step]) -> List<End> {
+  var touched = List<End>()
+  for step in reverse steps {
+    match step {
+      :join(first, second) | :cut(first, second) => touched.extend([first, second])
+      :add_box(tap) => touched = touched.map(end => tap.end_before(end))
+      :add(_, _) | :remove(_, _) => {}
+    }
+  }
+
+  touched
 }
 
 // These ends, and every end whose trace to the office comes to one of them.

@@ -85,7 +85,8 @@ test "every line of a session is accepted, whatever its capitals and blanks" {
     login the-secret-token-of-rui; help; open office; add port pon1 0; add cable f1 p1 2x6 800
     add splitter s1 1:8; join pon1 s1/in; open p1; add home ana 9; suggest ana; connect ana; boxes
     show; show f1; cut f1/green/verde; remove ana; undo; undo 8; draft; trace ana; check
-    confirm ana!; orders; order 1; open p1; abandon; quit
+    confirm ana!; orders; order 1; open p1; add box p2 f1 9 f2; open p2; cut f1; join f1 f2
+    abandon; quit
     """
   lines = session.split_in(ascii_set(";\n")).list()
   for (form, _) in protocol.usages {
@@ -189,6 +190,29 @@ test "when one technician cuts as another connects, the new customer isn't left 
     )
     [refused, accepted] = [cutting, connecting].sorted() else panic("there are two")
     expect refused == "ERR you have to name: bia!" and accepted.starts_with("OK order 2,")
+  })
+}
+
+test "when one technician puts a box on a cable as another cuts it, the customer is still named" {
+  with_server(() => {
+    set_up()
+    send_all("rui", "open office; add cable f1 p1 1x2 300; join s1/2 f1/1/1; open p1")
+    send_all("rui", "add home bia 9; join bia f1/1/1; confirm; open office; add box p2 f1 120 f2")
+    send_all("eva", "open p1; cut bia")
+    (boxing, cutting) = simulate(
+      only: [],
+      () => tasks.all(() => send("rui", "confirm"), () => send("eva", "confirm")),
+    )
+    expect last_line(boxing).starts_with("OK order 3,") and not boxing.contains("customers:")
+    expect cutting == "  bia is disconnected\nERR you have to name: bia!"
+      or cutting.starts_with("ERR step 1 no longer fits: bia isn't joined to f1/green/green;")
+
+    power_loss()
+    start([])
+    log_in("rui again", "rui")
+    expect last_line(send("rui again", "trace bia")) == "OK bia: -11.42 dBm"
+    send_all("rui again", "open p2")
+    expect send("rui again", "show").count("0 of 2 free") == 2
   })
 }
 

@@ -22,6 +22,7 @@ pub type Query =
 pub type Command =
   | open(box: Name)
   | add(name: Name, part: NewPart)
+  | add_box(box: Name, cable: Name, distance: Meters, new_name: Name)
   | remove(name: Name)
   | join(first: EndName, second: EndName)
   | cut(end: EndName)
@@ -52,7 +53,8 @@ pub const usages: List<(Text, Text)> = [
   ("add cable NAME BOX TUBESxFIBERS METERS", "draft a cable to another box, which may be new"),
   ("add splitter NAME 1:N", "draft a splitter"),
   ("add home NAME METERS", "draft a customer's drop cable"),
-  ("remove NAME", "draft the removal of a part that has no joins"),
+  ("add box BOX CABLE METERS NEW", "draft a box that far along a cable, whose far stretch is NEW"),
+  ("remove NAME", "draft the removal of a part whose ends are all free"),
   ("join END END", "draft a join; an END is like f1/green/blue, s1/in, s1/3 or ana"),
   ("join CABLE CABLE", "draft a join for each tube and color that's free in both"),
   ("cut END", "draft a cut"),
@@ -99,6 +101,9 @@ pub fn parse(line: [u8]) -> Request {
     ["add", "splitter", name, ratio] =>
       :command(:add(parse_name(name), :splitter(parse_ratio(ratio))))
     ["add", "home", name, drop] => :command(:add(parse_name(name), :home(parse_meters(drop))))
+    ["add", "box", box, cable, distance, new_name] => :command(
+      :add_box(parse_name(box), parse_name(cable), parse_meters(distance), parse_name(new_name))
+    )
     ["remove", name] => :command(:remove(parse_name(name)))
     ["join", first, second] => :command(:join(parse_end(first), parse_end(second)))
     ["cut", end] => :command(:cut(parse_end(end)))

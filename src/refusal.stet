@@ -22,6 +22,8 @@ pub type Refusal =
   | port_outside_office
   | no_such_part(Name)
   | not_a_home(Name)
+  | not_a_cable(Name)
+  | past_cable_end(cable: Name, length: Int)
   | no_spare_path(Name)
   | no_such_end(End)
   | name_in_use(Name)
@@ -61,6 +63,8 @@ pub Refusal is Shown {
       :port_outside_office => "a port has to be in the office"
       :no_such_part(name) => "there's no part named {name}"
       :not_a_home(name) => "{name} isn't a home"
+      :not_a_cable(name) => "{name} isn't a cable"
+      :past_cable_end(cable, length) => "a box on {cable} has to be less than {length} m away"
       :no_spare_path(home) => "no spare splitter output reaches {home} with a usable level"
       :no_such_end(end) => "there's no end {end.label()} in {end.box}"
       :name_in_use(name) => "there's already a part named {name}"
