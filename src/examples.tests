@@ -210,6 +210,66 @@ test "a box on a live cable is one step, and affects nobody" {
     """
 }
 
+test "an uncut fiber is shown as lit on both sides, and loses nothing in a trace" {
+  var state = with_p3()
+  send_all(edit state, "open p3")
+  expect send(edit state, "show f2").lines()[..2] == [
+    "  f2/green/green   uncut to f3/green/green   lit, -11.68 dBm",
+    "  f2/green/yellow  uncut to f3/green/yellow",
+  ]
+  expect send(edit state, "show f3").lines()[0]
+    == "  f3/green/green   uncut to f2/green/green   lit, -11.68 dBm"
+  expect send(edit state, "trace bia") == """
+      p2      bia             60 m drop            -0.53 dB
+      p2                      join                 -0.10 dB
+      p2      f3/green/green  180 m from p3        -0.06 dB
+      p3                      uncut                 0.00 dB
+      p3      f2/green/green  120 m from p1        -0.05 dB
+      p1                      join                 -0.10 dB
+      p1      s1/2            splitter            -13.70 dB
+      p1                      join                 -0.10 dB
+      p1      f1/green/green  1800 m from office   -0.63 dB
+      office                  join                 -0.10 dB
+      office  pon1            port                 3.00 dBm
+    OK bia: -12.37 dBm
+    """
+
+  send_all(edit state, "cut f3/green/green; join f2/green/green f3/green/green")
+  expect send(edit state, "show f2").starts_with("  f2/green/green   joined to f3/green/green ")
+}
+
+// A reply with one space between words.
+fn squeezed(reply: Str) -> Text { reply.words().list().join(" ") }
+
+test "a box can go on a cable from its far end, and the stretches keep its direction" {
+  var state = with_bia()
+  send_all(edit state, "open p1; add box p0 f1 500 f0; confirm; open p0")
+  expect send(edit state, "show") == """
+      cable f0 (2x6, 1300 m, office to p0)  0 of 12 free
+      cable f1 (2x6, 500 m, p0 to p1)       0 of 12 free
+    OK 2 parts in p0
+    """
+
+  trace = squeezed(send(edit state, "trace ana"))
+  expect trace.contains("p1 f1/green/green 500 m from p0 -0.18 dB p0 uncut 0.00 dB")
+  expect trace.contains("p0 f0/green/green 1300 m from office -0.45 dB")
+  expect trace.ends_with("OK ana: -12.15 dBm")
+  expect send(edit state, "trace bia").ends_with("OK bia: -12.37 dBm")
+  send_all(edit state, "open office")
+  expect send(edit state, "show pon1").starts_with("  pon1  joined to f0/green/green ")
+}
+
+test "a near stretch loses no more than the whole did, which can leave the far one nothing" {
+  var state = with_p3()
+  send_all(edit state, "open p2; add box p4 f3 179 f4; confirm; open p3")
+  trace = squeezed(send(edit state, "trace bia"))
+  expect trace.contains("f3/green/green 179 m from p4 -0.06 dB")
+  expect trace.contains("f4/green/green 1 m from p3 0.00 dB")
+  expect trace.ends_with("OK bia: -12.37 dBm")
+  expect send(edit state, "trace ana").ends_with("OK ana: -12.15 dBm")
+  expect send(edit state, "show f2").starts_with("  f2/green/green   uncut to f4/green/green ")
+}
+
 test "a box affects no home that's dark, too weak or too strong" {
   var state = with_s2("1:2")
   send_all(edit state, "open p1; join s1/2 f2/1/1; join s2/1 f2/1/2; open p2; add home weak 60000")

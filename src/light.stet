@@ -178,15 +178,16 @@ pub fn level_at_home(network: Network, name: Name) -> Db? {
 
 // ## Routes
 
-// The ends that a trace from this one comes to, each across a join, from the nearest on. It stops
-// before it would repeat itself.
+// The ends that a trace from this one comes to, each across a join or an uncut box, from the
+// nearest on. It stops before it would repeat itself.
 pub fn route(network: Network, end: End) -> List<End> {
-  var crossed = List<End>(), at = end
-  while crossed.size < max_joins and network.mate(at) is some(mate) and not crossed.has(mate) {
-    crossed.push(mate)
-    :passed(from, _) = origin(network, mate) else break
+  var crossed = Set<End>(), at = end, joins = 0
+  while network.link(at) is some(link) {
+    if not link.is_uncut { joins += 1 }
+    if joins > max_joins or not crossed.add(link.mate) { break }
+    :passed(from, _) = origin(network, link.mate) else break
     at = from
   }
 
-  crossed
+  crossed.keys()
 }

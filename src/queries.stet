@@ -79,7 +79,11 @@ fn show_part(network: Network, box: Name, name: Name) -> Reply {
   part = network.part_in(box, name)
   var rows = List<List<Text>>()
   for end in ends.of_part(name, part, box) {
-    status: Text = if network.mate(end) is some(mate) { "joined to {mate.label()}" } else { "free" }
+    status: Text = match network.link(end) {
+      some(link) => "{if link.is_uncut { "uncut" } else { "joined" }} to {link.mate.label()}"
+      none => "free"
+    }
+
     var row: List<Text> = [end.label(), status]
     if light.level_at_end(network, end) is some(level) { row.push("lit, {level} dBm") }
     rows.push(row)

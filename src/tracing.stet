@@ -7,10 +7,10 @@ import ./reply { Reply }
 
 pub fn trace(network: Network, home: Name) -> Reply {
   (start, drop) = network.drop_of(home)
-  var rows: List<List<Text>> = [[start.box, home, "{drop} m drop", "-{light.drop_loss(drop)} dB"]]
+  var rows: List<List<Text>> = [[start.box, home, "{drop} m drop", lost(light.drop_loss(drop))]]
   route = light.route(network, start)
   for end in route {
-    rows.push([end.box, "", "join", "-{light.join_loss} dB"])
+    rows.push([end.box, ""] + crossing(network, end))
     rows.push([end.box, end.label()] + passage(network, end))
   }
 
@@ -20,12 +20,19 @@ pub fn trace(network: Network, home: Name) -> Reply {
   Reply { lines: reply.columns(rows, [:left, :left, :left, :right]), summary }
 }
 
+// What happens to the light between this end and its mate.
+fn crossing(network: Network, end: End) -> List<Text> {
+  if network.is_uncut(end) { ["uncut", lost(0)] } else { ["join", lost(light.join_loss)] }
+}
+
+fn lost(loss: Db) -> Text { "{-loss} dB" }
+
 // What happens to the light before it comes out of this end.
 fn passage(network: Network, end: End) -> List<Text> {
   match (light.origin(network, end), network.part(end.part)) {
     (:laser(power), _) => ["port", "{power} dBm"]
-    (:passed(from, loss), :cable(cable)) => ["{cable.length} m from {from.box}", "-{loss} dB"]
-    (:passed(_, loss), _) => ["splitter", "-{loss} dB"]
+    (:passed(from, loss), :cable(cable)) => ["{cable.length} m from {from.box}", lost(loss)]
+    (:passed(_, loss), _) => ["splitter", lost(loss)]
     (:nowhere, _) => []
   }
 }
@@ -39,7 +46,8 @@ fn why_dark(network: Network, start: End, route: [End]) -> Text {
   }
 
   if network.mate(farthest) is none { return "{farthest.label()} isn't joined in {farthest.box}" }
-  if route.size < light.max_joins { "the fiber runs in a loop" } else { "it's too far away" }
+  joins = route.count(end => not network.is_uncut(end))
+  if joins < light.max_joins { "the fiber runs in a loop" } else { "it's too far away" }
 }
 
 fn describe_level(level: Db?) -> Text {

@@ -70,6 +70,21 @@ test "a trace follows 350 joins and no more" {
   expect send(edit state, "trace bia").ends_with("OK bia: -29.00 dBm, too weak")
 }
 
+test "a trace lists any number of uncut boxes, and still knows a loop from a long way" {
+  var state = street("3")
+  for n in 1..=360 {
+    send_all(edit state, "open p1; add box b{n} f1 {800 - n} g{n}; confirm")
+  }
+
+  trace = send(edit state, "trace ana")
+  expect trace.count(" uncut ") == 360 and trace.ends_with("3.00 dBm\nOK ana: -18.60 dBm")
+
+  send_all(edit state, "open office; cut pon1")
+  expect send(edit state, "trace ana").ends_with("dark; g1/green/blue isn't joined in office")
+  send_all(edit state, "join g1/green/blue g1/green/red; open p1; join f1/green/red s1/4")
+  expect send(edit state, "trace ana").ends_with("dark; the fiber runs in a loop")
+}
+
 test "each size of splitter loses what the README says" {
   for (size, loss) in [
     (2, "3.70"),
