@@ -61,7 +61,7 @@ pub fn run(edit state: State, technician: Str, command: Command, now: Moment) ->
     :cut(name) => cut(edit state, technician, name)
     :connect(home) => {
       path = spares.suggest(state.view_of(technician), home)
-      Reply { lines, summary } = add_splices(edit state, technician, path.joins)
+      Reply { lines, summary } = add_splices(edit state, technician, path.steps)
       Reply { lines, summary: "{summary}; {home} gets {path.level} dBm" }
     }
     :undo(number) => {

@@ -84,6 +84,10 @@ pub fn Fibers.has(self, pin: Pin) -> Bool {
 
 pub fn Fibers.is_empty(self) -> Bool { @by_tube == [[false; 12]; 12] }
 
+pub fn Fibers.add(edit self, pin: Pin) {
+  if pin is :fiber(tube, fiber) { @by_tube[tube - 1][fiber - 1] = true }
+}
+
 pub fn Fibers.remove(edit self, pin: Pin) {
   if pin is :fiber(tube, fiber) { @by_tube[tube - 1][fiber - 1] = false }
 }

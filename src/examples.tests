@@ -380,3 +380,61 @@ test "two cables are joined where both are free, if the draft has room for every
   expect send(edit state, "join f1 f2") == "ERR a draft has room for only 1000 steps"
   expect send(edit state, "draft").ends_with("OK 996 steps; p1 is open")
 }
+
+// ## Spare paths through uncut boxes
+
+test "a path gets off a fiber by cutting it, and the next passes that box uncut" {
+  var state = with_p3()
+  send_all(edit state, "open p3; add home caio 60")
+  expect send(edit state, "connect caio") == """
+      in p1:
+        2. join s1 output 3 to f2 green tube, yellow fiber
+      in p3:
+        3. cut f2 green tube, yellow fiber from f3 green tube, yellow fiber
+        4. join f2 green tube, yellow fiber to caio
+    OK drafted 1 cut and 2 joins; caio gets -12.31 dBm
+    """
+
+  send_all(edit state, "confirm; open p2; add home davi 60")
+  expect send(edit state, "connect davi") == """
+      in p1:
+        2. join s1 output 4 to f2 green tube, white fiber
+      in p2:
+        3. join f3 green tube, white fiber to davi
+    OK drafted 2 joins; davi gets -12.37 dBm
+    """
+}
+
+test "a fiber that's already cut is chosen before one that needs a cut" {
+  var state = with_p3()
+  send_all(edit state, "open p3; add home caio 60; cut f2/green/red")
+  expect send(edit state, "connect caio") == """
+      in p1:
+        3. join s1 output 3 to f2 green tube, red fiber
+      in p3:
+        4. join f2 green tube, red fiber to caio
+    OK drafted 2 joins; caio gets -12.31 dBm
+    """
+}
+
+test "a path may begin by cutting a lit fiber, but none that leads on to a splitter or a home" {
+  var state = with_p3()
+  send_all(edit state, "open p1; join s1/3 f2/green/yellow; open p3; add home caio 60")
+  expect send(edit state, "suggest caio") == """
+      in p3:
+        1. cut f2 green tube, yellow fiber from f3 green tube, yellow fiber
+        2. join f2 green tube, yellow fiber to caio
+    OK caio would get -12.31 dBm; to draft this: connect caio
+    """
+
+  send_all(edit state, "open p2; add splitter s2 1:2; join f3/green/yellow s2/in")
+  send_all(edit state, "add home davi 60; join f3/green/white davi")
+  expect send(edit state, "suggest caio") == """
+      in p1:
+        1. join s1 output 4 to f2 green tube, blue fiber
+      in p3:
+        2. cut f2 green tube, blue fiber from f3 green tube, blue fiber
+        3. join f2 green tube, blue fiber to caio
+    OK caio would get -12.31 dBm; to draft this: connect caio
+    """
+}

@@ -168,7 +168,7 @@ fn affected_parts(recorded: Network, steps: [Step]) -> Set<Name> {
     if step is :add(name, _) | :remove(name, _) { _ = names.add(name) }
   }
 
-  downstream = downstream_of(recorded, touched_ends(steps))
+  downstream = ends_behind(recorded, steps)
   for end in downstream { _ = names.add(end.part) }
   prove every end: End {
     if downstream.has(end) { names.has(end.part) }
@@ -187,6 +187,12 @@ fn affected_parts(recorded: Network, steps: [Step]) -> Set<Name> {
   }
 
   names
+}
+
+// The ends that the steps join or cut, and every end whose trace to the office comes to one of
+// them.
+pub fn ends_behind(recorded: Network, steps: [Step]) -> Set<End> {
+  downstream_of(recorded, touched_ends(steps))
 }
 
 // The ends that the steps join or cut, as the network knew them before the first. A new box renames

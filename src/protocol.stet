@@ -60,7 +60,7 @@ pub const usages: List<(Text, Text)> = [
   ("cut END", "draft a cut"),
   ("cut CABLE", "draft a cut for each of its fibers that isn't free in the open box"),
   ("suggest HOME", "find a spare path for a home"),
-  ("connect HOME", "draft the joins of that path"),
+  ("connect HOME", "draft the cuts and joins of that path"),
   ("draft", "list your steps"),
   ("undo [STEP]", "take out a step, or the last one"),
   ("check", "list the customers whom your draft affects"),

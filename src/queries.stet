@@ -31,7 +31,7 @@ pub fn run(state: State, technician: Str, query: Query) -> Reply {
     :suggest(home) => {
       path = spares.suggest(state.view_of(technician), home)
       summary = "{home} would get {path.level} dBm; to draft this: connect {home}"
-      Reply { lines: work_list.lines(path.joins), summary }
+      Reply { lines: work_list.lines(path.steps), summary }
     }
     :draft => {
       draft = state.draft_of(technician)

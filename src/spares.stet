@@ -3,27 +3,28 @@
 // take the whole port. Nor is one that's too strong for a home, which is meant for other splitters.
 import ./drafts
 import ./ends { End }
+import ./impacts
 import ./light
 import ./network { Network, Step }
 import ./parts { Db, Name }
 import ./refusal { Refusal }
-import ./surveying { Survey, survey }
+import ./surveying { Fiber, Source, Strand, Surveyor }
 
-// The joins are in the order that the light takes, and `level` is what the home would get.
-pub data Suggestion { joins: List<Step>, level: Db }
+// The joins are in the order that the light takes, each after the cuts that it needs. `level` is
+// what the home would get.
+pub data Suggestion { steps: List<Step>, level: Db }
 
-// Of the paths that bring a usable level, this is the strongest of those with the fewest joins.
+// Of the paths that bring a usable level, this has the fewest joins, then the most light, and then
+// the fewest cuts.
 pub fn suggest(network: Network, home: Name) -> Suggestion {
-  // **Suggestions.** A path never cuts anything, and joins only ends that were free. The level that
-  // it promises is the one that the home would get, and makes a working line.
+  // **Suggestions.** A path cuts only uncut fibers, and joins no end that was joined. The level
+  // that it promises is the one that the home would get, and makes a working line.
   claim if succeeds {
-    every step in result.joins {
-      step is :join(first, second) and network.mate(first) is none and network.mate(second) is none
-    }
+    every step in result.steps { spares_joins(network, step) }
   }
 
   claim if succeeds {
-    drafts.outcome(network, result.joins) returns drafted
+    drafts.outcome(network, result.steps) returns drafted
       and light.level_at_home(drafted, home) == result.level
   }
 
@@ -35,24 +36,42 @@ pub fn suggest(network: Network, home: Name) -> Suggestion {
     else fail Refusal.no_spare_path(home)
 
   // The search only proposes. Its path is tried and traced as any draft is.
-  joins: List<Step> = pairs.map(((upstream, downstream)) => :join(upstream, downstream))
-  drafted = drafts.outcome(network, joins) catch _ { panic("a path joins only free ends") }
+  steps = pairs.flat_map(((upstream, downstream)) => splice(network, upstream, downstream))
+  drafted = drafts.outcome(network, steps) catch _ { panic("a path joins only free ends") }
   level = light.level_at_home(drafted, home) else panic("a path begins at a lit end")
   if light.strength(level) is not :usable { panic("a path brings a usable level") }
-
-  // A join frees no end, so one that was free in its turn was free from the start.
-  prove every index in 0..joins.size {
-    every end: End {
-      network.mate(end) is none or network.link_after(joins[..index], end) is not none
-    }
+  if impacts.ends_behind(network, steps).any(end => end != start and end.pin is :only | :input) {
+    panic("a path takes nobody's fiber")
   }
 
-  Suggestion { joins, level }
+  Suggestion { steps, level }
 }
 
-// A way from a free end to the home. Once it's joined up, light that went into that end would reach
-// the home, less `loss`. Leads share the rest of their way, since thousands can branch off one.
-data Lead { end: End, loss: Db, onward: Onward? = none }
+spec fn spares_joins(network: Network, step: Step) -> Bool {
+  match step {
+    :cut(first, second) => network.uncut_mate(first) == second
+    :join(first, second) => every end in [first, second] {
+      network.mate(end) is none or network.is_uncut(end)
+    }
+    else => false
+  }
+}
+
+// A join, and before it the cuts that free its ends.
+fn splice(network: Network, upstream: End, downstream: End) -> List<Step> {
+  var steps = List<Step>()
+  for end in [upstream, downstream] {
+    if network.uncut_mate(end) is some(mate) { steps.push(:cut(end, mate)) }
+  }
+
+  steps.push(:join(upstream, downstream))
+  steps
+}
+
+// A way from an end to the home. Once it's cut and joined up, light that went into that end would
+// reach the home, less `loss`. Leads share the rest of their way, since thousands can branch off
+// one.
+data Lead { end: End, loss: Db, cuts: Int = 0, onward: Onward? = none }
 
 // Where that light comes out, and the lead that it's to be joined to there.
 data Onward { exit: End, lead: Frozen<Lead> }
@@ -65,38 +84,87 @@ fn Lead.pairs_from(self, source: End) -> List<(End, End)> {
 }
 
 // Each round makes one more join. A box is entered again only by a lead that loses less than the
-// earlier ones, so no path visits a box twice. Returns the pairs to join.
+// earlier ones, so no path visits a box twice. Nor does one use a piece of fiber twice, since
+// staying on that fiber would lose less, with fewer joins. Returns the pairs to join.
 fn search(network: Network, take start: Lead) -> List<(End, End)>? {
-  var surveys = Map<Name, Survey>(), input_levels = Map<End, Db?>()
-  var least_loss = Map<Name, Db>.of_pairs([(start.end.box, start.loss)])
-  var leads: List<Frozen<Lead>> = [Frozen.of(start)]
+  var surveyor = Surveyor()
+  var frontier = Frontier { least_loss: Map.of_pairs([(start.end.box, start.loss)]) }
+  var leads = Map<Name, Frozen<Lead>>.of_pairs([(start.end.box, Frozen.of(start))])
   while not leads.is_empty() {
-    var finished = List<(Db, End, Frozen<Lead>)>(), next_leads = Map<Name, Lead>()
-    for lead in leads {
-      spares = surveys.get_or_insert_by(
-        lead.end.box,
-        () => survey(network, lead.end.box, edit input_levels),
-      )
+    var finished = List<((Db, Int), End, Frozen<Lead>)>(), fibers = Set<Int>()
+    for box, lead in leads {
+      surveyor.visit(network, box)
+      spares = surveyor.surveys.get(box) else panic("a visit makes a survey")
       if spares.source is some(source) {
         level = source.level - light.join_loss - lead.loss
-        if light.strength(level) is :usable { finished.push((level, source.end, lead)) }
+        rank = (-level, source.cuts + lead.cuts)
+        if light.strength(level) is :usable { finished.push((rank, source.end, lead)) }
       }
 
-      for box, strand in spares.strands {
-        loss = lead.loss + light.join_loss + strand.loss
-        if light.strength(parts.max_power - loss) is :too_weak { continue }
-        if least_loss.get(box) is some(least) and least <= loss { continue }
-        least_loss[box] = loss
-        next_leads[box] = Lead { end: strand.far, loss, onward: Onward { exit: strand.near, lead } }
-      }
+      for _, strand in spares.strands { frontier.extend(lead, strand) }
+      fibers.extend(spares.fibers)
     }
 
-    if finished.min_by(((level, _, _)) => -level) is some((_, source, lead)) {
+    if finished.min_by(((rank, _, _)) => rank) is some((_, source, lead)) {
       return lead.pairs_from(source)
     }
 
-    leads = next_leads.map((_, lead) => Frozen.of(lead))
+    for index in fibers {
+      frontier.extend_along(network, surveyor.fibers[index], leads)
+    }
+
+    leads = Map.of_pairs(frontier.leads.map((box, lead) => (box, Frozen.of(lead))))
+    frontier.leads.clear()
   }
 
   none
+}
+
+// The next round's lead for each box, and the least that a lead to it has lost in any round.
+data Frontier { leads: Map<Name, Lead> = Map(), least_loss: Map<Name, Db> }
+
+// Takes a lead on by one strand, if that's the best way yet to the strand's other box.
+fn Frontier.extend(edit self, lead: Frozen<Lead>, strand: Strand) {
+  box = strand.far.box
+  (loss, cuts) = (lead.loss + light.join_loss + strand.loss, lead.cuts + strand.cuts)
+  if light.strength(parts.max_power - loss) is :too_weak { return }
+  if @least_loss.get(box) is some(least) {
+    if least < loss { return }
+    if least == loss and not @wins_tie(box, cuts, strand.near) { return }
+  }
+
+  @least_loss[box] = loss
+  @leads[box] = Lead { end: strand.far, loss, cuts, onward: Onward { exit: strand.near, lead } }
+}
+
+// Of two leads that lose the same, one from an earlier round wins, and then the one with fewer
+// cuts. If they leave from the same box, it's the one whose end `show` would list first.
+fn Frontier.wins_tie(self, box: Name, cuts: Int, exit: End) -> Bool {
+  rival = @leads.get(box) else return false
+  if cuts != rival.cuts { return cuts < rival.cuts }
+  rival.onward is some(onward) and exit.box == onward.exit.box and exit.key() < onward.exit.key()
+}
+
+// Takes these leads on to every stop of a fiber. One pass each way is enough, since the lead that's
+// best at one stop stays so until another gets on.
+fn Frontier.extend_along(
+  edit self,
+  network: Network,
+  fiber: Fiber,
+  leads: Map<Name, Frozen<Lead>>,
+) {
+  forward = List.filled_by(fiber.stops.size, stop => stop)
+  for stops in [forward, forward.reversed()] {
+    var best: (Frozen<Lead>, Int)? = none
+    for stop in stops {
+      if best is some((lead, start)) { @extend(lead, fiber.strand(network, start, stop)) }
+      lead = leads.get(fiber.stops[stop].end.box) else continue
+      if best is some((rival, start)) {
+        carried = (rival.loss + fiber.loss_between(start, stop), rival.cuts + fiber.cuts_at(start))
+        if carried <= (lead.loss, lead.cuts + fiber.cuts_at(stop)) { continue }
+      }
+
+      best = (lead, stop)
+    }
+  }
 }

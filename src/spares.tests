@@ -84,3 +84,62 @@ test "a path that brings just -25 dBm is offered, and one that brings any less i
     expect send(edit state, "suggest ana").contains(answer)
   }
 }
+
+// ## Uncut fibers
+
+test "a path gets on and off a fiber in the middle of its cable" {
+  // The boxes b1 and b2 are on f2, whose yellow fiber feeds the only spare outputs, in b1.
+  lit = "open p1; add box b1 f2 200 g1; open b1; add box b2 g1 200 g2; cut f2/1/2"
+  var state = street("{lit}; add splitter s2 1:2; join f2/1/2 s2/in; open p1; join s1/1 f2/1/2")
+  send_all(edit state, "add home x 1; join s1/2 x; open b2; add home bia 50")
+  expect send(edit state, "suggest bia").contains("join s2 output 1 to g1 green tube, yellow fiber")
+
+  send_all(edit state, "open b1; add home y 1; join y g1/1/2")
+  expect send(edit state, "suggest bia") == """
+      in b1:
+        1. cut g1 green tube, green fiber from f2 green tube, green fiber
+        2. join s2 output 1 to g1 green tube, green fiber
+      in b2:
+        3. cut g1 green tube, green fiber from g2 green tube, green fiber
+        4. join g1 green tube, green fiber to bia
+    OK bia would get -14.01 dBm; to draft this: connect bia
+    """
+}
+
+test "a join may need both of its ends cut, and the one nearer the splitter is cut first" {
+  // The green fiber is lit, and the yellow one goes on to Ana's box. They can meet only in b1.
+  var state = street("open p2; join f2/1/2 f3/1/2; open p1; join s1/1 f2/1/1; add home x 1")
+  send_all(edit state, "join s1/2 x; add box b1 f2 200 g1")
+  send_all(edit state, "open p3; add home y 1; join y f3/1/1")
+  expect send(edit state, "suggest ana") == """
+      in b1:
+        1. cut f2 green tube, green fiber from g1 green tube, green fiber
+        2. cut g1 green tube, yellow fiber from f2 green tube, yellow fiber
+        3. join f2 green tube, green fiber to g1 green tube, yellow fiber
+      in p3:
+        4. join f3 green tube, yellow fiber to ana
+    OK ana would get -10.87 dBm; to draft this: connect ana
+    """
+}
+
+test "a ring, a port's fiber and a dark splitter's aren't cut" {
+  boxed = "open p1; add box b1 f2 200 g1; open b1; add home bia 50; open p1"
+  for script in [
+    "join f2/1/1 f2/1/2; open p2; join g1/1/1 g1/1/2",
+    "join f1/1/2 f2/1/1; add home x 1; join x f2/1/2; open office; add port p -9; join p f1/1/2",
+    "open p2; add splitter s2 1:2; join s2/1 g1/1/1; join s2/2 g1/1/2",
+  ] {
+    var state = street("{boxed}; {script}")
+    expect send(edit state, "suggest bia").starts_with("ERR no spare")
+  }
+}
+
+test "a path begins at an uncut end only if that's -8 dBm or less" {
+  for (meters, answer) in [(2_000, "OK bia would get -8.62 dBm;"), (1_970, "ERR no spare")] {
+    var state = State()
+    send_all(edit state, "open office; add port pon1 -3.40; add splitter s1 1:2; join pon1 s1/in")
+    send_all(edit state, "add cable f1 p1 1x1 9000; join s1/1 f1/1/1; add box b1 f1 {meters} g1")
+    send_all(edit state, "open b1; add home bia 50")
+    expect send(edit state, "suggest bia").contains(answer)
+  }
+}
