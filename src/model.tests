@@ -1,7 +1,7 @@
 // Has technicians do random work, and compares the console's replies with the plain model's.
 import random
 import ./console { send, send_all }
-import ./plant { Job, Piece, Plant, Tip, enough, most }
+import ./plant { Job, NewBox, Piece, Plant, Tip, enough, most }
 import ./state { State }
 import ./wording { db, read_tip, typed }
 
@@ -39,13 +39,14 @@ fn World.open(edit self, who: Str, box: Str) {
 fn command_for(job: Job) -> (Text, Text) {
   match job {
     :install(name, :port(power)) => ("office", "add port {name} {db(power)}")
-    :install(name, :cable(from, to, tubes, fibers, meters)) =>
+    :install(name, :cable(from, to, tubes, fibers, meters, _)) =>
       (from, "add cable {name} {to} {tubes}x{fibers} {meters}")
     :install(name, :splitter(box, outputs)) => (box, "add splitter {name} 1:{outputs}")
     :install(name, :home(box, meters)) => (box, "add home {name} {meters}")
     :remove(name, piece) => (piece.boxes().reversed()[0], "remove {name}")
     :join(a, b) => (a.box, "join {typed(a)} {typed(b)}")
     :cut(a, _) => (a.box, "cut {typed(a)}")
+    :box(new) => (new.near, "add box {new.box} {new.name} {new.meters} {new.new_name}")
   }
 }
 
@@ -60,24 +61,52 @@ fn World.draft(edit self, who: Str, job: Job) {
   }
 
   @drafts.get_or_insert(who, []).push(job)
-  still_lit = next.levels()
-  lost = view.levels().keys().filter(home => not still_lit.has(home)).sorted()
-  warning: Text = if lost.is_empty() { "" } else { "  warning: this cuts off {lost.join(" ")}\n" }
-  expect answer == "{warning}OK step {@jobs(who).size}: {wording.instruction(job)}"
+  expect answer == "{warning(view, next)}OK step {@jobs(who).size}: {wording.instruction(job)}"
+  if job is :box(_) { expect next.levels() == view.levels() }
+}
+
+fn warning(before: Plant, after: Plant) -> Text {
+  still_lit = after.levels()
+  lost = before.levels().keys().filter(home => not still_lit.has(home)).sorted()
+  if lost.is_empty() { "" } else { "  warning: this cuts off {lost.join(" ")}\n" }
+}
+
+// Sends a command for whole cables, which should draft those of these jobs that fit in their turn.
+fn World.draft_those_that_fit(edit self, who: Str, box: Str, line: Str, candidates: [Job]) {
+  @open(who, box)
+  view = @view(who)
+  var next = copy view, jobs = List<Job>()
+  for job in candidates {
+    next = next.after(job) else continue
+    jobs.push(job)
+  }
+
+  answer = @send(who, line)
+  if jobs.is_empty() {
+    expect answer.starts_with("ERR")
+    return
+  }
+
+  list = wording.work_list(jobs, @jobs(who).size + 1)
+  expect answer == "{list}{warning(view, next)}OK drafted {wording.tally(jobs)}"
+  @drafts.get_or_insert(who, []).append(jobs)
 }
 
 data Affected { home: Text, before: Int?, after: Int? }
 
 // Looks at every home after every step. One that has light is affected if it's dark at any point,
-// and one that has none if it's added or its route changes at any point.
-fn affected_homes(history: [Plant]) -> List<Affected> {
-  (first, last) = (history[0], history[history.size - 1])
+// and one that has none if it's added, or any step but a new box changes its route.
+fn affected_homes(recorded: Plant, jobs: [Job]) -> List<Affected> {
+  history = recorded.history(jobs)
+  last = history[history.size - 1]
   levels = history.map(plant => plant.levels())
   var found = List<Affected>()
   for home in Set.of(levels[0].keys() + last.homes().map(tip => tip.name)).keys().sorted() {
     before = levels[0].get(home)
     is_affected = if before is none {
-      history.any(plant => plant.route(home) != first.route(home))
+      any i, job in jobs {
+        job is not :box(_) and history[i].route(home) != history[i + 1].route(home)
+      }
     } else {
       levels.any(lit => not lit.has(home))
     }
@@ -125,7 +154,7 @@ fn World.other_namings(edit self, words: [Text]) -> List<List<Text>> {
 
 fn World.confirm(edit self, who: Str) {
   jobs = @jobs(who)
-  affected = affected_homes(@recorded.history(jobs))
+  affected = affected_homes(@recorded, jobs)
   notes = affected.map(each => each.note())
   words = affected.filter_map(each => each.word())
   confirmation = "confirm {words.join(" ")}".trim_end()
@@ -231,30 +260,48 @@ fn World.expect_record(edit self) {
   expect @send("ida", "order {index + 1}") == @orders[index]
 }
 
-// Returns the joins that are suggested, and the level that they bring.
+// Returns the steps that are suggested, and the level that they bring.
 fn World.expect_suggestion(edit self, who: Str, home: Tip) -> (List<Job>, Int)? {
   view = @view(who)
   answer = @send(who, "suggest {home.name}")
-  (count, level) = view.best_path(home) else {
+  best = view.best_path(home) else {
     expect answer.starts_with("ERR no spare")
     return none
   }
 
-  joins = wording.read_joins(view, answer)
-  summary = "OK {home.name} would get {db(level)} dBm; to draft this: connect {home.name}"
-  expect joins.size == count and answer == wording.work_list(joins) + summary
+  jobs = wording.read_splices(view, answer)
+  summary = "OK {home.name} would get {db(best.level)} dBm; to draft this: connect {home.name}"
+  expect answer == wording.work_list(jobs) + summary
 
-  expect joins[0] is :join(start, _) and view.sources().any(beam => beam.tip == start)
-  expect enough <= level <= most
+  // Each join comes just after the cuts of its own ends, and nothing else is cut.
+  joins = jobs.filter_map(job => if job is :join(a, b) { (a, b) } else { none })
+  var expected = List<Job>()
+  for (a, b) in joins {
+    for tip in [a, b].filter(each => view.uncut.has(each)) {
+      expected.push(:cut(tip, view.partner(tip) else panic("it has two sides")))
+    }
 
-  // The joins all fit and bring that light, and nobody else's route changes, even a dark one.
-  history = view.history(joins)
-  expect history.size == count + 1 and history[count].levels().get(home.name) == level
-  for other in view.homes() {
-    expect other == home or history[count].route(other.name) == view.route(other.name)
+    expected.push(:join(a, b))
   }
 
-  (joins, level)
+  expect jobs == expected and joins.size == best.joins and jobs.size == best.joins + best.cuts
+  expect view.sources().any(beam => beam.tip == joins[0].0)
+  expect enough <= best.level <= most
+
+  // The steps all fit and bring that light, and nobody else's route changes, even a dark one.
+  history = view.history(jobs)
+  expect history.size == jobs.size + 1 and history[jobs.size].levels().get(home.name) == best.level
+  for other in view.homes() {
+    expect other == home or history[jobs.size].route(other.name) == view.route(other.name)
+  }
+
+  for name, piece in view.pieces {
+    :splitter(box, _) = piece else continue
+    input = Tip { box, name, pin: [0] }
+    expect history[jobs.size].route_from(input) == view.route_from(input)
+  }
+
+  (jobs, best.level)
 }
 
 fn World.connect(edit self, who: Str, home: Tip) {
@@ -262,14 +309,14 @@ fn World.connect(edit self, who: Str, home: Tip) {
   is_joined = @view(who).partner(home) is not none
   suggestion = if is_joined { none } else { @expect_suggestion(who, home) }
   answer = @send(who, "connect {home.name}")
-  (joins, level) = suggestion else {
+  (jobs, level) = suggestion else {
     expect answer.starts_with("ERR")
     return
   }
 
-  summary = "OK drafted {joins.size.with_noun("join", "joins")}; {home.name} gets {db(level)} dBm"
-  expect answer == wording.work_list(joins, @jobs(who).size + 1) + summary
-  @drafts.get_or_insert(who, []).append(joins)
+  summary = "OK drafted {wording.tally(jobs)}; {home.name} gets {db(level)} dBm"
+  expect answer == wording.work_list(jobs, @jobs(who).size + 1) + summary
+  @drafts.get_or_insert(who, []).append(jobs)
 }
 
 // ## Random work
@@ -277,10 +324,10 @@ fn World.connect(edit self, who: Str, home: Tip) {
 const street: List<(Text, Piece)> = [
   ("pon1", :port(300)),
   ("pon2", :port(-800)),
-  ("a", :cable("office", "p1", 1, 2, 2_000)),
-  ("b", :cable("p1", "p2", 1, 2, 300)),
-  ("c", :cable("p2", "office", 1, 2, 10_000)),
-  ("d", :cable("p1", "p2", 1, 2, 1_001)),
+  ("a", :cable("office", "p1", 1, 2, 2_000, none)),
+  ("b", :cable("p1", "p2", 1, 2, 300, none)),
+  ("c", :cable("p2", "office", 1, 2, 10_000, none)),
+  ("d", :cable("p1", "p2", 1, 2, 1_001, none)),
   ("s1", :splitter("p1", 4)),
   ("s2", :splitter("p2", 32)),
   ("s3", :splitter("office", 2)),
@@ -340,7 +387,7 @@ fn World.random_piece(edit self, view: Plant) -> Piece {
     0 => :port(@rng.below(2_001) - 1_000)
     1..=3 => {
       (tubes, fibers) = @pick([(1, 1), (1, 2), (2, 1), (2, 2)])
-      :cable(box, @pick<Text>(["office", "p1", "p2", "p3"]), tubes, fibers, meters)
+      :cable(box, @pick<Text>(["office", "p1", "p2", "p3"]), tubes, fibers, meters, none)
     }
     4..=6 => :splitter(box, @pick([2, 4, 8, 16, 32, 64]))
     else => :home(box, meters)
@@ -360,7 +407,67 @@ fn World.install(edit self, who: Str, name: Str) {
   if @rng.below(2) == 0 { @feed(who, piece.tips(name)[0]) }
 }
 
-type Action = join | cut | move | connect | install | remove | undo | undo_any | abandon | confirm
+// Picks a cable, and one of its boxes to work in.
+fn World.pick_cable(edit self, view: Plant) -> (Text, Piece, Text)? {
+  cables = view.pieces
+    .map((name, piece) => (name, piece))
+    .filter(((_, piece)) => piece is :cable(_, _, _, _, _, _))
+  (name, piece) = try @rng.choice(cables)
+  (name, piece, @pick(piece.boxes()))
+}
+
+fn World.add_box(edit self, who: Str) {
+  (name, piece, near) = @pick_cable(@view(who)) else return
+  :cable(_, _, _, _, length, _) = piece else panic("it's a cable")
+  meters = @pick([1, length - 1, length, 1 + @rng.below(length), 1 + @rng.below(length)])
+  box = @pick<Text>(["p2", "p3", "p4", "p5", "p6"])
+  new_name = @pick(part_names.last_items(8))
+  @draft(who, :box(NewBox { box, name, piece, near, meters, new_name }))
+}
+
+fn World.cut_cable(edit self, who: Str) {
+  view = @view(who)
+  (name, piece, box) = @pick_cable(view) else return
+  tips = piece.tips(name).filter(tip => tip.box == box)
+  cuts = tips.filter_map(tip => Job.cut(tip, try view.partner(tip)))
+  @draft_those_that_fit(who, box, "cut {name}", cuts)
+}
+
+fn World.join_cables(edit self, who: Str) {
+  view = @view(who)
+  (name, piece, box) = @pick_cable(view) else return
+  (other, _, _) = @pick_cable(view) else return
+  tips = piece.tips(name).filter(tip => tip.box == box)
+  joins = tips.map(tip => Job.join(tip, Tip { ..tip, name: other }))
+  @draft_those_that_fit(who, box, "join {name} {other}", joins)
+}
+
+// Puts a home in any box, and asks for a path to it.
+fn World.rehouse(edit self, who: Str) {
+  view = @view(who)
+  home = @rng.choice(view.homes()) else return
+  if view.partner(home) is some(other) { @draft(who, :cut(home, other)) }
+  @draft(who, :remove(home.name, view.pieces.get(home.name) else panic("it's a home")))
+  moved = Tip { ..home, box: @pick(@view(who).boxes()) }
+  @draft(who, :install(home.name, :home(moved.box, 100)))
+  @connect(who, moved)
+}
+
+type Action =
+  | join
+  | cut
+  | move
+  | connect
+  | install
+  | remove
+  | add_box
+  | cut_cable
+  | join_cables
+  | rehouse
+  | undo
+  | undo_any
+  | abandon
+  | confirm
 
 fn World.act(edit self, who: Str, action: Action) {
   view = @view(who)
@@ -396,6 +503,10 @@ fn World.act(edit self, who: Str, action: Action) {
       @draft(who, :remove(name, piece))
       if @rng.below(2) == 0 { @install(who, name) }
     }
+    :add_box => @add_box(who)
+    :cut_cable => @cut_cable(who)
+    :join_cables => @join_cables(who)
+    :rehouse => @rehouse(who)
     :undo | :undo_any | :abandon | :confirm if @jobs(who).is_empty() => {}
     :undo => @undo(who, @jobs(who).size)
     :undo_any => @undo(who, 1 + @rng.below(@jobs(who).size))
@@ -441,6 +552,28 @@ test "the console agrees with a plain model, as three technicians add, splice an
     (:install, 2),
     (:remove, 1),
     (:undo_any, 2),
+    (:abandon, 1),
+    (:confirm, 6),
+  ])
+}
+
+test "the console agrees with a plain model, as three technicians put boxes on live cables" {
+  set_time_limit(120s)
+  var world = World(each(0..150))
+  world.light_up()
+  world.work(["rui"], 6, [(:add_box, 2), (:confirm, 1)])
+  world.work(["rui", "eva", "leo"], 100, [
+    (:add_box, 4),
+    (:cut_cable, 1),
+    (:join_cables, 2),
+    (:rehouse, 5),
+    (:join, 6),
+    (:cut, 2),
+    (:move, 2),
+    (:connect, 2),
+    (:install, 1),
+    (:remove, 1),
+    (:undo_any, 1),
     (:abandon, 1),
     (:confirm, 6),
   ])

@@ -7,15 +7,28 @@ pub const most = -800
 // `pin` is [] on a port or a home, [0] for a splitter's input, [n] for an output, or [tube, fiber].
 pub data Tip { box: Text, name: Text, pin: List<Int> = [] }
 
+// A cable's `share` is its loss, if it's a stretch of a longer one.
 pub type Piece =
   | port(power: Int)
-  | cable(from: Text, to: Text, tubes: Int, fibers: Int, meters: Int)
+  | cable(from: Text, to: Text, tubes: Int, fibers: Int, meters: Int, share: Int?)
   | splitter(box: Text, outputs: Int)
   | home(box: Text, meters: Int)
 
-pub type Job = install(Text, Piece) | remove(Text, Piece) | join(Tip, Tip) | cut(Tip, Tip)
+pub data NewBox { box: Text, name: Text, piece: Piece, near: Text, meters: Int, new_name: Text }
 
-pub data Plant { pieces: Map<Text, Piece> = Map(), joins: List<(Tip, Tip)> = [] }
+pub type Job =
+  | install(Text, Piece)
+  | remove(Text, Piece)
+  | join(Tip, Tip)
+  | cut(Tip, Tip)
+  | box(NewBox)
+
+// `joins` also has the two sides of each uncut fiber, and those are in `uncut` too.
+pub data Plant {
+  pieces: Map<Text, Piece> = Map(),
+  joins: List<(Tip, Tip)> = [],
+  uncut: List<Tip> = [],
+}
 
 // ## Ends and joins
 
@@ -24,7 +37,7 @@ pub fn Tip.is_fiber(self) -> Bool { @pin.size == 2 }
 pub fn Piece.boxes(self) -> List<Text> {
   match self {
     :port(_) => ["office"]
-    :cable(from, to, _, _, _) => [from, to]
+    :cable(from, to, _, _, _, _) => [from, to]
     :splitter(box, _) | :home(box, _) => [box]
   }
 }
@@ -33,7 +46,7 @@ pub fn Piece.tips(self, name: Text) -> List<Tip> {
   pins: List<List<Int>> = match self {
     :port(_) | :home(_, _) => [[]]
     :splitter(_, outputs) => List.filled_by(outputs + 1, n => [n])
-    :cable(_, _, tubes, fibers, _) =>
+    :cable(_, _, tubes, fibers, _, _) =>
       List.filled_by(tubes * fibers, n => [n / fibers + 1, n % fibers + 1])
   }
 
@@ -57,7 +70,7 @@ pub fn Plant.partner(self, tip: Tip) -> Tip? {
   none
 }
 
-fn Plant.is_free(self, tip: Tip) -> Bool {
+pub fn Plant.is_free(self, tip: Tip) -> Bool {
   @pieces.get(tip.name) is some(piece) and piece.tips(tip.name).has(tip) and @partner(tip) is none
 }
 
@@ -66,7 +79,7 @@ pub fn Plant.after(self, job: Job) -> Plant? {
   var next = copy self
   match job {
     :install(name, piece) => {
-      if @pieces.has(name) or (piece is :cable(from, to, _, _, _) and from == to) { return none }
+      if @pieces.has(name) or (piece is :cable(from, to, _, _, _, _) and from == to) { return none }
       next.pieces[name] = piece
     }
     :remove(name, piece) => {
@@ -81,10 +94,48 @@ pub fn Plant.after(self, job: Job) -> Plant? {
     :cut(a, b) => {
       if @partner(a) != b { return none }
       next.joins.retain(pair => pair != (a, b) and pair != (b, a))
+      next.uncut.retain(tip => tip != a and tip != b)
     }
+    :box(new) => return @with_box(new)
   }
 
   next
+}
+
+pub fn NewBox.far(self) -> Text {
+  @piece.boxes().first_where(box => box != @near) else panic("a cable has two boxes")
+}
+
+fn Plant.with_box(self, new: NewBox) -> Plant? {
+  :cable(from, to, tubes, fibers, meters, share) = new.piece else return none
+  if @pieces.get(new.name) != new.piece or not 1 <= new.meters < meters { return none }
+  if @boxes().has(new.box) or @pieces.has(new.new_name) { return none }
+
+  whole = share else glass_loss(meters)
+  near_loss = min(glass_loss(new.meters), whole)
+  (rest, far_loss) = (meters - new.meters, whole - near_loss)
+  var next = copy self
+  if new.near == from {
+    next.pieces[new.name] = :cable(from, new.box, tubes, fibers, new.meters, near_loss)
+    next.pieces[new.new_name] = :cable(new.box, to, tubes, fibers, rest, far_loss)
+  } else {
+    next.pieces[new.name] = :cable(new.box, to, tubes, fibers, new.meters, near_loss)
+    next.pieces[new.new_name] = :cable(from, new.box, tubes, fibers, rest, far_loss)
+  }
+
+  next.joins = @joins.map(((a, b)) => (new.relabeled(a), new.relabeled(b)))
+  next.uncut = @uncut.map(tip => new.relabeled(tip))
+  for tip in new.piece.tips(new.name).filter(each => each.box == from) {
+    (a, b) = (Tip { ..tip, box: new.box }, Tip { ..tip, box: new.box, name: new.new_name })
+    next.joins.push((a, b))
+    next.uncut.extend([a, b])
+  }
+
+  next
+}
+
+fn NewBox.relabeled(self, tip: Tip) -> Tip {
+  if tip.name == @name and tip.box != @near { Tip { ..tip, name: @new_name } } else { tip }
 }
 
 // This plant, and then the plant after each job, up to the first that doesn't fit.
@@ -97,11 +148,15 @@ pub fn Plant.history(self, jobs: [Job]) -> List<Plant> {
 // The ends that a home's fiber passes through on its way to the office, or none for no such home.
 pub fn Plant.route(self, home: Str) -> List<Tip>? {
   some(:home(box, _)) = @pieces.get(home) else return none
-  var found: List<Tip> = [Tip { box, name: home }]
+  @route_from(Tip { box, name: home })
+}
+
+pub fn Plant.route_from(self, start: Tip) -> List<Tip> {
+  var found: List<Tip> = [start]
   while @partner(found[found.size - 1]) is some(exit) and not found.has(exit) {
     found.push(exit)
     match @pieces.get(exit.name) {
-      some(:cable(from, to, _, _, _)) =>
+      some(:cable(from, to, _, _, _, _)) =>
         found.push(Tip { ..exit, box: if exit.box == from { to } else { from } })
       some(:splitter(_, _)) if exit.pin != [0] => found.push(Tip { ..exit, pin: [0] })
       else => break
@@ -127,12 +182,14 @@ table split_loss(outputs: Int) -> Int {
 // Light that comes out of an end.
 pub data Beam { tip: Tip, level: Int, is_split: Bool = false }
 
-// What comes out of a piece when this beam is joined to one of its ends.
-fn Plant.pass(self, beam: Beam, entry: Tip) -> List<Beam> {
+// What comes out of a piece when this beam goes into one of its ends, across a join unless the
+// fiber is uncut there.
+fn Plant.pass(self, beam: Beam, entry: Tip, is_uncut: Bool = false) -> List<Beam> {
   match @pieces.get(entry.name) {
-    some(:cable(from, to, _, _, meters)) => {
+    some(:cable(from, to, _, _, meters, share)) => {
       tip = Tip { ..entry, box: if entry.box == from { to } else { from } }
-      [Beam { ..beam, tip, level: beam.level - 10 - glass_loss(meters) }]
+      loss = (if is_uncut { 0 } else { 10 }) + (share else glass_loss(meters))
+      [Beam { ..beam, tip, level: beam.level - loss }]
     }
     some(:splitter(_, outputs)) if entry.pin == [0] => {
       level = beam.level - 10 - split_loss(outputs)
@@ -150,7 +207,10 @@ fn Plant.pass(self, beam: Beam, entry: Tip) -> List<Beam> {
 fn Plant.spread(self, take found: List<Beam>) -> List<Beam> {
   var done = 0
   while done < found.size {
-    if @partner(found[done].tip) is some(entry) { found.append(@pass(found[done], entry)) }
+    if @partner(found[done].tip) is some(entry) {
+      found.append(@pass(found[done], entry, @uncut.has(entry)))
+    }
+
     done += 1
   }
 
@@ -187,36 +247,60 @@ pub fn Plant.levels(self) -> Map<Text, Int> {
 
 // ## Spare paths
 
-// The light that a spare path may begin with.
-pub fn Plant.sources(self) -> List<Beam> {
-  @beams().filter(beam => beam.is_split and beam.level <= most and @partner(beam.tip) is none)
-}
-
-// The count of joins and the level of the best spare path to a home.
-pub fn Plant.best_path(self, home: Tip) -> (Int, Int)? {
-  var sources = @sources()
-  sources.dedup_by(beam => (beam.tip.box, beam.level))
-  sources.flat_map(beam => @paths(beam, home, [])).min_by(((count, level)) => (count, -level))
-}
-
-// Every way to bring enough of this beam to the home, without going back to a box that it has left.
-fn Plant.paths(self, beam: Beam, home: Tip, left: List<Text>) -> List<(Int, Int)> {
-  var found = List<(Int, Int)>()
-  box = beam.tip.box
-  if left.has(box) { return found }
-  if box == home.box and @received(beam, home.name) is some(level) and level >= enough {
-    found.push((left.size + 1, level))
+// Whether light that went into this end would pass through nothing but cables, to a free end.
+fn Plant.leads_nowhere(self, start: Tip) -> Bool {
+  var entry = start
+  while @pieces.get(entry.name) is some(:cable(from, to, _, _, _, _)) {
+    exit = Tip { ..entry, box: if entry.box == from { to } else { from } }
+    entry = @partner(exit) else return true
+    if entry == start { break }
   }
 
-  for name, piece in @pieces {
-    if piece is not :cable(_, _, _, _, _) { continue }
-    for tip in piece.tips(name).filter(each => each.box == box and @partner(each) is none) {
-      onward = @spread(@pass(beam, tip))
-      far = onward[onward.size - 1]
-      if onward.all(each => each.tip.is_fiber()) and @partner(far.tip) is none {
-        found.append(@paths(far, home, left + [box]))
+  false
+}
+
+// How many cuts it takes to free an end, or none if a path mayn't free it.
+fn Plant.cuts_to_free(self, tip: Tip) -> Int? {
+  other = @partner(tip) else return 0
+  if @uncut.has(tip) and @leads_nowhere(other) { 1 } else { none }
+}
+
+// The light that a spare path may begin with.
+pub fn Plant.sources(self) -> List<Beam> {
+  @beams()
+    .filter(beam => beam.is_split and beam.level <= most and @cuts_to_free(beam.tip) is not none)
+}
+
+pub data Path { joins: Int, level: Int, cuts: Int }
+
+pub fn Plant.best_path(self, home: Tip) -> Path? {
+  starts = @sources().filter_map(beam => (beam.tip.box, beam.level, try @cuts_to_free(beam.tip)))
+  @paths(starts, home, []).min_by(path => (path.joins, -path.level, path.cuts))
+}
+
+// Every way to bring enough light to the home, without going back to a box that it has left. Each
+// start is a box, a level there, and the cuts so far.
+fn Plant.paths(self, starts: [(Text, Int, Int)], home: Tip, left: List<Text>) -> List<Path> {
+  var found = List<Path>()
+  for (box, power, cuts) in Set.of(starts) {
+    if left.has(box) or power < enough { continue }
+    beam = Beam { tip: Tip { box, name: "" }, level: power }
+    if box == home.box and @received(beam, home.name) is some(level) and level >= enough {
+      found.push(Path { joins: left.size + 1, level, cuts })
+    }
+
+    var onward = List<(Text, Int, Int)>()
+    for name, piece in @pieces {
+      for tip in piece.tips(name).filter(each => each.box == box and @leads_nowhere(each)) {
+        to_get_on = @cuts_to_free(tip) else continue
+        for exit in @spread(@pass(beam, tip)) {
+          to_get_off = @cuts_to_free(exit.tip) else continue
+          onward.push((exit.tip.box, exit.level, cuts + to_get_on + to_get_off))
+        }
       }
     }
+
+    found.append(@paths(onward, home, left + [box]))
   }
 
   found

@@ -30,7 +30,7 @@ pub fn spoken(tip: Tip) -> Text {
 fn described(name: Str, piece: Piece) -> Text {
   match piece {
     :port(power) => "port {name} ({db(power)} dBm)"
-    :cable(from, to, tubes, fibers, meters) =>
+    :cable(from, to, tubes, fibers, meters, _) =>
       "cable {name} ({tubes}x{fibers}, {meters} m, {from} to {to})"
     :splitter(_, outputs) => "splitter {name} (1:{outputs})"
     :home(_, meters) => "home {name} ({meters} m drop)"
@@ -43,6 +43,10 @@ pub fn instruction(job: Job) -> Text {
     :remove(name, piece) => "remove {described(name, piece)}"
     :join(a, b) => "join {spoken(a)} to {spoken(b)}"
     :cut(a, b) => "cut {spoken(a)} from {spoken(b)}"
+    :box(new) => {
+      relabel = "relabel the stretch to {new.far()} as {new.new_name}"
+      "install box {new.box} on {new.name}, {new.meters} m from {new.near}; {relabel}"
+    }
   }
 }
 
@@ -50,6 +54,7 @@ pub fn box_for(job: Job) -> Text {
   match job {
     :install(_, piece) | :remove(_, piece) => piece.boxes()[0]
     :join(tip, _) | :cut(tip, _) => tip.box
+    :box(new) => new.box
   }
 }
 
@@ -64,16 +69,28 @@ pub fn work_list(jobs: [Job], first_number: Int = 1) -> Text {
   text
 }
 
-// The joins that a reply lists.
-pub fn read_joins(plant: Plant, reply: Str) -> List<Job> {
+// The cuts and joins that a reply lists.
+pub fn read_splices(plant: Plant, reply: Str) -> List<Job> {
   var jobs = List<Job>(), box = ""
   for line in reply.lines() {
     if line.strip_prefix("  in ")?.strip_suffix(":") is some(heading) { box = heading }
-    (first, second) = (line.cut_text(". join ").1 else continue).cut_text(" to ")
-    jobs.push(:join(read_tip(plant, box, first), read_tip(plant, box, second else "")))
+    if line.cut_text(". cut ").1?.cut_text(" from ") is some((first, some(second))) {
+      jobs.push(:cut(read_tip(plant, box, first), read_tip(plant, box, second)))
+    }
+
+    if line.cut_text(". join ").1?.cut_text(" to ") is some((first, some(second))) {
+      jobs.push(:join(read_tip(plant, box, first), read_tip(plant, box, second)))
+    }
   }
 
   jobs
+}
+
+// How many cuts and joins a command drafted.
+pub fn tally(jobs: [Job]) -> Text {
+  cuts = jobs.count(job => job is :cut(_, _))
+  counts = [(cuts, "cut"), (jobs.size - cuts, "join")].filter(((count, _)) => count > 0)
+  counts.map(((count, noun)) => count.with_noun(noun, "{noun}s")).join(" and ")
 }
 
 pub fn read_tip(plant: Plant, box: Str, text: Str) -> Tip {
@@ -110,9 +127,8 @@ pub fn shown(plant: Plant, box: Str, name: Str, piece: Piece) -> Text {
   var text = ""
   for tip in piece.tips(name).filter(each => each.box == box) {
     text.add(typed(tip))
-    text.add(
-      if plant.partner(tip) is some(other) { " joined to {typed(other)} " } else { " free " }
-    )
+    how = if plant.uncut.has(tip) { "uncut" } else { "joined" }
+    text.add(if plant.partner(tip) is some(other) { " {how} to {typed(other)} " } else { " free " })
     own = beams.first_where(beam => beam.tip == tip)
     incoming = beams.first_where(beam => beam.tip == plant.partner(tip))
     if (own else incoming) is some(beam) { text.add("lit, {db(beam.level)} dBm ") }
