@@ -578,3 +578,43 @@ test "the console agrees with a plain model, as three technicians put boxes on l
     (:confirm, 6),
   ])
 }
+
+// Lengths are in steps of 200 m, which lose just 0.07 dB, so that many paths bring the same light.
+fn World.lay_cable(edit self, name: Str, to: Str) {
+  from = @pick(@view("rui").boxes())
+  @draft("rui", :install(name, :cable(from, to, 1, 2, 200 * @pick([1, 3, 4, 12]), none)))
+  for n in 0..@rng.below(4) {
+    piece = @view("rui").pieces.get(name) else return
+    :cable(_, _, _, _, length, _) = piece else panic("it's a cable")
+    meters = length - 200 * (1 + @rng.below(2))
+    box = "{name}{n}"
+    @draft("rui", :box(NewBox { box, name, piece, near: from, meters, new_name: box }))
+  }
+}
+
+// Cuts an uncut fiber, or joins a free one to another, or to a splitter's output.
+fn World.tangle(edit self) {
+  view = @view("rui")
+  tips = tips_to_try(view).filter(tip => tip.is_fiber() or tip.pin is [1] | [2])
+  tip = @pick(tips)
+  if view.uncut.has(tip) { return @draft("rui", :cut(tip, view.partner(tip) else tip)) }
+  @draft("rui", :join(tip, @pick(tips.filter(each => each.box == tip.box))))
+}
+
+test "the best spare path is found in a maze of cables with boxes on them" {
+  set_time_limit(120s)
+  var world = World { rng: random.new(each(0..400)) }
+  world.draft("rui", :install("pon", :port(-500)))
+  world.draft("rui", :install("s", :splitter("office", 2)))
+  input = Tip { box: "office", name: "s", pin: [0] }
+  world.draft("rui", :join(Tip { box: "office", name: "pon" }, input))
+  for name in ["a", "b"] { world.lay_cable(name, "end-{name}") }
+  for name in ["c", "d"] { world.lay_cable(name, world.pick(world.view("rui").boxes())) }
+  for _ in 0..world.rng.below(20) { world.tangle() }
+
+  for box in world.view("rui").boxes() {
+    world.draft("rui", :install("h", :home(box, 100)))
+    _ = world.expect_suggestion("rui", Tip { box, name: "h" })
+    world.undo("rui", world.jobs("rui").size)
+  }
+}

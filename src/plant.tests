@@ -273,34 +273,41 @@ pub fn Plant.sources(self) -> List<Beam> {
 
 pub data Path { joins: Int, level: Int, cuts: Int }
 
+// Tries every way to go on from every source, one join at a time. A path that came back to a box
+// would be better without that loop, so it needs no more joins than there are boxes.
 pub fn Plant.best_path(self, home: Tip) -> Path? {
-  starts = @sources().filter_map(beam => (beam.tip.box, beam.level, try @cuts_to_free(beam.tip)))
-  @paths(starts, home, []).min_by(path => (path.joins, -path.level, path.cuts))
+  // Each is a box, a level there, and the cuts so far.
+  var reached =
+    @sources().filter_map(beam => (beam.tip.box, beam.level, try @cuts_to_free(beam.tip)))
+  for joins in 1..=@boxes().size {
+    var found = List<Path>(), onward = List<(Text, Int, Int)>()
+    for (box, power, cuts) in Set.of(reached) {
+      beam = Beam { tip: Tip { box, name: "" }, level: power }
+      if box == home.box and @received(beam, home.name) is some(level) and level >= enough {
+        found.push(Path { joins, level, cuts })
+      }
+
+      for (exit, more) in @ways_on(beam) { onward.push((exit.tip.box, exit.level, cuts + more)) }
+    }
+
+    if found.min_by(path => (-path.level, path.cuts)) is some(best) { return best }
+    reached = onward
+  }
+
+  none
 }
 
-// Every way to bring enough light to the home, without going back to a box that it has left. Each
-// start is a box, a level there, and the cuts so far.
-fn Plant.paths(self, starts: [(Text, Int, Int)], home: Tip, left: List<Text>) -> List<Path> {
-  var found = List<Path>()
-  for (box, power, cuts) in Set.of(starts) {
-    if left.has(box) or power < enough { continue }
-    beam = Beam { tip: Tip { box, name: "" }, level: power }
-    if box == home.box and @received(beam, home.name) is some(level) and level >= enough {
-      found.push(Path { joins: left.size + 1, level, cuts })
-    }
-
-    var onward = List<(Text, Int, Int)>()
-    for name, piece in @pieces {
-      for tip in piece.tips(name).filter(each => each.box == box and @leads_nowhere(each)) {
-        to_get_on = @cuts_to_free(tip) else continue
-        for exit in @spread(@pass(beam, tip)) {
-          to_get_off = @cuts_to_free(exit.tip) else continue
-          onward.push((exit.tip.box, exit.level, cuts + to_get_on + to_get_off))
-        }
+// Everywhere that one join to a spare fiber could bring this beam, and the cuts that each would
+// take.
+fn Plant.ways_on(self, beam: Beam) -> List<(Beam, Int)> {
+  var found = List<(Beam, Int)>()
+  for name, piece in @pieces.filter((_, each) => each.boxes().has(beam.tip.box)) {
+    for tip in piece.tips(name).filter(each => each.box == beam.tip.box and @leads_nowhere(each)) {
+      to_get_on = @cuts_to_free(tip) else continue
+      for exit in @spread(@pass(beam, tip)) {
+        found.push((exit, to_get_on + (@cuts_to_free(exit.tip) else continue)))
       }
     }
-
-    found.append(@paths(onward, home, left + [box]))
   }
 
   found

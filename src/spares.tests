@@ -122,6 +122,15 @@ test "a join may need both of its ends cut, and the one nearer the splitter is c
     """
 }
 
+test "of two fibers that stop in the same boxes, the one that loses less is cut" {
+  var state = street("open p2; add cable f4 p3 1x2 200; join f2/1/1 f3/1/1; join f2/1/2 f4/1/2")
+  send_all(edit state, "open p1; add box b1 f2 200 g1")
+  send_all(edit state, "open p3; add splitter s2 1:2; open office; add port pon2 -5")
+  send_all(edit state, "add cable f5 p3 1x1 200; join pon2 f5/1/1; open p3; join f5/1/1 s2/in")
+  send_all(edit state, "open b1; add home bia 50; open p1; cut s1/in")
+  expect send(edit state, "suggest bia").contains("join s2 output 1 to f4 green tube, yellow fiber")
+}
+
 test "a ring, a port's fiber and a dark splitter's aren't cut" {
   boxed = "open p1; add box b1 f2 200 g1; open b1; add home bia 50; open p1"
   for script in [
