@@ -8,17 +8,18 @@ import shutil
 import sys
 
 sys.path.insert(0, str(pathlib.Path(__file__).resolve().parent.parent / "test"))
+import uncut
 from city import MAX_PARTS, Console, start
 from crowds import CASES, confirm, measure
 
 MAX_SECONDS, MAX_MEGABYTES = 20, 300
 
 
-def check_memory(server):
+def check_memory(server, limit=MAX_MEGABYTES):
     status = pathlib.Path(f"/proc/{server.pid}/status").read_text()
     megabytes = int(status.split("VmHWM:")[1].split()[0]) // 1024
     print(f"{megabytes:6} MB at most")
-    assert megabytes < MAX_MEGABYTES
+    assert megabytes < limit
 
 
 def longest_routes(console):
@@ -70,3 +71,9 @@ for case in [longest_routes, most_fibers]:
 
 for route, crowd in CASES:
     assert measure(route, crowd, MAX_PARTS - 500, check_memory) < MAX_SECONDS
+
+# These have 2.8 million uncut fibers, and the zigzag's trace has two rows for each.
+for case in uncut.CASES:
+    limit = 3_000 if case is uncut.zigzag else 600
+    seconds = uncut.measure(case, MAX_PARTS - 500, lambda server: check_memory(server, limit))
+    assert seconds < MAX_SECONDS

@@ -82,14 +82,15 @@ pub fn assess(recorded: Network, drafted: Network, steps: [Step]) -> List<Impact
   affected = affected_parts(recorded, steps)
   names = affected.keys().sorted()
   var impacts = List<Impact>()
+  var recorded_meter = light.Meter(recorded), drafted_meter = light.Meter(drafted)
   for index, home in names {
     invariant every i in 0..index {
       is_unharmed(recorded, drafted, steps, names[i]) or has_harm_to(impacts, names[i])
     }
 
-    before = light.level_at_home(recorded, home)
+    before = recorded_meter.level_at_home(home)
     if before is none and drafted.parts.get(home) is not some(:home(_, _)) { continue }
-    after = light.level_at_home(drafted, home)
+    after = drafted_meter.level_at_home(home)
     impacts.push(Impact { home, effect: effect_of(before, after), before, after })
   }
 

@@ -89,14 +89,6 @@ pub spec fn expected_origin(network: Network, exit: End, meters_left: Int) -> Or
   :passed(from, loss + cable_loss(cable))
 }
 
-fn farthest_origin(network: Network, exit: End) -> Origin {
-  claim result == expected_origin(network, exit, max_meters)
-
-  nearest = origin(network, exit)
-  if nearest is :passed(from, _) and network.is_uncut(from) { return follow_uncut(network, exit) }
-  nearest
-}
-
 fn follow_uncut(network: Network, exit: End) -> Origin {
   claim result == expected_origin(network, exit, max_meters)
 
@@ -126,16 +118,38 @@ pub spec fn expected_level(network: Network, end: End, joins_left: Joins) -> Db?
   }
 }
 
-pub fn level_into(network: Network, end: End) -> Db? {
-  claim result == expected_level(network, end, max_joins)
+// The level at a customer's receiver. It's none too if the network has no such home.
+pub spec fn level_at_home(network: Network, name: Name) -> Db? {
+  some(:home(box, drop)) = network.parts.get(name) else return none
+  arriving = try expected_level(network, End { part: name, box, pin: :only }, max_joins)
+  arriving - fiber_loss(drop) - connector_loss
+}
+
+// Measures levels in one network. It remembers where uncut fibers lead, since thousands of homes
+// can be behind one that passes through thousands of boxes.
+pub type Meter { pub readonly network: read Network, origins: Map<End, Origin> = Map() }
+  claim every exit, known in @origins { known == expected_origin(@network, exit, max_meters) }
+
+pub fn Meter.new(network: Network) -> Meter { Meter { network } }
+
+fn Meter.origin(edit self, exit: End) -> Origin {
+  claim result == expected_origin(@network, exit, max_meters)
+
+  nearest = origin(@network, exit)
+  if not (nearest is :passed(from, _) and @network.is_uncut(from)) { return nearest }
+  @origins.get_or_insert_by(exit, () => follow_uncut(@network, exit))
+}
+
+pub fn Meter.level_into(edit self, end: End) -> Db? {
+  claim result == expected_level(@network, end, max_joins)
 
   var at = end, lost: Db = 0
   for joins in 0..max_joins {
-    invariant expected_level(network, end, max_joins)
-      == expected_level(network, at, max_joins - joins).map(level => level - lost)
+    invariant expected_level(@network, end, max_joins)
+      == expected_level(@network, at, max_joins - joins).map(level => level - lost)
 
     lost += join_loss
-    match farthest_origin(network, try network.mate(at)) {
+    match @origin(try @network.mate(at)) {
       :laser(power) => return power - lost
       :passed(from, loss) => {
         at = from
@@ -149,31 +163,32 @@ pub fn level_into(network: Network, end: End) -> Db? {
 }
 
 // The level that comes out of an end, whether or not it's joined.
-fn level_out_of(network: Network, end: End) -> Db? {
-  match farthest_origin(network, end) {
+fn Meter.level_out_of(edit self, end: End) -> Db? {
+  match @origin(end) {
     :laser(power) => power
-    :passed(from, loss) => (try level_into(network, from)) - loss
+    :passed(from, loss) => (try @level_into(from)) - loss
     :nowhere => none
   }
 }
 
 // The level that an end gives out, or else the level that its mate does.
-pub fn level_at_end(network: Network, end: End) -> Db? {
-  level_out_of(network, end) else level_out_of(network, try network.mate(end))
+pub fn Meter.level_at_end(edit self, end: End) -> Db? {
+  @level_out_of(end) else @level_out_of(try @network.mate(end))
 }
 
-// The level at a customer's receiver. It's none too if the network has no such home.
-pub fn level_at_home(network: Network, name: Name) -> Db? {
-  claim result == match network.parts.get(name) {
-    some(:home(box, drop)) => {
-      arriving = expected_level(network, End { part: name, box, pin: :only }, max_joins)
-      arriving.map(level => level - fiber_loss(drop) - connector_loss)
-    }
-    else => none
-  }
+pub fn Meter.level_at_home(edit self, name: Name) -> Db? {
+  claim result == level_at_home(@network, name)
 
-  some(:home(box, drop)) = network.parts.get(name) else return none
-  (try level_into(network, End { part: name, box, pin: :only })) - drop_loss(drop)
+  some(:home(box, drop)) = @network.parts.get(name) else return none
+  (try @level_into(End { part: name, box, pin: :only })) - drop_loss(drop)
+}
+
+// Measures just one home.
+pub fn measure(network: Network, home: Name) -> Db? {
+  claim result == level_at_home(network, home)
+
+  var meter = Meter(network)
+  meter.level_at_home(home)
 }
 
 // ## Routes

@@ -24,7 +24,7 @@ data Choice { stretch: u8, is_from_start: Bool, distance: Meters }
 
 test "boxes on a cable never change the level behind it" (length: Meters, choices: List<Choice>) {
   var network = street(length), stretches = 1
-  level = level_at_home(network, "ana")
+  level = measure(network, "ana")
   for choice in choices {
     name: Name = "f{Int(choice.stretch) % stretches}"
     cable = cable_named(network, name)
@@ -34,7 +34,7 @@ test "boxes on a cable never change the level behind it" (length: Meters, choice
     (box, new_name): (Name, Name) = ("b{stretches}", "f{stretches}")
     network.apply(:add_box(Tap { name, cable, near_box, box, distance, new_name }))
     stretches += 1
-    expect level_at_home(network, "ana") == level
+    expect measure(network, "ana") == level
   }
 }
 
@@ -47,9 +47,9 @@ test "uncut boxes don't count toward a route's 350 joins, but a fiber that's joi
     network.apply(:add_box(tap))
   }
 
-  expect level_at_home(network, "ana") == -32.72
+  expect measure(network, "ana") == -32.72
   network.apply(:cut(fiber("f7", "b7"), fiber("f8", "b7")))
-  expect level_at_home(network, "ana") is none
+  expect measure(network, "ana") is none
   network.apply(:join(fiber("f7", "b7"), fiber("f8", "b7")))
-  expect level_at_home(network, "ana") == -32.82
+  expect measure(network, "ana") == -32.82
 }

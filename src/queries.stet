@@ -77,7 +77,7 @@ fn show_box(network: Network, box: Name) -> Reply {
 
 fn show_part(network: Network, box: Name, name: Name) -> Reply {
   part = network.part_in(box, name)
-  var rows = List<List<Text>>()
+  var rows = List<List<Text>>(), meter = light.Meter(network)
   for end in ends.of_part(name, part, box) {
     status: Text = match network.link(end) {
       some(link) => "{if link.is_uncut { "uncut" } else { "joined" }} to {link.mate.label()}"
@@ -85,7 +85,7 @@ fn show_part(network: Network, box: Name, name: Name) -> Reply {
     }
 
     var row: List<Text> = [end.label(), status]
-    if light.level_at_end(network, end) is some(level) { row.push("lit, {level} dBm") }
+    if meter.level_at_end(end) is some(level) { row.push("lit, {level} dBm") }
     rows.push(row)
   }
 

@@ -38,7 +38,7 @@ pub fn suggest(network: Network, home: Name) -> Suggestion {
   // The search only proposes. Its path is tried and traced as any draft is.
   steps = pairs.flat_map(((upstream, downstream)) => splice(network, upstream, downstream))
   drafted = drafts.outcome(network, steps) catch _ { panic("a path joins only free ends") }
-  level = light.level_at_home(drafted, home) else panic("a path begins at a lit end")
+  level = light.measure(drafted, home) else panic("a path begins at a lit end")
   if light.strength(level) is not :usable { panic("a path brings a usable level") }
   if impacts.ends_behind(network, steps).any(end => end != start and end.pin is :only | :input) {
     panic("a path takes nobody's fiber")
@@ -87,13 +87,13 @@ fn Lead.pairs_from(self, source: End) -> List<(End, End)> {
 // earlier ones, so no path visits a box twice. Nor does one use a piece of fiber twice, since
 // staying on that fiber would lose less, with fewer joins. Returns the pairs to join.
 fn search(network: Network, take start: Lead) -> List<(End, End)>? {
-  var surveyor = Surveyor()
+  var surveyor = Surveyor(network)
   var frontier = Frontier { least_loss: Map.of_pairs([(start.end.box, start.loss)]) }
   var leads = Map<Name, Frozen<Lead>>.of_pairs([(start.end.box, Frozen.of(start))])
   while not leads.is_empty() {
     var finished = List<((Db, Int), End, Frozen<Lead>)>(), fibers = Set<Int>()
     for box, lead in leads {
-      surveyor.visit(network, box)
+      surveyor.visit(box)
       spares = surveyor.surveys.get(box) else panic("a visit makes a survey")
       if spares.source is some(source) {
         level = source.level - light.join_loss - lead.loss

@@ -62,6 +62,9 @@ fn Source.rank(self) -> (Db, Int, ends.Key) { (-@level, @cuts, @end.key()) }
 
 // Keeps what it finds, so that a fiber isn't followed again from every box that it passes through.
 pub type Surveyor {
+  network: read Network,
+  meter: light.Meter,
+
   // A survey is complete once its box is in `visited`. Until then it has what others have found.
   pub readonly surveys: Map<Name, Survey> = Map(),
   pub readonly fibers: List<Fiber> = [],
@@ -70,21 +73,23 @@ pub type Surveyor {
   input_levels: Map<End, Db?> = Map(),  // The light that goes into each splitter.
 }
 
-pub fn Surveyor.new() -> Surveyor { Surveyor {} }
+pub fn Surveyor.new(network: Network) -> Surveyor {
+  Surveyor { network, meter: light.Meter(network) }
+}
 
-pub fn Surveyor.visit(edit self, network: Network, box: Name) {
+pub fn Surveyor.visit(edit self, box: Name) {
   if not @visited.add(box) { return }
   var found = Survey {}
-  for (name, part) in network.parts_in(box) {
+  for (name, part) in @network.parts_in(box) {
     for end in ends.of_part(name, part, box) {
-      if network.link(end) is some(link) {
-        if link.is_uncut and not @has_followed(end) { @follow_both_ways(network, end, link.mate) }
+      if @network.link(end) is some(link) {
+        if link.is_uncut and not @has_followed(end) { @follow_both_ways(end, link.mate) }
         continue
       }
 
-      match @follow_from_free_end(network, end) {
+      match @follow_from_free_end(end) {
         :splitter(input, loss) =>
-          found.offer(Source { end, level: (@level_into(network, input) else continue) - loss })
+          found.offer(Source { end, level: (@level_into(input) else continue) - loss })
         :strand(strand) => {
           edit best = found.strands.get_or_insert(strand.far.box, strand)
           if strand.loss < best.loss { best = strand }
@@ -100,11 +105,11 @@ pub fn Surveyor.visit(edit self, network: Network, box: Name) {
 }
 
 // A fiber that a path may use has a free end. Any other is only marked, so that it's left alone.
-fn Surveyor.follow_both_ways(edit self, network: Network, end: End, mate: End) {
+fn Surveyor.follow_both_ways(edit self, end: End, mate: End) {
   for side in [end, mate] {
     var uncut = List<Stop>()
-    if follow(network, side, edit uncut) is :strand(strand) {
-      _ = @follow_from_free_end(network, strand.far)
+    if follow(@network, side, edit uncut) is :strand(strand) {
+      _ = @follow_from_free_end(strand.far)
       return
     }
 
@@ -115,16 +120,16 @@ fn Surveyor.follow_both_ways(edit self, network: Network, end: End, mate: End) {
 }
 
 // Also tells each box where the fiber is uncut what a cut there would give.
-fn Surveyor.follow_from_free_end(edit self, network: Network, start: End) -> Spare {
+fn Surveyor.follow_from_free_end(edit self, start: End) -> Spare {
   var uncut = List<Stop>()
-  spare = follow(network, start, edit uncut)
+  spare = follow(@network, start, edit uncut)
   if uncut.is_empty() or (@has_followed(uncut[0].end) and spare is :strand(_)) { return spare }
   for stop in uncut { @mark_followed(stop.end) }
   match spare {
     :splitter(input, loss) => {
-      level = (@level_into(network, input) else return spare) - loss
+      level = (@level_into(input) else return spare) - loss
       for stop in uncut {
-        end = network.mate(stop.end) else panic("an uncut end has a mate")
+        end = @network.mate(stop.end) else panic("an uncut end has a mate")
         source = Source { end, level: level + stop.loss, cuts: 1 }
         @surveys.get_or_insert(end.box, Survey {}).offer(source)
       }
@@ -158,8 +163,8 @@ fn Surveyor.mark_followed(edit self, end: End) {
   @followed.get_or_insert(end.box, Fibers {}).add(end.pin)
 }
 
-fn Surveyor.level_into(edit self, network: Network, input: End) -> Db? {
-  @input_levels.get_or_insert_by(input, () => light.level_into(network, input))
+fn Surveyor.level_into(edit self, input: End) -> Db? {
+  @input_levels.get_or_insert_by(input, () => @meter.level_into(input))
 }
 
 type Spare = splitter(input: End, loss: Db) | strand(Strand) | unusable

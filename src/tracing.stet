@@ -14,7 +14,7 @@ pub fn trace(network: Network, home: Name) -> Reply {
     rows.push([end.box, end.label()] + passage(network, end))
   }
 
-  level = light.level_at_home(network, home)
+  level = light.measure(network, home)
   var summary = "{home}: {describe_level(level)}"
   if level is none { summary.add("; {why_dark(network, start, route)}") }
   Reply { lines: reply.columns(rows, [:left, :left, :left, :right]), summary }
