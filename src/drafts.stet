@@ -1,5 +1,6 @@
 // A draft is a list of steps, kept apart from the network. Whoever needs its outcome applies it to
 // a copy of the network as that is now, so a draft takes no locks and has nothing to roll back.
+import ./impacts
 import ./network { Network, Step }
 import ./parts { Name }
 import ./refusal { Refusal }
@@ -21,10 +22,10 @@ pub spec fn joins_free_ends(recorded: Network, steps: [Step]) -> Bool {
 // Returns the network as it would be after these steps.
 pub fn outcome(recorded: Network, steps: [Step]) -> Network {
   claim if succeeds and recorded.is_sound() {
-    result.is_sound() and result.differs_only_by(recorded, steps)
+    result.is_sound() and impacts.keeps_others(recorded, result, steps)
   }
 
-  claim if succeeds {
+  claim if succeeds and recorded.is_sound() {
     result.is_outcome_of(recorded, steps) and joins_free_ends(recorded, steps)
   }
 
@@ -36,13 +37,25 @@ pub fn outcome(recorded: Network, steps: [Step]) -> Network {
 // If this fails, discard the network, which may have had some of the steps.
 pub fn apply_all(edit network: Network, steps: [Step]) {
   claim if (old network).is_sound() { network.is_sound() }
-  claim if succeeds and (old network).is_sound() { network.differs_only_by(old network, steps) }
-  claim if succeeds {
+  claim if succeeds and (old network).is_sound() {
+    impacts.keeps_others(old network, network, steps)
+  }
+
+  claim if succeeds and (old network).is_sound() {
     network.is_outcome_of(old network, steps) and joins_free_ends(old network, steps)
   }
 
   for index, step in steps {
+    invariant if (old network).is_sound() {
+      network.is_sound()
+        and network.is_outcome_of(old network, steps[..index])
+        and joins_free_ends(old network, steps[..index])
+        and impacts.keeps_others_so_far(old network, network, steps, index)
+    }
+
+    spec before = network
     network.apply(step) catch reason { fail Refusal.stale(index + 1, reason.text()) }
+    proof impacts.step_keeps_others(old network, before, network, steps, index)
   }
 }
 

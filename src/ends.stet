@@ -49,6 +49,13 @@ pub fn End.fits(self, part: Part) -> Bool {
 
 // The ends that a part has in one of its boxes.
 pub fn of_part(name: Name, part: Part, box: Name) -> List<End> {
+  claim every end in result { end.part == name and end.box == box }
+  claim every end: End {
+    if part is :cable(_) and end.part == name and end.box == box and end.fits(part) {
+      result.has(end)
+    }
+  }
+
   var pins = List<Pin>()
   match part {
     :port(_) | :home(_, _) => pins.push(:only)
@@ -57,8 +64,21 @@ pub fn of_part(name: Name, part: Part, box: Name) -> List<End> {
       for output in 1..=ratio.outputs { pins.push(:output(output)) }
     }
     :cable(cable) => {
-      for tube in 1..=cable.tubes {
-        for fiber in 1..=cable.fibers_per_tube { pins.push(:fiber(tube, fiber)) }
+      for tube in 1..cable.tubes + 1 {
+        invariant every pin: Pin {
+          if pin is :fiber(t, f) and t < tube and f <= cable.fibers_per_tube { pins.has(pin) }
+        }
+
+        spec earlier = pins
+        for fiber in 1..cable.fibers_per_tube + 1 {
+          invariant every pin: Pin {
+            if earlier.has(pin) or (pin is :fiber(t, f) and t == tube and f < fiber) {
+              pins.has(pin)
+            }
+          }
+
+          pins.push(:fiber(tube, fiber))
+        }
       }
     }
   }
@@ -70,6 +90,11 @@ pub fn of_part(name: Name, part: Part, box: Name) -> List<End> {
 pub data Fibers { by_tube: [[Bool; 12]; 12] = [[false; 12]; 12] }
 
 pub fn Fibers.all_of(cable: Cable) -> Fibers {
+  claim every pin: Pin {
+    result.has(pin)
+      == (pin is :fiber(tube, fiber) and tube <= cable.tubes and fiber <= cable.fibers_per_tube)
+  }
+
   var all = Fibers {}
   for tube in 0..cable.tubes {
     for fiber in 0..cable.fibers_per_tube { all.by_tube[tube][fiber] = true }

@@ -1,11 +1,12 @@
 // Works out whose light a draft would change. Only the homes downstream of its steps are traced.
-part proofs/impacts
+part proofs/impacts, proofs/steps
 
 import ./drafts
 import ./ends { End }
 import ./light { Joins }
-import ./network { Network, Step }
-import ./parts { Db, Name }
+import ./network { Network, Step, box_is_new }
+import ./parts { Db, Name, max_meters }
+import ./taps { Tap }
 
 // A harm needs the customer's name in the confirmation, and one that lasts needs it marked.
 pub table Effect | phrase: Str               | is_harm: Bool | is_lasting: Bool {
@@ -19,24 +20,46 @@ pub table Effect | phrase: Str               | is_harm: Bool | is_lasting: Bool 
 
 pub data Impact { home: Name, effect: Effect, before: Db?, after: Db? }
 
-// No step cuts or joins any end on the way from this one to the office.
-pub spec fn is_route_untouched(
-  network: Network,
-  steps: [Step],
-  end: End,
-  joins_left: Joins,
-) -> Bool {
-  if joins_left <= 0 { return true }
-  if any step in steps { step.touches(end) } { return false }
+const max_hops = light.max_joins * max_meters + 1
+
+// The ends that the steps join or cut, as the network knew them before the first.
+pub spec fn touched_by(steps: [Step]) -> [End] {
+  step = steps.first() else return []
+  later = touched_by(steps[1..])
+  match step {
+    :join(first, second) | :cut(first, second) => later + [first, second]
+    :add_box(tap) => later.map(end => tap.end_before(end))
+    :add(_, _) | :remove(_, _) => later
+  }
+}
+
+// No touched end is on the way from this one to the office. A stretch is at least a meter long, so
+// a route of 350 joins has no more hops than this looks at.
+pub spec fn is_route_untouched(network: Network, touched: [End], end: End) -> Bool {
+  is_untouched_for(network, touched, end, max_hops)
+}
+
+pub spec fn is_untouched_for(network: Network, touched: [End], end: End, hops: Int) -> Bool {
+  if hops <= 0 { return true }
+  if touched.has(end) { return false }
   :passed(from, _) = light.feed(network, end) else return true
-  is_route_untouched(network, steps, from, joins_left - 1)
+  is_untouched_for(network, touched, from, hops - 1)
 }
 
 // No step adds or removes this home, or touches its route.
 pub spec fn is_left_alone(recorded: Network, steps: [Step], home: Name) -> Bool {
   if any step in steps { step.adds_or_removes(home) } { return false }
   some(:home(box, _)) = recorded.parts.get(home) else return true
-  is_route_untouched(recorded, steps, End { part: home, box, pin: :only }, light.max_joins)
+  is_route_untouched(recorded, touched_by(steps), End { part: home, box, pin: :only })
+}
+
+// Every home that's left alone keeps just the same level. That's true of any draft's outcome.
+pub spec fn keeps_others(recorded: Network, drafted: Network, steps: [Step]) -> Bool {
+  every home: Name {
+    if is_left_alone(recorded, steps, home) {
+      light.level_at_home(drafted, home) == light.level_at_home(recorded, home)
+    }
+  }
 }
 
 // The home is left alone, and keeps just the same level. Or it had no light to lose, and either
@@ -64,14 +87,26 @@ pub proof fn keeps_light_throughout(
     light.level_at_home(during, home) == light.level_at_home(recorded, home)
   }
 
-  if drafts.outcome(recorded, steps[..done]) returns during {
-    left_alone_keeps_level(recorded, during, steps, home)
+  left_alone_by_fewer(recorded, steps, done, home)
+}
+
+// **A new box.** It leaves every home alone, and changes nobody's level.
+pub proof fn box_changes_no_level(recorded: Network, tap: Tap, home: Name) {
+  require recorded.is_sound()
+  claim is_left_alone(recorded, [:add_box(tap)], home)
+  claim if drafts.outcome(recorded, [:add_box(tap)]) returns drafted {
+    light.level_at_home(drafted, home) == light.level_at_home(recorded, home)
+  }
+
+  if recorded.parts.get(home) is some(:home(box, _)) {
+    end = End { part: home, box, pin: :only }
+    outside_is_untouched(recorded, touched_by([:add_box(tap)]), Set(), end, max_hops)
   }
 }
 
 // `drafted` is `recorded` after the steps. The homes are in order of their names.
 pub fn assess(recorded: Network, drafted: Network, steps: [Step]) -> List<Impact> {
-  claim if recorded.is_sound() and drafted.differs_only_by(recorded, steps) {
+  claim if recorded.is_sound() and keeps_others(recorded, drafted, steps) {
     every home: Name {
       is_unharmed(recorded, drafted, steps, home) or has_harm_to(result, home)
     }
@@ -84,6 +119,8 @@ pub fn assess(recorded: Network, drafted: Network, steps: [Step]) -> List<Impact
   var impacts = List<Impact>()
   var recorded_meter = light.Meter(recorded), drafted_meter = light.Meter(drafted)
   for index, home in names {
+    invariant identical(recorded_meter.network, recorded)
+      and identical(drafted_meter.network, drafted)
     invariant every i in 0..index {
       is_unharmed(recorded, drafted, steps, names[i]) or has_harm_to(impacts, names[i])
     }
@@ -92,18 +129,6 @@ pub fn assess(recorded: Network, drafted: Network, steps: [Step]) -> List<Impact
     if before is none and drafted.parts.get(home) is not some(:home(_, _)) { continue }
     after = drafted_meter.level_at_home(home)
     impacts.push(Impact { home, effect: effect_of(before, after), before, after })
-  }
-
-  prove if recorded.is_sound() and drafted.differs_only_by(recorded, steps) {
-    every home: Name {
-      affected.has(home) or is_unharmed(recorded, drafted, steps, home)
-    }
-  } by {
-    prove every home: Name {
-      affected.has(home) or is_unharmed(recorded, drafted, steps, home)
-    } by {
-      other_is_unharmed(recorded, drafted, steps, affected, home)
-    }
   }
 
   impacts
@@ -141,7 +166,7 @@ fn effect_of(before: Db?, after: Db?) -> Effect {
 // The homes that a cut's warning lists.
 pub fn cut_off(recorded: Network, drafted: Network, steps: [Step]) -> List<Name> {
   // **Warnings.** They're just the homes that had light and now have none.
-  claim if recorded.is_sound() and drafted.differs_only_by(recorded, steps) {
+  claim if recorded.is_sound() and keeps_others(recorded, drafted, steps) {
     every home: Name {
       had_light = light.level_at_home(recorded, home) is not none
       result.has(home) == (had_light and light.level_at_home(drafted, home) is none)
@@ -162,10 +187,18 @@ pub fn describe(impact: Impact) -> Text {
 
 // The parts that the steps add or remove, and those with an end downstream of a join or a cut.
 fn affected_parts(recorded: Network, steps: [Step]) -> Set<Name> {
-  claim if recorded.is_sound() { has_all_affected(result, recorded, steps) }
+  claim if recorded.is_sound() {
+    every home: Name { result.has(home) or is_left_alone(recorded, steps, home) }
+  }
 
   var names = Set<Name>()
-  for step in steps {
+  for index, step in steps {
+    invariant every i in 0..index {
+      every name: Name {
+        if steps[i].adds_or_removes(name) { names.has(name) }
+      }
+    }
+
     if step is :add(name, _) | :remove(name, _) { _ = names.add(name) }
   }
 
@@ -175,32 +208,39 @@ fn affected_parts(recorded: Network, steps: [Step]) -> Set<Name> {
     if downstream.has(end) { names.has(end.part) }
   }
 
-  prove if recorded.is_sound() {
-    every end: End {
-      downstream.has(end) or is_route_untouched(recorded, steps, end, light.max_joins)
-    }
-  } by {
-    prove every end: End {
-      downstream.has(end) or is_route_untouched(recorded, steps, end, light.max_joins)
-    } by {
-      outside_is_untouched(recorded, steps, downstream, end, light.max_joins)
-    }
-  }
-
   names
 }
 
 // The ends that the steps join or cut, and every end whose trace to the office comes to one of
 // them.
 pub fn ends_behind(recorded: Network, steps: [Step]) -> Set<End> {
-  downstream_of(recorded, touched_ends(steps))
+  claim if recorded.is_sound() {
+    every end: End {
+      result.has(end) or is_route_untouched(recorded, touched_by(steps), end)
+    }
+  }
+
+  touched = touched_ends(steps)
+  found = downstream_of(recorded, touched)
+  prove if recorded.is_sound() {
+    every end: End { found.has(end) or is_route_untouched(recorded, touched, end) }
+  } by {
+    prove every end: End { found.has(end) or is_route_untouched(recorded, touched, end) } by {
+      outside_is_untouched(recorded, touched, found, end, max_hops)
+    }
+  }
+
+  found
 }
 
-// The ends that the steps join or cut, as the network knew them before the first. A new box renames
-// ends and makes others, so this works back from the last step.
+// A new box renames ends and makes others, so this works back from the last step.
 fn touched_ends(steps: [Step]) -> List<End> {
+  claim result == touched_by(steps)
+
   var touched = List<End>()
-  for step in reverse steps {
+  for index, step in reverse steps {
+    invariant touched == touched_by(steps[index..])
+
     match step {
       :join(first, second) | :cut(first, second) => touched.extend([first, second])
       :add_box(tap) => touched = touched.map(end => tap.end_before(end))

@@ -1,4 +1,6 @@
 // The parts of the network, and the links between their ends. A Network changes only by a Step.
+part proofs/network
+
 import server/store
 import ./ends { End }
 import ./parts { Name, Part, office }
@@ -24,6 +26,10 @@ data PartIndexes { box: store.Index<Name> }
 
 PartIndexes is store.Indexes<Name, Part> {
   fn add_keys(edit self, _name: Name, part: Part) {
+    claim every box: Name {
+      @box.has(box) == ((old @box).has(box) or part.boxes().has(box))
+    }
+
     for box in part.boxes() { @box.add(box) }
   }
 }
@@ -47,17 +53,21 @@ pub fn Network.new() -> Network {
 }
 
 // **Joins.** A joined or uncut end exists, and its mate is another end in the same box that's
-// linked to it in the same way. So no two ends have the same mate. No end is both joined and uncut.
+// linked to it in the same way. So no two ends have the same mate. No end is both joined and uncut,
+// and no cable comes back to its own box.
 pub spec fn Network.is_sound(self) -> Bool {
-  every end: End {
-    if @link(end) is some(link) {
-      @has_end(end)
-        and link.mate != end
-        and link.mate.box == end.box
-        and @link(link.mate) == Link { ..link, mate: end }
-        and link.is_uncut == @is_uncut(end)
+  (every name: Name {
+    if @parts.get(name) is some(:cable(cable)) { cable.from != cable.to }
+  })
+    and every end: End {
+      if @link(end) is some(link) {
+        @has_end(end)
+          and link.mate != end
+          and link.mate.box == end.box
+          and @link(link.mate) == Link { ..link, mate: end }
+          and link.is_uncut == @is_uncut(end)
+      }
     }
-  }
 }
 
 pub fn Network.link(self, end: End) -> Link? {
@@ -97,7 +107,13 @@ pub fn Network.parts_in(self, box: Name) -> List<(Name, Part)> {
 }
 
 // Apart from the office, a box exists for as long as it has a part in it.
+pub spec fn Network.is_box(self, box: Name) -> Bool {
+  box == office or any name: Name { @parts.get(name) is some(part) and part.boxes().has(box) }
+}
+
 pub fn Network.has_box(self, box: Name) -> Bool {
+  claim result == @is_box(box)
+
   box == office or @parts.count_by(it => it.box, box) > 0
 }
 
@@ -108,13 +124,6 @@ pub fn Network.boxes(self) -> List<Name> {
 }
 
 // ## Steps
-
-pub spec fn Step.touches(self, end: End) -> Bool {
-  match self {
-    :join(first, second) | :cut(first, second) => end == first or end == second
-    :add(_, _) | :remove(_, _) | :add_box(_) => false
-  }
-}
 
 pub spec fn Step.adds_or_removes(self, name: Name) -> Bool {
   match self {
@@ -187,7 +196,7 @@ pub spec fn Network.allows(self, step: Step) -> Bool {
     :add_box(tap) => {
       @parts.get(tap.name) == :cable(tap.cable)
         and (tap.near_box == tap.cable.from or tap.near_box == tap.cable.to)
-        and not @has_box(tap.box)
+        and not @is_box(tap.box)
         and @parts.get(tap.new_name) is none
         and @parts.size() < max_parts
     }
@@ -200,42 +209,21 @@ pub spec fn Network.allows(self, step: Step) -> Bool {
   }
 }
 
-// The end has the same mate as it did, and that's on the same part.
-pub spec fn Network.keeps_join(self, was: Network, end: End) -> Bool {
-  @mate(end) == was.mate(end)
-    and if was.mate(end) is some(mate) { @parts.get(mate.part) == was.parts.get(mate.part) }
-}
-
-pub spec fn Network.differs_only_by(self, was: Network, steps: [Step]) -> Bool {
+// The step has been done, and nothing else has.
+pub spec fn Network.is_after(self, was: Network, step: Step) -> Bool {
   (every end: End {
-    @keeps_join(was, end) or any step in steps { step.touches(end) }
+    @link(end) == step.link_after(end, was.link(step.end_before(end)))
   })
     and every name: Name {
-      @parts.get(name) == was.parts.get(name) or any step in steps { step.adds_or_removes(name) }
+      @parts.get(name) == step.part_after(name, was.parts.get(name))
     }
 }
 
 pub fn Network.apply(edit self, step: Step) {
   // **Steps.** A step that fits does just what it says, and any other is refused.
   claim succeeds == (old self).allows(step)
-  claim if succeeds {
-    (every end: End {
-      @link(end) == step.link_after(end, (old self).link(step.end_before(end)))
-    })
-      and every name: Name {
-        @parts.get(name) == step.part_after(name, (old self).parts.get(name))
-      }
-  }
-
+  claim if succeeds and (old self).is_sound() { @is_after(old self, step) }
   claim if (old self).is_sound() { @is_sound() }
-  claim if (old self).is_sound() {
-    every end: End { step.touches(end) or @keeps_join(old self, end) }
-  }
-
-  claim every name: Name {
-    step.adds_or_removes(name) or @parts.get(name) == (old self).parts.get(name)
-  }
-
   claim if fails { identical(self, old self) }
 
   match step {
@@ -266,26 +254,44 @@ fn Network.has_uncut_fibers(self, name: Name, part: Part) -> Bool {
 }
 
 fn Network.add_box(edit self, tap: Tap) {
+  claim succeeds == (old self).allows(:add_box(tap))
+  claim if succeeds and (old self).is_sound() { @is_after(old self, :add_box(tap)) and @is_sound() }
+  claim if fails { identical(self, old self) }
+
   if @part_in(tap.near_box, tap.name) != :cable(tap.cable) { fail Refusal.changed(tap.name) }
   if @has_box(tap.box) { fail Refusal.box_exists(tap.box) }
   (near, far) = tap.stretches()
   @add(tap.new_name, :cable(far))
   @parts.put(tap.name, :cable(near))
-  @relabel_far_end(tap)
+  @relabel_joins(tap)
+  _ = @passages.update(tap.far_box(), passage => passage.rename(tap.name, tap.new_name))
   @passages.put(tap.box, tap.passage())
+  prove if (old self).is_sound() {
+    has_relabeled_all(self, old self, tap) and has_passages(self, old self, tap)
+  } by {
+    box_is_new(old self, tap)
+  }
+
+  proof box_is_added(old self, self, tap)
 }
 
-// Hands the joins and uncut fibers at the cable's far end over to the new stretch.
-fn Network.relabel_far_end(edit self, tap: Tap) {
-  for end in ends.of_part(tap.name, :cable(tap.cable), tap.far_box()) {
+// Hands the joins at the cable's far end over to the new stretch.
+fn Network.relabel_joins(edit self, tap: Tap) {
+  claim identical(@parts, old @parts) and identical(@passages, old @passages)
+  claim if can_relabel(old self, tap) { has_relabeled_all(self, old self, tap) }
+
+  far_ends = ends.of_part(tap.name, :cable(tap.cable), tap.far_box())
+  for index, end in far_ends {
+    invariant if can_relabel(old self, tap) {
+      has_relabeled(self, old self, tap, far_ends[..index])
+    }
+
     mate = @joins.get(end.key()) else continue
     relabeled = tap.end_after(end)
     @joins.remove(end.key())
     @joins.put(relabeled.key(), mate)
     @joins.put(mate.key(), relabeled)
   }
-
-  _ = @passages.update(tap.far_box(), passage => passage.rename(tap.name, tap.new_name))
 }
 
 fn Network.join(edit self, first: End, second: End) {
@@ -305,6 +311,13 @@ fn Network.check_free(self, end: End) {
 }
 
 fn Network.cut(edit self, first: End, second: End) {
+  claim succeeds == (old self).allows(:cut(first, second))
+  claim if succeeds and (old self).is_sound() {
+    @is_after(old self, :cut(first, second)) and @is_sound()
+  }
+
+  claim if fails { identical(self, old self) }
+
   if @mate(first) != second { fail Refusal.not_joined(first, second) }
   if @passages.get(first.box) is some(passage) and passage.other_side(first) is not none {
     var rest = passage

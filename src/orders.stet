@@ -15,7 +15,7 @@ pub data Order { technician: Text, issued: Moment, boxes: List<Name>, lines: Lis
 pub fn record(edit network: Network, steps: [Step], named: Named) -> List<Impact> {
   claim if succeeds and (old network).is_sound() { named.agrees_to(old network, network, steps) }
 
-  claim if succeeds { network.is_outcome_of(old network, steps) }
+  claim if succeeds and (old network).is_sound() { network.is_outcome_of(old network, steps) }
   claim if (old network).is_sound() { network.is_sound() }
 
   recorded = copy network

@@ -31,7 +31,13 @@ pub fn command_ignores_others(
   command: Command,
   now: Moment,
 ) -> Bool fails nothing {
-  claim if look_alike(old first, old second, technician) { result }
+  claim if look_alike(old first, old second, technician) { result } by {
+    prove if command is :add_box(_, _, _, _) { result }
+    prove if command is :join(_, _) { result }
+    prove if command is :cut(_) { result }
+    prove if command is :connect(_) { result }
+    prove if command is :confirm(_) { result }
+  }
 
   answer(() => commands.run(edit first, technician, command, now))
     == answer(() => commands.run(edit second, technician, command, now))

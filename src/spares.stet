@@ -19,8 +19,17 @@ pub data Suggestion { steps: List<Step>, level: Db }
 pub fn suggest(network: Network, home: Name) -> Suggestion {
   // **Suggestions.** A path cuts only uncut fibers, and joins no end that was joined. The level
   // that it promises is the one that the home would get, and makes a working line.
-  claim if succeeds {
+  claim if succeeds and network.is_sound() {
     every step in result.steps { spares_joins(network, step) }
+  }
+
+  // It touches no fiber that leads on to another home or a splitter's input, lit or dark.
+  claim if succeeds and network.is_sound() {
+    every end: End {
+      if end.part != home and end.pin is :only | :input {
+        impacts.is_route_untouched(network, impacts.touched_by(result.steps), end)
+      }
+    }
   }
 
   claim if succeeds {
@@ -44,6 +53,21 @@ pub fn suggest(network: Network, home: Name) -> Suggestion {
     panic("a path takes nobody's fiber")
   }
 
+  // Only a cut frees an end, so one that was free in its turn was free or uncut from the start.
+  prove every step in steps {
+    step is :join(_, _) or (step is :cut(first, second) and network.uncut_mate(first) == second)
+  }
+
+  prove if network.is_sound() {
+    every index in 0..steps.size {
+      every end: End {
+        network.mate(end) is none
+          or network.is_uncut(end)
+          or network.link_after(steps[..index], end) is not none
+      }
+    }
+  }
+
   Suggestion { steps, level }
 }
 
@@ -59,6 +83,10 @@ spec fn spares_joins(network: Network, step: Step) -> Bool {
 
 // A join, and before it the cuts that free its ends.
 fn splice(network: Network, upstream: End, downstream: End) -> List<Step> {
+  claim every step in result {
+    step is :join(_, _) or (step is :cut(first, second) and network.uncut_mate(first) == second)
+  }
+
   var steps = List<Step>()
   for end in [upstream, downstream] {
     if network.uncut_mate(end) is some(mate) { steps.push(:cut(end, mate)) }

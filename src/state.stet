@@ -91,11 +91,12 @@ pub fn State.undo(edit self, technician: Str, number: Int) -> Step {
 pub spec fn State.has_confirmed(self, was: State, technician: Str, named: Named) -> Bool {
   steps = was.saved_draft(technician)?.steps else return false
   order = @orders.get(was.orders.size() + 1) else return false
-  @network.is_outcome_of(was.network, steps)
-    and order.lists(steps)
+  order.lists(steps)
     and order.technician == technician
     and @saved_draft(technician) is none
-    and if was.network.is_sound() { named.agrees_to(was.network, @network, steps) }
+    and if was.network.is_sound() {
+      @network.is_outcome_of(was.network, steps) and named.agrees_to(was.network, @network, steps)
+    }
 }
 
 // Returns the new order's number. The draft is checked here again, since others may have changed

@@ -14,74 +14,52 @@ spec fn is_closed(network: Network, found: Set<End>, pending: [End]) -> Bool {
   }
 }
 
-spec fn has_all_affected(names: Set<Name>, network: Network, steps: [Step]) -> Bool {
-  (every name: Name {
-    names.has(name) or not any step in steps { step.adds_or_removes(name) }
-  })
-    and every end: End {
-      names.has(end.part) or is_route_untouched(network, steps, end, light.max_joins)
-    }
-}
-
 // A trace that starts outside a closed set never enters it.
 proof fn outside_is_untouched(
   network: Network,
-  steps: [Step],
+  touched: [End],
   found: Set<End>,
   end: End,
-  joins_left: Joins,
+  hops: Int,
 ) {
-  require is_closed(network, found, [])
-  require every other: End {
-    found.has(other) or not any step in steps { step.touches(other) }
-  }
+  require is_closed(network, found, []), every other in touched { found.has(other) }
+  claim found.has(end) or is_untouched_for(network, touched, end, hops)
 
-  claim found.has(end) or is_route_untouched(network, steps, end, joins_left)
-
-  if joins_left > 0 and light.feed(network, end) is :passed(from, _) {
-    outside_is_untouched(network, steps, found, from, joins_left - 1)
+  if hops > 0 and light.feed(network, end) is :passed(from, _) {
+    outside_is_untouched(network, touched, found, from, hops - 1)
   }
 }
 
-proof fn untouched_keeps_level(
-  recorded: Network,
-  drafted: Network,
-  steps: [Step],
-  end: End,
-  joins_left: Joins,
-) {
-  require drafted.differs_only_by(recorded, steps)
-  claim if is_route_untouched(recorded, steps, end, joins_left) {
-    light.expected_level(drafted, end, joins_left)
-      == light.expected_level(recorded, end, joins_left)
-  }
+// ## Part of a draft
 
-  if joins_left > 0 and is_route_untouched(recorded, steps, end, joins_left) {
-    if light.feed(recorded, end) is :passed(from, _) {
-      untouched_keeps_level(recorded, drafted, steps, from, joins_left - 1)
-    }
+proof fn fewer_steps_touch_less(steps: [Step], done: Size) {
+  require done <= steps.size
+  claim every end in touched_by(steps[..done]) { touched_by(steps).has(end) }
+
+  if done > 0 {
+    fewer_steps_touch_less(steps[1..], done - 1)
+    prove steps[..done][1..] == steps[1..][..done - 1]
   }
 }
 
-proof fn left_alone_keeps_level(recorded: Network, drafted: Network, steps: [Step], home: Name) {
-  require drafted.differs_only_by(recorded, steps), is_left_alone(recorded, steps, home)
-  claim light.level_at_home(drafted, home) == light.level_at_home(recorded, home)
+proof fn untouched_by_fewer(network: Network, touched: [End], fewer: [End], end: End, hops: Int) {
+  require every other in fewer { touched.has(other) }
+  claim if is_untouched_for(network, touched, end, hops) {
+    is_untouched_for(network, fewer, end, hops)
+  }
 
+  if hops > 0 and light.feed(network, end) is :passed(from, _) {
+    untouched_by_fewer(network, touched, fewer, from, hops - 1)
+  }
+}
+
+proof fn left_alone_by_fewer(recorded: Network, steps: [Step], done: Size, home: Name) {
+  require is_left_alone(recorded, steps, home), done <= steps.size
+  claim is_left_alone(recorded, steps[..done], home)
+
+  fewer_steps_touch_less(steps, done)
   if recorded.parts.get(home) is some(:home(box, _)) {
     end = End { part: home, box, pin: :only }
-    untouched_keeps_level(recorded, drafted, steps, end, light.max_joins)
+    untouched_by_fewer(recorded, touched_by(steps), touched_by(steps[..done]), end, max_hops)
   }
-}
-
-proof fn other_is_unharmed(
-  recorded: Network,
-  drafted: Network,
-  steps: [Step],
-  affected: Set<Name>,
-  home: Name,
-) {
-  require drafted.differs_only_by(recorded, steps), has_all_affected(affected, recorded, steps)
-  claim affected.has(home) or is_unharmed(recorded, drafted, steps, home)
-
-  if not affected.has(home) { left_alone_keeps_level(recorded, drafted, steps, home) }
 }
