@@ -69,16 +69,7 @@ pub fn of_part(name: Name, part: Part, box: Name) -> List<End> {
           if pin is :fiber(t, f) and t < tube and f <= cable.fibers_per_tube { pins.has(pin) }
         }
 
-        spec earlier = pins
-        for fiber in 1..cable.fibers_per_tube + 1 {
-          invariant every pin: Pin {
-            if earlier.has(pin) or (pin is :fiber(t, f) and t == tube and f < fiber) {
-              pins.has(pin)
-            }
-          }
-
-          pins.push(:fiber(tube, fiber))
-        }
+        for fiber in 1..=cable.fibers_per_tube { pins.push(:fiber(tube, fiber)) }
       }
     }
   }

@@ -119,8 +119,6 @@ pub fn assess(recorded: Network, drafted: Network, steps: [Step]) -> List<Impact
   var impacts = List<Impact>()
   var recorded_meter = light.Meter(recorded), drafted_meter = light.Meter(drafted)
   for index, home in names {
-    invariant identical(recorded_meter.network, recorded)
-      and identical(drafted_meter.network, drafted)
     invariant every i in 0..index {
       is_unharmed(recorded, drafted, steps, names[i]) or has_harm_to(impacts, names[i])
     }
@@ -192,22 +190,12 @@ fn affected_parts(recorded: Network, steps: [Step]) -> Set<Name> {
   }
 
   var names = Set<Name>()
-  for index, step in steps {
-    invariant every i in 0..index {
-      every name: Name {
-        if steps[i].adds_or_removes(name) { names.has(name) }
-      }
-    }
-
+  for step in steps {
     if step is :add(name, _) | :remove(name, _) { _ = names.add(name) }
   }
 
   downstream = ends_behind(recorded, steps)
   for end in downstream { _ = names.add(end.part) }
-  prove every end: End {
-    if downstream.has(end) { names.has(end.part) }
-  }
-
   names
 }
 
@@ -238,9 +226,7 @@ fn touched_ends(steps: [Step]) -> List<End> {
   claim result == touched_by(steps)
 
   var touched = List<End>()
-  for index, step in reverse steps {
-    invariant touched == touched_by(steps[index..])
-
+  for step in reverse steps {
     match step {
       :join(first, second) | :cut(first, second) => touched.extend([first, second])
       :add_box(tap) => touched = touched.map(end => tap.end_before(end))

@@ -94,7 +94,6 @@ fn follow_uncut(network: Network, exit: End) -> Origin {
 
   var at = exit, length = 0, lost: Db = 0
   loop {
-    invariant 0 <= length <= max_meters and 0 <= lost.units <= 4_000 * length
     invariant if expected_origin(network, at, max_meters - length) is :passed(from, loss) {
       expected_origin(network, exit, max_meters) == :passed(from, loss + lost)
     }

@@ -268,8 +268,6 @@ fn Network.add_box(edit self, tap: Tap) {
   @passages.put(tap.box, tap.passage())
   prove if (old self).is_sound() {
     has_relabeled_all(self, old self, tap) and has_passages(self, old self, tap)
-  } by {
-    box_is_new(old self, tap)
   }
 
   proof box_is_added(old self, self, tap)

@@ -36,10 +36,7 @@ proof fn fewer_steps_touch_less(steps: [Step], done: Size) {
   require done <= steps.size
   claim every end in touched_by(steps[..done]) { touched_by(steps).has(end) }
 
-  if done > 0 {
-    fewer_steps_touch_less(steps[1..], done - 1)
-    prove steps[..done][1..] == steps[1..][..done - 1]
-  }
+  if done > 0 { fewer_steps_touch_less(steps[1..], done - 1) }
 }
 
 proof fn untouched_by_fewer(network: Network, touched: [End], fewer: [End], end: End, hops: Int) {

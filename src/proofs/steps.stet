@@ -35,7 +35,6 @@ pub proof fn step_keeps_others(
   }
 
   if is_done(before, after, steps[done]) {
-    prove steps[done..][1..] == steps[done + 1..]
     prove every home: Name {
       if is_left_alone(before, steps[done..], home) {
         is_left_alone(after, steps[done + 1..], home)
@@ -55,9 +54,7 @@ proof fn step_keeps_home(before: Network, after: Network, steps: [Step], home: N
   }
 
   if not is_left_alone(before, steps, home) { return }
-  prove not steps[0].adds_or_removes(home)
   some(:home(box, _)) = before.parts.get(home) else return
-  prove after.parts.get(home) == before.parts.get(home)
   end = End { part: home, box, pin: :only }
   later = touched_by(steps[1..])
   if steps[0] is :add_box(tap) {
@@ -155,7 +152,6 @@ proof fn untouched_keeps_origin(
   some(:cable(cable)) = before.parts.get(exit.part) else return
   left = meters_left - cable.length
   if left > 0 {
-    untouched_for_fewer_hops(before, touched, entry, meters_left + hops - 1, left + hops)
     untouched_keeps_origin(before, after, touched, entry, left, hops)
   }
 }
