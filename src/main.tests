@@ -138,6 +138,25 @@ test "a draft outlives its connection, and a power failure" {
   })
 }
 
+test "a drafted box outlives a power failure, and so do its stretches and cuts once it's recorded" {
+  with_server(() => {
+    set_up()
+    send_all("rui", "open office; add cable f1 p1 1x2 300; join s1/2 f1/1/1; open p1")
+    send_all("rui", "add home bia 9; join bia f1/1/1; confirm")
+    send_all("rui", "open office; add box p2 f1 120 f2; open p2; cut f1/1/2")
+    lines = ["show", "show f1", "trace bia"]
+    expected = lines.map(line => send("rui", line))
+    for connection in ["drafted", "recorded"] {
+      power_loss()
+      start([])
+      log_in(connection, "rui")
+      if connection == "recorded" { send_all(connection, "open p2") }
+      expect lines.map(line => send(connection, line)) == expected
+      if connection == "drafted" { send_all(connection, "confirm") }
+    }
+  })
+}
+
 test "when two technicians take the same output at once, only one gets it" {
   with_server(() => {
     set_up()
