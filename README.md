@@ -1,6 +1,6 @@
 # Splice console
 
-A TCP console for the technicians of a small fiber provider. Open a box, and draft cuts, joins and splitters. The server traces each affected home back to the office, and says who would lose service or be left too weak or too strong. It also finds spare paths for new customers. Confirming a draft records it, and issues a work list by tube and fiber color.
+A TCP console for the technicians of a small fiber provider. Open a box, and draft cuts, joins, splitters and new boxes on live cables. The server traces each affected home back to the office, and says who would lose service or be left too weak or too strong. It also finds spare paths for new customers. Confirming a draft records it, and issues a work list by tube and fiber color.
 
 ## Running it
 
@@ -80,6 +80,34 @@ Next, connect a new customer, and try a change that turns out to be a bad idea:
 
 A plain name in `confirm` agrees only to that customer being down during the work. Any harm that lasts needs a `!` after the name, which covers a short outage too. `check` ends with the command that would be accepted, and a refusal lists the customers whose name or mark is missing, in order of name.
 
+## A box in the middle of a cable
+
+A street grows by opening a cable at a pole, and cutting only the fibers that are needed (a "sangria"):
+
+    > open p1
+    OK p1 is open
+    > add box p3 f2 120 f3
+    OK step 1: install box p3 on f2, 120 m from p1; relabel the stretch to p2 as f3
+    > open p3
+    OK p3 is open
+    > add home caio 60
+    OK step 2: install home caio (60 m drop)
+    > connect caio
+      in p1:
+        3. join s1 output 3 to f2 green tube, yellow fiber
+      in p3:
+        4. cut f2 green tube, yellow fiber from f3 green tube, yellow fiber
+        5. join f2 green tube, yellow fiber to caio
+    OK drafted 1 cut and 2 joins; caio gets -12.31 dBm
+
+The distance is from the open box, and is at least 1 m and less than the cable's length. The box and the last name have to be new. The cable becomes two, with its size and direction. The near stretch keeps the name, and the far one keeps every join and uncut fiber at its far end. The near one loses what a cable of its length would, but no more than the whole did, and the far one loses the rest. So a box affects no home. Like a removal, the step no longer fits once its cable has changed.
+
+Every fiber passes through the new box uncut, and may do so through any number of boxes in a row. That loses nothing, and counts toward neither a spare path's joins nor a route's 350. An uncut end isn't free: it can't be joined, and its cable can't be removed. `cut` on either side frees both ends, and joining them again makes an ordinary join.
+
+To mend a torn cable, put a box on it, and there `cut f2` and `join f2 f3`. Each drafts ordinary steps, by tube and then fiber. If there's nothing to do, or the draft has too little room, it drafts none.
+
+A spare path uses fibers that are free at both ends, and may begin on one that runs from a lit splitter's output to a free end. Each is followed through its joins and uncut boxes. The path may get on or off by cutting such a fiber where it's uncut, and cuts nothing else. It has the fewest joins, then the most light, and then the fewest cuts.
+
 ## Commands
 
     boxes                                   list the boxes
@@ -110,32 +138,33 @@ A plain name in `confirm` agrees only to that customer being down during the wor
 
 Tubes and fibers follow Brazil's color code: green, yellow, white, blue, red, violet, brown, pink, black, gray, orange and aqua. You can also give them in Portuguese or by number, so `f1/green/blue`, `f1/verde/azul` and `f1/1/4` are the same end.
 
-`show PART` marks an end as `lit` if it gives out light, with its level. One that gives out none is marked too if it's joined to an end that does, with that end's level.
+`show PART` marks an end as `lit` if it gives out light, with its level. One that gives out none is marked too if it's joined or uncut to an end that does, with that end's level.
 
 A home needs from -25 to -8 dBm. Below that it's too weak, and above that it's too strong, and overloads its receiver. A suggested path never begins at an end that `show` gives as above -8.00 dBm, however much the rest of the path would lose.
 
 A join loses 0.1 dB, fiber 0.35 dB a kilometer, and the home's connector 0.5 dB. Splitters from 1:2 to 1:64 lose 3.7, 7.3, 10.5, 13.7, 17.1 and 20.5 dB. These figures are at the top of src/light.stet.
 
-The network has room for 20,000 parts, and a draft for 1,000 steps. With 16,000 homes, checking a draft that cuts off all of them takes about 0.2 s. In the worst networks that we could contrive (slow/worst_cases.py), a command takes about 5 s, and other writes wait if it's a write.
+The network has room for 20,000 parts, and a draft for 1,000 steps. With 16,000 homes, checking a draft that cuts off all of them takes about 0.2 s. In the worst networks that we could contrive (slow/worst_cases.py), a command takes about 5 s, and other writes wait if it's a write. With 19,500 boxes on one cable of 144 fibers, it can take about 10 s and 500 MB, and tracing a route that runs along all of those fibers in turn takes over 2 GB.
 
 ## What's proved
 The proofs take the libraries' word for how the store's tables work, and for checking a token.
 
 **The network**
-- In every network that the server saves, a fiber end joins at most one other end, which is in the same box and joins it back.
-- A step that fits does just what it says, and any other is refused and changes nothing. Which ends a part has is only tested.
+- In every network that the server saves, a fiber end is joined or uncut to at most one other end, which is in the same box and leads back to it in the same way.
+- A step that fits does just what it says, and any other is refused and changes nothing. Which ends a part has, and how a box shares a cable's length and loss between its stretches, are only tested.
+- Putting a box on a cable touches no home's route, and leaves every home with exactly the level that it had, or as dark as it was. That `check` then lists nobody is only tested.
 - No command but `confirm` changes the recorded network, so abandoning a draft leaves it exactly as it was. Only an accepted confirmation gets an order, no change to the network is saved without one, and no order is ever changed or removed.
 
 **An accepted confirmation.** This is proved of `commands.run`, which the server calls and which is the only way to confirm. That a fair confirmation is accepted is only tested.
 - The network becomes just what the steps of the caller's draft make of it, and the draft is gone.
-- Each customer who had light and wasn't named keeps exactly the same level, after every step of the work.
+- Each customer who had light and wasn't named keeps exactly the same level, after every step of the work, even if a step renames their cable.
 - Each home that the draft affects ends with from -25 to -8 dBm, unless its name was marked with `!`, or it was dark already and is removed. That's judged on the network as it is at the confirmation, whatever others confirmed before it.
 - The saved work list has a numbered line for each of those steps, in order and under a heading for its box. The reply has the same lines. Choosing the box, the words and colors of each line, and the note on customers at the end are only tested.
 
 **Light**
-- A home's level is its port's power less each hop's loss and the drop cable's, for routes of up to 350 joins. What each kind of part does to the light, and the losses above, are only tested. Every promise here about light relies on those too.
+- A home's level is its port's power less each hop's loss and the drop cable's, for routes of up to 350 joins, with nothing lost in an uncut box. What each kind of part does to the light, and the losses above, are only tested. Every promise here about light relies on those too.
 - The homes that are found for a cut's warning are just those that had light and lose it. Each home that's found for `check` has its real levels, and nobody who'd be harmed is left out. Putting them in the reply, and marking the names there, are only tested.
-- A suggested path has only joins, and never a cut, and the level that it promises is the one that the home would get.
+- A suggested path has only joins, and cuts of uncut fibers. It never cuts a join, and the level that it promises is the one that the home would get.
 
 **Technicians**
 - No line is run before its connection has signed in, and it's handed on with the name that the token gave. The calls that read and change the saved data are made only to run a line.
@@ -144,18 +173,18 @@ The proofs take the libraries' word for how the store's tables work, and for che
 The proofs begin at a parsed command and end at a reply's lines. Reading a line, running it in the store under that name, turning a command into the steps of a draft, and sending the reply are only tested.
 
 ## What's checked as it runs
-- Each suggested path is tried and traced before it's offered, so it uses only free ends and brings from -25 to -8 dBm.
+- Each suggested path is tried and traced before it's offered, so it joins only ends that are free by then, brings from -25 to -8 dBm, and touches no fiber that leads on to another home or a splitter's input, lit or dark.
 - Besides being proved, the two rules about orders are checked before each change is saved.
 
 ## What's only tested
-- Against a plain model, on the random work of three technicians who add and remove parts, join, cut, connect, undo any step and overtake each other (src/model.tests):
+- Against a plain model, on the random work of three technicians who add and remove parts, put boxes on cables, join and cut ends and whole cables, connect, undo any step and overtake each other (src/model.tests):
   - which steps and confirmations are accepted, and exactly who has to be named or marked
   - the levels in traces, and that their rows add up
   - warnings, checks, refused confirmations and work lists, word for word, and the whole recorded network after each confirmation
   - which ends are shown as lit, and that those include every end on a customer's lit route
-  - that the best spare path is found whenever there is one, begins at -8 dBm or less, and changes nobody else's route, even a dark one
-- On generated steps, and every tube and fiber color: that a work list reads back as just the steps that it was made from.
+  - that the best spare path is found whenever there is one, begins at -8 dBm or less, cuts just what its joins need, and changes no other home's or splitter's route, even a dark one. That's also tried in mazes of cables with boxes on them
+- On generated steps, and every tube and fiber color: that a work list reads back as just the steps that it was made from, apart from a stretch's loss and the size of a cable that gets a box, which it doesn't give.
 - On a simulated disk and network: technicians who confirm at the same time, that a refused confirmation leaves nothing behind, and that a draft is recorded whole or not at all, and kept once it's confirmed, through crashes and power failures.
 - With random capitals and blanks: that the sign-in and every command are accepted.
 - By examples: signing in, reading commands, the color code, each splitter's loss, the limits of -25 and -8 dBm, and the wording of other replies.
-- On the built server: the largest network and the longest draft (test/city.py), and how long commands take where a long route ends in a crowded box (test/crowds.py). slow/worst_cases.py, which is run by hand, does that at full size and checks memory too.
+- On the built server: the largest network and the longest draft (test/city.py), and how long commands take where a long route ends in a crowded box (test/crowds.py), or fibers pass uncut through thousands of boxes (test/uncut.py). slow/worst_cases.py, which is run by hand, does that at full size and checks memory too.
