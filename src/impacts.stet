@@ -29,7 +29,7 @@ pub spec fn touched_by(steps: [Step]) -> [End] {
   match step {
     :join(first, second) | :cut(first, second) => later + [first, second]
     :add_box(tap) => later.map(end => tap.end_before(end))
-    :add(_, _) | :remove(_, _) => later
+    :add(_, _) | :remove(_, _) | :correct(_) => later
   }
 }
 
@@ -230,7 +230,7 @@ fn touched_ends(steps: [Step]) -> List<End> {
     match step {
       :join(first, second) | :cut(first, second) => touched.extend([first, second])
       :add_box(tap) => touched = touched.map(end => tap.end_before(end))
-      :add(_, _) | :remove(_, _) => {}
+      :add(_, _) | :remove(_, _) | :correct(_) => {}
     }
   }
 

@@ -2,6 +2,7 @@
 part proofs/network
 
 import server/store
+import ./corrections { Correction }
 import ./ends { End }
 import ./parts { Name, Part, office }
 import ./passages { Passage }
@@ -10,14 +11,15 @@ import ./taps { Tap }
 
 const max_parts = 20_000
 
-// A removal, a cut and a new box say what they expect to find, so that a step that was drafted
-// before someone else's work is refused, and isn't done to something else.
+// A removal, a cut, a new box and a correction say what they expect to find, so that a step that
+// was drafted before someone else's work is refused, and isn't done to something else.
 pub type Step =
   | add(name: Name, part: Part)
   | remove(name: Name, part: Part)
   | join(first: End, second: End)
   | cut(first: End, second: End)
   | add_box(Tap)
+  | correct(Correction)
 
 // How an end leads on to another in its box: by a join, or because its fiber was never cut there.
 pub data Link { mate: End, is_uncut: Bool = false }
@@ -128,7 +130,7 @@ pub fn Network.boxes(self) -> List<Name> {
 pub spec fn Step.adds_or_removes(self, name: Name) -> Bool {
   match self {
     :add(part, _) | :remove(part, _) => part == name
-    :join(_, _) | :cut(_, _) | :add_box(_) => false
+    :join(_, _) | :cut(_, _) | :add_box(_) | :correct(_) => false
   }
 }
 
@@ -160,6 +162,7 @@ pub spec fn Step.part_after(self, name: Name, was: Part?) -> Part? {
     :remove(removed, _) if removed == name => none
     :add_box(tap) if tap.name == name => :cable(tap.stretches().0)
     :add_box(tap) if tap.new_name == name => :cable(tap.stretches().1)
+    :correct(correction) if correction.name == name => correction.corrected()
     else => was
   }
 }
@@ -206,6 +209,7 @@ pub spec fn Network.allows(self, step: Step) -> Bool {
         and every end in [first, second] { @has_end(end) and @mate(end) is none }
     }
     :cut(first, second) => @mate(first) == second
+    :correct(correction) => @parts.get(correction.name) == correction.part
   }
 }
 
@@ -232,6 +236,7 @@ pub fn Network.apply(edit self, step: Step) {
     :add_box(tap) => @add_box(tap)
     :join(first, second) => @join(first, second)
     :cut(first, second) => @cut(first, second)
+    :correct(correction) => @correct(correction)
   }
 }
 
@@ -247,6 +252,11 @@ fn Network.remove(edit self, name: Name, part: Part) {
   if @joins.count_under(name) > 0 { fail Refusal.still_joined(name) }
   if @has_uncut_fibers(name, part) { fail Refusal.still_uncut(name) }
   @parts.remove(name)
+}
+
+fn Network.correct(edit self, correction: Correction) {
+  if @part(correction.name) != correction.part { fail Refusal.changed(correction.name) }
+  @parts.put(correction.name, correction.corrected())
 }
 
 fn Network.has_uncut_fibers(self, name: Name, part: Part) -> Bool {

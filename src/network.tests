@@ -128,3 +128,30 @@ test "a box needs two new names, and the cable that it was drafted on" {
   network.apply(:add_box(tap))
   expect network.apply(:add_box(Tap { ..tap, box: "p4", new_name: "c3" })) fails :changed(_)
 }
+
+// ## Correcting a length
+
+fn Network.correction(self, name: Name, length: parts.Meters) -> Step {
+  :correct(Correction { name, part: @part(name), length })
+}
+
+test "a corrected part keeps its joins and uncut fibers, and a stretch gives up its share of loss" {
+  var network = tapped_street()
+  network.apply(network.correction("c2", 70))
+  network.apply(network.correction("ana", 35))
+  expect network.part("c2") == :cable(Cable { ..cable, from: "p3", length: 70 })
+  expect network.part("ana") == :home("p1", 35)
+  expect network.part("c1") == tapped_street().part("c1")
+  expect network.link(ana) == Link { mate: far_fiber("p1", 1) }
+  expect network.link(fiber("p3", 2)) == Link { mate: far_fiber("p3", 2), is_uncut: true }
+}
+
+test "a correction needs the part that it was drafted on" {
+  var network = street()
+  correction = network.correction("c1", 90)
+  network.apply(each<Step>(:add_box(tap), network.correction("c1", 81)))
+  expect network.apply(correction) fails :changed(_)
+
+  var empty = Network()
+  expect empty.apply(correction) fails :no_such_part(_)
+}

@@ -60,3 +60,12 @@ pub fn Part.boxes(self) -> List<Name> {
     :splitter(box, _) | :home(box, _) => [box]
   }
 }
+
+// A cable's length, or that of a home's drop.
+pub fn Part.length(self) -> Meters? {
+  match self {
+    :cable(cable) => cable.length
+    :home(_, drop) => drop
+    :port(_) | :splitter(_, _) => none
+  }
+}

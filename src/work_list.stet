@@ -38,6 +38,7 @@ fn numbered(number: Int, step: Step) -> Text { "  {number}. {instruction(step)}"
 pub fn box_of(step: Step) -> Name {
   match step {
     :add(_, part) | :remove(_, part) => part.boxes()[0]
+    :correct(correction) => correction.part.boxes()[0]
     :add_box(tap) => tap.box
     :join(end, _) | :cut(end, _) => end.box
   }
@@ -53,6 +54,10 @@ pub fn instruction(step: Step) -> Text {
     }
     :join(first, second) => "join {describe_end(first)} to {describe_end(second)}"
     :cut(first, second) => "cut {describe_end(first)} from {describe_end(second)}"
+    :correct(correction) => {
+      lengths = "from {correction.old_length()} m to {correction.length} m"
+      "correct the length of {correction.name} {lengths}"
+    }
   }
 }
 

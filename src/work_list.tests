@@ -1,4 +1,5 @@
 // Reads a work list back, as someone up a pole would, from nothing but its words.
+import ./corrections { Correction }
 import ./ends { Pin }
 import ./parts { Cable, Db, Position, Ratio }
 import ./taps { Tap }
@@ -61,6 +62,13 @@ fn cable_between(from: Name, to: Name) -> Cable {
   Cable { from, to, tubes: 1, fibers_per_tube: 1, length: 100_000 }
 }
 
+// A correction's line gives only its part's name and lengths, and not what kind of part it is.
+fn read_correction(words: [Str], box: Name) -> Correction {
+  ["correct", "the", "length", "of", name, "from", was, "m", "to", length, "m"] =
+    words else panic("that isn't a correction: {words}")
+  Correction { name, part: :home(box, read_number(was)), length: read_number(length) }
+}
+
 fn read_step(text: Str, box: Name) -> Step {
   words = text.words().list()
   unpunctuated = words.map(word => word.trim_chars(ascii_set("(,;)")))
@@ -68,6 +76,7 @@ fn read_step(text: Str, box: Name) -> Step {
     "install" if words[1] == "box" => :add_box(read_tap(unpunctuated, box))
     "install" => :add(words[2], read_part(unpunctuated[1..], box))
     "remove" => :remove(words[2], read_part(unpunctuated[1..], box))
+    "correct" => :correct(read_correction(words, box))
     "join" => {
       (first, second) = read_ends(words[1..], "to", box)
       :join(first, second)
@@ -96,7 +105,8 @@ fn read_steps(work_list: [Text]) -> List<Step> {
 }
 
 // The network refuses a join or a cut between two boxes, so no work list has one. Nor does it give
-// a stretch's loss, or the size of a cable that gets a box.
+// a stretch's loss, the size of a cable that gets a box, or more of a corrected part than its
+// length.
 fn as_listed(step: Step) -> Step {
   match step {
     :join(first, second) => :join(first, End { ..second, box: first.box })
@@ -105,6 +115,9 @@ fn as_listed(step: Step) -> Step {
     :remove(name, :cable(cable)) => :remove(name, :cable(Cable { ..cable, loss: none }))
     :add(_, _) | :remove(_, _) => step
     :add_box(tap) => :add_box(Tap { ..tap, cable: cable_between(tap.near_box, tap.far_box()) })
+    :correct(correction) if correction.part is :cable(cable) =>
+      :correct(Correction { ..correction, part: :home(cable.from, cable.length) })
+    :correct(_) => step
   }
 }
 
