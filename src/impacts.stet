@@ -3,9 +3,9 @@ part proofs/impacts, proofs/steps
 
 import ./drafts
 import ./ends { End }
-import ./light { Joins }
+import ./light { Joins, max_uncut_meters }
 import ./network { Network, Step, box_is_new }
-import ./parts { Db, Name, max_meters }
+import ./parts { Db, Name }
 import ./taps { Tap }
 
 // A harm needs the customer's name in the confirmation, and one that lasts needs it marked.
@@ -20,7 +20,7 @@ pub table Effect | phrase: Str               | is_harm: Bool | is_lasting: Bool 
 
 pub data Impact { home: Name, effect: Effect, before: Db?, after: Db? }
 
-const max_hops = light.max_joins * max_meters + 1
+const max_hops = light.max_joins * max_uncut_meters + 1
 
 // The ends that the steps join or cut, as the network knew them before the first.
 pub spec fn touched_by(steps: [Step]) -> [End] {

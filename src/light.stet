@@ -1,6 +1,6 @@
 // Traces light back to the office, and adds up what's lost on the way.
 import ./ends { End }
-import ./network { Network }
+import ./network { Network, max_parts }
 import ./parts { Cable, Db, Loss, Meters, Name, Part, Ratio, max_meters }
 
 // A common GPON receiver works down to -27 dBm. The other 2 dB allow for aging and repairs.
@@ -74,14 +74,18 @@ pub fn feed(network: Network, end: End) -> Origin {
 
 // ## Through uncut boxes
 
+// Each stretch can be corrected to the greatest length, so an uncut fiber can be far longer than
+// the cable that it was. But it can't be longer than every part, there and back.
+pub const max_uncut_meters = 2 * max_parts * max_meters
+
 // Like `origin`, but a fiber is followed on through the boxes where it's uncut, and loses just what
-// its stretches do. They were all one cable, so `max_meters` is enough to reach the end.
+// its stretches do.
 pub spec fn expected_origin(network: Network, exit: End, meters_left: Int) -> Origin {
   claim if result is :passed(_, loss) { 0 <= loss.units <= 4_000 * max(meters_left, 1) }
   decreases meters_left
 
   some(:cable(cable)) = network.parts.get(exit.part) else return origin(network, exit)
-  if not cable.length <= meters_left <= max_meters { return :nowhere }
+  if not cable.length <= meters_left <= max_uncut_meters { return :nowhere }
   entry = End { ..exit, box: cable.far_from(exit.box) }
   next = network.uncut_mate(entry) else return :passed(entry, cable_loss(cable))
   :passed(from, loss) =
@@ -90,17 +94,17 @@ pub spec fn expected_origin(network: Network, exit: End, meters_left: Int) -> Or
 }
 
 fn follow_uncut(network: Network, exit: End) -> Origin {
-  claim result == expected_origin(network, exit, max_meters)
+  claim result == expected_origin(network, exit, max_uncut_meters)
 
   var at = exit, length = 0, lost: Db = 0
   loop {
-    invariant if expected_origin(network, at, max_meters - length) is :passed(from, loss) {
-      expected_origin(network, exit, max_meters) == :passed(from, loss + lost)
+    invariant if expected_origin(network, at, max_uncut_meters - length) is :passed(from, loss) {
+      expected_origin(network, exit, max_uncut_meters) == :passed(from, loss + lost)
     }
 
     some(:cable(cable)) = network.parts.get(at.part) else panic("only a cable has uncut fibers")
     length += cable.length
-    if length > max_meters { panic("an uncut fiber is no longer than a cable") }
+    if length > max_uncut_meters { panic("an uncut fiber has an end") }
     lost += cable_loss(cable)
     entry = End { ..at, box: cable.far_from(at.box) }
     at = network.uncut_mate(entry) else return :passed(entry, lost)
@@ -112,10 +116,12 @@ fn follow_uncut(network: Network, exit: End) -> Origin {
 // **Strength.** The level that goes into an end across a join is its port's power, less every loss
 // on the way.
 pub spec fn expected_level(network: Network, end: End, joins_left: Joins) -> Db? {
-  claim if result is some(level) { -1_000 - 400_000_010 * joins_left <= level.units <= 1_000 }
+  claim if result is some(level) {
+    -1_000 - (4_000 * max_uncut_meters + 10) * joins_left <= level.units <= 1_000
+  }
 
   if joins_left <= 0 { return none }
-  match expected_origin(network, try network.mate(end), max_meters) {
+  match expected_origin(network, try network.mate(end), max_uncut_meters) {
     :laser(power) => power - join_loss
     :passed(from, loss) => (try expected_level(network, from, joins_left - 1)) - loss - join_loss
     :nowhere => none
@@ -132,12 +138,12 @@ pub spec fn level_at_home(network: Network, name: Name) -> Db? {
 // Measures levels in one network. It remembers where uncut fibers lead, since thousands of homes
 // can be behind one that passes through thousands of boxes.
 pub type Meter { pub readonly network: read Network, origins: Map<End, Origin> = Map() }
-  claim every exit, known in @origins { known == expected_origin(@network, exit, max_meters) }
+  claim every exit, known in @origins { known == expected_origin(@network, exit, max_uncut_meters) }
 
 pub fn Meter.new(network: Network) -> Meter { Meter { network } }
 
 fn Meter.origin(edit self, exit: End) -> Origin {
-  claim result == expected_origin(@network, exit, max_meters)
+  claim result == expected_origin(@network, exit, max_uncut_meters)
 
   nearest = origin(@network, exit)
   if not (nearest is :passed(from, _) and @network.is_uncut(from)) { return nearest }

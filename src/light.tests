@@ -1,3 +1,4 @@
+import ./corrections { Correction }
 import ./taps { Tap }
 
 fn fiber(cable: Name, box: Name) -> End { End { part: cable, box, pin: :fiber(1, 1) } }
@@ -52,4 +53,21 @@ test "uncut boxes don't count toward a route's 350 joins, but a fiber that's joi
   expect measure(network, "ana") is none
   network.apply(:join(fiber("f7", "b7"), fiber("f8", "b7")))
   expect measure(network, "ana") == -32.82
+}
+
+test "corrections can make an uncut fiber longer than any one cable, and it still carries light" {
+  var network = street(300)
+  for n in 1..=2 {
+    cable = cable_named(network, "f0")
+    distance = cable.length - 100
+    tap = Tap { name: "f0", cable, near_box: "office", box: "b{n}", distance, new_name: "f{n}" }
+    network.apply(:add_box(tap))
+  }
+
+  for n in 0..=2 {
+    name: Name = "f{n}"
+    network.apply(:correct(Correction { name, part: network.part(name), length: 100_000 }))
+  }
+
+  expect measure(network, "ana") == -102.72
 }

@@ -9,7 +9,7 @@ import ./passages { Passage }
 import ./refusal { Refusal }
 import ./taps { Tap }
 
-const max_parts = 20_000
+pub const max_parts = 20_000
 
 // A removal, a cut, a new box and a correction say what they expect to find, so that a step that
 // was drafted before someone else's work is refused, and isn't done to something else.

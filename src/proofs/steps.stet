@@ -164,14 +164,21 @@ proof fn untouched_keeps_level(
   joins_left: Joins,
 ) {
   require keeps_links(before, after, touched)
-  require is_untouched_for(before, touched, end, joins_left * max_meters + 1)
+  require is_untouched_for(before, touched, end, joins_left * max_uncut_meters + 1)
   claim light.expected_level(after, end, joins_left)
     == light.expected_level(before, end, joins_left)
 
   if joins_left == 0 { return }
-  untouched_keeps_origin(before, after, touched, end, max_meters, (joins_left - 1) * max_meters + 1)
+  untouched_keeps_origin(
+    before,
+    after,
+    touched,
+    end,
+    max_uncut_meters,
+    (joins_left - 1) * max_uncut_meters + 1,
+  )
   exit = before.mate(end) else return
-  if light.expected_origin(before, exit, max_meters) is :passed(from, _) {
+  if light.expected_origin(before, exit, max_uncut_meters) is :passed(from, _) {
     untouched_keeps_level(before, after, touched, from, joins_left - 1)
   }
 }
@@ -227,8 +234,8 @@ proof fn box_keeps_level(before: Network, after: Network, tap: Tap, end: End, jo
 
   box_keeps_link(before, after, tap, end)
   exit = before.mate(end) else return
-  box_keeps_origin(before, after, tap, exit, max_meters)
-  if joins_left > 0 and light.expected_origin(before, exit, max_meters) is :passed(from, _) {
+  box_keeps_origin(before, after, tap, exit, max_uncut_meters)
+  if joins_left > 0 and light.expected_origin(before, exit, max_uncut_meters) is :passed(from, _) {
     box_keeps_level(before, after, tap, from, joins_left - 1)
   }
 }
