@@ -1,5 +1,6 @@
 // The commands that write. Each runs in one change to the store, which is discarded if the command
 // is refused.
+import ./corrections { Correction }
 import ./drafts
 import ./ends { End }
 import ./impacts
@@ -56,6 +57,12 @@ pub fn run(edit state: State, technician: Str, command: Command, now: Moment) ->
     :remove(name) => {
       part = state.view_of(technician).part_in(state.draft_of(technician).box, name)
       add_step(edit state, technician, :remove(name, part))
+    }
+    :length(name, length) => {
+      part = state.view_of(technician).part_in(state.draft_of(technician).box, name)
+      old_length = part.length() else fail Refusal.has_no_length(name)
+      if length == old_length { fail Refusal.same_length(name, length) }
+      add_step(edit state, technician, :correct(Correction { name, part, length }))
     }
     :join(first, second) => join(edit state, technician, first, second)
     :cut(name) => cut(edit state, technician, name)

@@ -11,6 +11,7 @@ import ./taps { Tap }
 // A harm needs the customer's name in the confirmation, and one that lasts needs it marked.
 pub table Effect | phrase: Str               | is_harm: Bool | is_lasting: Bool {
   connected      | "is connected"            | false         | false
+  new_level      | "has a new level"         | false         | false
   interrupted    | "is down during the work" | true          | false
   too_weak       | "is left too weak"        | true          | true
   too_strong     | "is left too strong"      | true          | true
@@ -115,7 +116,7 @@ pub fn assess(recorded: Network, drafted: Network, steps: [Step]) -> List<Impact
   claim every impact in result { impact.is_true_of(recorded, drafted) }
 
   affected = affected_parts(recorded, steps)
-  names = affected.keys().sorted()
+  names = affected.union(behind_corrections(recorded, steps)).keys().sorted()
   var impacts = List<Impact>()
   var recorded_meter = light.Meter(recorded), drafted_meter = light.Meter(drafted)
   for index, home in names {
@@ -126,7 +127,14 @@ pub fn assess(recorded: Network, drafted: Network, steps: [Step]) -> List<Impact
     before = recorded_meter.level_at_home(home)
     if before is none and drafted.parts.get(home) is not some(:home(_, _)) { continue }
     after = drafted_meter.level_at_home(home)
-    impacts.push(Impact { home, effect: effect_of(before, after), before, after })
+    is_only_corrected = not affected.has(home)
+    if is_only_corrected and after == before { continue }
+    impacts.push(Impact {
+      home,
+      effect: effect_of(before, after, is_only_corrected),
+      before,
+      after,
+    })
   }
 
   impacts
@@ -142,6 +150,7 @@ pub spec fn Impact.is_true_of(self, recorded: Network, drafted: Network) -> Bool
     and @after == light.level_at_home(drafted, @home)
     and match @effect {
       :connected => @before is none and light.is_working(@after)
+      :new_level => @before is not none and light.is_working(@after) and @after != @before
       :interrupted => @before is not none and light.is_working(@after)
       :too_weak => @after is some(level) and level < -25
       :too_strong => @after is some(level) and level > -8
@@ -150,14 +159,16 @@ pub spec fn Impact.is_true_of(self, recorded: Network, drafted: Network) -> Bool
     }
 }
 
-// For a home that the steps affect. Every end on a lit route is joined, so a step can reach such a
-// route only by cutting it.
-fn effect_of(before: Db?, after: Db?) -> Effect {
+// For a home that the steps affect. Every end on a lit route is joined, so any step but a
+// correction can reach such a route only by cutting it. A correction is only paperwork, but a level
+// that it leaves too weak or too strong is a harm like any other.
+fn effect_of(before: Db?, after: Db?, is_only_corrected: Bool) -> Effect {
   level = after else return if before is none { :left_dark } else { :disconnected }
   match light.strength(level) {
     :too_weak => :too_weak
     :too_strong => :too_strong
-    :usable => if before is none { :connected } else { :interrupted }
+    :usable if before is none => :connected
+    :usable => if is_only_corrected { :new_level } else { :interrupted }
   }
 }
 
@@ -235,6 +246,31 @@ fn touched_ends(steps: [Step]) -> List<End> {
   }
 
   touched
+}
+
+// The parts that the steps correct, and those with an end downstream of one.
+fn behind_corrections(recorded: Network, steps: [Step]) -> Set<Name> {
+  var starts = List<End>()
+  for name in corrected_parts(steps) {
+    part = recorded.parts.get(name) else continue
+    for box in part.boxes() { starts.append(ends.of_part(name, part, box)) }
+  }
+
+  var names = Set<Name>()
+  for end in downstream_of(recorded, starts) { _ = names.add(end.part) }
+  names
+}
+
+// A stretch that a new box makes was part of another cable, so this too works back from the last
+// step.
+fn corrected_parts(steps: [Step]) -> Set<Name> {
+  var names = Set<Name>()
+  for step in reverse steps {
+    if step is :correct(correction) { _ = names.add(correction.name) }
+    if step is :add_box(tap) and names.has(tap.new_name) { _ = names.add(tap.name) }
+  }
+
+  names
 }
 
 // These ends, and every end whose trace to the office comes to one of them.

@@ -86,7 +86,7 @@ test "every line of a session is accepted, whatever its capitals and blanks" {
     add splitter s1 1:8; join pon1 s1/in; open p1; add home ana 9; suggest ana; connect ana; boxes
     show; show f1; cut f1/green/verde; remove ana; undo; undo 8; draft; trace ana; check
     confirm ana!; orders; order 1; open p1; add box p2 f1 9 f2; open p2; cut f1; join f1 f2
-    abandon; quit
+    length f1 10; abandon; quit
     """
   lines = session.split_in(ascii_set(";\n")).list()
   for (form, _) in protocol.usages {

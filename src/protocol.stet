@@ -24,6 +24,7 @@ pub type Command =
   | add(name: Name, part: NewPart)
   | add_box(box: Name, cable: Name, distance: Meters, new_name: Name)
   | remove(name: Name)
+  | length(name: Name, length: Meters)
   | join(first: EndName, second: EndName)
   | cut(end: EndName)
   | connect(home: Name)
@@ -55,6 +56,7 @@ pub const usages: List<(Text, Text)> = [
   ("add home NAME METERS", "draft a customer's drop cable"),
   ("add box BOX CABLE METERS NEW", "draft a box that far along a cable, whose far stretch is NEW"),
   ("remove NAME", "draft the removal of a part whose ends are all free"),
+  ("length NAME METERS", "draft a correction of a cable's length, or of a home's drop"),
   ("join END END", "draft a join; an END is like f1/green/blue, s1/in, s1/3 or ana"),
   ("join CABLE CABLE", "draft a join for each tube and color that's free in both"),
   ("cut END", "draft a cut"),
@@ -105,6 +107,7 @@ pub fn parse(line: [u8]) -> Request {
       :add_box(parse_name(box), parse_name(cable), parse_meters(distance), parse_name(new_name))
     )
     ["remove", name] => :command(:remove(parse_name(name)))
+    ["length", name, length] => :command(:length(parse_name(name), parse_meters(length)))
     ["join", first, second] => :command(:join(parse_end(first), parse_end(second)))
     ["cut", end] => :command(:cut(parse_end(end)))
     ["connect", home] => :command(:connect(parse_name(home)))

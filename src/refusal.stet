@@ -24,6 +24,8 @@ pub type Refusal =
   | not_a_home(Name)
   | not_a_cable(Name)
   | past_cable_end(cable: Name, length: Int)
+  | has_no_length(Name)
+  | same_length(part: Name, length: Int)
   | no_spare_path(Name)
   | no_such_end(End)
   | name_in_use(Name)
@@ -65,6 +67,8 @@ pub Refusal is Shown {
       :not_a_home(name) => "{name} isn't a home"
       :not_a_cable(name) => "{name} isn't a cable"
       :past_cable_end(cable, length) => "a box on {cable} has to be less than {length} m away"
+      :has_no_length(name) => "{name} isn't a cable or a home"
+      :same_length(part, length) => "{part} already has a length of {length} m"
       :no_spare_path(home) => "no spare splitter output reaches {home} with a usable level"
       :no_such_end(end) => "there's no end {end.label()} in {end.box}"
       :name_in_use(name) => "there's already a part named {name}"
