@@ -47,6 +47,7 @@ fn command_for(job: Job) -> (Text, Text) {
     :join(a, b) => (a.box, "join {typed(a)} {typed(b)}")
     :cut(a, _) => (a.box, "cut {typed(a)}")
     :box(new) => (new.near, "add box {new.box} {new.name} {new.meters} {new.new_name}")
+    :measure(name, piece, meters) => (piece.boxes().reversed()[0], "length {name} {meters}")
   }
 }
 
@@ -63,6 +64,12 @@ fn World.draft(edit self, who: Str, job: Job) {
   @drafts.get_or_insert(who, []).push(job)
   expect answer == "{warning(view, next)}OK step {@jobs(who).size}: {wording.instruction(job)}"
   if job is :box(_) { expect next.levels() == view.levels() }
+  if job is :measure(name, _, _) {
+    for home, level in view.levels() {
+      passes_through = view.route(home) is some(route) and route.any(tip => tip.name == name)
+      expect next.levels().get(home) is some(now) and (now == level or passes_through)
+    }
+  }
 }
 
 fn warning(before: Plant, after: Plant) -> Text {
@@ -92,10 +99,11 @@ fn World.draft_those_that_fit(edit self, who: Str, box: Str, line: Str, candidat
   @drafts.get_or_insert(who, []).append(jobs)
 }
 
-data Affected { home: Text, before: Int?, after: Int? }
+data Affected { home: Text, before: Int?, after: Int?, goes_down: Bool }
 
-// Looks at every home after every step. One that has light is affected if it's dark at any point,
-// and one that has none if it's added, or any step but a new box changes its route.
+// Looks at every home after every step. One that has light is affected if it's dark at any point or
+// ends with another level, and one that has none if it's added, or any step but a new box changes
+// its route.
 fn affected_homes(recorded: Plant, jobs: [Job]) -> List<Affected> {
   history = recorded.history(jobs)
   last = history[history.size - 1]
@@ -103,29 +111,29 @@ fn affected_homes(recorded: Plant, jobs: [Job]) -> List<Affected> {
   var found = List<Affected>()
   for home in Set.of(levels[0].keys() + last.homes().map(tip => tip.name)).keys().sorted() {
     before = levels[0].get(home)
+    after = levels[levels.size - 1].get(home)
+    goes_down = before is not none and levels.any(lit => not lit.has(home))
     is_affected = if before is none {
       any i, job in jobs {
         job is not :box(_) and history[i].route(home) != history[i + 1].route(home)
       }
     } else {
-      levels.any(lit => not lit.has(home))
+      goes_down or after != before
     }
 
-    if is_affected {
-      found.push(Affected { home, before, after: levels[levels.size - 1].get(home) })
-    }
+    if is_affected { found.push(Affected { home, before, after, goes_down }) }
   }
 
   found
 }
 
-fn Affected.note(self) -> Text { "  {@home} {wording.effect(@before, @after)}\n" }
+fn Affected.note(self) -> Text { "  {@home} {wording.effect(@before, @after, @goes_down)}\n" }
 
 // A customer who's left with no working line has to be marked. One who has a working line afterward
-// has to be named if they had light to lose.
+// has to be named if they go down on the way.
 fn Affected.word(self) -> Text? {
   if not (@after is some(level) and enough <= level <= most) { return "{@home}!" }
-  if @before is none { none } else { @home }
+  if @goes_down { @home } else { none }
 }
 
 // The refusal for a confirmation with these words, if it's refused.
@@ -425,6 +433,14 @@ fn World.add_box(edit self, who: Str) {
   @draft(who, :box(NewBox { box, name, piece, near, meters, new_name }))
 }
 
+// The new length may be the same, or lose the same, or take a home across either limit.
+fn World.measure(edit self, who: Str) {
+  (name, piece) = @pick(@view(who).pieces.map((name, piece) => (name, piece)))
+  was = piece.meters() else 1
+  meters = @pick([was, min(was + 1, 100_000), 100, 100_000, 1 + @rng.below(@pick([900, 40_000]))])
+  @draft(who, :measure(name, piece, meters))
+}
+
 fn World.cut_cable(edit self, who: Str) {
   view = @view(who)
   (name, piece, box) = @pick_cable(view) else return
@@ -461,6 +477,7 @@ type Action =
   | install
   | remove
   | add_box
+  | measure
   | cut_cable
   | join_cables
   | rehouse
@@ -472,7 +489,7 @@ type Action =
 fn World.act(edit self, who: Str, action: Action) {
   view = @view(who)
   tips = tips_to_try(view)
-  if tips.is_empty() and action is :join | :cut | :move | :remove { return }
+  if tips.is_empty() and action is :join | :cut | :move | :remove | :measure { return }
   match action {
     :join => {
       // Random joins would seldom light a home, so most of those that carry no light are skipped.
@@ -504,6 +521,7 @@ fn World.act(edit self, who: Str, action: Action) {
       if @rng.below(2) == 0 { @install(who, name) }
     }
     :add_box => @add_box(who)
+    :measure => @measure(who)
     :cut_cable => @cut_cable(who)
     :join_cables => @join_cables(who)
     :rehouse => @rehouse(who)
@@ -576,6 +594,28 @@ test "the console agrees with a plain model, as three technicians put boxes on l
     (:undo_any, 1),
     (:abandon, 1),
     (:confirm, 6),
+  ])
+}
+
+test "the console agrees with a plain model, as three technicians correct lengths among other work" {
+  set_time_limit(120s)
+  var world = World(each(0..150))
+  world.light_up()
+  world.work(["rui"], 12, [(:add_box, 1), (:rehouse, 2), (:confirm, 1)])
+  world.work(["rui", "eva", "leo"], 100, [
+    (:measure, 16),
+    (:add_box, 3),
+    (:cut_cable, 1),
+    (:join_cables, 1),
+    (:rehouse, 2),
+    (:join, 3),
+    (:move, 2),
+    (:connect, 3),
+    (:install, 1),
+    (:remove, 1),
+    (:undo_any, 1),
+    (:abandon, 1),
+    (:confirm, 8),
   ])
 }
 

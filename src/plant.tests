@@ -22,6 +22,7 @@ pub type Job =
   | join(Tip, Tip)
   | cut(Tip, Tip)
   | box(NewBox)
+  | measure(Text, Piece, meters: Int)
 
 // `joins` also has the two sides of each uncut fiber, and those are in `uncut` too.
 pub data Plant {
@@ -40,6 +41,10 @@ pub fn Piece.boxes(self) -> List<Text> {
     :cable(from, to, _, _, _, _) => [from, to]
     :splitter(box, _) | :home(box, _) => [box]
   }
+}
+
+pub fn Piece.meters(self) -> Int? {
+  if self is :cable(_, _, _, _, meters, _) | :home(_, meters) { meters } else { none }
 }
 
 pub fn Piece.tips(self, name: Text) -> List<Tip> {
@@ -97,6 +102,14 @@ pub fn Plant.after(self, job: Job) -> Plant? {
       next.uncut.retain(tip => tip != a and tip != b)
     }
     :box(new) => return @with_box(new)
+    :measure(name, piece, meters) => {
+      if @pieces.get(name) != piece or piece.meters() == meters { return none }
+      next.pieces[name] = match piece {
+        :cable(from, to, tubes, fibers, _, _) => :cable(from, to, tubes, fibers, meters, none)
+        :home(box, _) => :home(box, meters)
+        else => return none
+      }
+    }
   }
 
   next

@@ -47,12 +47,16 @@ pub fn instruction(job: Job) -> Text {
       relabel = "relabel the stretch to {new.far()} as {new.new_name}"
       "install box {new.box} on {new.name}, {new.meters} m from {new.near}; {relabel}"
     }
+    :measure(name, piece, meters) => {
+      was = piece.meters() else panic("it has a length")
+      "correct the length of {name} from {was} m to {meters} m"
+    }
   }
 }
 
 pub fn box_for(job: Job) -> Text {
   match job {
-    :install(_, piece) | :remove(_, piece) => piece.boxes()[0]
+    :install(_, piece) | :remove(_, piece) | :measure(_, piece, _) => piece.boxes()[0]
     :join(tip, _) | :cut(tip, _) => tip.box
     :box(new) => new.box
   }
@@ -106,7 +110,7 @@ pub fn fault(level: Int) -> Text? {
 }
 
 // What's said of a customer whom a draft affects.
-pub fn effect(before: Int?, after: Int?) -> Text {
+pub fn effect(before: Int?, after: Int?, goes_down: Bool) -> Text {
   match (before, after) {
     (none, none) => "is left dark"
     (some(_), none) => "is disconnected"
@@ -114,6 +118,8 @@ pub fn effect(before: Int?, after: Int?) -> Text {
       phrase: Text = if fault(now) is some(wrong) { "left {wrong}" } else { "connected" }
       "is {phrase} ({db(now)} dBm)"
     }
+    (some(was), some(now)) if not goes_down and fault(now) is none =>
+      "has a new level ({db(now)} dBm, was {db(was)} dBm)"
     (some(was), some(now)) => {
       phrase: Text = if fault(now) is some(wrong) { "left {wrong}" } else { "down during the work" }
       "is {phrase} ({db(now)} dBm, was {db(was)} dBm)"
