@@ -157,6 +157,34 @@ test "a drafted box outlives a power failure, and so do its stretches and cuts o
   })
 }
 
+test "a drafted correction outlives a power failure, and so does the new length once it's recorded" {
+  with_server(() => {
+    set_up()
+    send_all("rui", "open office; length ana 1000")
+    for connection in ["drafted", "recorded"] {
+      power_loss()
+      start([])
+      log_in(connection, "rui")
+      trace = send(connection, "trace ana")
+      expect trace.contains("1000 m drop") and trace.ends_with("OK ana: -11.55 dBm")
+      if connection == "drafted" { send_all(connection, "confirm") }
+    }
+  })
+}
+
+test "when two corrections at once would together leave a customer too weak, one needs her mark" {
+  with_server(() => {
+    set_up()
+    send_all("rui", "open office; add cable f1 p1 1x2 300; join s1/2 f1/1/1; open p1")
+    send_all("rui", "add home bia 9; join bia f1/1/1; confirm; open p1; length f1 20000")
+    send_all("eva", "open p1; length bia 20000")
+    replies =
+      simulate(only: [], () => tasks.map(["rui", "eva"], who => last_line(send(who, "confirm"))))
+    [refused, accepted] = replies.sorted() else panic("there are two")
+    expect refused == "ERR you have to name: bia!" and accepted.starts_with("OK order 3,")
+  })
+}
+
 test "when two technicians take the same output at once, only one gets it" {
   with_server(() => {
     set_up()
