@@ -40,6 +40,9 @@ def longest_routes(console):
                 console.ok(f"add home {name}-{n} 1", f"join {name}/{n} {name}-{n}")
             confirm(console)
     console.ok("open office")
+    console.timed("length c0 900")
+    console.timed(console.timed("check")[-1].removeprefix("OK to go ahead: "))
+    console.ok("open office")
     console.timed("cut pon")
     console.timed("join pon c0/1/1")
     console.timed(console.timed("check")[-1].removeprefix("OK to go ahead: "))

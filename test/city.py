@@ -113,6 +113,15 @@ def exercise():
     for line in ["boxes", "show", "show feeder", "orders", "trace " + "h0-1-1".ljust(32, "x")]:
         console.timed(line)
 
+    # A full draft of corrections, which gives every customer a new level. Then it's put back.
+    console.ok("open hub", *[f"length c{n // 8}-{n % 8 + 1} 301" for n in range(MAX_STEPS - 1)])
+    console.timed("length feeder 3000")
+    notes = console.timed("check")
+    assert len(notes) == PORTS * BOXES_PER_PORT * HOMES_PER_BOX + 1
+    assert all(note.endswith(" has a new level (-21.38 dBm, was -21.03 dBm)") for note in notes[:-1])
+    console.timed("confirm")
+    console.ok("open hub", "length feeder 2000", "confirm")
+
     # The longest draft there can be, which also takes every customer down.
     console.ok("open office", *[f"cut pon{port}" for port in range(PORTS)])
     console.ok(*[f"join pon{port} {feeder_fiber(port)}" for port in range(PORTS)])

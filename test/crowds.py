@@ -74,6 +74,7 @@ CASES = [
 ]
 
 COMMANDS = """
+    open office; length c0 900; check; abandon
     open office; add home bia 1; suggest bia; connect bia; abandon
     open hub; add home ana 1; suggest ana; connect ana; trace ana; boxes; show; show s0
     cut s0/in; draft; orders; order 1; check

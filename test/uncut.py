@@ -65,6 +65,7 @@ CASES = [longest_draft, most_boxes, homes_behind_boxes, no_fibers_alike, zigzag]
 COMMANDS = """
     open b500; add home ana 1; suggest ana; connect ana; trace ana; boxes; show; show c500
     cut c500; join c500 c501; open office; add box new c0 1 c; draft; check; abandon
+    open b500; length c500 100000; length c501 100000; check; show c500; abandon
     open hub; show s0; trace far; cut s0/in; open b500; add home bia 1; suggest bia; cut c500; check
 """
 REFUSALS = ("ERR no spare splitter output", "ERR there's no part named far")
