@@ -51,9 +51,7 @@ pub fn End.fits(self, part: Part) -> Bool {
 pub fn of_part(name: Name, part: Part, box: Name) -> List<End> {
   claim every end in result { end.part == name and end.box == box }
   claim every end: End {
-    if part is :cable(_) and end.part == name and end.box == box and end.fits(part) {
-      result.has(end)
-    }
+    if end.part == name and end.box == box and end.fits(part) { result.has(end) }
   }
 
   var pins = List<Pin>()

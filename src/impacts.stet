@@ -1,6 +1,7 @@
 // Works out whose light a draft would change. Only the homes downstream of its steps are traced.
 part proofs/impacts, proofs/steps
 
+import ./corrections { Correction }
 import ./drafts
 import ./ends { End }
 import ./light { Joins, max_uncut_meters }
@@ -34,47 +35,81 @@ pub spec fn touched_by(steps: [Step]) -> [End] {
   }
 }
 
+// The parts that the steps correct, by all the names that they had from before the first.
+pub spec fn corrected_by(steps: [Step]) -> [Name] {
+  step = steps.first() else return []
+  later = corrected_by(steps[1..])
+  match step {
+    :correct(correction) => later + [correction.name]
+    :add_box(tap) if later.has(tap.new_name) => later + [tap.name]
+    else => later
+  }
+}
+
+// Some ends, and every end of some parts.
+pub spec data Touched { ends: List<End> = [], parts: List<Name> = [] }
+
+pub spec fn Touched.has(self, end: End) -> Bool { @ends.has(end) or @parts.has(end.part) }
+
 // No touched end is on the way from this one to the office. A stretch is at least a meter long, so
 // a route of 350 joins has no more hops than this looks at.
 pub spec fn is_route_untouched(network: Network, touched: [End], end: End) -> Bool {
-  is_untouched_for(network, touched, end, max_hops)
+  is_untouched_for(network, Touched { ends: touched }, end, max_hops)
 }
 
-pub spec fn is_untouched_for(network: Network, touched: [End], end: End, hops: Int) -> Bool {
+pub spec fn is_untouched_for(network: Network, touched: Touched, end: End, hops: Int) -> Bool {
   if hops <= 0 { return true }
   if touched.has(end) { return false }
   :passed(from, _) = light.feed(network, end) else return true
   is_untouched_for(network, touched, from, hops - 1)
 }
 
-// No step adds or removes this home, or touches its route.
+// One of these parts is the home's own drop, or is on its way to the office.
+pub spec fn passes_through(network: Network, home: Name, names: [Name]) -> Bool {
+  some(:home(box, _)) = network.parts.get(home) else return false
+  end = End { part: home, box, pin: :only }
+  not is_untouched_for(network, Touched { parts: names }, end, max_hops)
+}
+
+// No step adds or removes this home, or joins or cuts an end on its route.
 pub spec fn is_left_alone(recorded: Network, steps: [Step], home: Name) -> Bool {
   if any step in steps { step.adds_or_removes(home) } { return false }
   some(:home(box, _)) = recorded.parts.get(home) else return true
   is_route_untouched(recorded, touched_by(steps), End { part: home, box, pin: :only })
 }
 
-// Every home that's left alone keeps just the same level. That's true of any draft's outcome.
+// The home has light if and only if it had. It has just the same level too, unless the steps
+// correct a part that its light passes through.
+pub spec fn keeps_light(recorded: Network, now: Network, steps: [Step], home: Name) -> Bool {
+  before = light.level_at_home(recorded, home)
+  after = light.level_at_home(now, home)
+  after == before
+    or (before is not none
+      and after is not none
+      and passes_through(recorded, home, corrected_by(steps)))
+}
+
+// Every home that's left alone keeps its light. That's true of any draft's outcome.
 pub spec fn keeps_others(recorded: Network, drafted: Network, steps: [Step]) -> Bool {
   every home: Name {
-    if is_left_alone(recorded, steps, home) {
-      light.level_at_home(drafted, home) == light.level_at_home(recorded, home)
-    }
+    if is_left_alone(recorded, steps, home) { keeps_light(recorded, drafted, steps, home) }
   }
 }
 
-// The home is left alone, and keeps just the same level. Or it had no light to lose, and either
-// gets a working line or isn't in the network any more.
+// The home is left alone, and keeps just the same level unless a correction gives it a working one.
+// Or it had no light to lose, and either gets a working line or isn't in the network any more.
 pub spec fn is_unharmed(recorded: Network, drafted: Network, steps: [Step], home: Name) -> Bool {
   before = light.level_at_home(recorded, home)
   after = light.level_at_home(drafted, home)
   is_gone = drafted.parts.get(home) is not some(:home(_, _))
-  (is_left_alone(recorded, steps, home) and after == before)
+  is_well_corrected =
+    passes_through(recorded, home, corrected_by(steps)) and light.is_working(after)
+  (is_left_alone(recorded, steps, home) and (after == before or is_well_corrected))
     or (before is none and (light.is_working(after) or is_gone))
 }
 
-// **During the work.** However many of the steps have been done, an unharmed customer has the
-// light that they had.
+// **During the work.** However many of the steps have been done, an unharmed customer has light,
+// and only a correction on their own route can have changed its level.
 pub proof fn keeps_light_throughout(
   recorded: Network,
   drafted: Network,
@@ -85,10 +120,28 @@ pub proof fn keeps_light_throughout(
   require recorded.is_sound(), is_unharmed(recorded, drafted, steps, home), done <= steps.size
   require light.level_at_home(recorded, home) is not none
   claim if drafts.outcome(recorded, steps[..done]) returns during {
-    light.level_at_home(during, home) == light.level_at_home(recorded, home)
+    keeps_light(recorded, during, steps[..done], home)
   }
 
   left_alone_by_fewer(recorded, steps, done, home)
+}
+
+// **A correction.** It changes no join or uncut fiber, and takes nobody down. It changes the level
+// only of a home whose light passes through its part.
+pub proof fn correction_is_paperwork(recorded: Network, correction: Correction, home: Name) {
+  require recorded.is_sound()
+  claim is_left_alone(recorded, [:correct(correction)], home)
+  claim if drafts.outcome(recorded, [:correct(correction)]) returns drafted {
+    before = light.level_at_home(recorded, home)
+    after = light.level_at_home(drafted, home)
+    (every end: End { drafted.link(end) == recorded.link(end) })
+      and (after is none) == (before is none)
+      and (after == before or passes_through(recorded, home, [correction.name]))
+  }
+
+  if recorded.parts.get(home) is some(:home(box, _)) {
+    nothing_is_touched(recorded, Touched {}, End { part: home, box, pin: :only }, max_hops)
+  }
 }
 
 // **A new box.** It leaves every home alone, and changes nobody's level.
@@ -101,7 +154,7 @@ pub proof fn box_changes_no_level(recorded: Network, tap: Tap, home: Name) {
 
   if recorded.parts.get(home) is some(:home(box, _)) {
     end = End { part: home, box, pin: :only }
-    outside_is_untouched(recorded, touched_by([:add_box(tap)]), Set(), end, max_hops)
+    nothing_is_touched(recorded, Touched {}, end, max_hops)
   }
 }
 
@@ -113,6 +166,13 @@ pub fn assess(recorded: Network, drafted: Network, steps: [Step]) -> List<Impact
     }
   }
 
+  // Nobody's level changes without their being listed.
+  claim if recorded.is_sound() and keeps_others(recorded, drafted, steps) {
+    every home: Name {
+      has_same_level(recorded, drafted, home) or lists(result, home)
+    }
+  }
+
   claim every impact in result { impact.is_true_of(recorded, drafted) }
 
   affected = affected_parts(recorded, steps)
@@ -120,8 +180,14 @@ pub fn assess(recorded: Network, drafted: Network, steps: [Step]) -> List<Impact
   var impacts = List<Impact>()
   var recorded_meter = light.Meter(recorded), drafted_meter = light.Meter(drafted)
   for index, home in names {
+    invariant if recorded.is_sound() and keeps_others(recorded, drafted, steps) {
+      every i in 0..index {
+        is_unharmed(recorded, drafted, steps, names[i]) or has_harm_to(impacts, names[i])
+      }
+    }
+
     invariant every i in 0..index {
-      is_unharmed(recorded, drafted, steps, names[i]) or has_harm_to(impacts, names[i])
+      has_same_level(recorded, drafted, names[i]) or lists(impacts, names[i])
     }
 
     before = recorded_meter.level_at_home(home)
@@ -138,6 +204,14 @@ pub fn assess(recorded: Network, drafted: Network, steps: [Step]) -> List<Impact
   }
 
   impacts
+}
+
+pub spec fn has_same_level(recorded: Network, drafted: Network, home: Name) -> Bool {
+  light.level_at_home(drafted, home) == light.level_at_home(recorded, home)
+}
+
+pub spec fn lists(impacts: [Impact], home: Name) -> Bool {
+  any impact in impacts { impact.home == home }
 }
 
 pub spec fn has_harm_to(impacts: [Impact], home: Name) -> Bool {
@@ -225,7 +299,7 @@ pub fn ends_behind(recorded: Network, steps: [Step]) -> Set<End> {
     every end: End { found.has(end) or is_route_untouched(recorded, touched, end) }
   } by {
     prove every end: End { found.has(end) or is_route_untouched(recorded, touched, end) } by {
-      outside_is_untouched(recorded, touched, found, end, max_hops)
+      outside_is_untouched(recorded, Touched { ends: touched }, found, end, max_hops)
     }
   }
 
@@ -250,20 +324,42 @@ fn touched_ends(steps: [Step]) -> List<End> {
 
 // The parts that the steps correct, and those with an end downstream of one.
 fn behind_corrections(recorded: Network, steps: [Step]) -> Set<Name> {
-  var starts = List<End>()
-  for name in corrected_parts(steps) {
-    part = recorded.parts.get(name) else continue
-    for box in part.boxes() { starts.append(ends.of_part(name, part, box)) }
+  claim if recorded.is_sound() {
+    every home: Name {
+      result.has(home) or not passes_through(recorded, home, corrected_by(steps))
+    }
   }
 
   var names = Set<Name>()
-  for end in downstream_of(recorded, starts) { _ = names.add(end.part) }
+  downstream = downstream_of(recorded, ends_of(recorded, corrected_parts(steps)))
+  for end in downstream { _ = names.add(end.part) }
+  proof corrections_reach_no_others(recorded, corrected_by(steps), downstream)
   names
+}
+
+fn ends_of(network: Network, names: Set<Name>) -> List<End> {
+  claim every end: End {
+    if names.has(end.part) and network.has_end(end) { result.has(end) }
+  }
+
+  var found = List<End>()
+  for name in names {
+    invariant every end: End {
+      if names.has(end.part) and not _rest.has(end.part) and network.has_end(end) { found.has(end) }
+    }
+
+    part = network.parts.get(name) else continue
+    found.append(part.boxes().flat_map(box => ends.of_part(name, part, box)))
+  }
+
+  found
 }
 
 // A stretch that a new box makes was part of another cable, so this too works back from the last
 // step.
 fn corrected_parts(steps: [Step]) -> Set<Name> {
+  claim every name: Name { result.has(name) == corrected_by(steps).has(name) }
+
   var names = Set<Name>()
   for step in reverse steps {
     if step is :correct(correction) { _ = names.add(correction.name) }

@@ -1,4 +1,6 @@
 // Traces light back to the office, and adds up what's lost on the way.
+part proofs/lengths
+
 import ./ends { End }
 import ./network { Network, max_parts }
 import ./parts { Cable, Db, Loss, Meters, Name, Part, Ratio, max_meters }

@@ -56,11 +56,12 @@ pub fn Network.new() -> Network {
 
 // **Joins.** A joined or uncut end exists, and its mate is another end in the same box that's
 // linked to it in the same way. So no two ends have the same mate. No end is both joined and uncut,
-// and no cable comes back to its own box.
+// no cable comes back to its own box, and there aren't too many parts.
 pub spec fn Network.is_sound(self) -> Bool {
-  (every name: Name {
-    if @parts.get(name) is some(:cable(cable)) { cable.from != cable.to }
-  })
+  @parts.size() <= max_parts
+    and (every name: Name {
+      if @parts.get(name) is some(:cable(cable)) { cable.from != cable.to }
+    })
     and every end: End {
       if @link(end) is some(link) {
         @has_end(end)

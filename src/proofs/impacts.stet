@@ -17,16 +17,48 @@ spec fn is_closed(network: Network, found: Set<End>, pending: [End]) -> Bool {
 // A trace that starts outside a closed set never enters it.
 proof fn outside_is_untouched(
   network: Network,
-  touched: [End],
+  touched: Touched,
   found: Set<End>,
   end: End,
   hops: Int,
 ) {
-  require is_closed(network, found, []), every other in touched { found.has(other) }
-  claim found.has(end) or is_untouched_for(network, touched, end, hops)
+  require network.is_sound(), is_closed(network, found, [])
+  require every other: End {
+    if touched.has(other) and network.has_end(other) { found.has(other) }
+  }
+
+  claim found.has(end)
+    or is_untouched_for(network, touched, end, hops)
+    or (touched.has(end) and not network.has_end(end))
 
   if hops > 0 and light.feed(network, end) is :passed(from, _) {
     outside_is_untouched(network, touched, found, from, hops - 1)
+  }
+}
+
+proof fn nothing_is_touched(network: Network, touched: Touched, end: End, hops: Int) {
+  require touched.ends.is_empty(), touched.parts.is_empty()
+  claim is_untouched_for(network, touched, end, hops)
+
+  if hops > 0 and light.feed(network, end) is :passed(from, _) {
+    nothing_is_touched(network, touched, from, hops - 1)
+  }
+}
+
+proof fn corrections_reach_no_others(network: Network, corrected: [Name], found: Set<End>) {
+  spec covers = network.is_sound() and is_closed(network, found, []) and every end: End {
+    if corrected.has(end.part) and network.has_end(end) { found.has(end) }
+  }
+
+  claim every home: Name {
+    if covers and passes_through(network, home, corrected) {
+      any end in found { end.part == home }
+    }
+  } by {
+    if network.parts.get(home) is some(:home(box, _)) {
+      start = End { part: home, box, pin: :only }
+      outside_is_untouched(network, Touched { parts: corrected }, found, start, max_hops)
+    }
   }
 }
 
@@ -39,8 +71,17 @@ proof fn fewer_steps_touch_less(steps: [Step], done: Size) {
   if done > 0 { fewer_steps_touch_less(steps[1..], done - 1) }
 }
 
-proof fn untouched_by_fewer(network: Network, touched: [End], fewer: [End], end: End, hops: Int) {
-  require every other in fewer { touched.has(other) }
+proof fn untouched_by_fewer(
+  network: Network,
+  touched: Touched,
+  fewer: Touched,
+  end: End,
+  hops: Int,
+) {
+  require every other: End {
+    if fewer.has(other) { touched.has(other) }
+  }
+
   claim if is_untouched_for(network, touched, end, hops) {
     is_untouched_for(network, fewer, end, hops)
   }
@@ -57,6 +98,7 @@ proof fn left_alone_by_fewer(recorded: Network, steps: [Step], done: Size, home:
   fewer_steps_touch_less(steps, done)
   if recorded.parts.get(home) is some(:home(box, _)) {
     end = End { part: home, box, pin: :only }
-    untouched_by_fewer(recorded, touched_by(steps), touched_by(steps[..done]), end, max_hops)
+    (all, fewer) = (touched_by(steps), touched_by(steps[..done]))
+    untouched_by_fewer(recorded, Touched { ends: all }, Touched { ends: fewer }, end, max_hops)
   }
 }

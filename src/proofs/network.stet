@@ -77,6 +77,7 @@ proof fn box_is_added(was: Network, now: Network, tap: Tap) {
       and was.allows(:add_box(tap))
       and has_relabeled_all(now, was, tap)
       and has_passages(now, was, tap)
+      and now.parts.size() <= max_parts
       and (every name: Name {
         now.parts.get(name) == Step.add_box(tap).part_after(name, was.parts.get(name))
       }) {

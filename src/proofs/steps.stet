@@ -1,7 +1,7 @@
-// Why a home that's left alone keeps its level through each step, even one that renames its cable.
+// Why a home that's left alone keeps its light through each step, even one that renames its cable.
 part of impacts
 
-// The first `done` steps have made `now`. Whoever the draft leaves alone still has their level, and
+// The first `done` steps have made `now`. Whoever the draft leaves alone still has their light, and
 // is left alone by the rest of it.
 pub spec fn keeps_others_so_far(
   recorded: Network,
@@ -10,11 +10,16 @@ pub spec fn keeps_others_so_far(
   done: Size,
 ) -> Bool {
   done <= steps.size and every home: Name {
-    if is_left_alone(recorded, steps, home) {
-      is_left_alone(now, steps[done..], home)
-        and light.level_at_home(now, home) == light.level_at_home(recorded, home)
-    }
+    if is_left_alone(recorded, steps, home) { is_kept(recorded, steps, now, steps[done..], home) }
   }
+}
+
+// For a home that `steps` leave alone, when only the `rest` of them are still to be done.
+spec fn is_kept(was: Network, steps: [Step], now: Network, rest: [Step], home: Name) -> Bool {
+  is_left_alone(now, rest, home)
+    and keeps_light(was, now, steps, home)
+    and (passes_through(was, home, corrected_by(steps))
+      or not passes_through(now, home, corrected_by(rest)))
 }
 
 spec fn is_done(before: Network, after: Network, step: Step) -> Bool {
@@ -37,8 +42,7 @@ pub proof fn step_keeps_others(
   if is_done(before, after, steps[done]) {
     prove every home: Name {
       if is_left_alone(before, steps[done..], home) {
-        is_left_alone(after, steps[done + 1..], home)
-          and light.level_at_home(after, home) == light.level_at_home(before, home)
+        is_kept(before, steps[done..], after, steps[done + 1..], home)
       }
     } by {
       step_keeps_home(before, after, steps[done..], home)
@@ -48,28 +52,42 @@ pub proof fn step_keeps_others(
 
 proof fn step_keeps_home(before: Network, after: Network, steps: [Step], home: Name) {
   require steps.size > 0, is_done(before, after, steps[0])
-  claim if is_left_alone(before, steps, home) {
-    is_left_alone(after, steps[1..], home)
-      and light.level_at_home(after, home) == light.level_at_home(before, home)
-  }
+  claim if is_left_alone(before, steps, home) { is_kept(before, steps, after, steps[1..], home) }
 
   if not is_left_alone(before, steps, home) { return }
   some(:home(box, _)) = before.parts.get(home) else return
   end = End { part: home, box, pin: :only }
-  later = touched_by(steps[1..])
+  spliced = Touched { ends: touched_by(steps) }
+  spliced_later = Touched { ends: touched_by(steps[1..]) }
+  corrected = Touched { parts: corrected_by(steps) }
+  corrected_later = Touched { parts: corrected_by(steps[1..]) }
+  is_corrected = passes_through(before, home, corrected.parts)
   if steps[0] is :add_box(tap) {
     box_keeps_level(before, after, tap, end, light.max_joins)
-    box_keeps_route(before, after, tap, touched_by(steps), later, end, max_hops)
+    box_keeps_route(before, after, tap, spliced, spliced_later, end, max_hops)
+    if not is_corrected {
+      box_keeps_route(before, after, tap, corrected, corrected_later, end, max_hops)
+    }
+  } else if steps[0] is :correct(correction) {
+    correction_keeps_links(before, after, correction, corrected)
+    light.lengths_keep_light(before, after, end, light.max_joins)
+    light.lengths_keep_light(after, before, end, light.max_joins)
+    lengths_keep_route(before, after, spliced, end, max_hops)
+    if not is_corrected {
+      untouched_keeps_level(before, after, corrected, end, light.max_joins)
+      untouched_keeps_route(before, after, corrected, corrected, corrected_later, end, max_hops)
+    }
   } else {
-    other_step_keeps_links(before, after, steps[0], touched_by(steps))
-    untouched_keeps_level(before, after, touched_by(steps), end, light.max_joins)
-    untouched_keeps_route(before, after, touched_by(steps), later, end, max_hops)
+    other_step_keeps_links(before, after, steps[0], spliced)
+    untouched_keeps_level(before, after, spliced, end, light.max_joins)
+    untouched_keeps_route(before, after, spliced, spliced, spliced_later, end, max_hops)
+    untouched_keeps_route(before, after, spliced, corrected, corrected_later, end, max_hops)
   }
 }
 
 proof fn untouched_for_fewer_hops(
   network: Network,
-  touched: [End],
+  touched: Touched,
   end: End,
   hops: Int,
   fewer: Int,
@@ -85,22 +103,24 @@ proof fn untouched_for_fewer_hops(
 
 // ## Any step but a new box
 
-// An end that isn't touched has the same link as it did, and that's to the same part.
-spec fn keeps_links(before: Network, after: Network, touched: [End]) -> Bool {
+// An end that isn't touched has the same link as it did, and that's to the same part. Only a
+// touched part may have a new length.
+spec fn keeps_links(before: Network, after: Network, touched: Touched) -> Bool {
   every end: End {
     if not touched.has(end) {
       after.link(end) == before.link(end)
         and after.uncut_mate(end) == before.uncut_mate(end)
         and (if before.uncut_mate(end) is some(mate) { before.mate(end) == mate })
         and if before.mate(end) is some(mate) {
-          after.parts.get(mate.part) == before.parts.get(mate.part)
+          (was, now) = (before.parts.get(mate.part), after.parts.get(mate.part))
+          now == was or (touched.parts.has(mate.part) and light.are_alike(was, now))
         }
     }
   }
 }
 
-proof fn other_step_keeps_links(before: Network, after: Network, step: Step, touched: [End]) {
-  require is_done(before, after, step), step is not :add_box(_)
+proof fn other_step_keeps_links(before: Network, after: Network, step: Step, touched: Touched) {
+  require is_done(before, after, step), step is not :add_box(_), step is not :correct(_)
   require if step is :join(first, second) | :cut(first, second) {
     touched.has(first) and touched.has(second)
   }
@@ -108,21 +128,54 @@ proof fn other_step_keeps_links(before: Network, after: Network, step: Step, tou
   claim keeps_links(before, after, touched)
 }
 
-proof fn untouched_keeps_route(
+proof fn correction_keeps_links(
   before: Network,
   after: Network,
-  touched: [End],
-  later: [End],
+  correction: Correction,
+  touched: Touched,
+) {
+  require is_done(before, after, :correct(correction)), touched.parts.has(correction.name)
+  claim keeps_links(before, after, touched)
+  claim light.are_laid_alike(before, after) and light.are_laid_alike(after, before)
+}
+
+proof fn lengths_keep_route(
+  before: Network,
+  after: Network,
+  touched: Touched,
   end: End,
   hops: Int,
 ) {
-  require keeps_links(before, after, touched), every other in later { touched.has(other) }
-  claim if is_untouched_for(before, touched, end, hops) {
+  require light.are_laid_alike(before, after)
+  claim is_untouched_for(after, touched, end, hops) == is_untouched_for(before, touched, end, hops)
+
+  if hops > 0 and light.feed(before, end) is :passed(from, _) {
+    lengths_keep_route(before, after, touched, from, hops - 1)
+  }
+}
+
+// A route that the step doesn't touch goes on avoiding whatever it avoided.
+proof fn untouched_keeps_route(
+  before: Network,
+  after: Network,
+  touched: Touched,
+  avoided: Touched,
+  later: Touched,
+  end: End,
+  hops: Int,
+) {
+  require keeps_links(before, after, touched)
+  require every other: End {
+    if later.has(other) { avoided.has(other) }
+  }
+
+  claim if is_untouched_for(before, touched, end, hops)
+      and is_untouched_for(before, avoided, end, hops) {
     is_untouched_for(after, later, end, hops)
   }
 
   if hops > 0 and light.feed(before, end) is :passed(from, _) {
-    untouched_keeps_route(before, after, touched, later, from, hops - 1)
+    untouched_keeps_route(before, after, touched, avoided, later, from, hops - 1)
   }
 }
 
@@ -130,7 +183,7 @@ proof fn untouched_keeps_route(
 proof fn untouched_keeps_origin(
   before: Network,
   after: Network,
-  touched: [End],
+  touched: Touched,
   end: End,
   meters_left: Int,
   hops: Int,
@@ -159,7 +212,7 @@ proof fn untouched_keeps_origin(
 proof fn untouched_keeps_level(
   before: Network,
   after: Network,
-  touched: [End],
+  touched: Touched,
   end: End,
   joins_left: Joins,
 ) {
@@ -259,14 +312,17 @@ proof fn box_keeps_route(
   before: Network,
   after: Network,
   tap: Tap,
-  touched: [End],
-  later: [End],
+  touched: Touched,
+  later: Touched,
   end: End,
   hops: Int,
 ) {
   require is_done(before, after, :add_box(tap)),
     is_untouched_for(before, touched, tap.end_before(end), hops)
-  require every other in later { touched.has(tap.end_before(other)) }
+  require every other: End {
+    if later.has(other) { touched.has(tap.end_before(other)) }
+  }
+
   claim is_untouched_for(after, later, end, hops)
 
   untouched_for_fewer_hops(before, touched, tap.end_before(end), hops, hops - 1)
