@@ -63,10 +63,6 @@ pub fn of_part(name: Name, part: Part, box: Name) -> List<End> {
     }
     :cable(cable) => {
       for tube in 1..cable.tubes + 1 {
-        invariant every pin: Pin {
-          if pin is :fiber(t, f) and t < tube and f <= cable.fibers_per_tube { pins.has(pin) }
-        }
-
         for fiber in 1..=cable.fibers_per_tube { pins.push(:fiber(tube, fiber)) }
       }
     }

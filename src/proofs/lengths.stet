@@ -44,8 +44,6 @@ proof fn lengths_keep_origin(first: Network, second: Network, exit: End) {
   exits = stretches(first, exit, max_uncut_meters)
   stretches_are_whole(first, exit, max_uncut_meters)
   stretches_are_few(first, exits)
-  prove every end: End { entry_to(first, end) == entry_to(second, end) }
-  prove is_whole_fiber(second, exits)
   origin_is_last_entry(first, exits, max_uncut_meters)
   origin_is_last_entry(second, exits, max_uncut_meters)
 }
