@@ -1,6 +1,6 @@
 # Splice console
 
-A TCP console for the technicians of a small fiber provider. Open a box, and draft cuts, joins, splitters and new boxes on live cables. The server traces each affected home back to the office, and says who would lose service or be left too weak or too strong. It also finds spare paths for new customers. Confirming a draft records it, and issues a work list by tube and fiber color.
+A TCP console for the technicians of a small fiber provider. Open a box, and draft cuts, joins, splitters, new boxes on live cables and corrected lengths. The server traces each affected home back to the office, and says who would lose service or be left too weak or too strong. It also finds spare paths for new customers. Confirming a draft records it, and issues a work list by tube and fiber color.
 
 ## Running it
 
@@ -108,6 +108,23 @@ To mend a torn cable, put a box on it, and there `cut f2` and `join f2 f3`. Each
 
 A spare path uses fibers that are free at both ends, and may begin on one that runs from a lit splitter's output to a free end. Each is followed through its joins and uncut boxes. The path may get on or off by cutting such a fiber where it's uncut, and cuts nothing else. It has the fewest joins, then the most light, and then the fewest cuts.
 
+## Correcting a length
+
+Lengths are first taken from the map, and measured later. `length` corrects a cable or a home's drop in the open box:
+
+    > open p1
+    OK p1 is open
+    > length f1 2100
+    OK step 1: correct the length of f1 from 1800 m to 2100 m
+    > check
+      ana has a new level (-12.26 dBm, was -12.15 dBm)
+      bia has a new level (-12.48 dBm, was -12.37 dBm)
+    OK to go ahead: confirm
+
+The length is from 1 to 100000 m, and has to differ from the one that the part has. The part keeps its joins and uncut fibers, and then loses what a new one of that length would, even if it's a stretch that a box made. Other stretches stay as they are, and old orders keep their words. Like a removal, the step no longer fits once its part has changed.
+
+It's only paperwork, so nobody goes down, and a bare `confirm` is enough. The exception is a customer whose new level is too weak or too strong, who needs a marked name as for any lasting harm. One whom the same draft also connects or cuts has just the usual line, with the final level.
+
 ## Commands
 
     boxes                                   list the boxes
@@ -120,6 +137,7 @@ A spare path uses fibers that are free at both ends, and may begin on one that r
     add home NAME METERS                    draft a customer's drop cable
     add box BOX CABLE METERS NEW            draft a box that far along a cable, whose far stretch is NEW
     remove NAME                             draft the removal of a part whose ends are all free
+    length NAME METERS                      draft a correction of a cable's length, or of a home's drop
     join END END                            draft a join; an END is like f1/green/blue, s1/in, s1/3 or ana
     join CABLE CABLE                        draft a join for each tube and color that's free in both
     cut END                                 draft a cut
@@ -144,7 +162,7 @@ A home needs from -25 to -8 dBm. Below that it's too weak, and above that it's t
 
 A join loses 0.1 dB, fiber 0.35 dB a kilometer, and the home's connector 0.5 dB. Splitters from 1:2 to 1:64 lose 3.7, 7.3, 10.5, 13.7, 17.1 and 20.5 dB. These figures are at the top of src/light.stet.
 
-The network has room for 20,000 parts, and a draft for 1,000 steps. With 16,000 homes, checking a draft that cuts off all of them takes about 0.2 s. In the worst networks that we could contrive (slow/worst_cases.py), a command takes about 5 s, and other writes wait if it's a write. With 19,500 boxes on one cable of 144 fibers, it can take about 10 s and 500 MB, and tracing a route that runs along all of those fibers in turn takes over 2 GB.
+The network has room for 20,000 parts, and a draft for 1,000 steps. With 16,000 homes, checking a draft that cuts off all of them takes about 0.2 s. In the worst networks that we could contrive (slow/worst_cases.py), a command takes about 5 s, and other writes wait if it's a write. With 19,500 boxes on one cable of 144 fibers, it can take about 10 s and 500 MB, or 800 MB to check corrections all along it, and tracing a route that runs along all of those fibers in turn takes over 2 GB.
 
 ## What's proved
 The proofs take the libraries' word for how the store's tables work, and for checking a token.
@@ -153,17 +171,18 @@ The proofs take the libraries' word for how the store's tables work, and for che
 - In every network that the server saves, a fiber end is joined or uncut to at most one other end, which is in the same box and leads back to it in the same way.
 - A step that fits does just what it says, and any other is refused and changes nothing. Which ends a part has, and how a box shares a cable's length and loss between its stretches, are only tested.
 - Putting a box on a cable touches no home's route, and leaves every home with exactly the level that it had, or as dark as it was. That `check` then lists nobody is only tested.
+- A correction changes no join or uncut fiber. Every home that had light still has it, and a dark one stays dark. A home's level changes only if its light passes through that part. What the corrected part then loses is only tested.
 - No command but `confirm` changes the recorded network, so abandoning a draft leaves it exactly as it was. Only an accepted confirmation gets an order, no change to the network is saved without one, and no order is ever changed or removed.
 
 **An accepted confirmation.** This is proved of `commands.run`, which the server calls and which is the only way to confirm. That a fair confirmation is accepted is only tested.
 - The network becomes just what the steps of the caller's draft make of it, and the draft is gone.
-- Each customer who had light and wasn't named keeps exactly the same level, after every step of the work, even if a step renames their cable.
-- Each home that the draft affects ends with from -25 to -8 dBm, unless its name was marked with `!`, or it was dark already and is removed. That's judged on the network as it is at the confirmation, whatever others confirmed before it.
+- Each customer who had light and wasn't named has light after every step of the work, even if a step renames their cable. It's at exactly the same level, unless a part that it passes through has been corrected.
+- Each home that the draft affects ends with from -25 to -8 dBm, unless its name was marked with `!`, or it was dark already and is removed. That includes a home whose level a correction changes. That's judged on the network as it is at the confirmation, whatever others confirmed before it.
 - The saved work list has a numbered line for each of those steps, in order and under a heading for its box. The reply has the same lines. Choosing the box, the words and colors of each line, and the note on customers at the end are only tested.
 
 **Light**
 - A home's level is its port's power less each hop's loss and the drop cable's, for routes of up to 350 joins, with nothing lost in an uncut box. What each kind of part does to the light, and the losses above, are only tested. Every promise here about light relies on those too.
-- The homes that are found for a cut's warning are just those that had light and lose it. Each home that's found for `check` has its real levels, and nobody who'd be harmed is left out. Putting them in the reply, and marking the names there, are only tested.
+- The homes that are found for a cut's warning are just those that had light and lose it. Each home that's found for `check` has its real levels, and nobody who'd be harmed or whose level would change is left out. That a correction alone calls nobody down there is only tested. So are putting them in the reply, and marking the names there.
 - A suggested path has only joins, and cuts of uncut fibers. It never cuts a join, and the level that it promises is the one that the home would get.
 
 **Technicians**
@@ -177,13 +196,13 @@ The proofs begin at a parsed command and end at a reply's lines. Reading a line,
 - Besides being proved, the two rules about orders are checked before each change is saved.
 
 ## What's only tested
-- Against a plain model, on the random work of three technicians who add and remove parts, put boxes on cables, join and cut ends and whole cables, connect, undo any step and overtake each other (src/model.tests):
+- Against a plain model, on the random work of three technicians who add and remove parts, put boxes on cables, correct lengths, join and cut ends and whole cables, connect, undo any step and overtake each other (src/model.tests):
   - which steps and confirmations are accepted, and exactly who has to be named or marked
   - the levels in traces, and that their rows add up
   - warnings, checks, refused confirmations and work lists, word for word, and the whole recorded network after each confirmation
   - which ends are shown as lit, and that those include every end on a customer's lit route
   - that the best spare path is found whenever there is one, begins at -8 dBm or less, cuts just what its joins need, and changes no other home's or splitter's route, even a dark one. That's also tried in mazes of cables with boxes on them
-- On generated steps, and every tube and fiber color: that a work list reads back as just the steps that it was made from, apart from a stretch's loss and the size of a cable that gets a box, which it doesn't give.
+- On generated steps, and every tube and fiber color: that a work list reads back as just the steps that it was made from, apart from what it doesn't give: a stretch's loss, the size of a cable that gets a box, and all of a corrected part but its name, box and length.
 - On a simulated disk and network: technicians who confirm at the same time, that a refused confirmation leaves nothing behind, and that a draft is recorded whole or not at all, and kept once it's confirmed, through crashes and power failures.
 - With random capitals and blanks: that the sign-in and every command are accepted.
 - By examples: signing in, reading commands, the color code, each splitter's loss, the limits of -25 and -8 dBm, and the wording of other replies.
