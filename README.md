@@ -167,29 +167,30 @@ The network has room for 20,000 parts, and a draft for 1,000 steps. With 16,000 
 ## What's proved
 The proofs take the libraries' word for how the store's tables work, and for checking a token.
 
+They cover how the answers are worked out, and not how they're asked for or shown. Reading a line, running it in the store under the technician's name, and turning a command into the steps of a draft are only tested. So are putting a level, a warning or a list of customers into a reply, as `trace`, `show`, `cut` and `check` do, and sending it.
+
 **The network**
 - In every network that the server saves, a fiber end is joined or uncut to at most one other end, which is in the same box and leads back to it in the same way.
-- A step that fits does just what it says, and any other is refused and changes nothing. Which ends a part has, and how a box shares a cable's length and loss between its stretches, are only tested.
-- Putting a box on a cable touches no home's route, and leaves every home with exactly the level that it had, or as dark as it was. That `check` then lists nobody is only tested.
-- A correction changes no join or uncut fiber. Every home that had light still has it, and a dark one stays dark. A home's level changes only if its light passes through that part. What the corrected part then loses is only tested.
+- A step that fits does just what it says, and any other is refused and changes nothing. Three things about that are only tested: which ends a part has, how a box shares a cable's length and loss between its stretches, and that a corrected part gets the new length and the loss that goes with it.
+- Putting a box on a cable leaves every home with exactly the level that it had, or as dark as it was. That `check` then lists nobody is only tested.
+- A correction changes no join or uncut fiber. Every home that had light still has it, and a dark one stays dark. A home's level changes only if its light passes through that part. That `check` then calls nobody down is only tested.
 - No command but `confirm` changes the recorded network, so abandoning a draft leaves it exactly as it was. Only an accepted confirmation gets an order, no change to the network is saved without one, and no order is ever changed or removed.
 
 **An accepted confirmation.** This is proved of `commands.run`, which the server calls and which is the only way to confirm. That a fair confirmation is accepted is only tested.
 - The network becomes just what the steps of the caller's draft make of it, and the draft is gone.
 - Each customer who had light and wasn't named has light after every step of the work, even if a step renames their cable. It's at exactly the same level, unless a part that it passes through has been corrected.
-- Each home that the draft affects ends with from -25 to -8 dBm, unless its name was marked with `!`, or it was dark already and is removed. That includes a home whose level a correction changes. That's judged on the network as it is at the confirmation, whatever others confirmed before it.
+- If the draft adds or removes a home, cuts or joins its route, or changes its level, that home is left with a usable level, from -25 to -8 dBm. The exceptions are a home whose name was marked with `!`, and a dark one that's removed. This is judged on the network as it is at the confirmation, whatever others confirmed before it.
 - The saved work list has a numbered line for each of those steps, in order and under a heading for its box. The reply has the same lines. Choosing the box, the words and colors of each line, and the note on customers at the end are only tested.
 
 **Light**
 - A home's level is its port's power less each hop's loss and the drop cable's, for routes of up to 350 joins, with nothing lost in an uncut box. What each kind of part does to the light, and the losses above, are only tested. Every promise here about light relies on those too.
-- The homes that are found for a cut's warning are just those that had light and lose it. Each home that's found for `check` has its real levels, and nobody who'd be harmed or whose level would change is left out. That a correction alone calls nobody down there is only tested. So are putting them in the reply, and marking the names there.
+- A cut's warning finds just the homes that had light and lose it.
+- `check` finds everyone who'd be harmed or whose level would change, with their real levels before and after. That it finds nobody else, and marks the right names with `!`, is only tested.
 - A suggested path has only joins, and cuts of uncut fibers. It never cuts a join, and the level that it promises is the one that the home would get.
 
 **Technicians**
 - No line is run before its connection has signed in, and it's handed on with the name that the token gave. The calls that read and change the saved data are made only to run a line.
 - No command changes another technician's draft, and no reply or refusal of a command depends on one (src/privacy.stet). That doesn't cover how long a reply takes, or a full disk.
-
-The proofs begin at a parsed command and end at a reply's lines. Reading a line, running it in the store under that name, turning a command into the steps of a draft, and sending the reply are only tested.
 
 ## What's checked as it runs
 - Each suggested path is tried and traced before it's offered, so it joins only ends that are free by then, brings from -25 to -8 dBm, and touches no fiber that leads on to another home or a splitter's input, lit or dark.
