@@ -605,3 +605,33 @@ test "a correction doesn't affect a dark home, and two that cancel out affect no
   send_all(edit state, "length dark 9000; length f2 100000; length f2 300")
   expect send(edit state, "check") == go_ahead
 }
+
+// ## Drafts that no longer mean what they did
+
+fn with_g() -> State {
+  var state = with_bia()
+  send_all(edit state, "open p1; add cable g p5 1x2 100; confirm")
+  state
+}
+
+// `check` and `confirm` are both refused in these words, and nothing is recorded.
+fn expect_refused(edit state: State, reason: Str, technician: Str = "rui") {
+  orders = send(edit state, "orders")
+  for line in ["check", "confirm", "confirm ana! bia! caio! davi!"] {
+    expect send(edit state, line, technician) == "ERR {reason}"
+  }
+
+  expect send(edit state, "orders") == orders
+}
+
+fn stale(step: Int, reason: Str) -> Text {
+  "step {step} no longer fits: {reason}; undo it or abandon the draft"
+}
+
+test "a removal that a colleague has overtaken says that its part has changed" {
+  var state = with_g()
+  send_all(edit state, "open p1; remove g", "eva")
+  work = each("length g 120", "add box p6 g 50 h", "remove g; add cable g p6 1x2 100")
+  send_all(edit state, "open p1; {work}; confirm")
+  expect_refused(edit state, stale(1, "g has changed"), "eva")
+}
