@@ -22,10 +22,17 @@ fn World.jobs(self, who: Str) -> List<Job> { @drafts.get(who) else [] }
 
 fn World.view(self, who: Str) -> Plant { @recorded.history(@jobs(who)).last() else panic("none") }
 
-// The number of the first step that no longer fits.
-fn World.stale_step(self, who: Str) -> Int? {
-  reached = @recorded.history(@jobs(who)).size
-  if reached <= @jobs(who).size { reached } else { none }
+data Stale { number: Int, reason: Text }
+
+// The first step that no longer fits.
+fn World.stale_step(self, who: Str) -> Stale? {
+  var plant = copy @recorded
+  for index, job in @jobs(who) {
+    number = index + 1
+    plant = plant.after(job) else return Stale { number, reason: wording.misfit(plant, job) }
+  }
+
+  none
 }
 
 fn World.open(edit self, who: Str, box: Str) {
@@ -198,17 +205,18 @@ fn World.abandon(edit self, who: Str) {
 }
 
 // A stale draft can't be confirmed, whoever is named. It can only be listed, undone or abandoned.
-fn World.mend(edit self, who: Str, stale: Int) {
+fn World.mend(edit self, who: Str, stale: Stale) {
   everyone = part_names.map(name => "{name}!").join(" ")
+  refusal = "ERR step {stale.number} no longer fits: {stale.reason}; undo it or abandon the draft"
   for line in ["confirm {everyone}", "check", "open office", "add home new 9", "connect h1"] {
-    expect @send(who, line).starts_with("ERR step {stale} no longer fits: ")
+    expect @send(who, line) == refusal
   }
 
   expect @send(who, "draft").starts_with("{wording.work_list(@jobs(who))}OK")
   match @rng.below(8) {
     0 => @abandon(who)
     1 => @undo(who, 1 + @rng.below(@jobs(who).size))
-    else => @undo(who, stale)
+    else => @undo(who, stale.number)
   }
 }
 

@@ -54,6 +54,34 @@ pub fn instruction(job: Job) -> Text {
   }
 }
 
+// Why a job that once fitted doesn't fit this plant.
+pub fn misfit(plant: Plant, job: Job) -> Text {
+  match job {
+    :install(name, _) => "there's already a part named {name}"
+    :remove(name, piece) if plant.pieces.get(name) == piece => {
+      tips = piece.tips(name)
+      is_joined = tips.any(tip => not plant.is_free(tip) and not plant.uncut.has(tip))
+      "{name} still has {if is_joined { "joins" } else { "uncut fibers" }}; cut them first"
+    }
+    :remove(name, _) | :measure(name, _, _) =>
+      if plant.pieces.has(name) { "{name} has changed" } else { "there's no part named {name}" }
+    :join(a, b) => {
+      tip = if plant.is_free(a) { b } else { a }
+      other = plant.partner(tip) else return "there's no end {typed(tip)} in {tip.box}"
+      if plant.uncut.has(tip) { return "{typed(tip)} is uncut to {typed(other)}; cut it first" }
+      "{typed(tip)} is already joined to {typed(other)}"
+    }
+    :cut(a, b) => "{typed(a)} isn't joined to {typed(b)}"
+    :box(new) => {
+      piece = plant.pieces.get(new.name) else return "there's no part named {new.name}"
+      if not piece.boxes().has(new.near) { return "{new.name} isn't in {new.near}" }
+      if piece != new.piece { return "{new.name} has changed" }
+      if plant.boxes().has(new.box) { return "there's already a box named {new.box}" }
+      "there's already a part named {new.new_name}"
+    }
+  }
+}
+
 pub fn box_for(job: Job) -> Text {
   match job {
     :install(_, piece) | :remove(_, piece) | :measure(_, piece, _) => piece.boxes()[0]
