@@ -249,7 +249,7 @@ fn Network.add(edit self, name: Name, part: Part) {
 }
 
 fn Network.remove(edit self, name: Name, part: Part) {
-  if @part(name) != part { fail Refusal.replaced(name) }
+  if @part(name) != part { fail Refusal.changed(name) }
   if @joins.count_under(name) > 0 { fail Refusal.still_joined(name) }
   if @has_uncut_fibers(name, part) { fail Refusal.still_uncut(name) }
   @parts.remove(name)

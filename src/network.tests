@@ -42,7 +42,7 @@ test "a join needs two ends that are in the same box" {
 test "a cut or a removal is refused if it would find something else there" {
   var network = street()
   expect network.apply(:cut(ana, fiber("p1", 2))) fails :not_joined(_, _)
-  expect network.apply(:remove("ana", :home("p1", 31))) fails :replaced(_)
+  expect network.apply(:remove("ana", :home("p1", 31))) fails :changed(_)
   expect network.apply(:remove("bia", :home("p1", 30))) fails :no_such_part(_)
 }
 

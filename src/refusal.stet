@@ -33,7 +33,6 @@ pub type Refusal =
   | cable_to_same_box
   | still_joined(Name)
   | still_uncut(Name)
-  | replaced(Name)
   | changed(Name)
   | same_end
   | different_boxes
@@ -76,7 +75,6 @@ pub Refusal is Shown {
       :cable_to_same_box => "a cable has to go to another box"
       :still_joined(name) => "{name} still has joins; cut them first"
       :still_uncut(name) => "{name} still has uncut fibers; cut them first"
-      :replaced(name) => "{name} has been replaced by another part"
       :changed(name) => "{name} has changed"
       :same_end => "an end can't be joined to itself"
       :different_boxes => "those ends are in different boxes"

@@ -63,12 +63,18 @@ pub fn misfit(plant: Plant, job: Job) -> Text {
       is_joined = tips.any(tip => not plant.is_free(tip) and not plant.uncut.has(tip))
       "{name} still has {if is_joined { "joins" } else { "uncut fibers" }}; cut them first"
     }
-    :remove(name, _) | :measure(name, _, _) =>
-      if plant.pieces.has(name) { "{name} has changed" } else { "there's no part named {name}" }
+    :remove(name, _) | :measure(name, _, _) => if plant.pieces.has(name) {
+      "{name} has changed"
+    } else {
+      "there's no part named {name}"
+    }
     :join(a, b) => {
       tip = if plant.is_free(a) { b } else { a }
       other = plant.partner(tip) else return "there's no end {typed(tip)} in {tip.box}"
-      if plant.uncut.has(tip) { return "{typed(tip)} is uncut to {typed(other)}; cut it first" }
+      if plant.uncut.has(tip) {
+        return "{typed(tip)} is uncut to {typed(other)}; cut it first"
+      }
+
       "{typed(tip)} is already joined to {typed(other)}"
     }
     :cut(a, b) => "{typed(a)} isn't joined to {typed(b)}"
