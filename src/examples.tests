@@ -624,6 +624,10 @@ fn expect_refused(edit state: State, reason: Str, technician: Str = "rui") {
   expect send(edit state, "orders") == orders
 }
 
+fn expect_recorded(edit state: State, names: Str = "") {
+  expect send(edit state, "confirm {names}").contains("\nOK order ")
+}
+
 fn stale(step: Int, reason: Str) -> Text {
   "step {step} no longer fits: {reason}; undo it or abandon the draft"
 }
@@ -634,4 +638,46 @@ test "a removal that a colleague has overtaken says that its part has changed" {
   work = each("length g 120", "add box p6 g 50 h", "remove g; add cable g p6 1x2 100")
   send_all(edit state, "open p1; {work}; confirm")
   expect_refused(edit state, stale(1, "g has changed"), "eva")
+}
+
+const caio_in_p9 = "open p1; add cable a p9 1x2 100; open p9; add home caio 60"
+
+test "steps in a new box no longer fit once a colleague has recorded one of that name" {
+  var state = with_bia()
+  send_all(edit state, caio_in_p9)
+  send_all(edit state, "open office; add cable b p9 1x2 9000; confirm", "eva")
+  for _ in 0..2 {
+    expect_refused(edit state, stale(1, "there's already a box named p9"))
+    send_all(edit state, "undo 1")
+  }
+
+  send_all(edit state, "open p1; add cable a p9 1x2 100; confirm; open p9")
+  expect send(edit state, "show") == """
+      cable a (1x2, 100 m, p1 to p9)       2 of 2 free
+      cable b (1x2, 9000 m, office to p9)  2 of 2 free
+    OK 2 parts in p9
+    """
+}
+
+test "a draft may run two cables to its new box, beside a colleague's box of another name" {
+  var state = with_bia()
+  send_all(edit state, "{caio_in_p9}; open p2; add cable c p9 1x2 100")
+  send_all(edit state, "open office; add cable b p8 1x2 9000; confirm", "eva")
+  expect_recorded(edit state, "caio!")
+}
+
+test "a new box's name is taken by a box on a cable too, but only for as long as that's recorded" {
+  var state = with_g()
+  send_all(edit state, caio_in_p9)
+  send_all(edit state, "open p1; add box p9 g 50 h; confirm", "eva")
+  expect_refused(edit state, stale(1, "there's already a box named p9"))
+  send_all(edit state, "open p9; cut g; remove g; remove h; confirm", "eva")
+  expect_recorded(edit state, "caio!")
+}
+
+test "a part whose name and new box have both been taken is refused for its name" {
+  var state = with_bia()
+  send_all(edit state, caio_in_p9)
+  send_all(edit state, "open office; add cable a p9 1x2 9000; confirm", "eva")
+  expect_refused(edit state, stale(1, "there's already a part named a"))
 }

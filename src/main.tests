@@ -281,6 +281,53 @@ test "when one technician moves a customer as another cuts the new feed, she kee
   })
 }
 
+// Signs Rui and Eva in, and records README.md's small network, with Ana and Bia.
+fn set_up_street() {
+  log_in("rui", "rui")
+  log_in("eva", "eva")
+  send_all("rui", "open office; add port pon1 3; add cable f1 p1 2x6 1800; join pon1 f1/1/1")
+  send_all("rui", "open p1; add splitter s1 1:16; join f1/1/1 s1/in; add home ana 45")
+  send_all("rui", "join s1/1 ana; add cable f2 p2 1x6 300; confirm")
+  send_all("rui", "open p2; add home bia 60; connect bia; confirm")
+}
+
+// Rui drafts, and Eva records her work. The power fails after each.
+fn expect_overtaken(draft: Str, work: Str, step: Int, reason: Str) {
+  send_all("rui", draft)
+  power_loss()
+  start([])
+  log_in("eva again", "eva")
+  send_all("eva again", "{work}; confirm")
+  power_loss()
+  start([])
+  log_in("rui again", "rui")
+  for line in ["check", "confirm"] {
+    expect send("rui again", line)
+      == "ERR step {step} no longer fits: {reason}; undo it or abandon the draft"
+  }
+}
+
+test "a draft knows across restarts which of its boxes were new" {
+  with_server(() => {
+    set_up_street()
+    draft = "open p1; add cable a p9 1x2 100"
+    work = "open office; add cable b p9 1x2 9000"
+    expect_overtaken(draft, work, 1, "there's already a box named p9")
+  })
+}
+
+test "when two technicians give a new box the same name at once, only one gets it" {
+  with_server(() => {
+    set_up()
+    for who in ["rui", "eva"] { send_all(who, "open office; add cable of-{who} p9 1x2 100") }
+    replies =
+      simulate(only: [], () => tasks.map(["rui", "eva"], who => last_line(send(who, "confirm"))))
+    [refused, accepted] = replies.sorted() else panic("there are two")
+    expect refused.starts_with("ERR step 1 no longer fits: there's already a box named p9;")
+    expect accepted.starts_with("OK order 2,")
+  })
+}
+
 // `commands.run` has applied the steps by the time that it refuses, and the store discards them.
 test "a refused confirmation and an abandoned draft leave nothing behind, even after a restart" {
   with_server(() => {
