@@ -5,12 +5,15 @@ import ./plant { Job, NewBox, Piece, Plant, Tip, enough, most }
 import ./state { State }
 import ./wording { db, read_tip, typed }
 
+// A job in a draft, and what was recorded when it was drafted.
+data Plan { job: Job, seen: Frozen<Plant> }
+
 // The console, and the model of what it should hold.
 type World {
   rng: random.Rng,
   state: State = State(),
   recorded: Plant = Plant {},
-  drafts: Map<Text, List<Job>> = Map(),
+  drafts: Map<Text, List<Plan>> = Map(),
   orders: List<Text> = [],
 }
 
@@ -18,7 +21,12 @@ fn World.pick<T: Copy>(edit self, choices: [T]) -> T { choices[@rng.below(choice
 
 fn World.send(edit self, who: Str, line: Str) -> Text { send(edit @state, line, who) }
 
-fn World.jobs(self, who: Str) -> List<Job> { @drafts.get(who) else [] }
+fn World.jobs(self, who: Str) -> List<Job> { @drafts.get(who)?.map(plan => plan.job) else [] }
+
+fn World.plan(edit self, who: Str, jobs: [Job]) {
+  seen = Frozen.of(@recorded)
+  @drafts.get_or_insert(who, []).append(jobs.map(job => Plan { job, seen }))
+}
 
 fn World.view(self, who: Str) -> Plant { @recorded.history(@jobs(who)).last() else panic("none") }
 
@@ -27,12 +35,22 @@ data Stale { number: Int, reason: Text }
 // The first step that no longer fits.
 fn World.stale_step(self, who: Str) -> Stale? {
   var plant = copy @recorded
-  for index, job in @jobs(who) {
+  for index, plan in @drafts.get(who) else [] {
     number = index + 1
-    plant = plant.after(job) else return Stale { number, reason: wording.misfit(plant, job) }
+    next = plant.after(plan.job)
+      else return Stale { number, reason: wording.misfit(plant, plan.job) }
+    if @lost_meaning(plan) is some(reason) { return Stale { number, reason } }
+    plant = next
   }
 
   none
+}
+
+// Why a job that could be done would no longer be what was meant.
+fn World.lost_meaning(self, plan: Plan) -> Text? {
+  :install(_, piece) = plan.job else return none
+  taken = piece.boxes().filter(box => @recorded.boxes().has(box) and not plan.seen.boxes().has(box))
+  "there's already a box named {try taken.first()}"
 }
 
 fn World.open(edit self, who: Str, box: Str) {
@@ -68,7 +86,7 @@ fn World.draft(edit self, who: Str, job: Job) {
     return
   }
 
-  @drafts.get_or_insert(who, []).push(job)
+  @plan(who, [job])
   expect answer == "{warning(view, next)}OK step {@jobs(who).size}: {wording.instruction(job)}"
   if job is :box(_) { expect next.levels() == view.levels() }
   if job is :measure(name, _, _) {
@@ -103,7 +121,7 @@ fn World.draft_those_that_fit(edit self, who: Str, box: Str, line: Str, candidat
 
   list = wording.work_list(jobs, @jobs(who).size + 1)
   expect answer == "{list}{warning(view, next)}OK drafted {wording.tally(jobs)}"
-  @drafts.get_or_insert(who, []).append(jobs)
+  @plan(who, jobs)
 }
 
 data Affected { home: Text, before: Int?, after: Int?, goes_down: Bool }
@@ -195,7 +213,7 @@ fn World.confirm(edit self, who: Str) {
 fn World.undo(edit self, who: Str, number: Int) {
   is_last = number == @jobs(who).size
   answer = @send(who, if is_last { "undo" } else { "undo {number}" })
-  job = @drafts.get_or_insert(who, []).remove(number - 1)
+  job = @drafts.get_or_insert(who, []).remove(number - 1).job
   expect answer == "OK took out: {wording.instruction(job)}"
 }
 
@@ -332,7 +350,7 @@ fn World.connect(edit self, who: Str, home: Tip) {
 
   summary = "OK drafted {wording.tally(jobs)}; {home.name} gets {db(level)} dBm"
   expect answer == wording.work_list(jobs, @jobs(who).size + 1) + summary
-  @drafts.get_or_insert(who, []).append(jobs)
+  @plan(who, jobs)
 }
 
 // ## Random work
@@ -477,6 +495,15 @@ fn World.rehouse(edit self, who: Str) {
   @connect(who, moved)
 }
 
+// Lays a cable to a box that's often new, and puts something in that box.
+fn World.branch(edit self, who: Str) {
+  (from, to) = (@pick(@view(who).boxes()), @pick<Text>(["p3", "p4", "p5", "p6"]))
+  @draft(who, :install(@pick(part_names.last_items(6)), :cable(from, to, 1, 2, 100, none)))
+  if not @view(who).boxes().has(to) { return }
+  piece = @pick<Piece>([:splitter(to, 2), :home(to, 100)])
+  @draft(who, :install(@pick(part_names.last_items(6)), piece))
+}
+
 type Action =
   | join
   | cut
@@ -489,6 +516,7 @@ type Action =
   | cut_cable
   | join_cables
   | rehouse
+  | branch
   | undo
   | undo_any
   | abandon
@@ -533,6 +561,7 @@ fn World.act(edit self, who: Str, action: Action) {
     :cut_cable => @cut_cable(who)
     :join_cables => @join_cables(who)
     :rehouse => @rehouse(who)
+    :branch => @branch(who)
     :undo | :undo_any | :abandon | :confirm if @jobs(who).is_empty() => {}
     :undo => @undo(who, @jobs(who).size)
     :undo_any => @undo(who, 1 + @rng.below(@jobs(who).size))
@@ -624,6 +653,19 @@ test "the console agrees with a plain model, as three technicians correct length
     (:undo_any, 1),
     (:abandon, 1),
     (:confirm, 8),
+  ])
+}
+
+test "the console agrees with a plain model, as three technicians make boxes and empty them" {
+  set_time_limit(120s)
+  var world = World(each(0..60))
+  world.work(["rui", "eva", "leo"], 80, [
+    (:branch, 6),
+    (:add_box, 1),
+    (:remove, 6),
+    (:undo_any, 3),
+    (:abandon, 1),
+    (:confirm, 5),
   ])
 }
 
