@@ -12,6 +12,7 @@
 6. A confirmed draft is recorded whole and never lost, and its work list says just what was recorded.
 7. Putting a box on a cable takes nobody down, and changes nobody's level, even by 0.01 dB.
 8. Correcting a length takes nobody down, and changes no join or uncut fiber. It changes the level only of homes whose light passes through that part.
+9. A confirmation never merges two new boxes.
 
 ## Other rules
 - Every technician may do everything. A wrong first line or token closes the connection, and so do 30 minutes of silence after signing in.

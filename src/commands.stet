@@ -72,7 +72,7 @@ pub fn run(edit state: State, technician: Str, command: Command, now: Moment) ->
       Reply { lines, summary: "{summary}; {home} gets {path.level} dBm" }
     }
     :undo(number) => {
-      step = state.undo(technician, number else state.draft_of(technician).steps.size)
+      step = state.undo(technician, number else state.draft_of(technician).intents.size)
       Reply { summary: "took out: {work_list.instruction(step)}" }
     }
     :confirm(named) => {

@@ -1,6 +1,8 @@
 // A draft is a list of steps, kept apart from the network. Whoever needs its outcome applies it to
 // a copy of the network as that is now, so a draft takes no locks and has nothing to roll back.
+import server/store
 import ./impacts
+import ./intents { Intent, steps_of }
 import ./network { Network, Step }
 import ./parts { Name }
 import ./refusal { Refusal }
@@ -8,7 +10,22 @@ import ./refusal { Refusal }
 const max_steps = 1_000
 
 // `box` is the one that's open now. Earlier steps may be in others.
-pub data Draft { box: Name, steps: List<Step> = [] }
+pub data Draft { box: Name, intents: List<Intent> = [] }
+
+pub Draft is store.Row {
+  version = 2
+
+  fn upgrade(take old: DraftV1) -> Draft { Draft { box: old.box, intents: bare(old.steps) } }
+}
+
+// A draft as it was saved before it kept what its steps meant.
+data DraftV1 { box: Name, steps: List<Step> = [] }
+
+pub DraftV1 is store.Row
+
+fn bare(steps: [Step]) -> List<Intent> { steps.map(step => Intent { step }) }
+
+pub fn Draft.steps(self) -> List<Step> { steps_of(@intents) }
 
 // Each join found both of its ends free, when its turn came.
 pub spec fn joins_free_ends(recorded: Network, steps: [Step]) -> Bool {
@@ -30,22 +47,36 @@ pub fn outcome(recorded: Network, steps: [Step]) -> Network {
   }
 
   var drafted = copy recorded
-  apply_all(edit drafted, steps)
+  apply_all(edit drafted, bare(steps))
+  drafted
+}
+
+// Returns the network as this draft would leave it, if each step still means what it did.
+pub fn Draft.outcome(self, recorded: Network) -> Network {
+  claim if succeeds and recorded.is_sound() {
+    result.is_sound() and impacts.keeps_others(recorded, result, @steps())
+  }
+
+  var drafted = copy recorded
+  apply_all(edit drafted, @intents)
   drafted
 }
 
 // If this fails, discard the network, which may have had some of the steps.
-pub fn apply_all(edit network: Network, steps: [Step]) {
+pub fn apply_all(edit network: Network, intents: [Intent]) {
   claim if (old network).is_sound() { network.is_sound() }
   claim if succeeds and (old network).is_sound() {
-    impacts.keeps_others(old network, network, steps)
+    impacts.keeps_others(old network, network, steps_of(intents))
   }
 
   claim if succeeds and (old network).is_sound() {
-    network.is_outcome_of(old network, steps) and joins_free_ends(old network, steps)
+    network.is_outcome_of(old network, steps_of(intents))
+      and joins_free_ends(old network, steps_of(intents))
   }
 
-  for index, step in steps {
+  spec steps = steps_of(intents)
+  recorded = copy network
+  for index, intent in intents {
     invariant if (old network).is_sound() {
       network.is_sound()
         and network.is_outcome_of(old network, steps[..index])
@@ -54,24 +85,25 @@ pub fn apply_all(edit network: Network, steps: [Step]) {
     }
 
     spec before = network
-    network.apply(step) catch reason { fail Refusal.stale(index + 1, reason.text()) }
+    network.apply(intent.step) catch reason { fail Refusal.stale(index + 1, reason.text()) }
+    if intent.objection(recorded) is some(reason) { fail Refusal.stale(index + 1, reason.text()) }
     proof impacts.step_keeps_others(old network, before, network, steps, index)
   }
 }
 
 // Adds steps, if they can be done after the earlier ones.
 pub fn Draft.add(edit self, recorded: Network, steps: [Step]) {
-  if @steps.size + steps.size > max_steps { fail Refusal.too_many_steps(max_steps) }
-  var drafted = outcome(recorded, @steps)
+  if @intents.size + steps.size > max_steps { fail Refusal.too_many_steps(max_steps) }
+  var drafted = @outcome(recorded)
 
   // allow(lost-edit): this only tries the steps.
   for step in steps { drafted.apply(step) }
-  @steps.extend(steps)
+  @intents.append(steps.map(step => Intent(step, recorded)))
 }
 
 // Takes out a step, counting from 1. A later one that needed it is then stale, until it's taken out
 // too. Refusing that instead could leave a draft with two stale steps impossible to mend.
 pub fn Draft.undo(edit self, number: Int) -> Step {
-  if not 1 <= number <= @steps.size { fail Refusal.no_such_step }
-  @steps.remove(number - 1)
+  if not 1 <= number <= @intents.size { fail Refusal.no_such_step }
+  @intents.remove(number - 1).step
 }

@@ -14,9 +14,9 @@ fn impacts_of(script: Str) -> List<Text> {
   var state = State()
   send_all(edit state, street)
   recorded = state.view_of("rui")
-  built = state.draft_of("rui").steps.size
+  built = state.draft_of("rui").steps().size
   send_all(edit state, script)
-  steps = state.draft_of("rui").steps
+  steps = state.draft_of("rui").steps()
   assess(recorded, drafts.outcome(recorded, steps[built..]), steps[built..]).map(describe)
 }
 

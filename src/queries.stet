@@ -35,11 +35,11 @@ pub fn run(state: State, technician: Str, query: Query) -> Reply {
     }
     :draft => {
       draft = state.draft_of(technician)
-      steps = draft.steps.size.with_noun("step", "steps")
-      Reply { lines: work_list.lines(draft.steps), summary: "{steps}; {draft.box} is open" }
+      steps = draft.intents.size.with_noun("step", "steps")
+      Reply { lines: work_list.lines(draft.steps()), summary: "{steps}; {draft.box} is open" }
     }
     :check => {
-      steps = state.draft_of(technician).steps
+      steps = state.draft_of(technician).steps()
       if steps.is_empty() { fail Refusal.empty_draft }
       show_impacts(impacts.assess(state.network, state.view_of(technician), steps))
     }

@@ -63,12 +63,12 @@ pub fn State.draft_of(self, technician: Str) -> Draft {
 // The network as this technician's draft would leave it, if they have one.
 pub fn State.view_of(self, technician: Str) -> Network {
   draft = @drafts.get(technician) else return copy @network
-  drafts.outcome(@network, draft.steps)
+  draft.outcome(@network)
 }
 
 pub fn State.open(edit self, technician: Str, box: Name) {
   if not @view_of(technician).has_box(box) { fail Refusal.no_such_box(box) }
-  @drafts.put(technician, Draft { box, steps: @drafts.get(technician)?.steps else [] })
+  @drafts.put(technician, Draft { box, intents: @drafts.get(technician)?.intents else [] })
 }
 
 // Returns the last step's number.
@@ -76,7 +76,7 @@ pub fn State.add_steps(edit self, technician: Str, steps: [Step]) -> Int {
   var draft = @draft_of(technician)
   draft.add(@network, steps)
   @drafts.put(technician, draft)
-  draft.steps.size
+  draft.intents.size
 }
 
 pub fn State.undo(edit self, technician: Str, number: Int) -> Step {
@@ -89,7 +89,7 @@ pub fn State.undo(edit self, technician: Str, number: Int) -> Step {
 // The network is just what the technician's draft made of it, and the draft is gone. The next
 // order lists those same steps, and the names agree to whatever harm they did.
 pub spec fn State.has_confirmed(self, was: State, technician: Str, named: Named) -> Bool {
-  steps = was.saved_draft(technician)?.steps else return false
+  steps = was.saved_draft(technician)?.steps() else return false
   order = @orders.get(was.orders.size() + 1) else return false
   order.lists(steps)
     and order.technician == technician
@@ -106,11 +106,11 @@ pub fn State.confirm(edit self, technician: Str, named: Named, now: Moment) -> I
   claim if succeeds { result == (old @orders).size() + 1 }
   claim if fails { identical(@orders, old @orders) }
 
-  steps = @draft_of(technician).steps
-  if steps.is_empty() { fail Refusal.empty_draft }
-  found = orders.record(edit @network, steps, named)
+  draft = @draft_of(technician)
+  if draft.intents.is_empty() { fail Refusal.empty_draft }
+  found = orders.record(edit @network, draft.intents, named)
   number = @orders.size() + 1
-  @orders.insert(number, Order(technician, now, steps, found))
+  @orders.insert(number, Order(technician, now, draft.steps(), found))
   @drafts.remove(technician)
   number
 }
