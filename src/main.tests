@@ -316,6 +316,15 @@ test "a draft knows across restarts which of its boxes were new" {
   })
 }
 
+test "a draft knows across restarts which of its cuts are a path's" {
+  with_server(() => {
+    set_up_street()
+    draft = "open p1; add box p3 f2 120 f3; confirm; open p3; add home caio 60; connect caio"
+    work = "open p2; add splitter s2 1:8; join f3/green/yellow s2/in"
+    expect_overtaken(draft, work, 3, "f2/green/yellow is now in use")
+  })
+}
+
 test "when two technicians give a new box the same name at once, only one gets it" {
   with_server(() => {
     set_up()
