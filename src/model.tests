@@ -5,8 +5,8 @@ import ./plant { Job, NewBox, Piece, Plant, Tip, enough, most }
 import ./state { State }
 import ./wording { db, read_tip, typed }
 
-// A job in a draft, and what was recorded when it was drafted.
-data Plan { job: Job, seen: Frozen<Plant> }
+// A job in a draft, what was recorded when it was drafted, and the home if `connect` drafted it.
+data Plan { job: Job, seen: Frozen<Plant>, home: Text? }
 
 // The console, and the model of what it should hold.
 type World {
@@ -23,9 +23,9 @@ fn World.send(edit self, who: Str, line: Str) -> Text { send(edit @state, line, 
 
 fn World.jobs(self, who: Str) -> List<Job> { @drafts.get(who)?.map(plan => plan.job) else [] }
 
-fn World.plan(edit self, who: Str, jobs: [Job]) {
+fn World.plan(edit self, who: Str, jobs: [Job], home: Text? = none) {
   seen = Frozen.of(@recorded)
-  @drafts.get_or_insert(who, []).append(jobs.map(job => Plan { job, seen }))
+  @drafts.get_or_insert(who, []).append(jobs.map(job => Plan { job, seen, home }))
 }
 
 fn World.view(self, who: Str) -> Plant { @recorded.history(@jobs(who)).last() else panic("none") }
@@ -39,15 +39,19 @@ fn World.stale_step(self, who: Str) -> Stale? {
     number = index + 1
     next = plant.after(plan.job)
       else return Stale { number, reason: wording.misfit(plant, plan.job) }
-    if @lost_meaning(plan) is some(reason) { return Stale { number, reason } }
+    if @lost_meaning(plan, plant) is some(reason) { return Stale { number, reason } }
     plant = next
   }
 
   none
 }
 
-// Why a job that could be done would no longer be what was meant.
-fn World.lost_meaning(self, plan: Plan) -> Text? {
+// Why a job that could be done to this plant would no longer be what was meant.
+fn World.lost_meaning(self, plan: Plan, plant: Plant) -> Text? {
+  if plan.job is :cut(tip, _) and plan.home is some(home) {
+    if plant.users_of(tip).any(user => user != home) { return "{typed(tip)} is now in use" }
+  }
+
   :install(_, piece) = plan.job else return none
   taken = piece.boxes().filter(box => @recorded.boxes().has(box) and not plan.seen.boxes().has(box))
   "there's already a box named {try taken.first()}"
@@ -350,7 +354,7 @@ fn World.connect(edit self, who: Str, home: Tip) {
 
   summary = "OK drafted {wording.tally(jobs)}; {home.name} gets {db(level)} dBm"
   expect answer == wording.work_list(jobs, @jobs(who).size + 1) + summary
-  @plan(who, jobs)
+  @plan(who, jobs, home.name)
 }
 
 // ## Random work
@@ -504,6 +508,18 @@ fn World.branch(edit self, who: Str) {
   @draft(who, :install(@pick(part_names.last_items(6)), piece))
 }
 
+// Joins a free fiber to a new part, by any of its first ends.
+fn World.occupy(edit self, who: Str) {
+  view = @view(who)
+  tip = @rng.choice(tips_to_try(view).filter(each => each.is_fiber() and view.is_free(each)))
+    else return
+  name = @pick(part_names.last_items(6))
+  box = tip.box
+  piece = @pick<Piece>([:splitter(box, 2), if box == "office" { :port(0) } else { :home(box, 9) }])
+  @draft(who, :install(name, piece))
+  @draft(who, :join(tip, @pick(piece.tips(name).first_items(2))))
+}
+
 type Action =
   | join
   | cut
@@ -517,6 +533,7 @@ type Action =
   | join_cables
   | rehouse
   | branch
+  | occupy
   | undo
   | undo_any
   | abandon
@@ -562,6 +579,7 @@ fn World.act(edit self, who: Str, action: Action) {
     :join_cables => @join_cables(who)
     :rehouse => @rehouse(who)
     :branch => @branch(who)
+    :occupy => @occupy(who)
     :undo | :undo_any | :abandon | :confirm if @jobs(who).is_empty() => {}
     :undo => @undo(who, @jobs(who).size)
     :undo_any => @undo(who, 1 + @rng.below(@jobs(who).size))
@@ -667,6 +685,18 @@ test "the console agrees with a plain model, as three technicians make boxes and
     (:abandon, 1),
     (:confirm, 5),
   ])
+}
+
+test "the console agrees with a plain model, as colleagues put a drafted path's fibers to use" {
+  set_time_limit(120s)
+  var world = World(each(0..150))
+  world.light_up()
+  world.work(["rui"], 12, [(:add_box, 3), (:confirm, 1)])
+  for _ in 0..3 {
+    world.work(["rui"], 4, [(:rehouse, 1)])
+    world.work(["eva", "leo"], 12, [(:occupy, 4), (:join, 2), (:cut, 1), (:confirm, 4)])
+    world.work(["rui"], 3, [(:undo_any, 1), (:confirm, 4)])
+  }
 }
 
 // Lengths are in steps of 200 m, which lose just 0.07 dB, so that many paths bring the same light.

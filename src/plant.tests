@@ -272,6 +272,19 @@ fn Plant.leads_nowhere(self, start: Tip) -> Bool {
   false
 }
 
+// The homes and splitters whose way to the office passes through this end, lit or not.
+pub fn Plant.users_of(self, tip: Tip) -> List<Text> {
+  @pieces.filter_map((name, piece) => {
+    inlet = match piece {
+      :home(box, _) => Tip { box, name }
+      :splitter(box, _) => Tip { box, name, pin: [0] }
+      else => return none
+    }
+
+    if @route_from(inlet).has(tip) { name } else { none }
+  })
+}
+
 // How many cuts it takes to free an end, or none if a path mayn't free it.
 fn Plant.cuts_to_free(self, tip: Tip) -> Int? {
   other = @partner(tip) else return 0
