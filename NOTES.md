@@ -8,7 +8,7 @@
 2. No confirmation leaves a customer whom it affects dark, too weak or too strong unless their name was marked with `!`, whatever anyone else confirmed in the meantime. Nobody is down even for a moment without being named, whatever their cable is now called.
 3. Only a confirmation changes the recorded network. Abandoning a draft leaves it exactly as it was.
 4. A home's strength is the power of its port, less every loss on the way.
-5. A suggested path takes nobody's fiber: it cuts no join, and no fiber that leads on to another home or a splitter's input, lit or dark. It gives its home between -25 and -8 dBm.
+5. A suggested path takes nobody's fiber: it cuts no join, and no fiber that leads on to another home or a splitter's input, lit or dark. It gives its home between -25 and -8 dBm. A path from `connect` still cuts nobody's fiber when it's confirmed, whatever others recorded in the meantime.
 6. A confirmed draft is recorded whole and never lost, and its work list says just what was recorded.
 7. Putting a box on a cable takes nobody down, and changes nobody's level, even by 0.01 dB.
 8. Correcting a length takes nobody down, and changes no join or uncut fiber. It changes the level only of homes whose light passes through that part.
@@ -43,4 +43,5 @@
 - A home needs at least -25 dBm, which leaves 2 dB to spare on a common GPON receiver. The losses are the usual catalog values.
 - Each cable's loss is rounded up to 0.01 dB. The two stretches that a box makes share the loss of the whole, so one may lose less than a new cable of its length, until its length is corrected. It can't be corrected to the length that it has.
 - A spare path starts at a lit splitter's output, never straight from a port, and adds no splitter. Of those that begin at -8 dBm or less and bring a usable level, it has the fewest joins, then the most light, and then the fewest cuts. If a join needs both of its ends cut, the one nearer the splitter is cut first.
+- A drafted path's cut is judged in its turn, so undoing an earlier step can put its fiber in use too. The fiber is followed both ways, and isn't in use for leading to a port or a splitter's output, or for having been cut there and joined again.
 - A path that begins elsewhere may not get on a fiber that's lit by a splitter's output. Once someone has cut that by hand, the part beyond the cut is a spare fiber like any other.

@@ -68,7 +68,7 @@ pub fn run(edit state: State, technician: Str, command: Command, now: Moment) ->
     :cut(name) => cut(edit state, technician, name)
     :connect(home) => {
       path = spares.suggest(state.view_of(technician), home)
-      Reply { lines, summary } = add_splices(edit state, technician, path.steps)
+      Reply { lines, summary } = add_splices(edit state, technician, path.steps, path_to: home)
       Reply { lines, summary: "{summary}; {home} gets {path.level} dBm" }
     }
     :undo(number) => {
@@ -138,8 +138,8 @@ fn add_step(edit state: State, technician: Str, step: Step) -> Reply {
 }
 
 // Drafts cuts and joins, and lists them with the numbers that they have in the draft.
-fn add_splices(edit state: State, technician: Str, steps: [Step]) -> Reply {
-  last = state.add_steps(technician, steps)
+fn add_splices(edit state: State, technician: Str, steps: [Step], path_to: Name? = none) -> Reply {
+  last = state.add_steps(technician, steps, path_to)
   cuts = steps.count(step => step is :cut(_, _))
   joins = steps.count(step => step is :join(_, _))
   var counts = List<Text>()

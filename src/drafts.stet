@@ -85,20 +85,23 @@ pub fn apply_all(edit network: Network, intents: [Intent]) {
     }
 
     spec before = network
+    objection = intent.objection(recorded, network)
+
+    // A step that can't be done at all is refused for that, whatever else is wrong with it.
     network.apply(intent.step) catch reason { fail Refusal.stale(index + 1, reason.text()) }
-    if intent.objection(recorded) is some(reason) { fail Refusal.stale(index + 1, reason.text()) }
+    if objection is some(reason) { fail Refusal.stale(index + 1, reason.text()) }
     proof impacts.step_keeps_others(old network, before, network, steps, index)
   }
 }
 
 // Adds steps, if they can be done after the earlier ones.
-pub fn Draft.add(edit self, recorded: Network, steps: [Step]) {
+pub fn Draft.add(edit self, recorded: Network, steps: [Step], path_to: Name?) {
   if @intents.size + steps.size > max_steps { fail Refusal.too_many_steps(max_steps) }
   var drafted = @outcome(recorded)
 
   // allow(lost-edit): this only tries the steps.
   for step in steps { drafted.apply(step) }
-  @intents.append(steps.map(step => Intent(step, recorded)))
+  @intents.append(steps.map(step => Intent(step, recorded, path_to)))
 }
 
 // Takes out a step, counting from 1. A later one that needed it is then stale, until it's taken out

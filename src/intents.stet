@@ -1,5 +1,6 @@
 // A step names boxes and parts, and a colleague's order can give a name another meaning. So a draft
 // keeps with each step what it takes to notice that.
+import ./impacts
 import ./network { Network, Step }
 import ./parts { Name }
 import ./refusal { Refusal }
@@ -8,16 +9,27 @@ import ./refusal { Refusal }
 pub data Intent {
   step: Step,
   new_boxes: List<Name> = [],  // The boxes of the part that it adds which weren't recorded.
+  path_to: Name? = none,       // The home, if it's a step of a spare path.
 }
 
-pub fn Intent.new(step: Step, recorded: Network) -> Intent {
+pub fn Intent.new(step: Step, recorded: Network, path_to: Name?) -> Intent {
   boxes: List<Name> = if step is :add(_, part) { part.boxes() } else { [] }
-  Intent { step, new_boxes: boxes.filter(box => not recorded.has_box(box)) }
+  Intent { step, new_boxes: boxes.filter(box => not recorded.has_box(box)), path_to }
 }
 
 pub fn steps_of(intents: [Intent]) -> List<Step> { intents.map(intent => intent.step) }
 
-// Why the step wouldn't do what was meant, even if it could be done.
-pub fn Intent.objection(self, recorded: Network) -> Refusal? {
-  Refusal.box_exists(try @new_boxes.first_where(box => recorded.has_box(box)))
+// Why the step wouldn't do what was meant, even if it could be done. `now` is the recorded network
+// after the earlier steps.
+pub fn Intent.objection(self, recorded: Network, now: Network) -> Refusal? {
+  if @new_boxes.first_where(box => recorded.has_box(box)) is some(box) { return :box_exists(box) }
+  if @step is :cut(first, _) and @takes_a_fiber(now) { return :now_in_use(first) }
+  none
+}
+
+// Whether it's a path's step on a fiber that leads on, either way, to another home or a splitter's
+// input.
+fn Intent.takes_a_fiber(self, now: Network) -> Bool {
+  home = @path_to else return false
+  impacts.ends_behind(now, [@step]).any(end => end.part != home and now.is_inlet(end))
 }

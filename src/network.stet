@@ -89,6 +89,11 @@ pub fn Network.has_end(self, end: End) -> Bool {
   @parts.get(end.part) is some(part) and end.fits(part)
 }
 
+// Whether this is a home's end or a splitter's input, which is where a fiber's light is used.
+pub fn Network.is_inlet(self, end: End) -> Bool {
+  end.pin is :input or (end.pin is :only and @parts.get(end.part) is some(:home(_, _)))
+}
+
 pub fn Network.part(self, name: Name) -> Part {
   @parts.get(name) else fail Refusal.no_such_part(name)
 }

@@ -34,6 +34,7 @@ pub type Refusal =
   | still_joined(Name)
   | still_uncut(Name)
   | changed(Name)
+  | now_in_use(End)
   | same_end
   | different_boxes
   | already_joined(end: End, mate: End)
@@ -76,6 +77,7 @@ pub Refusal is Shown {
       :still_joined(name) => "{name} still has joins; cut them first"
       :still_uncut(name) => "{name} still has uncut fibers; cut them first"
       :changed(name) => "{name} has changed"
+      :now_in_use(end) => "{end.label()} is now in use"
       :same_end => "an end can't be joined to itself"
       :different_boxes => "those ends are in different boxes"
       :already_joined(end, mate) => "{end.label()} is already joined to {mate.label()}"

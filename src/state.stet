@@ -71,10 +71,10 @@ pub fn State.open(edit self, technician: Str, box: Name) {
   @drafts.put(technician, Draft { box, intents: @drafts.get(technician)?.intents else [] })
 }
 
-// Returns the last step's number.
-pub fn State.add_steps(edit self, technician: Str, steps: [Step]) -> Int {
+// `path_to` is the home, if they're a spare path. Returns the last step's number.
+pub fn State.add_steps(edit self, technician: Str, steps: [Step], path_to: Name? = none) -> Int {
   var draft = @draft_of(technician)
-  draft.add(@network, steps)
+  draft.add(@network, steps, path_to)
   @drafts.put(technician, draft)
   draft.intents.size
 }
