@@ -325,6 +325,15 @@ test "a draft knows across restarts which of its cuts are a path's" {
   })
 }
 
+test "a draft knows across restarts which parts its joins were meant for" {
+  with_server(() => {
+    set_up_street()
+    draft = "open p1; add cable g p5 1x2 100; confirm; open p1; join s1/5 g/green/green"
+    work = "open p1; remove g; add cable g {each("p5", "p6")} 1x2 100"
+    expect_overtaken(draft, work, 1, "g has been replaced by another part")
+  })
+}
+
 test "when two technicians give a new box the same name at once, only one gets it" {
   with_server(() => {
     set_up()
