@@ -6,7 +6,8 @@ import ./state { State }
 import ./wording { db, read_tip, typed }
 
 // A job in a draft, what was recorded when it was drafted, and the home if `connect` drafted it.
-data Plan { job: Job, seen: Frozen<Plant>, home: Text? }
+// `removed` has the parts that orders have removed since.
+data Plan { job: Job, seen: Frozen<Plant>, home: Text?, removed: List<Text> = [] }
 
 // The console, and the model of what it should hold.
 type World {
@@ -35,26 +36,45 @@ data Stale { number: Int, reason: Text }
 // The first step that no longer fits.
 fn World.stale_step(self, who: Str) -> Stale? {
   var plant = copy @recorded
+  jobs = @jobs(who)
   for index, plan in @drafts.get(who) else [] {
     number = index + 1
     next = plant.after(plan.job)
       else return Stale { number, reason: wording.misfit(plant, plan.job) }
-    if @lost_meaning(plan, plant) is some(reason) { return Stale { number, reason } }
+    if @lost_meaning(plan, jobs[..index], plant) is some(reason) { return Stale { number, reason } }
     plant = next
   }
 
   none
 }
 
-// Why a job that could be done to this plant would no longer be what was meant.
-fn World.lost_meaning(self, plan: Plan, plant: Plant) -> Text? {
+// Why a job would no longer be what was meant, though it fits the plant that the earlier ones
+// leave.
+fn World.lost_meaning(self, plan: Plan, earlier: [Job], plant: Plant) -> Text? {
   if plan.job is :cut(tip, _) and plan.home is some(home) {
     if plant.users_of(tip).any(user => user != home) { return "{typed(tip)} is now in use" }
+  }
+
+  if plan.job is :join(a, b) | :cut(a, b) {
+    names = [a, b].filter_map(tip => recorded_name(tip.name, earlier))
+    replaced = names.filter(name => plan.removed.has(name) or not plan.seen.pieces.has(name))
+    return "{try replaced.first()} has been replaced by another part"
   }
 
   :install(_, piece) = plan.job else return none
   taken = piece.boxes().filter(box => @recorded.boxes().has(box) and not plan.seen.boxes().has(box))
   "there's already a box named {try taken.first()}"
+}
+
+// The recorded piece that has this name after the jobs, or that it's a stretch of.
+fn recorded_name(name: Str, jobs: [Job]) -> Text? {
+  earlier = jobs[..max(jobs.size - 1, 0)]
+  match jobs.last() {
+    none => name
+    some(:install(installed, _)) if installed == name => none
+    some(:box(new)) if new.new_name == name => recorded_name(new.name, earlier)
+    else => recorded_name(name, earlier)
+  }
 }
 
 fn World.open(edit self, who: Str, box: Str) {
@@ -212,6 +232,10 @@ fn World.confirm(edit self, who: Str) {
   @orders.push(order)
   @recorded = @view(who)
   _ = @drafts.swap_remove(who)
+  removed: List<Text> = jobs.filter_map(job => if job is :remove(name, _) { name } else { none })
+  for _, edit plans in @drafts {
+    for edit plan in plans { plan.removed.extend(removed) }
+  }
 }
 
 fn World.undo(edit self, who: Str, number: Int) {
@@ -520,6 +544,22 @@ fn World.occupy(edit self, who: Str) {
   @draft(who, :join(tip, @pick(piece.tips(name).first_items(2))))
 }
 
+// Takes a part out, puts one just like it in its place, and makes the same joins again.
+fn World.renew(edit self, who: Str) {
+  view = @view(who)
+  (name, piece) = @rng.choice(view.pieces.map((name, piece) => (name, piece))) else return
+  joins = view.joins.filter(((a, b)) => a.name == name or b.name == name)
+  for (a, b) in joins { @draft(who, :cut(a, b)) }
+  @draft(who, :remove(name, piece))
+  if not piece.boxes().all(box => @view(who).boxes().has(box)) { return }
+  @draft(who, :install(name, match piece {
+    :cable(from, to, tubes, fibers, meters, _) => :cable(from, to, tubes, fibers, meters, none)
+    else => piece
+  }))
+
+  for (a, b) in joins { @draft(who, :join(a, b)) }
+}
+
 type Action =
   | join
   | cut
@@ -534,6 +574,7 @@ type Action =
   | rehouse
   | branch
   | occupy
+  | renew
   | undo
   | undo_any
   | abandon
@@ -580,6 +621,7 @@ fn World.act(edit self, who: Str, action: Action) {
     :rehouse => @rehouse(who)
     :branch => @branch(who)
     :occupy => @occupy(who)
+    :renew => @renew(who)
     :undo | :undo_any | :abandon | :confirm if @jobs(who).is_empty() => {}
     :undo => @undo(who, @jobs(who).size)
     :undo_any => @undo(who, 1 + @rng.below(@jobs(who).size))
@@ -697,6 +739,25 @@ test "the console agrees with a plain model, as colleagues put a drafted path's 
     world.work(["eva", "leo"], 12, [(:occupy, 4), (:join, 2), (:cut, 1), (:confirm, 4)])
     world.work(["rui"], 3, [(:undo_any, 1), (:confirm, 4)])
   }
+}
+
+test "the console agrees with a plain model, as three technicians replace each other's parts" {
+  set_time_limit(120s)
+  var world = World(each(0..80))
+  world.light_up()
+  world.work(["rui", "eva", "leo"], 80, [
+    (:renew, 6),
+    (:occupy, 4),
+    (:add_box, 2),
+    (:measure, 1),
+    (:join, 4),
+    (:cut, 3),
+    (:cut_cable, 1),
+    (:join_cables, 2),
+    (:remove, 1),
+    (:undo_any, 2),
+    (:confirm, 6),
+  ])
 }
 
 // Lengths are in steps of 200 m, which lose just 0.07 dB, so that many paths bring the same light.
