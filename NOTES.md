@@ -2,6 +2,7 @@
 
 ## Open questions about the spec
 - **Is a bare `confirm` enough for a correction that leaves a customer too weak or too strong?** The ticket for `length` says that it's always enough, but rule 2 and SPEC.md say that such a customer has to be named, and they win. So if a correction changes a level, and the new one isn't from -25 to -8 dBm, the line is `ana is left too weak (…)` or `too strong`, and it takes `confirm ana!`. That holds even if the level was already out of range.
+- **Should a join or a cut be refused if the part that it names was its own draft's?** The ticket speaks only of a recorded part that an order removed, but rule 9 says more, so two other cases are refused as `g has been replaced by another part`. In one, the draft's own `add` of g was undone, and a colleague has recorded a g since the join was drafted. In the other, the join is to a stretch that the draft's own box makes of g, and a colleague has replaced g with one just like it.
 
 ## Rules that must always hold
 1. A fiber end is joined or uncut to at most one other end, and that end leads back to it.
@@ -12,14 +13,16 @@
 6. A confirmed draft is recorded whole and never lost, and its work list says just what was recorded.
 7. Putting a box on a cable takes nobody down, and changes nobody's level, even by 0.01 dB.
 8. Correcting a length takes nobody down, and changes no join or uncut fiber. It changes the level only of homes whose light passes through that part.
-9. A confirmation never merges two new boxes.
+9. A confirmation never merges two new boxes, or joins or cuts a part that replaced the one that was meant.
 
 ## Other rules
 - Every technician may do everything. A wrong first line or token closes the connection, and so do 30 minutes of silence after signing in.
 - A technician has one draft, which may cover several boxes. It's saved, and is shared by all of their connections. They see the network as it would leave it, and everyone else sees the recorded one.
 - A draft reserves nothing, and the first to be confirmed wins. If a step no longer fits, its draft can only be listed, undone or abandoned until that step is gone.
 - A new box renames the ends at its cable's far end. So a step on one of those, in someone else's draft, no longer fits, while one at the near end still does.
-- Only a removal, a new box and a correction notice that their part was replaced or changed, as it is by a colleague's correction. If someone replaces a cable with another of the same name, even to another box, a join that was drafted earlier is made on the new one. Harmed customers still have to be named.
+- A removal, a new box and a correction no longer fit once their part differs, as it does after a colleague's correction. They still fit a replacement that's just like it.
+- If a path's cut is on a part that's been replaced, and its fiber is in use too, the reason is that it's in use.
+- A technician who undoes their own replacement of a part keeps their later joins and cuts, which are then made on the old one.
 - The record changes at the confirmation, which is also when the work list is issued. There's no later step to say that the work was done.
 - `check` and `confirm` both refuse a draft with no steps.
 - `confirm` works out the harm afresh, whether or not `check` was run, so it can ask for more names or marks than `check` did. Extra names are ignored, marked or not, and a name that's given both ways counts as marked. A `!` anywhere but once at the end of a name is refused.

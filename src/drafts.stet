@@ -2,6 +2,7 @@
 // a copy of the network as that is now, so a draft takes no locks and has nothing to roll back.
 import server/store
 import ./impacts
+import ./installs { Installs, Lineage }
 import ./intents { Intent, steps_of }
 import ./network { Network, Step }
 import ./parts { Name }
@@ -47,23 +48,23 @@ pub fn outcome(recorded: Network, steps: [Step]) -> Network {
   }
 
   var drafted = copy recorded
-  apply_all(edit drafted, bare(steps))
+  apply_all(edit drafted, Installs(), bare(steps))
   drafted
 }
 
 // Returns the network as this draft would leave it, if each step still means what it did.
-pub fn Draft.outcome(self, recorded: Network) -> Network {
+pub fn Draft.outcome(self, recorded: Network, installs: Installs) -> Network {
   claim if succeeds and recorded.is_sound() {
     result.is_sound() and impacts.keeps_others(recorded, result, @steps())
   }
 
   var drafted = copy recorded
-  apply_all(edit drafted, @intents)
+  apply_all(edit drafted, installs, @intents)
   drafted
 }
 
 // If this fails, discard the network, which may have had some of the steps.
-pub fn apply_all(edit network: Network, intents: [Intent]) {
+pub fn apply_all(edit network: Network, installs: Installs, intents: [Intent]) {
   claim if (old network).is_sound() { network.is_sound() }
   claim if succeeds and (old network).is_sound() {
     impacts.keeps_others(old network, network, steps_of(intents))
@@ -76,6 +77,7 @@ pub fn apply_all(edit network: Network, intents: [Intent]) {
 
   spec steps = steps_of(intents)
   recorded = copy network
+  var lineage = Lineage(installs)
   for index, intent in intents {
     invariant if (old network).is_sound() {
       network.is_sound()
@@ -85,23 +87,24 @@ pub fn apply_all(edit network: Network, intents: [Intent]) {
     }
 
     spec before = network
-    objection = intent.objection(recorded, network)
+    objection = intent.objection(recorded, network, lineage)
 
     // A step that can't be done at all is refused for that, whatever else is wrong with it.
     network.apply(intent.step) catch reason { fail Refusal.stale(index + 1, reason.text()) }
     if objection is some(reason) { fail Refusal.stale(index + 1, reason.text()) }
+    lineage.follow(intent.step)
     proof impacts.step_keeps_others(old network, before, network, steps, index)
   }
 }
 
 // Adds steps, if they can be done after the earlier ones.
-pub fn Draft.add(edit self, recorded: Network, steps: [Step], path_to: Name?) {
-  if @intents.size + steps.size > max_steps { fail Refusal.too_many_steps(max_steps) }
-  var drafted = @outcome(recorded)
+pub fn Draft.add(edit self, recorded: Network, installs: Installs, added: [Intent]) {
+  if @intents.size + added.size > max_steps { fail Refusal.too_many_steps(max_steps) }
+  var drafted = @outcome(recorded, installs)
 
   // allow(lost-edit): this only tries the steps.
-  for step in steps { drafted.apply(step) }
-  @intents.append(steps.map(step => Intent(step, recorded, path_to)))
+  for intent in added { drafted.apply(intent.step) }
+  @intents.extend(added)
 }
 
 // Takes out a step, counting from 1. A later one that needed it is then stale, until it's taken out

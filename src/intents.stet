@@ -1,6 +1,7 @@
 // A step names boxes and parts, and a colleague's order can give a name another meaning. So a draft
 // keeps with each step what it takes to notice that.
 import ./impacts
+import ./installs { Lineage }
 import ./network { Network, Step }
 import ./parts { Name }
 import ./refusal { Refusal }
@@ -10,21 +11,22 @@ pub data Intent {
   step: Step,
   new_boxes: List<Name> = [],  // The boxes of the part that it adds which weren't recorded.
   path_to: Name? = none,       // The home, if it's a step of a spare path.
+  last_order: Int? = none,     // How many orders there were when it was drafted.
 }
 
-pub fn Intent.new(step: Step, recorded: Network, path_to: Name?) -> Intent {
+pub fn Intent.new(step: Step, recorded: Network, last_order: Int, path_to: Name?) -> Intent {
   boxes: List<Name> = if step is :add(_, part) { part.boxes() } else { [] }
-  Intent { step, new_boxes: boxes.filter(box => not recorded.has_box(box)), path_to }
+  Intent { step, new_boxes: boxes.filter(box => not recorded.has_box(box)), path_to, last_order }
 }
 
 pub fn steps_of(intents: [Intent]) -> List<Step> { intents.map(intent => intent.step) }
 
-// Why the step wouldn't do what was meant, even if it could be done. `now` is the recorded network
-// after the earlier steps.
-pub fn Intent.objection(self, recorded: Network, now: Network) -> Refusal? {
+// Why the step wouldn't do what was meant, even if it could be done. `now` and `lineage` have had
+// the earlier steps.
+pub fn Intent.objection(self, recorded: Network, now: Network, lineage: Lineage) -> Refusal? {
   if @new_boxes.first_where(box => recorded.has_box(box)) is some(box) { return :box_exists(box) }
   if @step is :cut(first, _) and @takes_a_fiber(now) { return :now_in_use(first) }
-  none
+  if @replaced_part(lineage) is some(name) { :replaced(name) } else { none }
 }
 
 // Whether it's a path's step on a fiber that leads on, either way, to another home or a splitter's
@@ -32,4 +34,11 @@ pub fn Intent.objection(self, recorded: Network, now: Network) -> Refusal? {
 fn Intent.takes_a_fiber(self, now: Network) -> Bool {
   home = @path_to else return false
   impacts.ends_behind(now, [@step]).any(end => end.part != home and now.is_inlet(end))
+}
+
+// A join or a cut can't have been meant for a part that was recorded after it was drafted.
+fn Intent.replaced_part(self, lineage: Lineage) -> Name? {
+  :join(first, second) | :cut(first, second) = @step else return none
+  order = try @last_order
+  lineage.newer_than(order, first.part) else lineage.newer_than(order, second.part)
 }

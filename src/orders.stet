@@ -1,6 +1,7 @@
 // Confirming a draft records its steps, and issues an order with the work list.
 import ./drafts
 import ./impacts { Impact }
+import ./installs { Installs }
 import ./intents { Intent, steps_of }
 import ./naming { Named }
 import ./network { Network, Step }
@@ -13,7 +14,12 @@ pub data Order { technician: Text, issued: Moment, boxes: List<Name>, lines: Lis
 
 // Applies the steps if the names cover every harm that they'd do. If this fails, discard the
 // network, which may have been changed.
-pub fn record(edit network: Network, intents: [Intent], named: Named) -> List<Impact> {
+pub fn record(
+  edit network: Network,
+  installs: Installs,
+  intents: [Intent],
+  named: Named,
+) -> List<Impact> {
   claim if succeeds and (old network).is_sound() {
     named.agrees_to(old network, network, steps_of(intents))
   }
@@ -25,7 +31,7 @@ pub fn record(edit network: Network, intents: [Intent], named: Named) -> List<Im
   claim if (old network).is_sound() { network.is_sound() }
 
   recorded = copy network
-  drafts.apply_all(edit network, intents)
+  drafts.apply_all(edit network, installs, intents)
   found = impacts.assess(recorded, network, steps_of(intents))
   unnamed = found.filter(impact => not named.covers(impact))
   if not unnamed.is_empty() { fail Refusal.unnamed(unnamed) }

@@ -12,6 +12,7 @@ type Answer = replied(Reply) | refused(Refusal)
 // The two states may differ in any way in other technicians' drafts, and in nothing else.
 spec fn look_alike(first: State, second: State, technician: Str) -> Bool {
   identical(first.network, second.network)
+    and identical(first.installs, second.installs)
     and identical(first.orders, second.orders)
     and identical(first.saved_draft(technician), second.saved_draft(technician))
 }

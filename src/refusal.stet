@@ -33,6 +33,7 @@ pub type Refusal =
   | cable_to_same_box
   | still_joined(Name)
   | still_uncut(Name)
+  | replaced(Name)
   | changed(Name)
   | now_in_use(End)
   | same_end
@@ -76,6 +77,7 @@ pub Refusal is Shown {
       :cable_to_same_box => "a cable has to go to another box"
       :still_joined(name) => "{name} still has joins; cut them first"
       :still_uncut(name) => "{name} still has uncut fibers; cut them first"
+      :replaced(name) => "{name} has been replaced by another part"
       :changed(name) => "{name} has changed"
       :now_in_use(end) => "{end.label()} is now in use"
       :same_end => "an end can't be joined to itself"

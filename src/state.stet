@@ -2,6 +2,8 @@
 import server/saved_state
 import server/store
 import ./drafts { Draft }
+import ./installs { Installs }
+import ./intents { Intent }
 import ./naming { Named }
 import ./network { Network, Step }
 import ./orders { Order }
@@ -10,6 +12,7 @@ import ./refusal { Refusal }
 
 pub type State {
   pub readonly network: Network = Network(),
+  pub readonly installs: Installs = Installs(),
 
   // By technician. They're saved, so that a phone that loses its signal doesn't lose its draft.
   drafts: store.Table<Text, Draft> = store.Table(),
@@ -63,7 +66,7 @@ pub fn State.draft_of(self, technician: Str) -> Draft {
 // The network as this technician's draft would leave it, if they have one.
 pub fn State.view_of(self, technician: Str) -> Network {
   draft = @drafts.get(technician) else return copy @network
-  draft.outcome(@network)
+  draft.outcome(@network, @installs)
 }
 
 pub fn State.open(edit self, technician: Str, box: Name) {
@@ -74,7 +77,8 @@ pub fn State.open(edit self, technician: Str, box: Name) {
 // `path_to` is the home, if they're a spare path. Returns the last step's number.
 pub fn State.add_steps(edit self, technician: Str, steps: [Step], path_to: Name? = none) -> Int {
   var draft = @draft_of(technician)
-  draft.add(@network, steps, path_to)
+  added = steps.map(step => Intent(step, @network, @orders.size(), path_to))
+  draft.add(@network, @installs, added)
   @drafts.put(technician, draft)
   draft.intents.size
 }
@@ -108,9 +112,11 @@ pub fn State.confirm(edit self, technician: Str, named: Named, now: Moment) -> I
 
   draft = @draft_of(technician)
   if draft.intents.is_empty() { fail Refusal.empty_draft }
-  found = orders.record(edit @network, draft.intents, named)
+  found = orders.record(edit @network, @installs, draft.intents, named)
   number = @orders.size() + 1
-  @orders.insert(number, Order(technician, now, draft.steps(), found))
+  steps = draft.steps()
+  @orders.insert(number, Order(technician, now, steps, found))
+  @installs.record(number, steps)
   @drafts.remove(technician)
   number
 }
