@@ -210,6 +210,14 @@ fn World.other_namings(edit self, words: [Text]) -> List<List<Text>> {
 }
 
 fn World.confirm(edit self, who: Str) {
+  if @view(who).cut_off_from(@recorded.boxes()).first() is some(box) {
+    for line in ["check", "confirm", "confirm {everyone}"] {
+      expect @send(who, line) == "ERR no cable links {box} to the recorded network"
+    }
+
+    return
+  }
+
   jobs = @jobs(who)
   affected = affected_homes(@recorded, jobs)
   notes = affected.map(each => each.note())
@@ -252,7 +260,6 @@ fn World.abandon(edit self, who: Str) {
 
 // A stale draft can't be confirmed, whoever is named. It can only be listed, undone or abandoned.
 fn World.mend(edit self, who: Str, stale: Stale) {
-  everyone = part_names.map(name => "{name}!").join(" ")
   refusal = "ERR step {stale.number} no longer fits: {stale.reason}; undo it or abandon the draft"
   for line in ["confirm {everyone}", "check", "open office", "add home new 9", "connect h1"] {
     expect @send(who, line) == refusal
@@ -403,6 +410,8 @@ const street: List<(Text, Piece)> = [
 // Any kind of part may get any of these, so a name can come back as something else.
 const part_names: List<Text> =
   street.map(((name, _)) => name) + ["n1", "n2", "n3", "n4", "n5", "n6"]
+
+const everyone: Text = part_names.map(name => "{name}!").join(" ")
 
 // Only two outputs of each splitter are left free. The others are joined to each other.
 fn World.new(seed: Int) -> World {

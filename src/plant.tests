@@ -62,6 +62,18 @@ pub fn Plant.boxes(self) -> List<Text> {
   Set<Text>.of(["office"] + @pieces.values().flat_map(piece => piece.boxes())).keys().sorted()
 }
 
+// The boxes that no chain of cables links to any of these.
+pub fn Plant.cut_off_from(self, known: [Text]) -> List<Text> {
+  var linked = Set.of(known)
+  for _ in @boxes() {
+    for _, piece in @pieces {
+      if piece.boxes().any(box => linked.has(box)) { linked.extend(piece.boxes()) }
+    }
+  }
+
+  @boxes().filter(box => not linked.has(box))
+}
+
 pub fn Plant.homes(self) -> List<Tip> {
   @pieces.filter_map((name, piece) => if piece is :home(box, _) { Tip { box, name } } else { none })
 }

@@ -8,6 +8,7 @@ import ./naming { Named }
 import ./network { Network, Step }
 import ./orders { Order }
 import ./parts { Name }
+import ./reach
 import ./refusal { Refusal }
 
 pub type State {
@@ -91,7 +92,8 @@ pub fn State.undo(edit self, technician: Str, number: Int) -> Step {
 }
 
 // The network is just what the technician's draft made of it, and the draft is gone. The next
-// order lists those same steps, and the names agree to whatever harm they did.
+// order lists those same steps, and the names agree to whatever harm they did. Cables reach every
+// new box.
 pub spec fn State.has_confirmed(self, was: State, technician: Str, named: Named) -> Bool {
   steps = was.saved_draft(technician)?.steps() else return false
   order = @orders.get(was.orders.size() + 1) else return false
@@ -99,7 +101,9 @@ pub spec fn State.has_confirmed(self, was: State, technician: Str, named: Named)
     and order.technician == technician
     and @saved_draft(technician) is none
     and if was.network.is_sound() {
-      @network.is_outcome_of(was.network, steps) and named.agrees_to(was.network, @network, steps)
+      @network.is_outcome_of(was.network, steps)
+        and named.agrees_to(was.network, @network, steps)
+        and reach.links_every_box(was.network, @network)
     }
 }
 
