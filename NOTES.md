@@ -14,6 +14,7 @@
 7. Putting a box on a cable takes nobody down, and changes nobody's level, even by 0.01 dB.
 8. Correcting a length takes nobody down, and changes no join or uncut fiber. It changes the level only of homes whose light passes through that part.
 9. A confirmation never merges two new boxes, or joins or cuts a part that replaced the one that was meant.
+10. Every new box is linked by cable to the recorded network.
 
 ## Other rules
 - Every technician may do everything. A wrong first line or token closes the connection, and so do 30 minutes of silence after signing in.
@@ -36,7 +37,7 @@
 - A work list puts a cable's removal or correction under the box that it was installed from, even if it was drafted at the other end. It puts a new box under that box's own name.
 - Tubes and fibers alike follow Brazil's color code (ABNT), and no other.
 - There's one office. Any other box exists for as long as it has a part in it, and a cable makes the box at its far end.
-- A part may be added in a box that's gone, while the draft still has that box open. That lets a box's only cable be replaced from inside it, and can also record a box that no cable reaches.
+- A part may be added in a box that's gone, while the draft still has that box open. That lets a box's only cable be replaced from inside it. If it's a colleague's order that emptied the box, it counts as new.
 - Parts of all kinds share one set of names, which are up to 32 of a-z, 0-9 and -.
 - Capitals are read as small letters, except in a token.
 - A cable runs between two boxes. A fiber that goes on through a box is joined there, unless the box was put on its cable and the fiber hasn't been cut since. A fiber may pass uncut through any number of boxes.

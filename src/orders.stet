@@ -6,14 +6,15 @@ import ./intents { Intent, steps_of }
 import ./naming { Named }
 import ./network { Network, Step }
 import ./parts { Name }
+import ./reach
 import ./refusal { Refusal }
 import ./work_list
 
 // The work list is saved as it was issued, since the levels in it will change.
 pub data Order { technician: Text, issued: Moment, boxes: List<Name>, lines: List<Text> }
 
-// Applies the steps if the names cover every harm that they'd do. If this fails, discard the
-// network, which may have been changed.
+// Applies the steps if cables reach their new boxes, and the names cover every harm that they'd do.
+// If this fails, discard the network, which may have been changed.
 pub fn record(
   edit network: Network,
   installs: Installs,
@@ -26,13 +27,16 @@ pub fn record(
 
   claim if succeeds and (old network).is_sound() {
     network.is_outcome_of(old network, steps_of(intents))
+      and reach.links_every_box(old network, network)
   }
 
   claim if (old network).is_sound() { network.is_sound() }
 
   recorded = copy network
   drafts.apply_all(edit network, installs, intents)
-  found = impacts.assess(recorded, network, steps_of(intents))
+  steps = steps_of(intents)
+  reach.check_new_boxes(recorded, network, steps)
+  found = impacts.assess(recorded, network, steps)
   unnamed = found.filter(impact => not named.covers(impact))
   if not unnamed.is_empty() { fail Refusal.unnamed(unnamed) }
   found

@@ -6,6 +6,7 @@ import ./naming
 import ./network { Network }
 import ./parts { Name }
 import ./protocol { Query }
+import ./reach
 import ./refusal { Refusal }
 import ./reply { Reply }
 import ./spares
@@ -41,7 +42,9 @@ pub fn run(state: State, technician: Str, query: Query) -> Reply {
     :check => {
       steps = state.draft_of(technician).steps()
       if steps.is_empty() { fail Refusal.empty_draft }
-      show_impacts(impacts.assess(state.network, state.view_of(technician), steps))
+      drafted = state.view_of(technician)
+      reach.check_new_boxes(state.network, drafted, steps)
+      show_impacts(impacts.assess(state.network, drafted, steps))
     }
     :orders(before) => {
       newest = state.orders.all().before(before).reversed().limit(orders_per_page).to_list()

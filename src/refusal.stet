@@ -11,6 +11,7 @@ pub type Refusal =
   | interrupted
   | no_draft
   | empty_draft
+  | unlinked(box: Name)
   | unnamed(harms: List<Impact>)
   | no_such_order
   | no_such_step
@@ -55,6 +56,7 @@ pub Refusal is Shown {
       :interrupted => "the server is busy or stopping; try later"
       :no_draft => "you have no draft; open a box first"
       :empty_draft => "your draft has no steps"
+      :unlinked(box) => "no cable links {box} to the recorded network"
       :unnamed(harms) => "you have to name: {naming.words_for(harms).join(" ")}"
       :no_such_order => "there's no such order"
       :no_such_step => "there's no such step"
