@@ -3,7 +3,7 @@
 import server/store
 import ./impacts
 import ./installs { Installs, Lineage }
-import ./intents { Intent, steps_of }
+import ./intents { Intent, paths_take_no_fiber, steps_of }
 import ./network { Network, Step }
 import ./parts { Name }
 import ./refusal { Refusal }
@@ -75,6 +75,8 @@ pub fn apply_all(edit network: Network, installs: Installs, intents: [Intent]) {
       and joins_free_ends(old network, steps_of(intents))
   }
 
+  claim if succeeds and (old network).is_sound() { paths_take_no_fiber(old network, intents) }
+
   spec steps = steps_of(intents)
   recorded = copy network
   var lineage = Lineage(installs)
@@ -85,6 +87,8 @@ pub fn apply_all(edit network: Network, installs: Installs, intents: [Intent]) {
         and joins_free_ends(old network, steps[..index])
         and impacts.keeps_others_so_far(old network, network, steps, index)
     }
+
+    invariant if (old network).is_sound() { paths_take_no_fiber(old network, intents[..index]) }
 
     spec before = network
     objection = intent.objection(recorded, network, lineage)

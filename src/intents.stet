@@ -1,5 +1,6 @@
 // A step names boxes and parts, and a colleague's order can give a name another meaning. So a draft
 // keeps with each step what it takes to notice that.
+import ./ends { End }
 import ./impacts
 import ./installs { Lineage }
 import ./network { Network, Step }
@@ -21,9 +22,31 @@ pub fn Intent.new(step: Step, recorded: Network, last_order: Int, path_to: Name?
 
 pub fn steps_of(intents: [Intent]) -> List<Step> { intents.map(intent => intent.step) }
 
+// **Paths.** Each of a path's cuts was on no other home's route, and no splitter's, in its turn.
+pub spec fn paths_take_no_fiber(recorded: Network, intents: [Intent]) -> Bool {
+  every index, intent in intents {
+    any now: Network {
+      now.is_outcome_of(recorded, steps_of(intents)[..index]) and intent.spares_others(now)
+    }
+  }
+}
+
+pub spec fn Intent.spares_others(self, now: Network) -> Bool {
+  if @step is :cut(first, second) and @path_to is some(home) {
+    every end: End {
+      is_home = now.parts.get(end.part) is some(:home(_, _)) and end.pin is :only
+      if (is_home or end.pin is :input) and end.part != home {
+        impacts.is_route_untouched(now, [first, second], end)
+      }
+    }
+  }
+}
+
 // Why the step wouldn't do what was meant, even if it could be done. `now` and `lineage` have had
 // the earlier steps.
 pub fn Intent.objection(self, recorded: Network, now: Network, lineage: Lineage) -> Refusal? {
+  claim if result is none and now.is_sound() { @spares_others(now) }
+
   if @new_boxes.first_where(box => recorded.has_box(box)) is some(box) { return :box_exists(box) }
   if @step is :cut(first, _) and @takes_a_fiber(now) { return :now_in_use(first) }
   if @replaced_part(lineage) is some(name) { :replaced(name) } else { none }

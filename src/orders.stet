@@ -2,7 +2,7 @@
 import ./drafts
 import ./impacts { Impact }
 import ./installs { Installs }
-import ./intents { Intent, steps_of }
+import ./intents { Intent, paths_take_no_fiber, steps_of }
 import ./naming { Named }
 import ./network { Network, Step }
 import ./parts { Name }
@@ -27,6 +27,7 @@ pub fn record(
 
   claim if succeeds and (old network).is_sound() {
     network.is_outcome_of(old network, steps_of(intents))
+      and paths_take_no_fiber(old network, intents)
       and reach.links_every_box(old network, network)
   }
 

@@ -3,7 +3,7 @@ import server/saved_state
 import server/store
 import ./drafts { Draft }
 import ./installs { Installs }
-import ./intents { Intent }
+import ./intents { Intent, paths_take_no_fiber }
 import ./naming { Named }
 import ./network { Network, Step }
 import ./orders { Order }
@@ -92,10 +92,11 @@ pub fn State.undo(edit self, technician: Str, number: Int) -> Step {
 }
 
 // The network is just what the technician's draft made of it, and the draft is gone. The next
-// order lists those same steps, and the names agree to whatever harm they did. Cables reach every
-// new box.
+// order lists those same steps, and the names agree to whatever harm they did. No path took
+// anyone's fiber, and cables reach every new box.
 pub spec fn State.has_confirmed(self, was: State, technician: Str, named: Named) -> Bool {
-  steps = was.saved_draft(technician)?.steps() else return false
+  draft = was.saved_draft(technician) else return false
+  steps = draft.steps()
   order = @orders.get(was.orders.size() + 1) else return false
   order.lists(steps)
     and order.technician == technician
@@ -103,6 +104,7 @@ pub spec fn State.has_confirmed(self, was: State, technician: Str, named: Named)
     and if was.network.is_sound() {
       @network.is_outcome_of(was.network, steps)
         and named.agrees_to(was.network, @network, steps)
+        and paths_take_no_fiber(was.network, draft.intents)
         and reach.links_every_box(was.network, @network)
     }
 }
