@@ -95,11 +95,23 @@ def fill_with_dark_cables(console, count):
             console.ok("confirm")
 
 
+def draft_longest_chain(console):
+    """Each step makes a box, and only the first links them all to the office."""
+    console.ok("open office")
+    for n in range(MAX_STEPS):
+        console.ok(f"add cable chain{n} q{n} 1x1 1", f"open q{n}")
+    console.timed("check")
+    console.ok("undo 1")
+    assert console.send("confirm") == ["ERR no cable links q0 to the recorded network"]
+    console.ok("abandon")
+
+
 def exercise():
     console = Console("tech0")
     console.ok("open office", "add cable feeder hub 12x12 2000", "confirm")
     with ThreadPoolExecutor(len(TECHNICIANS)) as crew:
         list(crew.map(build_share, range(len(TECHNICIANS))))
+    draft_longest_chain(console)
     parts = 1 + PORTS * (2 + BOXES_PER_PORT * (2 + HOMES_PER_BOX))
     fill_with_dark_cables(console, MAX_PARTS - parts - 1)
 
