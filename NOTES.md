@@ -1,8 +1,8 @@
 # Notes
 
 ## Open questions about the spec
-- **Is a bare `confirm` enough for a correction that leaves a customer too weak or too strong?** The ticket for `length` says that it's always enough, but rule 2 and SPEC.md say that such a customer has to be named, and they win. So if a correction changes a level, and the new one isn't from -25 to -8 dBm, the line is `ana is left too weak (…)` or `too strong`, and it takes `confirm ana!`. That holds even if the level was already out of range.
 - **Should a join or a cut be refused if the part that it names was its own draft's?** The ticket speaks only of a recorded part that an order removed, but rule 9 says more, so two other cases are refused as `g has been replaced by another part`. In one, the draft's own `add` of g was undone, and a colleague has recorded a g since the join was drafted. In the other, the join is to a stretch that the draft's own box makes of g, and a colleague has replaced g with one just like it.
+- **Should a step notice that its recorded box has gone, and another has taken the name?** The ticket holds a step only to boxes that weren't recorded when it was drafted. So if p5 is emptied and a new p5 is recorded elsewhere, a part that was drafted for the old p5 goes in the new one.
 
 ## Rules that must always hold
 1. A fiber end is joined or uncut to at most one other end, and that end leads back to it.
@@ -30,7 +30,7 @@
 - A short outage counts as a harm. A customer whose fiber is cut and then joined again in the same draft loses service during the work, so they have to be named.
 - A home that had no service to lose needs a marked name if a draft adds it or changes its route, and leaves it dark, too weak or too strong. Removing a home that's already dark needs no name.
 - A customer who's too weak or too strong already needs no name while a draft leaves them alone. If their fiber is cut they have to be named, and marked unless they end with a usable level.
-- A correction affects a customer only if the whole draft leaves them with a different level. So it never affects a dark home, and nor do corrections that cancel out.
+- A correction affects a customer only if the whole draft leaves them with a different level. So it never affects a dark home, and nor do corrections that cancel out. If the new level is too weak or too strong it needs a marked name, even if the old one was too.
 - A cut's warning lists only the homes that lose light by that cut, and none that were dark already.
 - `cut CABLE` drafts one cut for two of the cable's own fibers that are joined to each other.
 - A work list keeps the order in which its steps were drafted, and is never changed or removed.

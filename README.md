@@ -125,6 +125,28 @@ The length is from 1 to 100000 m, and has to differ from the one that the part h
 
 It's only paperwork, so nobody goes down, and a bare `confirm` is enough. The exception is a customer whose new level is too weak or too strong, who needs a marked name as for any lasting harm. One whom the same draft also connects or cuts has just the usual line, with the final level.
 
+## When a colleague confirms first
+
+A draft reserves nothing, so an order can overtake it. Say that Rui drafts a cable to a new box p9, and Eva then records her own p9:
+
+    > check
+    ERR step 1 no longer fits: there's already a box named p9; undo it or abandon the draft
+
+A step no longer fits if it can't be done any more, as when its end has been joined or `g has changed` under a removal. If it could still be done, it's refused where it would no longer mean what was drafted:
+
+- `there's already a box named p9`: it adds a part in a box, or a cable to one, that wasn't recorded when it was drafted, and a box of that name is recorded now. To work in the colleague's box, undo the step and draft it again.
+- `f2/green/yellow is now in use`: it's a cut that `connect` drafted, and in its turn the fiber leads on to another home or a splitter's input, lit or dark. Cuts drafted by `cut` aren't held to this.
+- `g has been replaced by another part`: it's a join or a cut, and another order has removed a part that it names, even if an identical one took the name. A corrected length isn't a replacement, and nor is a new box on the cable.
+
+All of that holds across restarts, except for steps that were saved by a build from before these three checks.
+
+`check` and `confirm` also refuse a draft that leaves a new box which no chain of cables links to the office or a recorded box, as undoing a cable can:
+
+    > check
+    ERR no cable links p7 to the recorded network
+
+That names the first such box by name, and comes after a step that no longer fits and before missing names. Other commands still work, so you can add the cable. A recorded box may be left with no cable.
+
 ## Commands
 
     boxes                                   list the boxes
@@ -162,7 +184,7 @@ A home needs from -25 to -8 dBm. Below that it's too weak, and above that it's t
 
 A join loses 0.1 dB, fiber 0.35 dB a kilometer, and the home's connector 0.5 dB. Splitters from 1:2 to 1:64 lose 3.7, 7.3, 10.5, 13.7, 17.1 and 20.5 dB. These figures are at the top of src/light.stet.
 
-The network has room for 20,000 parts, and a draft for 1,000 steps. With 16,000 homes, checking a draft that cuts off all of them takes about 0.2 s. In the worst networks that we could contrive (slow/worst_cases.py), a command takes about 5 s, and other writes wait if it's a write. With 19,500 boxes on one cable of 144 fibers, it can take about 10 s and 500 MB, or 800 MB to check corrections all along it, and tracing a route that runs along all of those fibers in turn takes over 2 GB.
+The network has room for 20,000 parts, and a draft for 1,000 steps. With 16,000 homes, checking a draft that cuts off all of them takes about 0.2 s. In the worst networks that we could contrive (slow/worst_cases.py), a command takes about 5 s, and other writes wait if it's a write. With 19,500 boxes on one cable of 144 fibers, it can take about 10 s and 500 MB, or 800 MB to check corrections all along it, and tracing a route that runs along all of those fibers in turn takes over 2 GB. There, each cut that `connect` has drafted adds about 10 ms to that technician's commands for every 19,000 boxes that its fiber passes through.
 
 ## What's proved
 The proofs take the libraries' word for how the store's tables work, and for checking a token.
@@ -171,7 +193,7 @@ They cover how the answers are worked out, and not how they're asked for or show
 
 **The network**
 - In every network that the server saves, a fiber end is joined or uncut to at most one other end, which is in the same box and leads back to it in the same way.
-- A step that fits does just what it says, and any other is refused and changes nothing. Three things about that are only tested: which ends a part has, how a box shares a cable's length and loss between its stretches, and that a corrected part gets the new length and the loss that goes with it.
+- A step that can be done does just what it says, and any other is refused and changes nothing. Three things about that are only tested: which ends a part has, how a box shares a cable's length and loss between its stretches, and that a corrected part gets the new length and the loss that goes with it.
 - Putting a box on a cable leaves every home with exactly the level that it had, or as dark as it was. That `check` then lists nobody is only tested.
 - A correction changes no join or uncut fiber. Every home that had light still has it, and a dark one stays dark. A home's level changes only if its light passes through that part. That `check` then calls nobody down is only tested.
 - No command but `confirm` changes the recorded network, so abandoning a draft leaves it exactly as it was. Only an accepted confirmation gets an order, no change to the network is saved without one, and no order is ever changed or removed.
@@ -180,6 +202,8 @@ They cover how the answers are worked out, and not how they're asked for or show
 - The network becomes just what the steps of the caller's draft make of it, and the draft is gone.
 - Each customer who had light and wasn't named has light after every step of the work, even if a step renames their cable. It's at exactly the same level, unless a part that it passes through has been corrected.
 - If the draft adds or removes a home, cuts or joins its route, or changes its level, that home is left with a usable level, from -25 to -8 dBm. The exceptions are a home whose name was marked with `!`, and a dark one that's removed. This is judged on the network as it is at the confirmation, whatever others confirmed before it.
+- Each cut of a spare path is, in its turn, on the route of no other home and no splitter's input, lit or dark. That a draft remembers which cuts came from `connect` is only tested.
+- A chain of cables links every new box to the office or a recorded box. That `check` refuses the same drafts is only tested.
 - The saved work list has a numbered line for each of those steps, in order and under a heading for its box. The reply has the same lines. Choosing the box, the words and colors of each line, and the note on customers at the end are only tested.
 
 **Light**
@@ -197,14 +221,15 @@ They cover how the answers are worked out, and not how they're asked for or show
 - Besides being proved, the two rules about orders are checked before each change is saved.
 
 ## What's only tested
-- Against a plain model, on the random work of three technicians who add and remove parts, put boxes on cables, correct lengths, join and cut ends and whole cables, connect, undo any step and overtake each other (src/model.tests):
+- Against a plain model, on the random work of three technicians who add, remove and replace parts, put boxes on cables, correct lengths, join and cut ends and whole cables, connect, undo any step and overtake each other (src/model.tests):
   - which steps and confirmations are accepted, and exactly who has to be named or marked
+  - that two new boxes are never merged, that nothing is joined or cut on a part that replaced the one that was meant, and the reason for each step that no longer fits
   - the levels in traces, and that their rows add up
   - warnings, checks, refused confirmations and work lists, word for word, and the whole recorded network after each confirmation
   - which ends are shown as lit, and that those include every end on a customer's lit route
   - that the best spare path is found whenever there is one, begins at -8 dBm or less, cuts just what its joins need, and changes no other home's or splitter's route, even a dark one. That's also tried in mazes of cables with boxes on them
 - On generated steps, and every tube and fiber color: that a work list reads back as just the steps that it was made from, apart from what it doesn't give: a stretch's loss, the size of a cable that gets a box, and all of a corrected part but its name, box and length.
-- On a simulated disk and network: technicians who confirm at the same time, that a refused confirmation leaves nothing behind, and that a draft is recorded whole or not at all, and kept once it's confirmed, through crashes and power failures.
+- On a simulated disk and network: technicians who confirm at the same time, that a refused confirmation leaves nothing behind, and that a draft is recorded whole or not at all, and kept once it's confirmed, through crashes and power failures. Also that an overtaken draft is still refused after a restart.
 - With random capitals and blanks: that the sign-in and every command are accepted.
-- By examples: signing in, reading commands, the color code, each splitter's loss, the limits of -25 and -8 dBm, and the wording of other replies.
+- By examples: signing in, reading commands, the color code, each splitter's loss, the limits of -25 and -8 dBm, upgrading an older draft, and the wording of other replies.
 - On the built server: the largest network and the longest draft (test/city.py), and how long commands take where a long route ends in a crowded box (test/crowds.py), or fibers pass uncut through thousands of boxes (test/uncut.py). slow/worst_cases.py, which is run by hand, does that at full size and checks memory too.
