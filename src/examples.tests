@@ -72,6 +72,14 @@ test "check marks only the names that need it, and a refusal lists only what's m
     """
 }
 
+test "a plain name covers a lasting loss that leaves a usable level" {
+  var state = with_bia()
+  send_all(edit state, "open p1; cut ana; add splitter s2 1:8; join s1/1 s2/in; join s2/1 ana")
+  expect send(edit state, "check")
+    == "  ana is down during the work (-22.75 dBm, was -12.15 dBm)\n{go_ahead} ana"
+  expect_recorded(edit state, "ana")
+}
+
 // ## Too much light
 
 test "a home isn't offered too much light, and needs a mark to be left with it" {
@@ -109,6 +117,18 @@ test "-8 dBm is just weak enough" {
     send_all(edit state, "open office; add port pon3 {power}; add home caio 45; join pon3 caio")
     expect send(edit state, "check") == answer
   }
+}
+
+test "too much light isn't reported during the work, or going backward into a splitter" {
+  var state = with_bia()
+  send_all(edit state, "open office; add port pon2 10; join pon2 f1/green/yellow; confirm")
+  send_all(edit state, "open p1; join f1/green/yellow s1/5")
+  expect send(edit state, "check") == go_ahead
+
+  send_all(edit state, "undo; cut ana; join f1/green/yellow ana")
+  expect send(edit state, "trace ana").ends_with("OK ana: 8.65 dBm, too strong")
+  send_all(edit state, "cut ana; join s1/1 ana")
+  expect send(edit state, "check") == "{ana_is_down}\n{go_ahead} ana"
 }
 
 // Caio waits in the office, beside a 1:2 splitter on a port with this power.
@@ -514,6 +534,16 @@ test "a corrected stretch loses what a new cable would, and a later box goes by 
   expect tapped.ends_with("OK bia: -12.45 dBm")
 }
 
+test "a stretch that's corrected back to its own length no longer has just its share of the loss" {
+  var state = with_p3()
+  send_all(edit state, "open p3")
+  expect send(edit state, "length f3 180") == "ERR f3 already has a length of 180 m"
+  send_all(edit state, "length f3 181; length f3 180")
+  expect squeezed(send(edit state, "trace bia")).contains("f3/green/green 180 m from p3 -0.07 dB")
+  expect send(edit state, "check")
+    == "  bia has a new level (-12.38 dBm, was -12.37 dBm)\n{go_ahead}"
+}
+
 test "a correction reaches the customers behind a stretch that the same draft made" {
   var state = with_bia()
   send_all(edit state, "open p1; {add_p3}; open p3; add box p4 f3 80 f4; open p2; length f4 320")
@@ -589,6 +619,16 @@ test "a correction that leaves a customer too weak needs their mark, even if the
   send_all(edit state, "length f2 300")
   expect send(edit state, "check")
     == "  bia has a new level (-12.37 dBm, was -25.01 dBm)\n{go_ahead}"
+}
+
+test "a correction that helps customers needs their marks if they're still too weak" {
+  var state = with_bia()
+  send_all(edit state, "open p1; length f1 60000; confirm ana! bia!; open p1; length f1 50000")
+  expect send(edit state, "confirm") == """
+      ana is left too weak (-29.02 dBm, was -32.52 dBm)
+      bia is left too weak (-29.24 dBm, was -32.74 dBm)
+    ERR you have to name: ana! bia!
+    """
 }
 
 test "a correction that leaves a customer too strong needs their mark" {
@@ -748,6 +788,17 @@ test "a path whose own home has been joined to its fiber is refused at the join"
   expect_refused(edit state, stale(3, "caio is already joined to f3/green/white"))
 }
 
+test "a path's cut on a replaced cable is refused for that, unless its fiber is in use too" {
+  var state = with_path_to_caio()
+  send_all(edit state, "open p2; cut bia; open p3; cut f3; remove f3", "eva")
+  send_all(edit state, "add cable f3 p2 1x6 180; join f2 f3", "eva")
+  send_all(edit state, "open p2; join f3/green/green bia; confirm bia", "eva")
+  expect_refused(edit state, stale(3, "f3 has been replaced by another part"))
+
+  send_all(edit state, "{s2_on_yellow}; confirm", "eva")
+  expect_refused(edit state, stale(3, yellow_is_in_use))
+}
+
 test "a cut that was drafted by hand may take a fiber that has been put to use" {
   var state = with_p3()
   send_all(edit state, "open p3; cut f2/green/yellow")
@@ -876,4 +927,16 @@ test "a part in a box that a colleague has emptied would make a new box that no 
   send_all(edit state, "open p5; add splitter s5 1:8")
   send_all(edit state, "open p1; remove g; confirm", "eva")
   expect_refused(edit state, unlinked("p5"))
+}
+
+test "a part that was drafted for a recorded box goes in whichever box has that name" {
+  var state = with_g()
+  send_all(edit state, "open p5; add splitter s5 1:8")
+  send_all(edit state, "open p1; remove g; confirm", "eva")
+  expect_refused(edit state, unlinked("p5"))
+
+  send_all(edit state, "open office; add cable h p5 1x2 9000; confirm", "eva")
+  expect_recorded(edit state)
+  send_all(edit state, "open p5")
+  expect send(edit state, "show").ends_with("OK 2 parts in p5")
 }

@@ -291,6 +291,18 @@ fn set_up_street() {
   send_all("rui", "open p2; add home bia 60; connect bia; confirm")
 }
 
+test "a technician's connections share one draft, and its open box" {
+  with_server(() => {
+    set_up_street()
+    log_in("phone", "rui")
+    send_all("rui", "open p1")
+    send_all("phone", "open p2")
+    send_all("rui", "add home caio 60")
+    expect send("phone", "draft")
+      == "  in p2:\n    1. install home caio (60 m drop)\nOK 1 step; p2 is open"
+  })
+}
+
 // Rui drafts, and Eva records her work. The power fails after each.
 fn expect_overtaken(draft: Str, work: Str, step: Int, reason: Str) {
   send_all("rui", draft)
