@@ -1,7 +1,7 @@
 // A draft is a list of steps, kept apart from the network. Whoever needs its outcome applies it to
 // a copy of the network as that is now, so a draft takes no locks and has nothing to roll back.
 import server/store
-import ./impacts
+import ./harm
 import ./installs { Installs, Lineage }
 import ./intents { Intent, paths_take_no_fiber, steps_of }
 import ./network { Network, Step }
@@ -40,7 +40,7 @@ pub spec fn joins_free_ends(recorded: Network, steps: [Step]) -> Bool {
 // Returns the network as it would be after these steps.
 pub fn outcome(recorded: Network, steps: [Step]) -> Network {
   claim if succeeds and recorded.is_sound() {
-    result.is_sound() and impacts.keeps_others(recorded, result, steps)
+    result.is_sound() and harm.keeps_others(recorded, result, steps)
   }
 
   claim if succeeds and recorded.is_sound() {
@@ -55,7 +55,7 @@ pub fn outcome(recorded: Network, steps: [Step]) -> Network {
 // Returns the network as this draft would leave it, if each step still means what it did.
 pub fn Draft.outcome(self, recorded: Network, installs: Installs) -> Network {
   claim if succeeds and recorded.is_sound() {
-    result.is_sound() and impacts.keeps_others(recorded, result, @steps())
+    result.is_sound() and harm.keeps_others(recorded, result, @steps())
   }
 
   var drafted = copy recorded
@@ -67,7 +67,7 @@ pub fn Draft.outcome(self, recorded: Network, installs: Installs) -> Network {
 pub fn apply_all(edit network: Network, installs: Installs, intents: [Intent]) {
   claim if (old network).is_sound() { network.is_sound() }
   claim if succeeds and (old network).is_sound() {
-    impacts.keeps_others(old network, network, steps_of(intents))
+    harm.keeps_others(old network, network, steps_of(intents))
   }
 
   claim if succeeds and (old network).is_sound() {
@@ -85,7 +85,7 @@ pub fn apply_all(edit network: Network, installs: Installs, intents: [Intent]) {
       network.is_sound()
         and network.is_outcome_of(old network, steps[..index])
         and joins_free_ends(old network, steps[..index])
-        and impacts.keeps_others_so_far(old network, network, steps, index)
+        and harm.keeps_others_so_far(old network, network, steps, index)
     }
 
     invariant if (old network).is_sound() { paths_take_no_fiber(old network, intents[..index]) }
@@ -97,7 +97,7 @@ pub fn apply_all(edit network: Network, installs: Installs, intents: [Intent]) {
     network.apply(intent.step) catch reason { fail Refusal.stale(index + 1, reason.text()) }
     if objection is some(reason) { fail Refusal.stale(index + 1, reason.text()) }
     lineage.follow(intent.step)
-    proof impacts.step_keeps_others(old network, before, network, steps, index)
+    proof harm.step_keeps_others(old network, before, network, steps, index)
   }
 }
 

@@ -1,5 +1,6 @@
 import ./console { send, send_all }
 import ./state { State }
+import ./drafts
 
 // Ana and Bia share a splitter in p1, and Caio has a port of his own. Dora isn't joined.
 const street = """

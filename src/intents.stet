@@ -1,6 +1,7 @@
 // A step names boxes and parts, and a colleague's order can give a name another meaning. So a draft
 // keeps with each step what it takes to notice that.
 import ./ends { End }
+import ./harm
 import ./impacts
 import ./installs { Lineage }
 import ./network { Network, Step }
@@ -36,7 +37,7 @@ pub spec fn Intent.spares_others(self, now: Network) -> Bool {
     every end: End {
       is_home = now.parts.get(end.part) is some(:home(_, _)) and end.pin is :only
       if (is_home or end.pin is :input) and end.part != home {
-        impacts.is_route_untouched(now, [first, second], end)
+        harm.is_route_untouched(now, [first, second], end)
       }
     }
   }

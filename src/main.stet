@@ -9,6 +9,7 @@ import server/config
 import server/listener
 import server/saved_state
 import ./commands
+import ./guarantees
 import ./privacy
 import ./state { database }
 import ./talk

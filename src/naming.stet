@@ -1,5 +1,6 @@
 // The customers whom a confirmation names. A plain name agrees to a short outage, and one that's
 // marked with a ! agrees to any harm.
+import ./harm
 import ./impacts { Impact }
 import ./light
 import ./network { Network, Step }
@@ -13,7 +14,7 @@ pub spec fn Named.agrees_to(self, recorded: Network, drafted: Network, steps: [S
   every home: Name {
     @marked.has(home)
       or (@plain.has(home) and light.is_working(light.level_at_home(drafted, home)))
-      or impacts.is_unharmed(recorded, drafted, steps, home)
+      or harm.is_unharmed(recorded, drafted, steps, home)
   }
 }
 

@@ -3,6 +3,7 @@
 // take the whole port. Nor is one that's too strong for a home, which is meant for other splitters.
 import ./drafts
 import ./ends { End }
+import ./harm
 import ./impacts
 import ./light
 import ./network { Network, Step }
@@ -27,7 +28,7 @@ pub fn suggest(network: Network, home: Name) -> Suggestion {
   claim if succeeds and network.is_sound() {
     every end: End {
       if end.part != home and end.pin is :only | :input {
-        impacts.is_route_untouched(network, impacts.touched_by(result.steps), end)
+        harm.is_route_untouched(network, harm.touched_by(result.steps), end)
       }
     }
   }

@@ -1,5 +1,5 @@
 // Why a home that's left alone keeps its light through each step, even one that renames its cable.
-part of impacts
+part of harm
 
 // The first `done` steps have made `now`. Whoever the draft leaves alone still has their light, and
 // is left alone by the rest of it.
