@@ -1,8 +1,8 @@
 // A step names boxes and parts, and a colleague's order can give a name another meaning. So a draft
 // keeps with each step what it takes to notice that.
+import ./downstream
 import ./ends { End }
 import ./harm
-import ./impacts
 import ./installs { Lineage }
 import ./network { Network, Step }
 import ./parts { Name }
@@ -57,7 +57,7 @@ pub fn Intent.objection(self, recorded: Network, now: Network, lineage: Lineage)
 // input.
 fn Intent.takes_a_fiber(self, now: Network) -> Bool {
   home = @path_to else return false
-  impacts.ends_behind(now, [@step]).any(end => end.part != home and now.is_inlet(end))
+  downstream.ends_behind(now, [@step]).any(end => end.part != home and now.is_inlet(end))
 }
 
 // A join or a cut can't have been meant for a part that was recorded after it was drafted.

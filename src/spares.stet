@@ -1,10 +1,10 @@
 // Finds a spare path for a home: from a splitter output that has light to spare, along fibers that
 // nobody uses. A fiber that's lit straight from a port isn't offered, since one home would then
 // take the whole port. Nor is one that's too strong for a home, which is meant for other splitters.
+import ./downstream
 import ./drafts
 import ./ends { End }
 import ./harm
-import ./impacts
 import ./light
 import ./network { Network, Step }
 import ./parts { Db, Name }
@@ -50,7 +50,7 @@ pub fn suggest(network: Network, home: Name) -> Suggestion {
   drafted = drafts.outcome(network, steps) catch _ { panic("a path joins only free ends") }
   level = light.measure(drafted, home) else panic("a path begins at a lit end")
   if light.strength(level) is not :usable { panic("a path brings a usable level") }
-  if impacts.ends_behind(network, steps).any(end => end != start and end.pin is :only | :input) {
+  if downstream.ends_behind(network, steps).any(end => end != start and end.pin is :only | :input) {
     panic("a path takes nobody's fiber")
   }
 

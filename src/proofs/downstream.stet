@@ -1,5 +1,5 @@
 // Why it's enough to trace the homes that are downstream of a draft's steps.
-part of impacts
+part of downstream
 
 spec fn is_fed_from(network: Network, end: End, entry: End) -> Bool {
   light.feed(network, end) is :passed(from, _) and from == entry
