@@ -6,14 +6,14 @@ import ./network { Network, Step }
 import ./parts { Db, Name }
 
 // A harm needs the customer's name in the confirmation, and one that lasts needs it marked.
-pub table Effect | phrase: Str               | is_harm: Bool | is_lasting: Bool {
-  connected      | "is connected"            | false         | false
-  new_level      | "has a new level"         | false         | false
-  interrupted    | "is down during the work" | true          | false
-  too_weak       | "is left too weak"        | true          | true
-  too_strong     | "is left too strong"      | true          | true
-  disconnected   | "is disconnected"         | true          | true
-  left_dark      | "is left dark"            | true          | true
+pub table Effect | is_harm: Bool | is_lasting: Bool {
+  connected      | false         | false
+  new_level      | false         | false
+  interrupted    | true          | false
+  too_weak       | true          | true
+  too_strong     | true          | true
+  disconnected   | true          | true
+  left_dark      | true          | true
 }
 
 pub data Impact { home: Name, effect: Effect, before: Db?, after: Db? }
@@ -118,12 +118,6 @@ pub fn cut_off(recorded: Network, drafted: Network, steps: [Step]) -> List<Name>
 
   found = assess(recorded, drafted, steps)
   found.filter(impact => impact.effect is :disconnected).map(impact => impact.home)
-}
-
-pub fn describe(impact: Impact) -> Text {
-  was: Text = if impact.before is some(level) { ", was {level} dBm" } else { "" }
-  now: Text = if impact.after is some(level) { " ({level} dBm{was})" } else { "" }
-  "{impact.home} {impact.effect.phrase}{now}"
 }
 
 // The parts that the steps add or remove, and those with an end downstream of a join or a cut.

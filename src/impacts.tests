@@ -1,4 +1,5 @@
 import ./console { send, send_all }
+import ./notices
 import ./state { State }
 import ./drafts
 
@@ -18,7 +19,7 @@ fn impacts_of(script: Str) -> List<Text> {
   built = state.draft_of("rui").steps().size
   send_all(edit state, script)
   steps = state.draft_of("rui").steps()
-  assess(recorded, drafts.outcome(recorded, steps[built..]), steps[built..]).map(describe)
+  assess(recorded, drafts.outcome(recorded, steps[built..]), steps[built..]).map(notices.describe)
 }
 
 test "a cut disconnects just the homes behind it, whichever end is named" {

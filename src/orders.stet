@@ -5,6 +5,7 @@ import ./installs { Installs }
 import ./intents { Intent, paths_take_no_fiber, steps_of }
 import ./naming { Named }
 import ./network { Network, Step }
+import ./notices
 import ./parts { Name }
 import ./reach
 import ./refusal { Refusal }
@@ -56,7 +57,7 @@ pub fn Order.new(technician: Str, issued: Moment, steps: [Step], found: [Impact]
 
   var lines = work_list.lines(steps)
   if not found.is_empty() { lines.push("customers:") }
-  for impact in found { lines.push("  {impacts.describe(impact)}") }
+  for impact in found { lines.push("  {notices.describe(impact)}") }
   Order { technician, issued, boxes: Set.of(steps.map(work_list.box_of)).keys(), lines }
 }
 

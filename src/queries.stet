@@ -4,6 +4,7 @@ import ./impacts { Impact }
 import ./light
 import ./naming
 import ./network { Network }
+import ./notices
 import ./parts { Name }
 import ./protocol { Query }
 import ./reach
@@ -64,7 +65,7 @@ pub fn show_order(state: State, number: Int) -> Reply {
 fn show_impacts(found: [Impact]) -> Reply {
   var summary = "to go ahead: confirm"
   for word in naming.words_for(found) { summary.add(" {word}") }
-  Reply { lines: found.map(impacts.describe), summary }
+  Reply { lines: found.map(notices.describe), summary }
 }
 
 fn show_box(network: Network, box: Name) -> Reply {

@@ -2,6 +2,7 @@
 import ./ends { End }
 import ./impacts { Impact }
 import ./naming
+import ./notices
 import ./parts { Name }
 
 pub type Refusal =
@@ -97,5 +98,5 @@ pub Refusal is Shown {
 
 // The lines that go above the reason.
 pub fn Refusal.details(self) -> List<Text> {
-  if self is :unnamed(harms) { harms.map(impacts.describe) } else { [] }
+  if self is :unnamed(harms) { harms.map(notices.describe) } else { [] }
 }
