@@ -35,8 +35,9 @@ pub fn assess(recorded: Network, drafted: Network, steps: [Step]) -> List<Impact
 
   claim every impact in result { impact.is_true_of(recorded, drafted) }
 
-  affected = affected_parts(recorded, steps)
-  names = affected.union(downstream.parts_behind_corrections(recorded, steps)).keys().sorted()
+  // A draft affects a home by work on its fiber, or by a correction that changes its level.
+  worked_on = parts_worked_on(recorded, steps)
+  names = worked_on.union(downstream.parts_behind_corrections(recorded, steps)).keys().sorted()
   var impacts = List<Impact>()
   var recorded_meter = light.Meter(recorded), drafted_meter = light.Meter(drafted)
   for index, home in names {
@@ -53,14 +54,10 @@ pub fn assess(recorded: Network, drafted: Network, steps: [Step]) -> List<Impact
     before = recorded_meter.level_at_home(home)
     if before is none and drafted.parts.get(home) is not some(:home(_, _)) { continue }
     after = drafted_meter.level_at_home(home)
-    is_only_corrected = not affected.has(home)
-    if is_only_corrected and after == before { continue }
-    impacts.push(Impact {
-      home,
-      effect: effect_of(before, after, is_only_corrected),
-      before,
-      after,
-    })
+    is_worked_on = worked_on.has(home)
+    if is_worked_on or after != before {
+      impacts.push(Impact { home, effect: effect_of(before, after, is_worked_on), before, after })
+    }
   }
 
   impacts
@@ -93,16 +90,32 @@ pub spec fn Impact.is_true_of(self, recorded: Network, drafted: Network) -> Bool
     }
 }
 
+// The parts that the steps add or remove, and those with an end downstream of a join or a cut.
+fn parts_worked_on(recorded: Network, steps: [Step]) -> Set<Name> {
+  claim if recorded.is_sound() {
+    every home: Name { result.has(home) or is_left_alone(recorded, steps, home) }
+  }
+
+  var names = Set<Name>()
+  for step in steps {
+    if step is :add(name, _) | :remove(name, _) { _ = names.add(name) }
+  }
+
+  behind = downstream.ends_behind(recorded, steps)
+  for end in behind { _ = names.add(end.part) }
+  names
+}
+
 // For a home that the steps affect. Every end on a lit route is joined, so any step but a
 // correction can reach such a route only by cutting it. A correction is only paperwork, but a level
 // that it leaves too weak or too strong is a harm like any other.
-fn effect_of(before: Db?, after: Db?, is_only_corrected: Bool) -> Effect {
+fn effect_of(before: Db?, after: Db?, is_worked_on: Bool) -> Effect {
   level = after else return if before is none { :left_dark } else { :disconnected }
   match light.strength(level) {
     :too_weak => :too_weak
     :too_strong => :too_strong
     :usable if before is none => :connected
-    :usable => if is_only_corrected { :new_level } else { :interrupted }
+    :usable => if is_worked_on { :interrupted } else { :new_level }
   }
 }
 
@@ -118,20 +131,4 @@ pub fn cut_off(recorded: Network, drafted: Network, steps: [Step]) -> List<Name>
 
   found = assess(recorded, drafted, steps)
   found.filter(impact => impact.effect is :disconnected).map(impact => impact.home)
-}
-
-// The parts that the steps add or remove, and those with an end downstream of a join or a cut.
-fn affected_parts(recorded: Network, steps: [Step]) -> Set<Name> {
-  claim if recorded.is_sound() {
-    every home: Name { result.has(home) or is_left_alone(recorded, steps, home) }
-  }
-
-  var names = Set<Name>()
-  for step in steps {
-    if step is :add(name, _) | :remove(name, _) { _ = names.add(name) }
-  }
-
-  behind = downstream.ends_behind(recorded, steps)
-  for end in behind { _ = names.add(end.part) }
-  names
 }
