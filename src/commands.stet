@@ -1,10 +1,10 @@
 // The commands that write. Each runs in one change to the store, which is discarded if the command
 // is refused.
 import ./corrections { Correction }
-import ./drafts
 import ./ends { End }
 import ./impacts
 import ./network { Network, Step }
+import ./outcomes
 import ./parts { Cable, Name, Part, office }
 import ./protocol { Command, EndName, NewPart }
 import ./queries
@@ -128,7 +128,7 @@ fn cut_at(network: Network, end: End) -> Step {
 }
 
 fn warnings(network: Network, cuts: [Step]) -> List<Text> {
-  homes = impacts.cut_off(network, drafts.outcome(network, cuts), cuts)
+  homes = impacts.cut_off(network, outcomes.after(copy network, cuts), cuts)
   if homes.is_empty() { [] } else { ["warning: this cuts off {parts.join_names(homes, " ")}"] }
 }
 

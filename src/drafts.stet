@@ -5,6 +5,7 @@ import ./harm
 import ./installs { Installs, Lineage }
 import ./intents { Intent, paths_take_no_fiber, steps_of }
 import ./network { Network, Step }
+import ./outcomes { is_partway, joins_free_ends }
 import ./parts { Name }
 import ./refusal { Refusal }
 
@@ -16,7 +17,9 @@ pub data Draft { box: Name, intents: List<Intent> = [] }
 pub Draft is store.Row {
   version = 2
 
-  fn upgrade(take old: DraftV1) -> Draft { Draft { box: old.box, intents: bare(old.steps) } }
+  fn upgrade(take old: DraftV1) -> Draft {
+    Draft { box: old.box, intents: old.steps.map(step => Intent { step }) }
+  }
 }
 
 // A draft as it was saved before it kept what its steps meant.
@@ -24,36 +27,10 @@ data DraftV1 { box: Name, steps: List<Step> = [] }
 
 pub DraftV1 is store.Row
 
-fn bare(steps: [Step]) -> List<Intent> { steps.map(step => Intent { step }) }
-
 pub fn Draft.steps(self) -> List<Step> { steps_of(@intents) }
 
-// Each join found both of its ends free, when its turn came.
-pub spec fn joins_free_ends(recorded: Network, steps: [Step]) -> Bool {
-  every index, step in steps {
-    if step is :join(first, second) {
-      every end in [first, second] { recorded.link_after(steps[..index], end) is none }
-    }
-  }
-}
-
-// Returns the network as it would be after these steps.
-pub fn outcome(recorded: Network, steps: [Step]) -> Network {
-  claim if succeeds and recorded.is_sound() {
-    result.is_sound() and harm.keeps_others(recorded, result, steps)
-  }
-
-  claim if succeeds and recorded.is_sound() {
-    result.is_outcome_of(recorded, steps) and joins_free_ends(recorded, steps)
-  }
-
-  var drafted = copy recorded
-  apply_all(edit drafted, Installs(), bare(steps))
-  drafted
-}
-
 // Returns the network as this draft would leave it, if each step still means what it did.
-pub fn Draft.outcome(self, recorded: Network, installs: Installs) -> Network {
+pub fn Draft.view(self, recorded: Network, installs: Installs) -> Network {
   claim if succeeds and recorded.is_sound() {
     result.is_sound() and harm.keeps_others(recorded, result, @steps())
   }
@@ -81,13 +58,7 @@ pub fn apply_all(edit network: Network, installs: Installs, intents: [Intent]) {
   recorded = copy network
   var lineage = Lineage(installs)
   for index, intent in intents {
-    invariant if (old network).is_sound() {
-      network.is_sound()
-        and network.is_outcome_of(old network, steps[..index])
-        and joins_free_ends(old network, steps[..index])
-        and harm.keeps_others_so_far(old network, network, steps, index)
-    }
-
+    invariant if (old network).is_sound() { is_partway(old network, network, steps, index) }
     invariant if (old network).is_sound() { paths_take_no_fiber(old network, intents[..index]) }
 
     spec before = network
@@ -104,10 +75,7 @@ pub fn apply_all(edit network: Network, installs: Installs, intents: [Intent]) {
 // Adds steps, if they can be done after the earlier ones.
 pub fn Draft.add(edit self, recorded: Network, installs: Installs, added: [Intent]) {
   if @intents.size + added.size > max_steps { fail Refusal.too_many_steps(max_steps) }
-  var drafted = @outcome(recorded, installs)
-
-  // allow(lost-edit): this only tries the steps.
-  for intent in added { drafted.apply(intent.step) }
+  _ = outcomes.after(@view(recorded, installs), steps_of(added))
   @intents.extend(added)
 }
 

@@ -10,5 +10,5 @@ test "a draft that was saved without intents keeps its steps, and fits parts of 
   steps: List<Step> = [:add("bia", :home("p1", 30)), :join(ana, bia)]
   draft = Draft.upgrade(DraftV1 { box: "p1", steps })
   expect draft.box == "p1" and draft.steps() == steps
-  expect draft.outcome(outcome(Network(), order), installs).mate(ana) == bia
+  expect draft.view(outcomes.after(Network(), order), installs).mate(ana) == bia
 }

@@ -3,7 +3,6 @@
 part proofs/guarantees
 
 import ./corrections { Correction }
-import ./drafts
 import ./ends { End }
 import ./harm {
   Touched, is_left_alone, is_unharmed, is_untouched_for, keeps_light, max_hops, passes_through,
@@ -11,6 +10,7 @@ import ./harm {
 }
 import ./light
 import ./network { Network, Step }
+import ./outcomes
 import ./parts { Name }
 import ./taps { Tap }
 
@@ -25,7 +25,7 @@ pub proof fn keeps_light_throughout(
 ) {
   require recorded.is_sound(), is_unharmed(recorded, drafted, steps, home), done <= steps.size
   require light.level_at_home(recorded, home) is not none
-  claim if drafts.outcome(recorded, steps[..done]) returns during {
+  claim if outcomes.after(recorded, steps[..done]) returns during {
     keeps_light(recorded, during, steps[..done], home)
   }
 
@@ -37,7 +37,7 @@ pub proof fn keeps_light_throughout(
 pub proof fn correction_is_paperwork(recorded: Network, correction: Correction, home: Name) {
   require recorded.is_sound()
   claim is_left_alone(recorded, [:correct(correction)], home)
-  claim if drafts.outcome(recorded, [:correct(correction)]) returns drafted {
+  claim if outcomes.after(recorded, [:correct(correction)]) returns drafted {
     before = light.level_at_home(recorded, home)
     after = light.level_at_home(drafted, home)
     (every end: End { drafted.link(end) == recorded.link(end) })
@@ -54,7 +54,7 @@ pub proof fn correction_is_paperwork(recorded: Network, correction: Correction, 
 pub proof fn box_changes_no_level(recorded: Network, tap: Tap, home: Name) {
   require recorded.is_sound()
   claim is_left_alone(recorded, [:add_box(tap)], home)
-  claim if drafts.outcome(recorded, [:add_box(tap)]) returns drafted {
+  claim if outcomes.after(recorded, [:add_box(tap)]) returns drafted {
     light.level_at_home(drafted, home) == light.level_at_home(recorded, home)
   }
 

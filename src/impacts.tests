@@ -1,7 +1,7 @@
 import ./console { send, send_all }
 import ./notices
+import ./outcomes
 import ./state { State }
-import ./drafts
 
 // Ana and Bia share a splitter in p1, and Caio has a port of his own. Dora isn't joined.
 const street = """
@@ -18,8 +18,8 @@ fn impacts_of(script: Str) -> List<Text> {
   recorded = state.view_of("rui")
   built = state.draft_of("rui").steps().size
   send_all(edit state, script)
-  steps = state.draft_of("rui").steps()
-  assess(recorded, drafts.outcome(recorded, steps[built..]), steps[built..]).map(notices.describe)
+  steps = copy state.draft_of("rui").steps()[built..]
+  assess(recorded, outcomes.after(copy recorded, steps), steps).map(notices.describe)
 }
 
 test "a cut disconnects just the homes behind it, whichever end is named" {

@@ -8,7 +8,8 @@ import ./network { Network, Step }
 import ./parts { Name }
 import ./refusal { Refusal }
 
-// A step as its technician meant it. With only `step`, it's held to nothing but fitting.
+// A step as its technician meant it. One that an older build saved has only `step`, and is held to
+// nothing but fitting.
 pub data Intent {
   step: Step,
   new_boxes: List<Name> = [],  // The boxes of the part that it adds which weren't recorded.

@@ -2,11 +2,11 @@
 // nobody uses. A fiber that's lit straight from a port isn't offered, since one home would then
 // take the whole port. Nor is one that's too strong for a home, which is meant for other splitters.
 import ./downstream
-import ./drafts
 import ./ends { End }
 import ./harm
 import ./light
 import ./network { Network, Step }
+import ./outcomes
 import ./parts { Db, Name }
 import ./refusal { Refusal }
 import ./surveying { Fiber, Source, Strand, Surveyor }
@@ -34,7 +34,7 @@ pub fn suggest(network: Network, home: Name) -> Suggestion {
   }
 
   claim if succeeds {
-    drafts.outcome(network, result.steps) returns drafted
+    outcomes.after(network, result.steps) returns drafted
       and light.level_at_home(drafted, home) == result.level
   }
 
@@ -47,7 +47,7 @@ pub fn suggest(network: Network, home: Name) -> Suggestion {
 
   // The search only proposes. Its path is tried and traced as any draft is.
   steps = pairs.flat_map(((upstream, downstream)) => splice(network, upstream, downstream))
-  drafted = drafts.outcome(network, steps) catch _ { panic("a path joins only free ends") }
+  drafted = outcomes.after(copy network, steps) catch _ { panic("a path joins only free ends") }
   level = light.measure(drafted, home) else panic("a path begins at a lit end")
   if light.strength(level) is not :usable { panic("a path brings a usable level") }
   if downstream.ends_behind(network, steps).any(end => end != start and end.pin is :only | :input) {

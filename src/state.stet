@@ -67,7 +67,7 @@ pub fn State.draft_of(self, technician: Str) -> Draft {
 // The network as this technician's draft would leave it, if they have one.
 pub fn State.view_of(self, technician: Str) -> Network {
   draft = @drafts.get(technician) else return copy @network
-  draft.outcome(@network, @installs)
+  draft.view(@network, @installs)
 }
 
 pub fn State.open(edit self, technician: Str, box: Name) {
