@@ -2,11 +2,13 @@
 // a copy of the network as that is now, so a draft takes no locks and has nothing to roll back.
 import server/store
 import ./harm
+import ./impacts { Impact }
 import ./installs { Installs, Lineage }
 import ./intents { Intent, paths_take_no_fiber, steps_of }
 import ./network { Network, Step }
 import ./outcomes { is_partway, joins_free_ends }
 import ./parts { Name }
+import ./reach
 import ./refusal { Refusal }
 
 const max_steps = 1_000
@@ -40,8 +42,19 @@ pub fn Draft.view(self, recorded: Network, installs: Installs) -> Network {
   drafted
 }
 
+// Does the draft's work on the network, and returns what that does to customers. This is all that
+// `check` does, and `confirm` adds only the names. If it fails, discard the network.
+pub fn Draft.carry_out(self, edit network: Network, installs: Installs) -> List<Impact> {
+  if @intents.is_empty() { fail Refusal.empty_draft }
+  recorded = copy network
+  apply_all(edit network, installs, @intents)
+  steps = @steps()
+  reach.check_new_boxes(recorded, network, steps)
+  impacts.assess(recorded, network, steps)
+}
+
 // If this fails, discard the network, which may have had some of the steps.
-pub fn apply_all(edit network: Network, installs: Installs, intents: [Intent]) {
+fn apply_all(edit network: Network, installs: Installs, intents: [Intent]) {
   claim if (old network).is_sound() { network.is_sound() }
   claim if succeeds and (old network).is_sound() {
     harm.keeps_others(old network, network, steps_of(intents))

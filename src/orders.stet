@@ -1,8 +1,8 @@
 // Confirming a draft records its steps, and issues an order with the work list.
-import ./drafts
+import ./drafts { Draft }
 import ./impacts { Impact }
 import ./installs { Installs }
-import ./intents { Intent, paths_take_no_fiber, steps_of }
+import ./intents { paths_take_no_fiber }
 import ./naming { Named }
 import ./network { Network, Step }
 import ./notices
@@ -14,31 +14,27 @@ import ./work_list
 // The work list is saved as it was issued, since the levels in it will change.
 pub data Order { technician: Text, issued: Moment, boxes: List<Name>, lines: List<Text> }
 
-// Applies the steps if cables reach their new boxes, and the names cover every harm that they'd do.
-// If this fails, discard the network, which may have been changed.
+// Carries out the draft if the names cover every harm that it would do. If this fails, discard the
+// network, which may have been changed.
 pub fn record(
   edit network: Network,
   installs: Installs,
-  intents: [Intent],
+  draft: Draft,
   named: Named,
 ) -> List<Impact> {
   claim if succeeds and (old network).is_sound() {
-    named.agrees_to(old network, network, steps_of(intents))
+    named.agrees_to(old network, network, draft.steps())
   }
 
   claim if succeeds and (old network).is_sound() {
-    network.is_outcome_of(old network, steps_of(intents))
-      and paths_take_no_fiber(old network, intents)
+    network.is_outcome_of(old network, draft.steps())
+      and paths_take_no_fiber(old network, draft.intents)
       and reach.links_every_box(old network, network)
   }
 
   claim if (old network).is_sound() { network.is_sound() }
 
-  recorded = copy network
-  drafts.apply_all(edit network, installs, intents)
-  steps = steps_of(intents)
-  reach.check_new_boxes(recorded, network, steps)
-  found = impacts.assess(recorded, network, steps)
+  found = draft.carry_out(edit network, installs)
   unnamed = found.filter(impact => not named.covers(impact))
   if not unnamed.is_empty() { fail Refusal.unnamed(unnamed) }
   found

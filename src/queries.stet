@@ -7,7 +7,6 @@ import ./network { Network }
 import ./notices
 import ./parts { Name }
 import ./protocol { Query }
-import ./reach
 import ./refusal { Refusal }
 import ./reply { Reply }
 import ./spares
@@ -40,13 +39,7 @@ pub fn run(state: State, technician: Str, query: Query) -> Reply {
       steps = draft.intents.size.with_noun("step", "steps")
       Reply { lines: work_list.lines(draft.steps()), summary: "{steps}; {draft.box} is open" }
     }
-    :check => {
-      steps = state.draft_of(technician).steps()
-      if steps.is_empty() { fail Refusal.empty_draft }
-      drafted = state.view_of(technician)
-      reach.check_new_boxes(state.network, drafted, steps)
-      show_impacts(impacts.assess(state.network, drafted, steps))
-    }
+    :check => show_impacts(state.check(technician))
     :orders(before) => {
       newest = state.orders.all().before(before).reversed().limit(orders_per_page).to_list()
       total = state.orders.size().with_noun("order", "orders")

@@ -2,6 +2,7 @@
 import server/saved_state
 import server/store
 import ./drafts { Draft }
+import ./impacts { Impact }
 import ./installs { Installs }
 import ./intents { Intent, paths_take_no_fiber }
 import ./naming { Named }
@@ -91,6 +92,14 @@ pub fn State.undo(edit self, technician: Str, number: Int) -> Step {
   step
 }
 
+// What confirming the draft would do to customers, which is found by doing it to a copy.
+pub fn State.check(self, technician: Str) -> List<Impact> {
+  var trial = copy @network
+
+  // allow(lost-edit): a check records nothing.
+  @draft_of(technician).carry_out(edit trial, @installs)
+}
+
 // The network is just what the technician's draft made of it, and the draft is gone. The next
 // order lists those same steps, and the names agree to whatever harm they did. No path took
 // anyone's fiber, and cables reach every new box.
@@ -117,8 +126,7 @@ pub fn State.confirm(edit self, technician: Str, named: Named, now: Moment) -> I
   claim if fails { identical(@orders, old @orders) }
 
   draft = @draft_of(technician)
-  if draft.intents.is_empty() { fail Refusal.empty_draft }
-  found = orders.record(edit @network, @installs, draft.intents, named)
+  found = orders.record(edit @network, @installs, draft, named)
   number = @orders.size() + 1
   steps = draft.steps()
   @orders.insert(number, Order(technician, now, steps, found))
