@@ -1,4 +1,4 @@
-import ./console { send, send_all }
+import ./console { send, send_all, stale }
 
 test "a draft lists its steps by box, and only its technician sees them" {
   var state = State()
@@ -44,8 +44,7 @@ test "taking out a step that a later one needs makes that one stale" {
   var state = State()
   send_all(edit state, "open office; add home ana 30; remove ana; add home bia 40")
   expect send(edit state, "undo 1") == "OK took out: install home ana (30 m drop)"
-  expect send(edit state, "add home caio 9")
-    == "ERR step 1 no longer fits: there's no part named ana; undo it or abandon the draft"
+  expect send(edit state, "add home caio 9") == "ERR {stale(1, "there's no part named ana")}"
   send_all(edit state, "undo 1; add home caio 9")
   expect send(edit state, "undo") == "OK took out: install home caio (9 m drop)"
 }

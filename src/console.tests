@@ -31,3 +31,29 @@ pub fn send_all(edit state: State, script: Str, technician: Str = "rui") {
     if answer.lines().any(each => each.starts_with("ERR")) { panic("{line.trim()}: {answer}") }
   }
 }
+
+// ## Replies
+
+// How `check` ends, before any names.
+pub const go_ahead = "OK to go ahead: confirm"
+
+// A reply with one space between words.
+pub fn squeezed(reply: Str) -> Text { reply.words().list().join(" ") }
+
+// `check` and `confirm` are both refused in these words, and nothing is recorded.
+pub fn expect_refused(edit state: State, reason: Str, technician: Str = "rui") {
+  orders = send(edit state, "orders")
+  for line in ["check", "confirm", "confirm ana! bia! caio! davi!"] {
+    expect send(edit state, line, technician) == "ERR {reason}"
+  }
+
+  expect send(edit state, "orders") == orders
+}
+
+pub fn expect_recorded(edit state: State, names: Str = "") {
+  expect send(edit state, "confirm {names}").contains("\nOK order ")
+}
+
+pub fn stale(step: Int, reason: Str) -> Text {
+  "step {step} no longer fits: {reason}; undo it or abandon the draft"
+}

@@ -1,29 +1,7 @@
 // Examples that begin with the small network in README.md, where Ana has -12.15 dBm.
-import ./console { send, send_all }
+import ./console { expect_recorded, expect_refused, go_ahead, send, send_all, squeezed, stale }
+import ./samples { add_p3, small_network, with_bia, with_g, with_p3, with_s2 }
 import ./state { State }
-
-fn small_network() -> State {
-  var state = State()
-  send_all(edit state, "open office; add port pon1 3; add cable f1 p1 2x6 1800")
-  send_all(edit state, "join pon1 f1/green/green; open p1; add splitter s1 1:16")
-  send_all(edit state, "join f1/green/green s1/in; add home ana 45; join s1/1 ana")
-  send_all(edit state, "add cable f2 p2 1x6 300; confirm")
-  state
-}
-
-// A second port lights the splitter s2 in p1, which has no customers.
-fn with_s2(ratio: Str) -> State {
-  var state = small_network()
-  send_all(edit state, "open office; add port pon2 3; join pon2 f1/green/yellow")
-  send_all(edit state, "open p1; add splitter s2 {ratio}; join f1/green/yellow s2/in; confirm")
-  state
-}
-
-fn with_bia() -> State {
-  var state = small_network()
-  send_all(edit state, "open p2; add home bia 60; connect bia; confirm")
-  state
-}
 
 // ## Naming customers
 
@@ -32,7 +10,7 @@ const ana_is_down = "  ana is down during the work (-12.15 dBm, was -12.15 dBm)"
 test "agreeing to a short outage doesn't cover a disconnection that a colleague's work makes of it" {
   var state = with_s2("1:16")
   send_all(edit state, "open p1; cut ana; join s2/1 ana")
-  expect send(edit state, "check") == "{ana_is_down}\nOK to go ahead: confirm ana"
+  expect send(edit state, "check") == "{ana_is_down}\n{go_ahead} ana"
   send_all(edit state, "open p1; cut s2/in; confirm", "eva")
 
   expect send(edit state, "confirm ana") == "  ana is disconnected\nERR you have to name: ana!"
@@ -58,14 +36,14 @@ test "a short outage needs a name, marked or not, and a ! anywhere but after a n
 test "check marks only the names that need it, and a refusal lists only what's missing" {
   var state = with_bia()
   send_all(edit state, "open p1; cut ana; join s1/1 ana; cut s1/2")
-  expect send(edit state, "check").ends_with("OK to go ahead: confirm ana bia!")
+  expect send(edit state, "check").ends_with("{go_ahead} ana bia!")
   expect send(edit state, "confirm ana bia") == "  bia is disconnected\nERR you have to name: bia!"
   expect send(edit state, "confirm")
     == "{ana_is_down}\n  bia is disconnected\nERR you have to name: ana bia!"
 
   send_all(edit state, "abandon; open p1; cut s1/in; add splitter s0 1:32")
   send_all(edit state, "join f1/green/green s0/in; join s0/1 s1/in")
-  expect send(edit state, "check").ends_with("OK to go ahead: confirm ana! bia!")
+  expect send(edit state, "check").ends_with("{go_ahead} ana! bia!")
   expect send(edit state, "confirm ana! bia") == """
       bia is left too weak (-29.57 dBm, was -12.37 dBm)
     ERR you have to name: bia!
@@ -93,7 +71,7 @@ test "a home isn't offered too much light, and needs a mark to be left with it" 
 
   send_all(edit state, "join s2/1 bia")
   harm = "  bia is left too strong (-2.16 dBm)"
-  expect send(edit state, "check") == "{harm}\nOK to go ahead: confirm bia!"
+  expect send(edit state, "check") == "{harm}\n{go_ahead} bia!"
   expect send(edit state, "confirm bia") == "{harm}\nERR you have to name: bia!"
   expect send(edit state, "confirm bia!").contains("  customers:\n  {harm}\nOK order 3,")
   expect send(edit state, "trace bia").ends_with("OK bia: -2.16 dBm, too strong")
@@ -102,16 +80,16 @@ test "a home isn't offered too much light, and needs a mark to be left with it" 
   send_all(edit state, "open p1; add splitter s3 1:8; confirm")
   send_all(edit state, "open p1; cut bia; join s2/1 bia")
   expect send(edit state, "check")
-    == "  bia is left too strong (-2.16 dBm, was -2.16 dBm)\nOK to go ahead: confirm bia!"
+    == "  bia is left too strong (-2.16 dBm, was -2.16 dBm)\n{go_ahead} bia!"
   send_all(edit state, "undo; connect bia")
   expect send(edit state, "check")
-    == "  bia is down during the work (-12.16 dBm, was -2.16 dBm)\nOK to go ahead: confirm bia"
+    == "  bia is down during the work (-12.16 dBm, was -2.16 dBm)\n{go_ahead} bia"
 }
 
 test "-8 dBm is just weak enough" {
   for (power, answer) in [
-    ("-7.38", "  caio is connected (-8.00 dBm)\nOK to go ahead: confirm"),
-    ("-7.37", "  caio is left too strong (-7.99 dBm)\nOK to go ahead: confirm caio!"),
+    ("-7.38", "  caio is connected (-8.00 dBm)\n{go_ahead}"),
+    ("-7.37", "  caio is left too strong (-7.99 dBm)\n{go_ahead} caio!"),
   ] {
     var state = small_network()
     send_all(edit state, "open office; add port pon3 {power}; add home caio 45; join pon3 caio")
@@ -203,14 +181,7 @@ test "two joined ends that both give out light are each shown with their own" {
 
 // ## A box in the middle of a cable
 
-const add_p3 = "add box p3 f2 120 f3"
 const p3_step = "install box p3 on f2, 120 m from p1; relabel the stretch to p2 as f3"
-
-fn with_p3() -> State {
-  var state = with_bia()
-  send_all(edit state, "open p1; {add_p3}; confirm")
-  state
-}
 
 test "a box on a live cable is one step, and affects nobody" {
   var state = with_bia()
@@ -218,7 +189,7 @@ test "a box on a live cable is one step, and affects nobody" {
   expect send(edit state, "check") == "ERR your draft has no steps"
   expect send(edit state, add_p3) == "OK step 1: {p3_step}"
   expect send(edit state, "draft").ends_with("OK 1 step; p1 is open")
-  expect send(edit state, "check") == "OK to go ahead: confirm"
+  expect send(edit state, "check") == go_ahead
   expect send(edit state, "confirm")
     == "  in p3:\n    1. {p3_step}\nOK order 3, by rui at 1970-01-01T00:00:00.000Z, in p3"
 
@@ -258,9 +229,6 @@ test "an uncut fiber is shown as lit on both sides, and loses nothing in a trace
   expect send(edit state, "show f2").starts_with("  f2/green/green   joined to f3/green/green ")
 }
 
-// A reply with one space between words.
-fn squeezed(reply: Str) -> Text { reply.words().list().join(" ") }
-
 test "a box can go on a cable from its far end, and the stretches keep its direction" {
   var state = with_bia()
   send_all(edit state, "open p1; add box p0 f1 500 f0; confirm; open p0")
@@ -296,7 +264,7 @@ test "a box affects no home that's dark, too weak or too strong" {
   send_all(edit state, "add home strong 9; add home dark 9; join weak f2/1/1; join strong f2/1/2")
   send_all(edit state, "join dark f2/1/3; confirm weak! strong! dark!; open {each("p1", "p2")}")
   send_all(edit state, add_p3)
-  expect send(edit state, "check") == "OK to go ahead: confirm"
+  expect send(edit state, "check") == go_ahead
 }
 
 test "a box that doesn't fit is refused, and drafts nothing" {
@@ -354,9 +322,8 @@ test "a colleague's box makes a step on that cable stale, unless it's at the nea
   send_all(edit state, "open p1; cut f2/green/green", "ida")
   send_all(edit state, "open p1; {add_p3}; confirm")
 
-  expect send(edit state, "check", "eva")
-    == "ERR step 1 no longer fits: f2 has changed; undo it or abandon the draft"
-  expect send(edit state, "confirm bia!", "leo").starts_with("ERR step 1 no longer fits: ")
+  expect_refused(edit state, stale(1, "f2 has changed"), "eva")
+  expect_refused(edit state, stale(1, "f2/green/green isn't joined to bia"), "leo")
   expect send(edit state, "confirm", "ida") == "  bia is disconnected\nERR you have to name: bia!"
   send_all(edit state, "confirm bia!", "ida")
 }
@@ -375,7 +342,7 @@ test "a torn cable is mended by splicing every fiber in a new box" {
   expect send(edit state, "cut f2") == "ERR f2 has nothing to cut in p3"
   expect send(edit state, "join f2 f3") == "{joins}OK drafted 6 joins"
   expect send(edit state, "check")
-    == "  bia is down during the work (-12.47 dBm, was -12.37 dBm)\nOK to go ahead: confirm bia"
+    == "  bia is down during the work (-12.47 dBm, was -12.37 dBm)\n{go_ahead} bia"
 
   send_all(edit state, "abandon; open p3")
   expect send(edit state, "join f2 f3") == "ERR f2 and f3 have no free fibers that match"
@@ -464,7 +431,6 @@ test "a path may begin by cutting a lit fiber, but none that leads on to a split
 const f1_step = "correct the length of f1 from 1800 m to 2100 m"
 const ana_has_less = "  ana has a new level (-12.26 dBm, was -12.15 dBm)"
 const bia_has_less = "  bia has a new level (-12.48 dBm, was -12.37 dBm)"
-const go_ahead = "OK to go ahead: confirm"
 
 test "a correction is one step that needs no names, and old orders keep their words" {
   var state = with_bia()
@@ -559,7 +525,7 @@ test "a customer who's also cut or connected has just the usual line, with the f
       ana is down during the work (-12.26 dBm, was -12.15 dBm)
     {bia_has_less}
       caio is connected (-12.27 dBm)
-    OK to go ahead: confirm ana
+    {go_ahead} ana
     """
   expect send(edit state, "confirm").ends_with("\nERR you have to name: ana")
 }
@@ -592,11 +558,7 @@ test "a colleague's correction makes a correction or a box on that cable stale, 
   send_all(edit state, "open p1; length f2 320")
   expect send(edit state, "confirm").contains("bia has a new level (-12.38 dBm, was -12.37 dBm)")
 
-  for who in ["eva", "leo"] {
-    expect send(edit state, "check", who)
-      == "ERR step 1 no longer fits: f2 has changed; undo it or abandon the draft"
-  }
-
+  for who in ["eva", "leo"] { expect_refused(edit state, stale(1, "f2 has changed"), who) }
   expect send(edit state, "check", "ida") == "  bia is disconnected\n{go_ahead} bia!"
 }
 
@@ -647,30 +609,6 @@ test "a correction doesn't affect a dark home, and two that cancel out affect no
 }
 
 // ## Drafts that no longer mean what they did
-
-fn with_g() -> State {
-  var state = with_bia()
-  send_all(edit state, "open p1; add cable g p5 1x2 100; confirm")
-  state
-}
-
-// `check` and `confirm` are both refused in these words, and nothing is recorded.
-fn expect_refused(edit state: State, reason: Str, technician: Str = "rui") {
-  orders = send(edit state, "orders")
-  for line in ["check", "confirm", "confirm ana! bia! caio! davi!"] {
-    expect send(edit state, line, technician) == "ERR {reason}"
-  }
-
-  expect send(edit state, "orders") == orders
-}
-
-fn expect_recorded(edit state: State, names: Str = "") {
-  expect send(edit state, "confirm {names}").contains("\nOK order ")
-}
-
-fn stale(step: Int, reason: Str) -> Text {
-  "step {step} no longer fits: {reason}; undo it or abandon the draft"
-}
 
 test "a removal that a colleague has overtaken says that its part has changed" {
   var state = with_g()

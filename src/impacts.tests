@@ -1,4 +1,4 @@
-import ./console { send, send_all }
+import ./console { go_ahead, send, send_all }
 import ./notices
 import ./outcomes
 import ./state { State }
@@ -64,7 +64,7 @@ test "a cut warns at once, and check says how to confirm" {
       bia is left dark
       caio is connected (-11.07 dBm)
       dora is left dark
-    OK to go ahead: confirm ana! bia! dora!
+    {go_ahead} ana! bia! dora!
     """
 }
 

@@ -1,4 +1,4 @@
-import ./console { send, send_all }
+import ./console { expect_refused, go_ahead, send, send_all, stale }
 import ./state { State }
 
 // Ana is a customer behind a splitter in p1. Rui has no draft.
@@ -44,7 +44,7 @@ test "a draft is confirmed only with every name, and gets a work list" {
 test "a customer who was connected after the check has to be named too" {
   var state = street()
   send_all(edit state, "open office; cut pon1")
-  expect send(edit state, "check").ends_with("OK to go ahead: confirm ana!")
+  expect send(edit state, "check").ends_with("{go_ahead} ana!")
   send_all(edit state, "open p1; add home bia 20; join bia s1/2; confirm", "eva")
   expect send(edit state, "confirm ana!") == "  bia is disconnected\nERR you have to name: bia!"
   expect send(edit state, "confirm ana! bia!").starts_with("  in office:")
@@ -54,8 +54,7 @@ test "a draft that someone else's work has overtaken is refused whole" {
   var state = street()
   send_all(edit state, "open p1; add home bia 20; join bia s1/2")
   send_all(edit state, "open p1; add home caio 20; join caio s1/2; confirm", "eva")
-  expect send(edit state, "confirm")
-    == "ERR step 2 no longer fits: s1/2 is already joined to caio; undo it or abandon the draft"
+  expect_refused(edit state, stale(2, "s1/2 is already joined to caio"))
   expect send(edit state, "trace bia", "eva") == "ERR there's no part named bia"
   send_all(edit state, "undo 2; join bia s1/3; confirm")
 }
@@ -74,10 +73,7 @@ test "an abandoned draft leaves the network as it was, and an empty one gets no 
   before = send(edit state, "trace ana")
   send_all(edit state, "open p1; cut ana; remove ana; abandon; open p1")
   expect send(edit state, "trace ana") == before
-  for line in ["check", "confirm"] {
-    expect send(edit state, line) == "ERR your draft has no steps"
-  }
-
+  expect_refused(edit state, "your draft has no steps")
   expect send(edit state, "order 2") == "ERR there's no such order"
 }
 

@@ -1,4 +1,4 @@
-import ./console { send, send_all }
+import ./console { go_ahead, send, send_all }
 import ./state { State }
 
 // Cables of two shapes meet in p1. Ana and Bia are behind the first, each on a port of her own.
@@ -23,7 +23,7 @@ test "a cable is cut by tube and then fiber, with one warning for all who lose l
     OK drafted 3 cuts
     """
   expect send(edit state, "cut f1") == "ERR f1 has nothing to cut in p1"
-  expect send(edit state, "check").ends_with("OK to go ahead: confirm ana! bia!")
+  expect send(edit state, "check").ends_with("{go_ahead} ana! bia!")
 }
 
 test "two fibers of one cable that are joined to each other take one cut" {
