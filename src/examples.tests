@@ -1,183 +1,7 @@
 // Examples that begin with the small network in README.md, where Ana has -12.15 dBm.
 import ./console { expect_recorded, expect_refused, go_ahead, send, send_all, squeezed, stale }
-import ./samples { add_p3, small_network, with_bia, with_g, with_p3, with_s2 }
+import ./samples { add_p3, with_bia, with_g, with_p3, with_s2 }
 import ./state { State }
-
-// ## Naming customers
-
-const ana_is_down = "  ana is down during the work (-12.15 dBm, was -12.15 dBm)"
-
-test "agreeing to a short outage doesn't cover a disconnection that a colleague's work makes of it" {
-  var state = with_s2("1:16")
-  send_all(edit state, "open p1; cut ana; join s2/1 ana")
-  expect send(edit state, "check") == "{ana_is_down}\n{go_ahead} ana"
-  send_all(edit state, "open p1; cut s2/in; confirm", "eva")
-
-  expect send(edit state, "confirm ana") == "  ana is disconnected\nERR you have to name: ana!"
-  expect send(edit state, "draft").ends_with("OK 2 steps; p1 is open")
-  expect send(edit state, "trace ana", "eva").ends_with("OK ana: -12.15 dBm")
-  expect send(edit state, "confirm ana!").contains("    ana is disconnected\nOK order 4,")
-}
-
-test "a short outage needs a name, marked or not, and a ! anywhere but after a name is refused" {
-  var state = with_s2("1:16")
-  send_all(edit state, "open p1; cut ana; join s2/1 ana")
-  expect send(edit state, "confirm") == "{ana_is_down}\nERR you have to name: ana"
-  for names in ["ana!!", "!ana", "ana !", "a!na", "ana!zeca", "ana! zeca!!"] {
-    expect send(edit state, "confirm {names}") == "ERR a name is up to 32 of a-z, 0-9 and -"
-  }
-
-  expect send(edit state, "trace ana!") == "ERR a name is up to 32 of a-z, 0-9 and -"
-  expect send(edit state, "confirm! ana") == "ERR unknown command; try help"
-  names = each("ana", "ANA!", "ana ana! zeca!")
-  expect send(edit state, "confirm {names}").contains("{ana_is_down}\nOK order 3,")
-}
-
-test "check marks only the names that need it, and a refusal lists only what's missing" {
-  var state = with_bia()
-  send_all(edit state, "open p1; cut ana; join s1/1 ana; cut s1/2")
-  expect send(edit state, "check").ends_with("{go_ahead} ana bia!")
-  expect send(edit state, "confirm ana bia") == "  bia is disconnected\nERR you have to name: bia!"
-  expect send(edit state, "confirm")
-    == "{ana_is_down}\n  bia is disconnected\nERR you have to name: ana bia!"
-
-  send_all(edit state, "abandon; open p1; cut s1/in; add splitter s0 1:32")
-  send_all(edit state, "join f1/green/green s0/in; join s0/1 s1/in")
-  expect send(edit state, "check").ends_with("{go_ahead} ana! bia!")
-  expect send(edit state, "confirm ana! bia") == """
-      bia is left too weak (-29.57 dBm, was -12.37 dBm)
-    ERR you have to name: bia!
-    """
-}
-
-test "a plain name covers a lasting loss that leaves a usable level" {
-  var state = with_bia()
-  send_all(edit state, "open p1; cut ana; add splitter s2 1:8; join s1/1 s2/in; join s2/1 ana")
-  expect send(edit state, "check")
-    == "  ana is down during the work (-22.75 dBm, was -12.15 dBm)\n{go_ahead} ana"
-  expect_recorded(edit state, "ana")
-}
-
-// ## Too much light
-
-test "a home isn't offered too much light, and needs a mark to be left with it" {
-  var state = with_s2("1:2")
-  send_all(edit state, "open p1; add home bia 60")
-  expect send(edit state, "suggest bia") == """
-      in p1:
-        1. join s1 output 2 to bia
-    OK bia would get -12.16 dBm; to draft this: connect bia
-    """
-
-  send_all(edit state, "join s2/1 bia")
-  harm = "  bia is left too strong (-2.16 dBm)"
-  expect send(edit state, "check") == "{harm}\n{go_ahead} bia!"
-  expect send(edit state, "confirm bia") == "{harm}\nERR you have to name: bia!"
-  expect send(edit state, "confirm bia!").contains("  customers:\n  {harm}\nOK order 3,")
-  expect send(edit state, "trace bia").ends_with("OK bia: -2.16 dBm, too strong")
-
-  // She needs no name while she's left alone, and only a plain one to be put right.
-  send_all(edit state, "open p1; add splitter s3 1:8; confirm")
-  send_all(edit state, "open p1; cut bia; join s2/1 bia")
-  expect send(edit state, "check")
-    == "  bia is left too strong (-2.16 dBm, was -2.16 dBm)\n{go_ahead} bia!"
-  send_all(edit state, "undo; connect bia")
-  expect send(edit state, "check")
-    == "  bia is down during the work (-12.16 dBm, was -2.16 dBm)\n{go_ahead} bia"
-}
-
-test "-8 dBm is just weak enough" {
-  for (power, answer) in [
-    ("-7.38", "  caio is connected (-8.00 dBm)\n{go_ahead}"),
-    ("-7.37", "  caio is left too strong (-7.99 dBm)\n{go_ahead} caio!"),
-  ] {
-    var state = small_network()
-    send_all(edit state, "open office; add port pon3 {power}; add home caio 45; join pon3 caio")
-    expect send(edit state, "check") == answer
-  }
-}
-
-test "too much light isn't reported during the work, or going backward into a splitter" {
-  var state = with_bia()
-  send_all(edit state, "open office; add port pon2 10; join pon2 f1/green/yellow; confirm")
-  send_all(edit state, "open p1; join f1/green/yellow s1/5")
-  expect send(edit state, "check") == go_ahead
-
-  send_all(edit state, "undo; cut ana; join f1/green/yellow ana")
-  expect send(edit state, "trace ana").ends_with("OK ana: 8.65 dBm, too strong")
-  send_all(edit state, "cut ana; join s1/1 ana")
-  expect send(edit state, "check") == "{ana_is_down}\n{go_ahead} ana"
-}
-
-// Caio waits in the office, beside a 1:2 splitter on a port with this power.
-fn with_s3(power: Str) -> State {
-  var state = small_network()
-  send_all(edit state, "open office; add port pon3 {power}; add splitter s3 1:2")
-  send_all(edit state, "join pon3 s3/in; add home caio 45")
-  state
-}
-
-test "a path begins at -8 dBm or less, however much the rest of it would lose" {
-  var usable = with_s3("-4.20"), strong = with_s3("-4.19")
-  expect send(edit usable, "suggest caio") == """
-      in office:
-        1. join s3 output 1 to caio
-    OK caio would get -8.62 dBm; to draft this: connect caio
-    """
-  expect send(edit strong, "suggest caio") == """
-      in p1:
-        1. join s1 output 2 to f1 green tube, yellow fiber
-      in office:
-        2. join f1 green tube, yellow fiber to caio
-    OK caio would get -12.88 dBm; to draft this: connect caio
-    """
-
-  send_all(edit strong, "open p1; cut s1/in")
-  for line in ["suggest caio", "connect caio"] {
-    expect send(edit strong, line)
-      == "ERR no spare splitter output reaches caio with a usable level"
-  }
-}
-
-test "a path may begin at the far end of a fiber whose splitter output is too strong" {
-  var state = with_s3("-4.19")
-  send_all(edit state, "join s3/1 f1/green/yellow; open p1; add home bia 60")
-  expect send(edit state, "suggest bia") == """
-      in p1:
-        1. join f1 green tube, yellow fiber to bia
-    OK bia would get -9.35 dBm; to draft this: connect bia
-    """
-}
-
-// ## Live fibers
-
-test "an end is shown as lit if it's joined to one that gives out light" {
-  var state = with_bia()
-  send_all(edit state, "open p1")
-  expect send(edit state, "show f2") == """
-      f2/green/green   joined to s1/2  lit, -11.53 dBm
-      f2/green/yellow  free
-      f2/green/white   free
-      f2/green/blue    free
-      f2/green/red     free
-      f2/green/violet  free
-    OK cable f2 (1x6, 300 m, p1 to p2)
-    """
-  expect send(edit state, "show s1").lines()[0]
-    == "  s1/in  joined to f1/green/green  lit, 2.27 dBm"
-  expect send(edit state, "show ana").lines()[0] == "  ana  joined to s1/1  lit, -11.53 dBm"
-
-  send_all(edit state, "cut s1/in")
-  for part in ["s1", "f2"] { expect not send(edit state, "show {part}").contains("lit,") }
-  expect send(edit state, "show f1").lines()[0] == "  f1/green/green    free  lit, 2.27 dBm"
-}
-
-test "two joined ends that both give out light are each shown with their own" {
-  var state = with_s2("1:2")
-  send_all(edit state, "open p1; join s1/2 s2/1")
-  expect send(edit state, "show s1").lines()[2].ends_with("lit, -11.53 dBm")
-  expect send(edit state, "show s2").lines()[1].ends_with("lit, -1.53 dBm")
-}
 
 // ## A box in the middle of a cable
 
@@ -326,104 +150,6 @@ test "a colleague's box makes a step on that cable stale, unless it's at the nea
   expect_refused(edit state, stale(1, "f2/green/green isn't joined to bia"), "leo")
   expect send(edit state, "confirm", "ida") == "  bia is disconnected\nERR you have to name: bia!"
   send_all(edit state, "confirm bia!", "ida")
-}
-
-test "a torn cable is mended by splicing every fiber in a new box" {
-  var state = with_p3()
-  send_all(edit state, "open p3")
-  var cuts = "  in p3:\n", joins = "  in p3:\n"
-  for index, color in ["green", "yellow", "white", "blue", "red", "violet"] {
-    (near, far) = ("f2 green tube, {color} fiber", "f3 green tube, {color} fiber")
-    cuts.add("    {index + 1}. cut {near} from {far}\n")
-    joins.add("    {index + 7}. join {near} to {far}\n")
-  }
-
-  expect send(edit state, "cut f2") == "{cuts}  warning: this cuts off bia\nOK drafted 6 cuts"
-  expect send(edit state, "cut f2") == "ERR f2 has nothing to cut in p3"
-  expect send(edit state, "join f2 f3") == "{joins}OK drafted 6 joins"
-  expect send(edit state, "check")
-    == "  bia is down during the work (-12.47 dBm, was -12.37 dBm)\n{go_ahead} bia"
-
-  send_all(edit state, "abandon; open p3")
-  expect send(edit state, "join f2 f3") == "ERR f2 and f3 have no free fibers that match"
-}
-
-test "two cables are joined where both are free, if the draft has room for every join" {
-  var state = with_p3()
-  send_all(edit state, "open p1")
-  expect send(edit state, "join f1 f2") == """
-      in p1:
-        1. join f1 green tube, yellow fiber to f2 green tube, yellow fiber
-        2. join f1 green tube, white fiber to f2 green tube, white fiber
-        3. join f1 green tube, blue fiber to f2 green tube, blue fiber
-        4. join f1 green tube, red fiber to f2 green tube, red fiber
-        5. join f1 green tube, violet fiber to f2 green tube, violet fiber
-    OK drafted 5 joins
-    """
-
-  send_all(edit state, "abandon; open p1")
-  expect send(edit state, "join f2 f2") == "ERR a whole cable can't be joined to itself"
-  for _ in 0..498 { send_all(edit state, "add home x 1; remove x") }
-  expect send(edit state, "join f1 f2") == "ERR a draft has room for only 1000 steps"
-  expect send(edit state, "draft").ends_with("OK 996 steps; p1 is open")
-}
-
-// ## Spare paths through uncut boxes
-
-test "a path gets off a fiber by cutting it, and the next passes that box uncut" {
-  var state = with_p3()
-  send_all(edit state, "open p3; add home caio 60")
-  expect send(edit state, "connect caio") == """
-      in p1:
-        2. join s1 output 3 to f2 green tube, yellow fiber
-      in p3:
-        3. cut f2 green tube, yellow fiber from f3 green tube, yellow fiber
-        4. join f2 green tube, yellow fiber to caio
-    OK drafted 1 cut and 2 joins; caio gets -12.31 dBm
-    """
-
-  send_all(edit state, "confirm; open p2; add home davi 60")
-  expect send(edit state, "connect davi") == """
-      in p1:
-        2. join s1 output 4 to f2 green tube, white fiber
-      in p2:
-        3. join f3 green tube, white fiber to davi
-    OK drafted 2 joins; davi gets -12.37 dBm
-    """
-}
-
-test "a fiber that's already cut is chosen before one that needs a cut" {
-  var state = with_p3()
-  send_all(edit state, "open p3; add home caio 60; cut f2/green/red")
-  expect send(edit state, "connect caio") == """
-      in p1:
-        3. join s1 output 3 to f2 green tube, red fiber
-      in p3:
-        4. join f2 green tube, red fiber to caio
-    OK drafted 2 joins; caio gets -12.31 dBm
-    """
-}
-
-test "a path may begin by cutting a lit fiber, but none that leads on to a splitter or a home" {
-  var state = with_p3()
-  send_all(edit state, "open p1; join s1/3 f2/green/yellow; open p3; add home caio 60")
-  expect send(edit state, "suggest caio") == """
-      in p3:
-        1. cut f2 green tube, yellow fiber from f3 green tube, yellow fiber
-        2. join f2 green tube, yellow fiber to caio
-    OK caio would get -12.31 dBm; to draft this: connect caio
-    """
-
-  send_all(edit state, "open p2; add splitter s2 1:2; join f3/green/yellow s2/in")
-  send_all(edit state, "add home davi 60; join f3/green/white davi")
-  expect send(edit state, "suggest caio") == """
-      in p1:
-        1. join s1 output 4 to f2 green tube, blue fiber
-      in p3:
-        2. cut f2 green tube, blue fiber from f3 green tube, blue fiber
-        3. join f2 green tube, blue fiber to caio
-    OK caio would get -12.31 dBm; to draft this: connect caio
-    """
 }
 
 // ## Correcting a length

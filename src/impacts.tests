@@ -1,6 +1,7 @@
 import ./console { go_ahead, send, send_all }
 import ./notices
 import ./outcomes
+import ./samples { small_network, with_bia }
 import ./state { State }
 
 // Ana and Bia share a splitter in p1, and Caio has a port of his own. Dora isn't joined.
@@ -78,4 +79,30 @@ test "a cut's warning lists the homes that lose their light, and none that were 
   // The port's fiber is dark now, with Ana still behind it.
   send_all(edit state, "open office; cut pon1; open p1")
   expect send(edit state, "cut s1/in").starts_with("OK step")
+}
+
+// ## Too much light
+
+test "-8 dBm is just weak enough" {
+  for (power, answer) in [
+    ("-7.38", "  caio is connected (-8.00 dBm)\n{go_ahead}"),
+    ("-7.37", "  caio is left too strong (-7.99 dBm)\n{go_ahead} caio!"),
+  ] {
+    var state = small_network()
+    send_all(edit state, "open office; add port pon3 {power}; add home caio 45; join pon3 caio")
+    expect send(edit state, "check") == answer
+  }
+}
+
+test "too much light isn't reported during the work, or going backward into a splitter" {
+  var state = with_bia()
+  send_all(edit state, "open office; add port pon2 10; join pon2 f1/green/yellow; confirm")
+  send_all(edit state, "open p1; join f1/green/yellow s1/5")
+  expect send(edit state, "check") == go_ahead
+
+  send_all(edit state, "undo; cut ana; join f1/green/yellow ana")
+  expect send(edit state, "trace ana").ends_with("OK ana: 8.65 dBm, too strong")
+  send_all(edit state, "cut ana; join s1/1 ana")
+  expect send(edit state, "check")
+    == "  ana is down during the work (-12.15 dBm, was -12.15 dBm)\n{go_ahead} ana"
 }

@@ -1,4 +1,5 @@
 import ./console { send, send_all }
+import ./samples { small_network, with_p3 }
 import ./state { State }
 
 // Poles p1, p2 and p3 are in a row, and p1 has a lit 1:2 splitter. Ana waits at p3.
@@ -85,7 +86,105 @@ test "a path that brings just -25 dBm is offered, and one that brings any less i
   }
 }
 
+// ## Too much light
+
+// Caio waits in the office, beside a 1:2 splitter on a port with this power.
+fn with_s3(power: Str) -> State {
+  var state = small_network()
+  send_all(edit state, "open office; add port pon3 {power}; add splitter s3 1:2")
+  send_all(edit state, "join pon3 s3/in; add home caio 45")
+  state
+}
+
+test "a path begins at -8 dBm or less, however much the rest of it would lose" {
+  var usable = with_s3("-4.20"), strong = with_s3("-4.19")
+  expect send(edit usable, "suggest caio") == """
+      in office:
+        1. join s3 output 1 to caio
+    OK caio would get -8.62 dBm; to draft this: connect caio
+    """
+  expect send(edit strong, "suggest caio") == """
+      in p1:
+        1. join s1 output 2 to f1 green tube, yellow fiber
+      in office:
+        2. join f1 green tube, yellow fiber to caio
+    OK caio would get -12.88 dBm; to draft this: connect caio
+    """
+
+  send_all(edit strong, "open p1; cut s1/in")
+  for line in ["suggest caio", "connect caio"] {
+    expect send(edit strong, line)
+      == "ERR no spare splitter output reaches caio with a usable level"
+  }
+}
+
+test "a path may begin at the far end of a fiber whose splitter output is too strong" {
+  var state = with_s3("-4.19")
+  send_all(edit state, "join s3/1 f1/green/yellow; open p1; add home bia 60")
+  expect send(edit state, "suggest bia") == """
+      in p1:
+        1. join f1 green tube, yellow fiber to bia
+    OK bia would get -9.35 dBm; to draft this: connect bia
+    """
+}
+
 // ## Uncut fibers
+
+test "a path gets off a fiber by cutting it, and the next passes that box uncut" {
+  var state = with_p3()
+  send_all(edit state, "open p3; add home caio 60")
+  expect send(edit state, "connect caio") == """
+      in p1:
+        2. join s1 output 3 to f2 green tube, yellow fiber
+      in p3:
+        3. cut f2 green tube, yellow fiber from f3 green tube, yellow fiber
+        4. join f2 green tube, yellow fiber to caio
+    OK drafted 1 cut and 2 joins; caio gets -12.31 dBm
+    """
+
+  send_all(edit state, "confirm; open p2; add home davi 60")
+  expect send(edit state, "connect davi") == """
+      in p1:
+        2. join s1 output 4 to f2 green tube, white fiber
+      in p2:
+        3. join f3 green tube, white fiber to davi
+    OK drafted 2 joins; davi gets -12.37 dBm
+    """
+}
+
+test "a fiber that's already cut is chosen before one that needs a cut" {
+  var state = with_p3()
+  send_all(edit state, "open p3; add home caio 60; cut f2/green/red")
+  expect send(edit state, "connect caio") == """
+      in p1:
+        3. join s1 output 3 to f2 green tube, red fiber
+      in p3:
+        4. join f2 green tube, red fiber to caio
+    OK drafted 2 joins; caio gets -12.31 dBm
+    """
+}
+
+test "a path may begin by cutting a lit fiber, but none that leads on to a splitter or a home" {
+  var state = with_p3()
+  send_all(edit state, "open p1; join s1/3 f2/green/yellow; open p3; add home caio 60")
+  expect send(edit state, "suggest caio") == """
+      in p3:
+        1. cut f2 green tube, yellow fiber from f3 green tube, yellow fiber
+        2. join f2 green tube, yellow fiber to caio
+    OK caio would get -12.31 dBm; to draft this: connect caio
+    """
+
+  send_all(edit state, "open p2; add splitter s2 1:2; join f3/green/yellow s2/in")
+  send_all(edit state, "add home davi 60; join f3/green/white davi")
+  expect send(edit state, "suggest caio") == """
+      in p1:
+        1. join s1 output 4 to f2 green tube, blue fiber
+      in p3:
+        2. cut f2 green tube, blue fiber from f3 green tube, blue fiber
+        3. join f2 green tube, blue fiber to caio
+    OK caio would get -12.31 dBm; to draft this: connect caio
+    """
+}
 
 test "a path gets on and off a fiber in the middle of its cable" {
   // The boxes b1 and b2 are on f2, whose yellow fiber feeds the only spare outputs, in b1.

@@ -1,4 +1,5 @@
 import ./console { go_ahead, send, send_all }
+import ./samples { with_p3 }
 import ./state { State }
 
 // Cables of two shapes meet in p1. Ana and Bia are behind the first, each on a port of her own.
@@ -76,4 +77,44 @@ test "if the draft has too little room for all of a cable's steps, it gets none"
   expect send(edit state, "cut f1") == "ERR a draft has room for only 1000 steps"
   send_all(edit state, "undo; cut f1")
   expect send(edit state, "draft").ends_with("OK 1,000 steps; p1 is open")
+}
+
+test "a torn cable is mended by splicing every fiber in a new box" {
+  var state = with_p3()
+  send_all(edit state, "open p3")
+  var cuts = "  in p3:\n", joins = "  in p3:\n"
+  for index, color in ["green", "yellow", "white", "blue", "red", "violet"] {
+    (near, far) = ("f2 green tube, {color} fiber", "f3 green tube, {color} fiber")
+    cuts.add("    {index + 1}. cut {near} from {far}\n")
+    joins.add("    {index + 7}. join {near} to {far}\n")
+  }
+
+  expect send(edit state, "cut f2") == "{cuts}  warning: this cuts off bia\nOK drafted 6 cuts"
+  expect send(edit state, "cut f2") == "ERR f2 has nothing to cut in p3"
+  expect send(edit state, "join f2 f3") == "{joins}OK drafted 6 joins"
+  expect send(edit state, "check")
+    == "  bia is down during the work (-12.47 dBm, was -12.37 dBm)\n{go_ahead} bia"
+
+  send_all(edit state, "abandon; open p3")
+  expect send(edit state, "join f2 f3") == "ERR f2 and f3 have no free fibers that match"
+}
+
+test "two cables are joined where both are free, if the draft has room for every join" {
+  var state = with_p3()
+  send_all(edit state, "open p1")
+  expect send(edit state, "join f1 f2") == """
+      in p1:
+        1. join f1 green tube, yellow fiber to f2 green tube, yellow fiber
+        2. join f1 green tube, white fiber to f2 green tube, white fiber
+        3. join f1 green tube, blue fiber to f2 green tube, blue fiber
+        4. join f1 green tube, red fiber to f2 green tube, red fiber
+        5. join f1 green tube, violet fiber to f2 green tube, violet fiber
+    OK drafted 5 joins
+    """
+
+  send_all(edit state, "abandon; open p1")
+  expect send(edit state, "join f2 f2") == "ERR a whole cable can't be joined to itself"
+  for _ in 0..498 { send_all(edit state, "add home x 1; remove x") }
+  expect send(edit state, "join f1 f2") == "ERR a draft has room for only 1000 steps"
+  expect send(edit state, "draft").ends_with("OK 996 steps; p1 is open")
 }
