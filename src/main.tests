@@ -2,7 +2,9 @@
 import random
 import tasks
 import server/scenarios { checkpoint, power_loss, set_disk_fault, start, send_sigterm, write_bytes }
+import ./console { stale }
 import ./protocol
+import ./samples
 
 with scenarios
 
@@ -24,18 +26,50 @@ fn log_in(connection: Str, technician: Str) {
 
 // Sends commands that are separated by semicolons, and expects each to be accepted.
 fn send_all(connection: Str, script: Str) {
-  for line in script.split(';') { expect last_line(send(connection, line)).starts_with("OK") }
+  for line in script.split(';') {
+    expect last_line(send(connection, line.trim())).starts_with("OK")
+  }
 }
 
 fn last_line(reply: Str) -> Text { reply.lines().last() else "" }
 
-// Signs Rui and Eva in, and connects Ana to a splitter in the office.
-fn set_up() {
-  log_in("rui", "rui")
-  log_in("eva", "eva")
-  send_all("rui", "open office; add port pon1 0; add splitter s1 1:8; join pon1 s1/in")
-  send_all("rui", "add home ana 50; join ana s1/1; confirm")
+// The power fails, which ends every connection. Then the technician signs in on a new one.
+fn restart_and_log_in(connection: Str, technician: Str) {
+  power_loss()
+  start([])
+  log_in(connection, technician)
 }
+
+// Rui and Eva each send a bare `confirm`, in either order. Returns the last lines of the replies.
+fn confirm_at_once() -> List<Text> {
+  simulate(only: [], () => tasks.map(["rui", "eva"], who => last_line(send(who, "confirm"))))
+}
+
+// Each `set_up` signs Rui and Eva in, on connections of those names, and has Rui record a network.
+fn set_up_by(script: Str) {
+  for who in ["rui", "eva"] { log_in(who, who) }
+  send_all("rui", script)
+}
+
+// Ana is on a splitter in the office.
+fn set_up() {
+  splitter = "open office; add port pon1 0; add splitter s1 1:8; join pon1 s1/in"
+  set_up_by("{splitter}; add home ana 50; join ana s1/1; confirm")
+}
+
+// Bia is on that splitter too, at the end of the cable f1 in p1.
+fn set_up_with_bia() {
+  set_up()
+  send_all("rui", "open office; add cable f1 p1 1x2 300; join s1/2 f1/1/1; open p1")
+  send_all("rui", "add home bia 9; join bia f1/1/1; confirm")
+}
+
+// README.md's small network, with Ana and Bia.
+fn set_up_street() {
+  set_up_by("{samples.record_small_network}; {samples.record_bia}")
+}
+
+// ## Sessions
 
 test "a new network has only the office" {
   with_server(() => {
@@ -122,6 +156,20 @@ test "a connection is closed after 30 minutes of silence, and not before" {
   })
 }
 
+test "a technician's connections share one draft, and its open box" {
+  with_server(() => {
+    set_up_street()
+    log_in("phone", "rui")
+    send_all("rui", "open p1")
+    send_all("phone", "open p2")
+    send_all("rui", "add home caio 60")
+    expect send("phone", "draft")
+      == "  in p2:\n    1. install home caio (60 m drop)\nOK 1 step; p2 is open"
+  })
+}
+
+// ## Restarts
+
 test "a draft outlives its connection, and a power failure" {
   with_server(() => {
     log_in("before", "rui")
@@ -131,25 +179,19 @@ test "a draft outlives its connection, and a power failure" {
     goodbye = write_bytes("before", "quit\n", 1s)
     expect goodbye.bytes() == "OK bye\n" and goodbye.is_closed()
 
-    power_loss()
-    start([])
-    log_in("after", "rui")
+    restart_and_log_in("after", "rui")
     expect send("after", "draft").ends_with("OK 1 step; office is open")
   })
 }
 
 test "a drafted box outlives a power failure, and so do its stretches and cuts once it's recorded" {
   with_server(() => {
-    set_up()
-    send_all("rui", "open office; add cable f1 p1 1x2 300; join s1/2 f1/1/1; open p1")
-    send_all("rui", "add home bia 9; join bia f1/1/1; confirm")
+    set_up_with_bia()
     send_all("rui", "open office; add box p2 f1 120 f2; open p2; cut f1/1/2")
     lines = ["show", "show f1", "trace bia"]
     expected = lines.map(line => send("rui", line))
     for connection in ["drafted", "recorded"] {
-      power_loss()
-      start([])
-      log_in(connection, "rui")
+      restart_and_log_in(connection, "rui")
       if connection == "recorded" { send_all(connection, "open p2") }
       expect lines.map(line => send(connection, line)) == expected
       if connection == "drafted" { send_all(connection, "confirm") }
@@ -162,9 +204,7 @@ test "a drafted correction outlives a power failure, and so does the new length 
     set_up()
     send_all("rui", "open office; length ana 1000")
     for connection in ["drafted", "recorded"] {
-      power_loss()
-      start([])
-      log_in(connection, "rui")
+      restart_and_log_in(connection, "rui")
       trace = send(connection, "trace ana")
       expect trace.contains("1000 m drop") and trace.ends_with("OK ana: -11.55 dBm")
       if connection == "drafted" { send_all(connection, "confirm") }
@@ -172,15 +212,52 @@ test "a drafted correction outlives a power failure, and so does the new length 
   })
 }
 
+// Rui drafts, and Eva records her work. The power fails after each.
+fn expect_overtaken(draft: Str, work: Str, step: Int, reason: Str) {
+  send_all("rui", draft)
+  restart_and_log_in("eva again", "eva")
+  send_all("eva again", "{work}; confirm")
+  restart_and_log_in("rui again", "rui")
+  for line in ["check", "confirm"] {
+    expect send("rui again", line) == "ERR {stale(step, reason)}"
+  }
+}
+
+test "a draft knows across restarts which of its boxes were new" {
+  with_server(() => {
+    set_up_street()
+    draft = "open p1; add cable a p9 1x2 100"
+    work = "open office; add cable b p9 1x2 9000"
+    expect_overtaken(draft, work, 1, "there's already a box named p9")
+  })
+}
+
+test "a draft knows across restarts which of its cuts are a path's" {
+  with_server(() => {
+    set_up_street()
+    draft = "open p1; add box p3 f2 120 f3; confirm; open p3; add home caio 60; connect caio"
+    work = "open p2; add splitter s2 1:8; join f3/green/yellow s2/in"
+    expect_overtaken(draft, work, 3, "f2/green/yellow is now in use")
+  })
+}
+
+test "a draft knows across restarts which parts its joins were meant for" {
+  with_server(() => {
+    set_up_street()
+    draft = "open p1; add cable g p5 1x2 100; confirm; open p1; join s1/5 g/green/green"
+    work = "open p1; remove g; add cable g {each("p5", "p6")} 1x2 100"
+    expect_overtaken(draft, work, 1, "g has been replaced by another part")
+  })
+}
+
+// ## Races
+
 test "when two corrections at once would together leave a customer too weak, one needs her mark" {
   with_server(() => {
-    set_up()
-    send_all("rui", "open office; add cable f1 p1 1x2 300; join s1/2 f1/1/1; open p1")
-    send_all("rui", "add home bia 9; join bia f1/1/1; confirm; open p1; length f1 20000")
+    set_up_with_bia()
+    send_all("rui", "open p1; length f1 20000")
     send_all("eva", "open p1; length bia 20000")
-    replies =
-      simulate(only: [], () => tasks.map(["rui", "eva"], who => last_line(send(who, "confirm"))))
-    [refused, accepted] = replies.sorted() else panic("there are two")
+    [refused, accepted] = confirm_at_once().sorted() else panic("there are two")
     expect refused == "ERR you have to name: bia!" and accepted.starts_with("OK order 3,")
   })
 }
@@ -192,8 +269,7 @@ test "when two technicians take the same output at once, only one gets it" {
       send_all(who, "open office; add home of-{who} 9; join of-{who} s1/2")
     }
 
-    replies =
-      simulate(only: [], () => tasks.map(["rui", "eva"], who => last_line(send(who, "confirm"))))
+    replies = confirm_at_once()
     expect replies.count(reply => reply.starts_with("OK order 2,")) == 1
     expect replies.count(reply => reply.starts_with("ERR step 2 no longer fits: s1/2 is")) == 1
   })
@@ -242,9 +318,8 @@ test "when one technician cuts as another connects, the new customer isn't left 
 
 test "when one technician puts a box on a cable as another cuts it, the customer is still named" {
   with_server(() => {
-    set_up()
-    send_all("rui", "open office; add cable f1 p1 1x2 300; join s1/2 f1/1/1; open p1")
-    send_all("rui", "add home bia 9; join bia f1/1/1; confirm; open office; add box p2 f1 120 f2")
+    set_up_with_bia()
+    send_all("rui", "open office; add box p2 f1 120 f2")
     send_all("eva", "open p1; cut bia")
     (boxing, cutting) = simulate(
       only: [],
@@ -252,11 +327,9 @@ test "when one technician puts a box on a cable as another cuts it, the customer
     )
     expect last_line(boxing).starts_with("OK order 3,") and not boxing.contains("customers:")
     expect cutting == "  bia is disconnected\nERR you have to name: bia!"
-      or cutting.starts_with("ERR step 1 no longer fits: bia isn't joined to f1/green/green;")
+      or cutting == "ERR {stale(1, "bia isn't joined to f1/green/green")}"
 
-    power_loss()
-    start([])
-    log_in("rui again", "rui")
+    restart_and_log_in("rui again", "rui")
     expect last_line(send("rui again", "trace bia")) == "OK bia: -11.42 dBm"
     send_all("rui again", "open p2")
     expect send("rui again", "show").count("0 of 2 free") == 2
@@ -281,82 +354,17 @@ test "when one technician moves a customer as another cuts the new feed, she kee
   })
 }
 
-// Signs Rui and Eva in, and records README.md's small network, with Ana and Bia.
-fn set_up_street() {
-  log_in("rui", "rui")
-  log_in("eva", "eva")
-  send_all("rui", "open office; add port pon1 3; add cable f1 p1 2x6 1800; join pon1 f1/1/1")
-  send_all("rui", "open p1; add splitter s1 1:16; join f1/1/1 s1/in; add home ana 45")
-  send_all("rui", "join s1/1 ana; add cable f2 p2 1x6 300; confirm")
-  send_all("rui", "open p2; add home bia 60; connect bia; confirm")
-}
-
-test "a technician's connections share one draft, and its open box" {
-  with_server(() => {
-    set_up_street()
-    log_in("phone", "rui")
-    send_all("rui", "open p1")
-    send_all("phone", "open p2")
-    send_all("rui", "add home caio 60")
-    expect send("phone", "draft")
-      == "  in p2:\n    1. install home caio (60 m drop)\nOK 1 step; p2 is open"
-  })
-}
-
-// Rui drafts, and Eva records her work. The power fails after each.
-fn expect_overtaken(draft: Str, work: Str, step: Int, reason: Str) {
-  send_all("rui", draft)
-  power_loss()
-  start([])
-  log_in("eva again", "eva")
-  send_all("eva again", "{work}; confirm")
-  power_loss()
-  start([])
-  log_in("rui again", "rui")
-  for line in ["check", "confirm"] {
-    expect send("rui again", line)
-      == "ERR step {step} no longer fits: {reason}; undo it or abandon the draft"
-  }
-}
-
-test "a draft knows across restarts which of its boxes were new" {
-  with_server(() => {
-    set_up_street()
-    draft = "open p1; add cable a p9 1x2 100"
-    work = "open office; add cable b p9 1x2 9000"
-    expect_overtaken(draft, work, 1, "there's already a box named p9")
-  })
-}
-
-test "a draft knows across restarts which of its cuts are a path's" {
-  with_server(() => {
-    set_up_street()
-    draft = "open p1; add box p3 f2 120 f3; confirm; open p3; add home caio 60; connect caio"
-    work = "open p2; add splitter s2 1:8; join f3/green/yellow s2/in"
-    expect_overtaken(draft, work, 3, "f2/green/yellow is now in use")
-  })
-}
-
-test "a draft knows across restarts which parts its joins were meant for" {
-  with_server(() => {
-    set_up_street()
-    draft = "open p1; add cable g p5 1x2 100; confirm; open p1; join s1/5 g/green/green"
-    work = "open p1; remove g; add cable g {each("p5", "p6")} 1x2 100"
-    expect_overtaken(draft, work, 1, "g has been replaced by another part")
-  })
-}
-
 test "when two technicians give a new box the same name at once, only one gets it" {
   with_server(() => {
     set_up()
     for who in ["rui", "eva"] { send_all(who, "open office; add cable of-{who} p9 1x2 100") }
-    replies =
-      simulate(only: [], () => tasks.map(["rui", "eva"], who => last_line(send(who, "confirm"))))
-    [refused, accepted] = replies.sorted() else panic("there are two")
-    expect refused.starts_with("ERR step 1 no longer fits: there's already a box named p9;")
+    [refused, accepted] = confirm_at_once().sorted() else panic("there are two")
+    expect refused == "ERR {stale(1, "there's already a box named p9")}"
     expect accepted.starts_with("OK order 2,")
   })
 }
+
+// ## Refusals and faults
 
 // `commands.run` has applied the steps by the time that it refuses, and the store discards them.
 test "a refused confirmation and an abandoned draft leave nothing behind, even after a restart" {
@@ -371,9 +379,7 @@ test "a refused confirmation and an abandoned draft leave nothing behind, even a
 
     send_all("rui", "abandon")
     expect send("rui", "abandon") == "ERR you have no draft; open a box first"
-    power_loss()
-    start([])
-    log_in("eva again", "eva")
+    restart_and_log_in("eva again", "eva")
     expect send("eva again", "show s1") == before
     expect send("eva again", "trace bia") == "ERR there's no part named bia"
     expect send("eva again", "orders").ends_with("OK 1 of 1 order")
