@@ -1,20 +1,16 @@
 // Has technicians do random work, and compares the console's replies with the plain model's.
 import random
 import ./console { send, send_all }
-import ./plant { Job, NewBox, Piece, Plant, Tip, enough, most }
+import ./model/plant { Job, NewBox, Piece, Plant, Tip, enough, most }
+import ./model/rules { Model, Stale, affected_homes, refusal_for }
+import ./model/wording { db, read_tip, typed }
 import ./state { State }
-import ./wording { db, read_tip, typed }
-
-// A job in a draft, what was recorded when it was drafted, and the home if `connect` drafted it.
-// `removed` has the parts that orders have removed since.
-data Plan { job: Job, seen: Frozen<Plant>, home: Text?, removed: List<Text> = [] }
 
 // The console, and the model of what it should hold.
 type World {
   rng: random.Rng,
   state: State = State(),
-  recorded: Plant = Plant {},
-  drafts: Map<Text, List<Plan>> = Map(),
+  model: Model = Model(),
   orders: List<Text> = [],
 }
 
@@ -22,65 +18,7 @@ fn World.pick<T: Copy>(edit self, choices: [T]) -> T { choices[@rng.below(choice
 
 fn World.send(edit self, who: Str, line: Str) -> Text { send(edit @state, line, who) }
 
-fn World.jobs(self, who: Str) -> List<Job> { @drafts.get(who)?.map(plan => plan.job) else [] }
-
-fn World.plan(edit self, who: Str, jobs: [Job], home: Text? = none) {
-  seen = Frozen.of(@recorded)
-  @drafts.get_or_insert(who, []).append(jobs.map(job => Plan { job, seen, home }))
-}
-
-fn World.view(self, who: Str) -> Plant { @recorded.history(@jobs(who)).last() else panic("none") }
-
-data Stale { number: Int, reason: Text }
-
-// The first step that no longer fits.
-fn World.stale_step(self, who: Str) -> Stale? {
-  var plant = copy @recorded
-  jobs = @jobs(who)
-  for index, plan in @drafts.get(who) else [] {
-    number = index + 1
-    next = plant.after(plan.job)
-      else return Stale { number, reason: wording.misfit(plant, plan.job) }
-    if @lost_meaning(plan, jobs[..index], plant) is some(reason) { return Stale { number, reason } }
-    plant = next
-  }
-
-  none
-}
-
-// Why a job would no longer be what was meant, though it fits the plant that the earlier ones
-// leave.
-fn World.lost_meaning(self, plan: Plan, earlier: [Job], plant: Plant) -> Text? {
-  if plan.job is :cut(tip, _) and plan.home is some(home) {
-    if plant.users_of(tip).any(user => user != home) { return "{typed(tip)} is now in use" }
-  }
-
-  if plan.job is :join(a, b) | :cut(a, b) {
-    names = [a, b].filter_map(tip => recorded_name(tip.name, earlier))
-    replaced = names.filter(name => plan.removed.has(name) or not plan.seen.pieces.has(name))
-    return "{try replaced.first()} has been replaced by another part"
-  }
-
-  :install(_, piece) = plan.job else return none
-  taken = piece.boxes().filter(box => @recorded.boxes().has(box) and not plan.seen.boxes().has(box))
-  "there's already a box named {try taken.first()}"
-}
-
-// The recorded piece that has this name after the jobs, or that it's a stretch of.
-fn recorded_name(name: Str, jobs: [Job]) -> Text? {
-  earlier = jobs[..max(jobs.size - 1, 0)]
-  match jobs.last() {
-    none => name
-    some(:install(installed, _)) if installed == name => none
-    some(:box(new)) if new.new_name == name => recorded_name(new.name, earlier)
-    else => recorded_name(name, earlier)
-  }
-}
-
-fn World.open(edit self, who: Str, box: Str) {
-  send_all(edit @state, "open {box}", who)
-  _ = @drafts.get_or_insert(who, [])
-}
+fn World.open(edit self, who: Str, box: Str) { send_all(edit @state, "open {box}", who) }
 
 // ## Commands
 
@@ -103,15 +41,16 @@ fn command_for(job: Job) -> (Text, Text) {
 fn World.draft(edit self, who: Str, job: Job) {
   (box, line) = command_for(job)
   @open(who, box)
-  view = @view(who)
+  view = @model.view(who)
   answer = @send(who, line)
   next = view.after(job) else {
     expect answer.starts_with("ERR")
     return
   }
 
-  @plan(who, [job])
-  expect answer == "{warning(view, next)}OK step {@jobs(who).size}: {wording.instruction(job)}"
+  @model.plan(who, [job])
+  expect answer
+    == "{warning(view, next)}OK step {@model.jobs(who).size}: {wording.instruction(job)}"
   if job is :box(_) { expect next.levels() == view.levels() }
   if job is :measure(name, _, _) {
     for home, level in view.levels() {
@@ -130,7 +69,7 @@ fn warning(before: Plant, after: Plant) -> Text {
 // Sends a command for whole cables, which should draft those of these jobs that fit in their turn.
 fn World.draft_those_that_fit(edit self, who: Str, box: Str, line: Str, candidates: [Job]) {
   @open(who, box)
-  view = @view(who)
+  view = @model.view(who)
   var next = copy view, jobs = List<Job>()
   for job in candidates {
     next = next.after(job) else continue
@@ -143,56 +82,9 @@ fn World.draft_those_that_fit(edit self, who: Str, box: Str, line: Str, candidat
     return
   }
 
-  list = wording.work_list(jobs, @jobs(who).size + 1)
+  list = wording.work_list(jobs, @model.jobs(who).size + 1)
   expect answer == "{list}{warning(view, next)}OK drafted {wording.tally(jobs)}"
-  @plan(who, jobs)
-}
-
-data Affected { home: Text, before: Int?, after: Int?, goes_down: Bool }
-
-// Looks at every home after every step. One that has light is affected if it's dark at any point or
-// ends with another level, and one that has none if it's added, or any step but a new box changes
-// its route.
-fn affected_homes(recorded: Plant, jobs: [Job]) -> List<Affected> {
-  history = recorded.history(jobs)
-  last = history[history.size - 1]
-  levels = history.map(plant => plant.levels())
-  var found = List<Affected>()
-  for home in Set.of(levels[0].keys() + last.homes().map(tip => tip.name)).keys().sorted() {
-    before = levels[0].get(home)
-    after = levels[levels.size - 1].get(home)
-    goes_down = before is not none and levels.any(lit => not lit.has(home))
-    is_affected = if before is none {
-      any i, job in jobs {
-        job is not :box(_) and history[i].route(home) != history[i + 1].route(home)
-      }
-    } else {
-      goes_down or after != before
-    }
-
-    if is_affected { found.push(Affected { home, before, after, goes_down }) }
-  }
-
-  found
-}
-
-fn Affected.note(self) -> Text { "  {@home} {wording.effect(@before, @after, @goes_down)}\n" }
-
-// A customer who's left with no working line has to be marked. One who has a working line afterward
-// has to be named if they go down on the way.
-fn Affected.word(self) -> Text? {
-  if not (@after is some(level) and enough <= level <= most) { return "{@home}!" }
-  if @goes_down { @home } else { none }
-}
-
-// The refusal for a confirmation with these words, if it's refused.
-fn refusal_for(affected: [Affected], words: [Text]) -> Text? {
-  missing = affected.filter(
-    each => each.word() is some(word) and not words.has(word) and not words.has("{each.home}!")
-  )
-  if missing.is_empty() { return none }
-  names = missing.filter_map(each => each.word()).join(" ")
-  "{missing.map(each => each.note()).join("")}ERR you have to name: {names}"
+  @model.plan(who, jobs)
 }
 
 // The right words with each one left out or unmarked in turn, and some that are picked at random.
@@ -210,7 +102,7 @@ fn World.other_namings(edit self, words: [Text]) -> List<List<Text>> {
 }
 
 fn World.confirm(edit self, who: Str) {
-  if @view(who).cut_off_from(@recorded.boxes()).first() is some(box) {
+  if @model.unlinked_box(who) is some(box) {
     for line in ["check", "confirm", "confirm {everyone}"] {
       expect @send(who, line) == "ERR no cable links {box} to the recorded network"
     }
@@ -218,8 +110,8 @@ fn World.confirm(edit self, who: Str) {
     return
   }
 
-  jobs = @jobs(who)
-  affected = affected_homes(@recorded, jobs)
+  jobs = @model.jobs(who)
+  affected = affected_homes(@model.recorded, jobs)
   notes = affected.map(each => each.note())
   words = affected.filter_map(each => each.word())
   confirmation = "confirm {words.join(" ")}".trim_end()
@@ -238,24 +130,19 @@ fn World.confirm(edit self, who: Str) {
   expect @send(who, confirmation) == order
 
   @orders.push(order)
-  @recorded = @view(who)
-  _ = @drafts.swap_remove(who)
-  removed: List<Text> = jobs.filter_map(job => if job is :remove(name, _) { name } else { none })
-  for _, edit plans in @drafts {
-    for edit plan in plans { plan.removed.extend(removed) }
-  }
+  @model.record(who)
 }
 
 fn World.undo(edit self, who: Str, number: Int) {
-  is_last = number == @jobs(who).size
+  is_last = number == @model.jobs(who).size
   answer = @send(who, if is_last { "undo" } else { "undo {number}" })
-  job = @drafts.get_or_insert(who, []).remove(number - 1).job
+  job = @model.undo(who, number)
   expect answer == "OK took out: {wording.instruction(job)}"
 }
 
 fn World.abandon(edit self, who: Str) {
   send_all(edit @state, "abandon", who)
-  _ = @drafts.swap_remove(who)
+  @model.abandon(who)
 }
 
 // A stale draft can't be confirmed, whoever is named. It can only be listed, undone or abandoned.
@@ -265,10 +152,10 @@ fn World.mend(edit self, who: Str, stale: Stale) {
     expect @send(who, line) == refusal
   }
 
-  expect @send(who, "draft").starts_with("{wording.work_list(@jobs(who))}OK")
+  expect @send(who, "draft").starts_with("{wording.work_list(@model.jobs(who))}OK")
   match @rng.below(8) {
     0 => @abandon(who)
-    1 => @undo(who, 1 + @rng.below(@jobs(who).size))
+    1 => @undo(who, 1 + @rng.below(@model.jobs(who).size))
     else => @undo(who, stale.number)
   }
 }
@@ -276,7 +163,7 @@ fn World.mend(edit self, who: Str, stale: Stale) {
 // ## Queries
 
 fn World.expect_trace(edit self, who: Str, home: Tip) {
-  view = @view(who)
+  view = @model.view(who)
   answer = @send(who, "trace {home.name}")
   if not view.homes().any(each => each.name == home.name) {
     expect answer.starts_with("ERR")
@@ -305,12 +192,14 @@ fn World.expect_trace(edit self, who: Str, home: Tip) {
 
 // Reads the whole of the recorded network back, with the light at each end, and an old order.
 fn World.expect_record(edit self) {
-  live = @recorded.levels().keys().flat_map(home => @recorded.route(home) else panic("no home"))
-  boxes = @recorded.boxes()
+  live = @model.recorded.levels()
+    .keys()
+    .flat_map(home => @model.recorded.route(home) else panic("no home"))
+  boxes = @model.recorded.boxes()
   expect @send("ida", "boxes").starts_with("  {boxes.join("\n  ")}\nOK")
   for box in boxes {
     send_all(edit @state, "open {box}", "ida")
-    names = @recorded.pieces.filter((_, piece) => piece.boxes().has(box))
+    names = @model.recorded.pieces.filter((_, piece) => piece.boxes().has(box))
     expect @send("ida", "show").lines().size == names.size + 1
     for name, piece in names {
       shown = @send("ida", "show {name}")
@@ -321,7 +210,7 @@ fn World.expect_record(edit self) {
           .any(row => row.starts_with("  {typed(tip)} ") and row.contains(" lit, "))
       }
 
-      expect shown.words().list().join(" ") == wording.shown(@recorded, box, name, piece)
+      expect shown.words().list().join(" ") == wording.shown(@model.recorded, box, name, piece)
     }
   }
 
@@ -331,7 +220,7 @@ fn World.expect_record(edit self) {
 
 // Returns the steps that are suggested, and the level that they bring.
 fn World.expect_suggestion(edit self, who: Str, home: Tip) -> (List<Job>, Int)? {
-  view = @view(who)
+  view = @model.view(who)
   answer = @send(who, "suggest {home.name}")
   best = view.best_path(home) else {
     expect answer.starts_with("ERR no spare")
@@ -375,7 +264,7 @@ fn World.expect_suggestion(edit self, who: Str, home: Tip) -> (List<Job>, Int)? 
 
 fn World.connect(edit self, who: Str, home: Tip) {
   @open(who, "office")
-  is_joined = @view(who).partner(home) is not none
+  is_joined = @model.view(who).partner(home) is not none
   suggestion = if is_joined { none } else { @expect_suggestion(who, home) }
   answer = @send(who, "connect {home.name}")
   (jobs, level) = suggestion else {
@@ -384,8 +273,8 @@ fn World.connect(edit self, who: Str, home: Tip) {
   }
 
   summary = "OK drafted {wording.tally(jobs)}; {home.name} gets {db(level)} dBm"
-  expect answer == wording.work_list(jobs, @jobs(who).size + 1) + summary
-  @plan(who, jobs, home.name)
+  expect answer == wording.work_list(jobs, @model.jobs(who).size + 1) + summary
+  @model.plan(who, jobs, home.name)
 }
 
 // ## Random work
@@ -439,7 +328,10 @@ fn World.light_up(edit self) {
     ("p2", "c green tube, green fiber", "s2 input"),
     ("p2", "s2 output 1", "h3"),
   ] {
-    @draft("rui", :join(read_tip(@recorded, box, first), read_tip(@recorded, box, second)))
+    @draft(
+      "rui",
+      :join(read_tip(@model.recorded, box, first), read_tip(@model.recorded, box, second)),
+    )
   }
 
   @confirm("rui")
@@ -467,13 +359,13 @@ fn World.random_piece(edit self, view: Plant) -> Piece {
 
 // Joins an end to a free one that's lit, if its box has any.
 fn World.feed(edit self, who: Str, tip: Tip) {
-  view = @view(who)
+  view = @model.view(who)
   spare = view.beams().filter(beam => beam.tip.box == tip.box and view.partner(beam.tip) is none)
   if @rng.choice(spare) is some(beam) { @draft(who, :join(beam.tip, tip)) }
 }
 
 fn World.install(edit self, who: Str, name: Str) {
-  piece = @random_piece(@view(who))
+  piece = @random_piece(@model.view(who))
   @draft(who, :install(name, piece))
   if @rng.below(2) == 0 { @feed(who, piece.tips(name)[0]) }
 }
@@ -488,7 +380,7 @@ fn World.pick_cable(edit self, view: Plant) -> (Text, Piece, Text)? {
 }
 
 fn World.add_box(edit self, who: Str) {
-  (name, piece, near) = @pick_cable(@view(who)) else return
+  (name, piece, near) = @pick_cable(@model.view(who)) else return
   :cable(_, _, _, _, length, _) = piece else panic("it's a cable")
   meters = @pick([1, length - 1, length, 1 + @rng.below(length), 1 + @rng.below(length)])
   box = @pick<Text>(["p2", "p3", "p4", "p5", "p6"])
@@ -498,14 +390,14 @@ fn World.add_box(edit self, who: Str) {
 
 // The new length may be the same, or lose the same, or take a home across either limit.
 fn World.measure(edit self, who: Str) {
-  (name, piece) = @pick(@view(who).pieces.map((name, piece) => (name, piece)))
+  (name, piece) = @pick(@model.view(who).pieces.map((name, piece) => (name, piece)))
   was = piece.meters() else 1
   meters = @pick([was, min(was + 1, 100_000), 100, 100_000, 1 + @rng.below(@pick([900, 40_000]))])
   @draft(who, :measure(name, piece, meters))
 }
 
 fn World.cut_cable(edit self, who: Str) {
-  view = @view(who)
+  view = @model.view(who)
   (name, piece, box) = @pick_cable(view) else return
   tips = piece.tips(name).filter(tip => tip.box == box)
   cuts = tips.filter_map(tip => Job.cut(tip, try view.partner(tip)))
@@ -513,7 +405,7 @@ fn World.cut_cable(edit self, who: Str) {
 }
 
 fn World.join_cables(edit self, who: Str) {
-  view = @view(who)
+  view = @model.view(who)
   (name, piece, box) = @pick_cable(view) else return
   (other, _, _) = @pick_cable(view) else return
   tips = piece.tips(name).filter(tip => tip.box == box)
@@ -523,27 +415,27 @@ fn World.join_cables(edit self, who: Str) {
 
 // Puts a home in any box, and asks for a path to it.
 fn World.rehouse(edit self, who: Str) {
-  view = @view(who)
+  view = @model.view(who)
   home = @rng.choice(view.homes()) else return
   if view.partner(home) is some(other) { @draft(who, :cut(home, other)) }
   @draft(who, :remove(home.name, view.pieces.get(home.name) else panic("it's a home")))
-  moved = Tip { ..home, box: @pick(@view(who).boxes()) }
+  moved = Tip { ..home, box: @pick(@model.view(who).boxes()) }
   @draft(who, :install(home.name, :home(moved.box, 100)))
   @connect(who, moved)
 }
 
 // Lays a cable to a box that's often new, and puts something in that box.
 fn World.branch(edit self, who: Str) {
-  (from, to) = (@pick(@view(who).boxes()), @pick<Text>(["p3", "p4", "p5", "p6"]))
+  (from, to) = (@pick(@model.view(who).boxes()), @pick<Text>(["p3", "p4", "p5", "p6"]))
   @draft(who, :install(@pick(part_names.last_items(6)), :cable(from, to, 1, 2, 100, none)))
-  if not @view(who).boxes().has(to) { return }
+  if not @model.view(who).boxes().has(to) { return }
   piece = @pick<Piece>([:splitter(to, 2), :home(to, 100)])
   @draft(who, :install(@pick(part_names.last_items(6)), piece))
 }
 
 // Joins a free fiber to a new part, by any of its first ends.
 fn World.occupy(edit self, who: Str) {
-  view = @view(who)
+  view = @model.view(who)
   tip = @rng.choice(tips_to_try(view).filter(each => each.is_fiber() and view.is_free(each)))
     else return
   name = @pick(part_names.last_items(6))
@@ -555,12 +447,12 @@ fn World.occupy(edit self, who: Str) {
 
 // Takes a part out, puts one just like it in its place, and makes the same joins again.
 fn World.renew(edit self, who: Str) {
-  view = @view(who)
+  view = @model.view(who)
   (name, piece) = @rng.choice(view.pieces.map((name, piece) => (name, piece))) else return
   joins = view.joins.filter(((a, b)) => a.name == name or b.name == name)
   for (a, b) in joins { @draft(who, :cut(a, b)) }
   @draft(who, :remove(name, piece))
-  if not piece.boxes().all(box => @view(who).boxes().has(box)) { return }
+  if not piece.boxes().all(box => @model.view(who).boxes().has(box)) { return }
   @draft(who, :install(name, match piece {
     :cable(from, to, tubes, fibers, meters, _) => :cable(from, to, tubes, fibers, meters, none)
     else => piece
@@ -590,7 +482,7 @@ type Action =
   | confirm
 
 fn World.act(edit self, who: Str, action: Action) {
-  view = @view(who)
+  view = @model.view(who)
   tips = tips_to_try(view)
   if tips.is_empty() and action is :join | :cut | :move | :remove | :measure { return }
   match action {
@@ -631,9 +523,9 @@ fn World.act(edit self, who: Str, action: Action) {
     :branch => @branch(who)
     :occupy => @occupy(who)
     :renew => @renew(who)
-    :undo | :undo_any | :abandon | :confirm if @jobs(who).is_empty() => {}
-    :undo => @undo(who, @jobs(who).size)
-    :undo_any => @undo(who, 1 + @rng.below(@jobs(who).size))
+    :undo | :undo_any | :abandon | :confirm if @model.jobs(who).is_empty() => {}
+    :undo => @undo(who, @model.jobs(who).size)
+    :undo_any => @undo(who, 1 + @rng.below(@model.jobs(who).size))
     :abandon => @abandon(who)
     :confirm => {
       @confirm(who)
@@ -647,10 +539,15 @@ fn World.work(edit self, crew: [Text], turns: Int, odds: [(Action, Int)]) {
   actions = odds.flat_map(((action, weight)) => List.filled(weight, action))
   for _ in 0..turns {
     who = @pick(crew)
-    if @stale_step(who) is some(stale) { @mend(who, stale) } else { @act(who, @pick(actions)) }
-    if @stale_step(who) is not none { continue }
+    if @model.stale_step(who) is some(stale) {
+      @mend(who, stale)
+    } else {
+      @act(who, @pick(actions))
+    }
 
-    view = @view(who)
+    if @model.stale_step(who) is not none { continue }
+
+    view = @model.view(who)
     home = @rng.choice(view.homes()) else continue
     @expect_trace(who, home)
     @expect_trace("ida", home)
@@ -771,10 +668,10 @@ test "the console agrees with a plain model, as three technicians replace each o
 
 // Lengths are in steps of 200 m, which lose just 0.07 dB, so that many paths bring the same light.
 fn World.lay_cable(edit self, name: Str, to: Str) {
-  from = @pick(@view("rui").boxes())
+  from = @pick(@model.view("rui").boxes())
   @draft("rui", :install(name, :cable(from, to, 1, 2, 200 * @pick([1, 3, 4, 12]), none)))
   for n in 0..@rng.below(4) {
-    piece = @view("rui").pieces.get(name) else return
+    piece = @model.view("rui").pieces.get(name) else return
     :cable(_, _, _, _, length, _) = piece else panic("it's a cable")
     meters = length - 200 * (1 + @rng.below(2))
     box = "{name}{n}"
@@ -784,7 +681,7 @@ fn World.lay_cable(edit self, name: Str, to: Str) {
 
 // Cuts an uncut fiber, or joins a free one to another, or to a splitter's output.
 fn World.tangle(edit self) {
-  view = @view("rui")
+  view = @model.view("rui")
   tips = tips_to_try(view).filter(tip => tip.is_fiber() or tip.pin is [1] | [2])
   tip = @pick(tips)
   if view.uncut.has(tip) { return @draft("rui", :cut(tip, view.partner(tip) else tip)) }
@@ -799,12 +696,15 @@ test "the best spare path is found in a maze of cables with boxes on them" {
   input = Tip { box: "office", name: "s", pin: [0] }
   world.draft("rui", :join(Tip { box: "office", name: "pon" }, input))
   for name in ["a", "b"] { world.lay_cable(name, "end-{name}") }
-  for name in ["c", "d"] { world.lay_cable(name, world.pick(world.view("rui").boxes())) }
+  for name in ["c", "d"] {
+    world.lay_cable(name, world.pick(world.model.view("rui").boxes()))
+  }
+
   for _ in 0..world.rng.below(20) { world.tangle() }
 
-  for box in world.view("rui").boxes() {
+  for box in world.model.view("rui").boxes() {
     world.draft("rui", :install("h", :home(box, 100)))
     _ = world.expect_suggestion("rui", Tip { box, name: "h" })
-    world.undo("rui", world.jobs("rui").size)
+    world.undo("rui", world.model.jobs("rui").size)
   }
 }
