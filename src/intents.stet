@@ -54,11 +54,10 @@ pub fn Intent.objection(self, recorded: Network, now: Network, lineage: Lineage)
   if @replaced_part(lineage) is some(name) { :replaced(name) } else { none }
 }
 
-// Whether it's a path's step on a fiber that leads on, either way, to another home or a splitter's
-// input.
+// Whether it's a path's step on a fiber that's somebody else's, followed either way.
 fn Intent.takes_a_fiber(self, now: Network) -> Bool {
   home = @path_to else return false
-  downstream.ends_behind(now, [@step]).any(end => end.part != home and now.is_inlet(end))
+  downstream.ends_behind(now, [@step]).any(end => now.is_others_inlet(end, home))
 }
 
 // A join or a cut can't have been meant for a part that was recorded after it was drafted.

@@ -89,9 +89,11 @@ pub fn Network.has_end(self, end: End) -> Bool {
   @parts.get(end.part) is some(part) and end.fits(part)
 }
 
-// Whether this is a home's end or a splitter's input, which is where a fiber's light is used.
-pub fn Network.is_inlet(self, end: End) -> Bool {
-  end.pin is :input or (end.pin is :only and @parts.get(end.part) is some(:home(_, _)))
+// Whether this is another home's end or a splitter's input. A fiber that leads on to one is
+// somebody's, lit or dark, and a path to this home may not take it. A port's end isn't one.
+pub fn Network.is_others_inlet(self, end: End, home: Name) -> Bool {
+  is_home = end.pin is :only and @parts.get(end.part) is some(:home(_, _))
+  end.part != home and (is_home or end.pin is :input)
 }
 
 pub fn Network.part(self, name: Name) -> Part {

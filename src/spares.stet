@@ -24,7 +24,7 @@ pub fn suggest(network: Network, home: Name) -> Suggestion {
     every step in result.steps { spares_joins(network, step) }
   }
 
-  // It touches no fiber that leads on to another home or a splitter's input, lit or dark.
+  // It touches no fiber that leads on to another home, a splitter's input or a port, lit or dark.
   claim if succeeds and network.is_sound() {
     every end: End {
       if end.part != home and end.pin is :only | :input {
@@ -50,9 +50,12 @@ pub fn suggest(network: Network, home: Name) -> Suggestion {
   drafted = outcomes.after(copy network, steps) catch _ { panic("a path joins only free ends") }
   level = light.measure(drafted, home) else panic("a path begins at a lit end")
   if light.strength(level) is not :usable { panic("a path brings a usable level") }
-  if downstream.ends_behind(network, steps).any(end => end != start and end.pin is :only | :input) {
-    panic("a path takes nobody's fiber")
-  }
+  behind = downstream.ends_behind(network, steps)
+  if behind.any(end => network.is_others_inlet(end, home)) { panic("a path takes nobody's fiber") }
+
+  // A port's fiber is never offered. But it's nobody's, so a path that's already drafted still fits
+  // if a colleague joins a port to it.
+  if behind.any(end => is_port(network, end)) { panic("a path leaves a port's fiber alone") }
 
   // Only a cut frees an end, so one that was free in its turn was free or uncut from the start.
   prove every step in steps {
@@ -80,6 +83,11 @@ spec fn spares_joins(network: Network, step: Step) -> Bool {
     }
     else => false
   }
+}
+
+// Only a port and a home have a single end.
+fn is_port(network: Network, end: End) -> Bool {
+  end.pin is :only and network.parts.get(end.part) is not some(:home(_, _))
 }
 
 // A join, and before it the cuts that free its ends.
