@@ -72,15 +72,15 @@ pub fn of_part(name: Name, part: Part, box: Name) -> List<End> {
 }
 
 // Some of a cable's fibers.
-pub data Fibers { by_tube: [[Bool; 12]; 12] = [[false; 12]; 12] }
+pub data FiberSet { by_tube: [[Bool; 12]; 12] = [[false; 12]; 12] }
 
-pub fn Fibers.all_of(cable: Cable) -> Fibers {
+pub fn FiberSet.all_of(cable: Cable) -> FiberSet {
   claim every pin: Pin {
     result.has(pin)
       == (pin is :fiber(tube, fiber) and tube <= cable.tubes and fiber <= cable.fibers_per_tube)
   }
 
-  var all = Fibers {}
+  var all = FiberSet {}
   for tube in 0..cable.tubes {
     for fiber in 0..cable.fibers_per_tube { all.by_tube[tube][fiber] = true }
   }
@@ -88,16 +88,16 @@ pub fn Fibers.all_of(cable: Cable) -> Fibers {
   all
 }
 
-pub fn Fibers.has(self, pin: Pin) -> Bool {
+pub fn FiberSet.has(self, pin: Pin) -> Bool {
   pin is :fiber(tube, fiber) and @by_tube[tube - 1][fiber - 1]
 }
 
-pub fn Fibers.is_empty(self) -> Bool { @by_tube == [[false; 12]; 12] }
+pub fn FiberSet.is_empty(self) -> Bool { @by_tube == [[false; 12]; 12] }
 
-pub fn Fibers.add(edit self, pin: Pin) {
+pub fn FiberSet.add(edit self, pin: Pin) {
   if pin is :fiber(tube, fiber) { @by_tube[tube - 1][fiber - 1] = true }
 }
 
-pub fn Fibers.remove(edit self, pin: Pin) {
+pub fn FiberSet.remove(edit self, pin: Pin) {
   if pin is :fiber(tube, fiber) { @by_tube[tube - 1][fiber - 1] = false }
 }

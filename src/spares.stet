@@ -9,7 +9,7 @@ import ./network { Network, Step }
 import ./outcomes
 import ./parts { Db, Name }
 import ./refusal { Refusal }
-import ./surveying { Fiber, Source, Strand, Surveyor }
+import ./surveying { Leg, Surveyor, UncutFiber }
 
 // The joins are in the order that the light takes, each after the cuts that it needs. `level` is
 // what the home would get.
@@ -128,26 +128,26 @@ fn search(network: Network, take start: Lead) -> List<(End, End)>? {
   var frontier = Frontier { least_loss: Map.of_pairs([(start.end.box, start.loss)]) }
   var leads = Map<Name, Frozen<Lead>>.of_pairs([(start.end.box, Frozen.of(start))])
   while not leads.is_empty() {
-    var finished = List<((Db, Int), End, Frozen<Lead>)>(), fibers = Set<Int>()
+    var finished = List<((Db, Int), End, Frozen<Lead>)>(), fiber_indexes = Set<Int>()
     for box, lead in leads {
       surveyor.visit(box)
-      spares = surveyor.surveys.get(box) else panic("a visit makes a survey")
-      if spares.source is some(source) {
+      survey = surveyor.surveys.get(box) else panic("a visit makes a survey")
+      if survey.source is some(source) {
         level = source.level - light.join_loss - lead.loss
         rank = (-level, source.cuts + lead.cuts)
         if light.strength(level) is :usable { finished.push((rank, source.end, lead)) }
       }
 
-      for _, strand in spares.strands { frontier.extend(lead, strand) }
-      fibers.extend(spares.fibers)
+      for _, leg in survey.legs { frontier.extend(lead, leg) }
+      fiber_indexes.extend(survey.fiber_indexes)
     }
 
     if finished.min_by(((rank, _, _)) => rank) is some((_, source, lead)) {
       return lead.pairs_from(source)
     }
 
-    for index in fibers {
-      frontier.extend_along(network, surveyor.fibers[index], leads)
+    for index in fiber_indexes {
+      frontier.extend_along(network, surveyor.uncut_fibers[index], leads)
     }
 
     leads = Map.of_pairs(frontier.leads.map((box, lead) => (box, Frozen.of(lead))))
@@ -160,18 +160,18 @@ fn search(network: Network, take start: Lead) -> List<(End, End)>? {
 // The next round's lead for each box, and the least that a lead to it has lost in any round.
 data Frontier { leads: Map<Name, Lead> = Map(), least_loss: Map<Name, Db> }
 
-// Takes a lead on by one strand, if that's the best way yet to the strand's other box.
-fn Frontier.extend(edit self, lead: Frozen<Lead>, strand: Strand) {
-  box = strand.far.box
-  (loss, cuts) = (lead.loss + light.join_loss + strand.loss, lead.cuts + strand.cuts)
+// Takes a lead on by one leg, if that's the best way yet to the leg's other box.
+fn Frontier.extend(edit self, lead: Frozen<Lead>, leg: Leg) {
+  box = leg.far.box
+  (loss, cuts) = (lead.loss + light.join_loss + leg.loss, lead.cuts + leg.cuts)
   if light.strength(parts.max_power - loss) is :too_weak { return }
   if @least_loss.get(box) is some(least) {
     if least < loss { return }
-    if least == loss and not @wins_tie(box, cuts, strand.near) { return }
+    if least == loss and not @wins_tie(box, cuts, leg.near) { return }
   }
 
   @least_loss[box] = loss
-  @leads[box] = Lead { end: strand.far, loss, cuts, onward: Onward { exit: strand.near, lead } }
+  @leads[box] = Lead { end: leg.far, loss, cuts, onward: Onward { exit: leg.near, lead } }
 }
 
 // Of two leads that lose the same, one from an earlier round wins, and then the one with fewer
@@ -187,14 +187,14 @@ fn Frontier.wins_tie(self, box: Name, cuts: Int, exit: End) -> Bool {
 fn Frontier.extend_along(
   edit self,
   network: Network,
-  fiber: Fiber,
+  fiber: UncutFiber,
   leads: Map<Name, Frozen<Lead>>,
 ) {
   forward = List.filled_by(fiber.stops.size, stop => stop)
   for stops in [forward, forward.reversed()] {
     var best: (Frozen<Lead>, Int)? = none
     for stop in stops {
-      if best is some((lead, start)) { @extend(lead, fiber.strand(network, start, stop)) }
+      if best is some((lead, start)) { @extend(lead, fiber.leg(network, start, stop)) }
       lead = leads.get(fiber.stops[stop].end.box) else continue
       if best is some((rival, start)) {
         carried = (rival.loss + fiber.loss_between(start, stop), rival.cuts + fiber.cuts_at(start))

@@ -1,5 +1,5 @@
 // Finds what's spare in each box that the search in spares.stet comes to.
-import ./ends { End, Fibers }
+import ./ends { End, FiberSet }
 import ./light
 import ./network { Network }
 import ./parts { Db, Name }
@@ -8,47 +8,46 @@ import ./parts { Db, Name }
 // strong for a home. It's free, or takes a cut that leaves nothing but free fiber beyond it.
 pub data Source { end: End, level: Db, cuts: Int = 0 }
 
-// A piece of a fiber that's free at both ends. It may already be joined through other boxes on the
-// way. Each of its own ends is free, or takes a cut.
-pub data Strand { near: End, far: End, loss: Db, cuts: Int = 0 }
+// The way that a path could go from one join to the next, along a fiber that's free at both ends.
+// That may already be joined through other boxes. Each of the leg's ends is free, or takes a cut.
+pub data Leg { near: End, far: End, loss: Db, cuts: Int = 0 }
 
 // A place where a path can get on or off a fiber. Where that's uncut, `end` is the side that faces
 // the fiber's first stop. `loss` counts from that stop too.
 pub data Stop { end: End, loss: Db }
 
 // A fiber that's free at both ends, and passes through boxes uncut. The first and last stops are
-// its ends. There's a strand between any two, which is too many to list.
-pub data Fiber { stops: List<Stop> }
+// its ends. There's a leg between any two, which is too many to list.
+pub data UncutFiber { stops: List<Stop> }
 
-pub fn Fiber.cuts_at(self, stop: Int) -> Int {
+pub fn UncutFiber.cuts_at(self, stop: Int) -> Int {
   if 0 < stop < @stops.size - 1 { 1 } else { 0 }
 }
 
-pub fn Fiber.loss_between(self, first: Int, second: Int) -> Db {
+pub fn UncutFiber.loss_between(self, first: Int, second: Int) -> Db {
   (@stops[first].loss - @stops[second].loss).abs()
 }
 
-pub fn Fiber.strand(self, network: Network, near: Int, far: Int) -> Strand {
+pub fn UncutFiber.leg(self, network: Network, near: Int, far: Int) -> Leg {
   earlier = @stops[min(near, far)].end
   start = network.uncut_mate(earlier) else earlier
   finish = @stops[max(near, far)].end
   (loss, cuts) = (@loss_between(near, far), @cuts_at(near) + @cuts_at(far))
-  if near < far { return Strand { near: start, far: finish, loss, cuts } }
-  Strand { near: finish, far: start, loss, cuts }
+  if near < far { return Leg { near: start, far: finish, loss, cuts } }
+  Leg { near: finish, far: start, loss, cuts }
 }
 
-fn Fiber.runs_with(self, other: Fiber) -> Bool {
+fn UncutFiber.runs_with(self, other: UncutFiber) -> Bool {
   @stops.size == other.stops.size and every index, stop in @stops {
     stop.end.box == other.stops[index].end.box and stop.loss == other.stops[index].loss
   }
 }
 
-// The box's best source, its best whole fiber to each other box, and the positions in
-// `Surveyor.fibers` of those that stop in it.
+// What a path can use in one box.
 pub data Survey {
-  source: Source? = none,
-  strands: Map<Name, Strand> = Map(),
-  fibers: List<Int> = [],
+  source: Source? = none,         // The best one.
+  legs: Map<Name, Leg> = Map(),   // The best that needs no cut, to each other box.
+  fiber_indexes: List<Int> = [],  // Which of `Surveyor.uncut_fibers` stop here.
 }
 
 // The strongest is best, then one that needs no cut, and then the first that `show` would list.
@@ -67,10 +66,10 @@ pub type Surveyor {
 
   // A survey is complete once its box is in `visited`. Until then it has what others have found.
   pub readonly surveys: Map<Name, Survey> = Map(),
-  pub readonly fibers: List<Fiber> = [],
+  pub readonly uncut_fibers: List<UncutFiber> = [],
   visited: Set<Name> = Set(),
-  followed: Map<Name, Fibers> = Map(),  // The uncut fibers that have been followed, by box.
-  input_levels: Map<End, Db?> = Map(),  // The light that goes into each splitter.
+  followed: Map<Name, FiberSet> = Map(),  // The uncut fibers that have been followed, by box.
+  input_levels: Map<End, Db?> = Map(),    // The light that goes into each splitter.
 }
 
 pub fn Surveyor.new(network: Network) -> Surveyor {
@@ -83,16 +82,18 @@ pub fn Surveyor.visit(edit self, box: Name) {
   for (name, part) in @network.parts_in(box) {
     for end in ends.of_part(name, part, box) {
       if @network.link(end) is some(link) {
-        if link.is_uncut and not @has_followed(end) { @follow_both_ways(end, link.mate) }
+        if link.is_uncut and not @has_followed(end) { @survey_uncut(end, link.mate) }
         continue
       }
 
-      match @follow_from_free_end(end) {
+      Walk { far_side, stops } = walk_from(@network, end)
+      @note_stops(far_side, stops)
+      match far_side {
         :splitter(input, loss) =>
           found.offer(Source { end, level: (@level_into(input) else continue) - loss })
-        :strand(strand) => {
-          edit best = found.strands.get_or_insert(strand.far.box, strand)
-          if strand.loss < best.loss { best = strand }
+        :free_end(leg) => {
+          edit best = found.legs.get_or_insert(leg.far.box, leg)
+          if leg.loss < best.loss { best = leg }
         }
         :unusable => {}
       }
@@ -101,58 +102,55 @@ pub fn Surveyor.visit(edit self, box: Name) {
 
   edit survey = @surveys.get_or_insert(box, Survey {})
   if found.source is some(source) { survey.offer(source) }
-  survey.strands = found.strands
+  survey.legs = found.legs
 }
 
-// A fiber that a path may use has a free end. Any other is only marked, so that it's left alone.
-fn Surveyor.follow_both_ways(edit self, end: End, mate: End) {
+// A fiber that a path may use has a free end, from which its stops are noted. Any other is only
+// marked, so that it's left alone.
+fn Surveyor.survey_uncut(edit self, end: End, mate: End) {
   for side in [end, mate] {
-    var uncut = List<Stop>()
-    if follow(@network, side, edit uncut) is :strand(strand) {
-      _ = @follow_from_free_end(strand.far)
-      return
+    walk = walk_from(@network, side)
+    if walk.far_side is :free_end(leg) {
+      Walk { far_side, stops } = walk_from(@network, leg.far)
+      return @note_stops(far_side, stops)
     }
 
-    for stop in uncut { @mark_followed(stop.end) }
+    for stop in walk.stops { @mark_followed(stop.end) }
   }
 
   @mark_followed(end)
 }
 
-// Also tells each box where the fiber is uncut what a cut there would give.
-fn Surveyor.follow_from_free_end(edit self, start: End) -> Spare {
-  var uncut = List<Stop>()
-  spare = follow(@network, start, edit uncut)
-  if uncut.is_empty() or (@has_followed(uncut[0].end) and spare is :strand(_)) { return spare }
-  for stop in uncut { @mark_followed(stop.end) }
-  match spare {
+// After a walk from a free end, adds what a cut would give to the survey of each box on the way.
+fn Surveyor.note_stops(edit self, far_side: FarSide, take stops: List<Stop>) {
+  if stops.is_empty() or (@has_followed(stops[0].end) and far_side is :free_end(_)) { return }
+  for stop in stops { @mark_followed(stop.end) }
+  match far_side {
     :splitter(input, loss) => {
-      level = (@level_into(input) else return spare) - loss
-      for stop in uncut {
+      level = (@level_into(input) else return) - loss
+      for stop in stops {
         end = @network.mate(stop.end) else panic("an uncut end has a mate")
         source = Source { end, level: level + stop.loss, cuts: 1 }
         @surveys.get_or_insert(end.box, Survey {}).offer(source)
       }
     }
-    :strand(strand) => {
-      uncut.insert(0, Stop { end: start, loss: 0 })
-      uncut.push(Stop { end: strand.far, loss: strand.loss })
-      @add_fiber(Fiber { stops: uncut })
+    :free_end(leg) => {
+      stops.insert(0, Stop { end: leg.near, loss: 0 })
+      stops.push(Stop { end: leg.far, loss: leg.loss })
+      @add_uncut_fiber(UncutFiber { stops })
     }
     :unusable => {}
   }
-
-  spare
 }
 
 // Most of a cable's fibers run together, and only the first of those could be chosen.
-fn Surveyor.add_fiber(edit self, take fiber: Fiber) {
-  if @fibers.last() is some(last) and last.runs_with(fiber) { return }
+fn Surveyor.add_uncut_fiber(edit self, take fiber: UncutFiber) {
+  if @uncut_fibers.last() is some(last) and last.runs_with(fiber) { return }
   for stop in fiber.stops {
-    @surveys.get_or_insert(stop.end.box, Survey {}).fibers.push(@fibers.size)
+    @surveys.get_or_insert(stop.end.box, Survey {}).fiber_indexes.push(@uncut_fibers.size)
   }
 
-  @fibers.push(fiber)
+  @uncut_fibers.push(fiber)
 }
 
 fn Surveyor.has_followed(self, end: End) -> Bool {
@@ -160,25 +158,31 @@ fn Surveyor.has_followed(self, end: End) -> Bool {
 }
 
 fn Surveyor.mark_followed(edit self, end: End) {
-  @followed.get_or_insert(end.box, Fibers {}).add(end.pin)
+  @followed.get_or_insert(end.box, FiberSet {}).add(end.pin)
 }
 
 fn Surveyor.level_into(edit self, input: End) -> Db? {
   @input_levels.get_or_insert_by(input, () => @meter.level_into(input))
 }
 
-type Spare = splitter(input: End, loss: Db) | strand(Strand) | unusable
+// What's behind an end, and the stops on the way there at which its fiber is uncut.
+data Walk { far_side: FarSide, stops: List<Stop> }
 
-// Follows an end through cables, to see what's behind it. `uncut` gets the stops on the way.
-fn follow(network: Network, near: End, edit uncut: List<Stop>) -> Spare {
-  var at = near, loss: Db = 0
+type FarSide = splitter(input: End, loss: Db) | free_end(Leg) | unusable
+
+// Follows an end through cables, and through their joins and uncut boxes.
+fn walk_from(network: Network, near: End) -> Walk {
+  var at = near, loss: Db = 0, stops = List<Stop>()
   loop {
-    :passed(far, part_loss) = light.origin(network, at) else return :unusable
+    :passed(far, part_loss) = light.origin(network, at) else break
     loss += part_loss
-    if far.pin is :input { return :splitter(far, loss) }
-    link = network.link(far) else return :strand(Strand { near, far, loss })
-    if link.mate == near { return :unusable }  // It's a ring.
-    if link.is_uncut { uncut.push(Stop { end: far, loss }) } else { loss += light.join_loss }
+    if far.pin is :input { return Walk { far_side: :splitter(far, loss), stops } }
+    link = network.link(far)
+      else return Walk { far_side: :free_end(Leg { near, far, loss }), stops }
+    if link.mate == near { break }  // It's a ring.
+    if link.is_uncut { stops.push(Stop { end: far, loss }) } else { loss += light.join_loss }
     at = link.mate
   }
+
+  Walk { far_side: :unusable, stops }
 }

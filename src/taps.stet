@@ -1,5 +1,5 @@
 // A tap is a new box in the middle of a cable, which makes two stretches of it.
-import ./ends { End, Fibers }
+import ./ends { End, FiberSet }
 import ./light
 import ./parts { Cable, Meters, Name }
 import ./passages { Passage }
@@ -32,7 +32,7 @@ pub fn Tap.stretches(self) -> (Cable, Cable) {
 }
 
 pub fn Tap.passage(self) -> Passage {
-  Passage { first: @name, second: @new_name, uncut: Fibers.all_of(@cable) }
+  Passage { first: @name, second: @new_name, uncut: FiberSet.all_of(@cable) }
 }
 
 // What an end is called once the box is there.

@@ -10,8 +10,8 @@ pub fn trace(network: Network, home: Name) -> Reply {
   var rows: List<List<Text>> = [[start.box, home, "{drop} m drop", lost(light.drop_loss(drop))]]
   route = light.route(network, start)
   for end in route {
-    rows.push([end.box, ""] + crossing(network, end))
-    rows.push([end.box, end.label()] + passage(network, end))
+    rows.push([end.box, ""] + describe_link(network, end))
+    rows.push([end.box, end.label()] + describe_origin(network, end))
   }
 
   level = light.measure(network, home)
@@ -21,14 +21,14 @@ pub fn trace(network: Network, home: Name) -> Reply {
 }
 
 // What happens to the light between this end and its mate.
-fn crossing(network: Network, end: End) -> List<Text> {
+fn describe_link(network: Network, end: End) -> List<Text> {
   if network.is_uncut(end) { ["uncut", lost(0)] } else { ["join", lost(light.join_loss)] }
 }
 
 fn lost(loss: Db) -> Text { "{-loss} dB" }
 
 // What happens to the light before it comes out of this end.
-fn passage(network: Network, end: End) -> List<Text> {
+fn describe_origin(network: Network, end: End) -> List<Text> {
   match (light.origin(network, end), network.part(end.part)) {
     (:laser(power), _) => ["port", "{power} dBm"]
     (:passed(from, loss), :cable(cable)) => ["{cable.length} m from {from.box}", lost(loss)]
