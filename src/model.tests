@@ -54,7 +54,7 @@ test "the console agrees with a plain model, as three technicians correct length
   crew.light_up()
   crew.work(["rui"], 12, [(:add_box, 1), (:rehouse, 2), (:confirm, 1)])
   crew.work(["rui", "eva", "leo"], 100, [
-    (:measure, 16),
+    (:correct, 16),
     (:add_box, 3),
     (:cut_cable, 1),
     (:join_cables, 1),
@@ -103,7 +103,7 @@ test "the console agrees with a plain model, as three technicians replace each o
     (:renew, 6),
     (:occupy, 4),
     (:add_box, 2),
-    (:measure, 1),
+    (:correct, 1),
     (:join, 4),
     (:cut, 3),
     (:cut_cable, 1),

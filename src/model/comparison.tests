@@ -32,7 +32,7 @@ fn command_for(job: Job) -> (Text, Text) {
     :join(a, b) => (a.box, "join {typed(a)} {typed(b)}")
     :cut(a, _) => (a.box, "cut {typed(a)}")
     :box(new) => (new.near, "add box {new.box} {new.name} {new.meters} {new.new_name}")
-    :measure(name, piece, meters) => (piece.boxes().reversed()[0], "length {name} {meters}")
+    :correct(name, piece, meters) => (piece.boxes().reversed()[0], "length {name} {meters}")
   }
 }
 
@@ -50,7 +50,7 @@ pub fn World.draft(edit self, who: Str, job: Job) {
   expect answer
     == "{warning(view, next)}OK step {@model.jobs(who).size}: {wording.instruction(job)}"
   if job is :box(_) { expect next.levels() == view.levels() }
-  if job is :measure(name, _, _) {
+  if job is :correct(name, _, _) {
     for home, level in view.levels() {
       passes_through = view.route(home) is some(route) and route.any(tip => tip.name == name)
       expect next.levels().get(home) is some(now) and (now == level or passes_through)

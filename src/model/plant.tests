@@ -22,7 +22,7 @@ pub type Job =
   | join(Tip, Tip)
   | cut(Tip, Tip)
   | box(NewBox)
-  | measure(Text, Piece, meters: Int)
+  | correct(Text, Piece, meters: Int)
 
 // `joins` also has the two sides of each uncut fiber, and those are in `uncut` too.
 pub data Plant {
@@ -114,7 +114,7 @@ pub fn Plant.after(self, job: Job) -> Plant? {
       next.uncut.retain(tip => tip != a and tip != b)
     }
     :box(new) => return @with_box(new)
-    :measure(name, piece, meters) => {
+    :correct(name, piece, meters) => {
       if @pieces.get(name) != piece or piece.meters() == meters { return none }
       next.pieces[name] = match piece {
         :cable(from, to, tubes, fibers, _, _) => :cable(from, to, tubes, fibers, meters, none)

@@ -66,13 +66,8 @@ pub fn Crew.light_up(edit self) {
     ("p2", "c green tube, green fiber", "s2 input"),
     ("p2", "s2 output 1", "h3"),
   ] {
-    @world.draft(
-      "rui",
-      :join(
-        read_tip(@world.model.recorded, box, first),
-        read_tip(@world.model.recorded, box, second),
-      ),
-    )
+    recorded = @world.model.recorded
+    @world.draft("rui", :join(read_tip(recorded, box, first), read_tip(recorded, box, second)))
   }
 
   @confirm("rui")
@@ -132,11 +127,11 @@ fn Crew.add_box(edit self, who: Str) {
 }
 
 // The new length may be the same, or lose the same, or take a home across either limit.
-fn Crew.measure(edit self, who: Str) {
+fn Crew.correct_length(edit self, who: Str) {
   (name, piece) = @pick(@view(who).pieces.map((name, piece) => (name, piece)))
   was = piece.meters() else 1
   meters = @pick([was, min(was + 1, 100_000), 100, 100_000, 1 + @rng.below(@pick([900, 40_000]))])
-  @world.draft(who, :measure(name, piece, meters))
+  @world.draft(who, :correct(name, piece, meters))
 }
 
 fn Crew.cut_cable(edit self, who: Str) {
@@ -233,7 +228,7 @@ pub type Action =
   | install
   | remove
   | add_box
-  | measure
+  | correct
   | cut_cable
   | join_cables
   | rehouse
@@ -248,7 +243,7 @@ pub type Action =
 fn Crew.act(edit self, who: Str, action: Action) {
   view = @view(who)
   tips = tips_to_try(view)
-  if tips.is_empty() and action is :join | :cut | :move | :remove | :measure { return }
+  if tips.is_empty() and action is :join | :cut | :move | :remove | :correct { return }
   match action {
     :join => {
       // Random joins would seldom light a home, so most of those that carry no light are skipped.
@@ -280,7 +275,7 @@ fn Crew.act(edit self, who: Str, action: Action) {
       if @rng.below(2) == 0 { @install(who, name) }
     }
     :add_box => @add_box(who)
-    :measure => @measure(who)
+    :correct => @correct_length(who)
     :cut_cable => @cut_cable(who)
     :join_cables => @join_cables(who)
     :rehouse => @rehouse(who)

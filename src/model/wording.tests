@@ -47,7 +47,7 @@ pub fn instruction(job: Job) -> Text {
       relabel = "relabel the stretch to {new.far()} as {new.new_name}"
       "install box {new.box} on {new.name}, {new.meters} m from {new.near}; {relabel}"
     }
-    :measure(name, piece, meters) => {
+    :correct(name, piece, meters) => {
       was = piece.meters() else panic("it has a length")
       "correct the length of {name} from {was} m to {meters} m"
     }
@@ -63,7 +63,7 @@ pub fn misfit(plant: Plant, job: Job) -> Text {
       is_joined = tips.any(tip => not plant.is_free(tip) and not plant.uncut.has(tip))
       "{name} still has {if is_joined { "joins" } else { "uncut fibers" }}; cut them first"
     }
-    :remove(name, _) | :measure(name, _, _) => if plant.pieces.has(name) {
+    :remove(name, _) | :correct(name, _, _) => if plant.pieces.has(name) {
       "{name} has changed"
     } else {
       "there's no part named {name}"
@@ -90,7 +90,7 @@ pub fn misfit(plant: Plant, job: Job) -> Text {
 
 pub fn box_for(job: Job) -> Text {
   match job {
-    :install(_, piece) | :remove(_, piece) | :measure(_, piece, _) => piece.boxes()[0]
+    :install(_, piece) | :remove(_, piece) | :correct(_, piece, _) => piece.boxes()[0]
     :join(tip, _) | :cut(tip, _) => tip.box
     :box(new) => new.box
   }
