@@ -4,13 +4,12 @@
 Run it in an empty folder, with the program's path in PROGRAM and a free port in PORT.
 """
 import pathlib
-import shutil
 import sys
 
 sys.path.insert(0, str(pathlib.Path(__file__).resolve().parent.parent / "test"))
+import crowds
 import uncut
-from city import MAX_PARTS, Console, start
-from crowds import CASES, confirm, measure
+from harness import MAX_PARTS, Console, confirmation_in, fresh_server
 
 MAX_SECONDS, MAX_MEGABYTES = 20, 300
 
@@ -38,14 +37,14 @@ def longest_routes(console):
             console.ok("open p345", f"add splitter {name} 1:64", f"join s{branch}/{twig} {name}/in")
             for n in range(1, 65):
                 console.ok(f"add home {name}-{n} 1", f"join {name}/{n} {name}-{n}")
-            confirm(console)
+            console.confirm()
     console.ok("open office")
     console.timed("length c0 900")
-    console.timed(console.timed("check")[-1].removeprefix("OK to go ahead: "))
+    console.timed(confirmation_in(console.timed("check")))
     console.ok("open office")
     console.timed("cut pon")
     console.timed("join pon c0/1/1")
-    console.timed(console.timed("check")[-1].removeprefix("OK to go ahead: "))
+    console.timed(confirmation_in(console.timed("check")))
 
 
 def most_fibers(console):
@@ -64,19 +63,16 @@ def most_fibers(console):
 
 
 for case in [longest_routes, most_fibers]:
-    server = start()
-    try:
+    with fresh_server():
         case(Console("tech0"))
-    finally:
-        server.kill()
-        server.wait()
-        shutil.rmtree("data")
 
-for route, crowd in CASES:
-    assert measure(route, crowd, MAX_PARTS - 500, check_memory) < MAX_SECONDS
+for route, crowd in crowds.CASES:
+    with fresh_server() as server:
+        assert crowds.time_case(route, crowd, MAX_PARTS - 500) < MAX_SECONDS
+        check_memory(server)
 
 # These have 2.8 million uncut fibers, and the zigzag's trace has two rows for each.
 for case in uncut.CASES:
-    limit = 3_000 if case is uncut.zigzag else 600
-    seconds = uncut.measure(case, MAX_PARTS - 500, lambda server: check_memory(server, limit))
-    assert seconds < MAX_SECONDS
+    with fresh_server() as server:
+        assert uncut.time_case(case, MAX_PARTS - 500) < MAX_SECONDS
+        check_memory(server, 3_000 if case is uncut.zigzag else 600)

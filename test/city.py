@@ -1,63 +1,10 @@
 #!/usr/bin/env python3
 """Runs the built server on the largest network that it allows, and times each kind of command."""
-import os
-import socket
-import subprocess
-import time
 from concurrent.futures import ThreadPoolExecutor
 
-PORT = int(os.environ["PORT"])
+from harness import MAX_PARTS, MAX_STEPS, TECHNICIANS, Console, confirmation_in, report, running_server
+
 PORTS, BOXES_PER_PORT, HOMES_PER_BOX = 128, 8, 16
-MAX_PARTS, MAX_STEPS = 20_000, 1_000
-TECHNICIANS = [f"tech{n}" for n in range(20)]
-
-
-def token(technician):
-    return f"a-token-for-testing-{technician}"
-
-
-def start():
-    tokens = ",".join(f"{name}:{token(name)}" for name in TECHNICIANS)
-    server = subprocess.Popen(
-        [os.environ["PROGRAM"], "--listen", f"127.0.0.1:{PORT}", "--data", "data"],
-        env={**os.environ, "TECHNICIANS": tokens},
-        stdout=subprocess.PIPE,
-    )
-    assert server.stdout.readline().startswith(b"listening"), "the server didn't start"
-    return server
-
-
-class Console:
-    def __init__(self, technician):
-        self.stream = socket.create_connection(("127.0.0.1", PORT), timeout=120).makefile("rw")
-        self.read()
-        self.ok(f"login {token(technician)}")
-
-    def write(self, line):
-        self.stream.write(line + "\n")
-        self.stream.flush()
-
-    def read(self):
-        lines = [self.stream.readline()]
-        while lines[-1].startswith(" "):
-            lines.append(self.stream.readline())
-        return [line.rstrip("\n") for line in lines]
-
-    def send(self, line):
-        self.write(line)
-        return self.read()
-
-    def ok(self, *lines):
-        for line in lines:
-            reply = self.send(line)
-            assert reply[-1].startswith("OK"), (line[:80], reply[-1][:200])
-        return reply
-
-    def timed(self, line):
-        began = time.monotonic()
-        reply = self.ok(line)
-        print(f"{time.monotonic() - began:6.2f} s  {line[:40]}")
-        return reply
 
 
 def feeder_fiber(port):
@@ -117,9 +64,10 @@ def exercise():
 
     console.ok("open p0-1", "add home last 50")
     assert console.send("add home one-more 50") == ["ERR the network has room for only 20000 parts"]
-    began = time.monotonic()
-    assert console.send("suggest last")[-1].startswith("ERR no spare splitter output")
-    print(f"{time.monotonic() - began:6.2f} s  suggest, with nothing to find")
+    no_path = "ERR no spare splitter output"
+    seconds, reply = console.clocked("suggest last", [no_path])
+    assert reply[-1].startswith(no_path)
+    report(seconds, "suggest, with nothing to find")
 
     console.ok("abandon", "open hub")
     for line in ["boxes", "show", "show feeder", "orders", "trace " + "h0-1-1".ljust(32, "x")]:
@@ -139,7 +87,7 @@ def exercise():
     console.ok(*[f"join pon{port} {feeder_fiber(port)}" for port in range(PORTS)])
     console.ok(*["join feeder/12/11 feeder/12/12", "cut feeder/12/11"] * (MAX_STEPS // 2 - PORTS))
     assert console.send("cut pon0") == ["ERR a draft has room for only 1000 steps"]
-    confirmation = console.timed("check")[-1].removeprefix("OK to go ahead: ")
+    confirmation = confirmation_in(console.timed("check"))
     names = confirmation.split()[1:]
     assert len(names) == PORTS * BOXES_PER_PORT * HOMES_PER_BOX
     assert console.send("confirm " + " ".join(names[1:])) == [
@@ -165,20 +113,13 @@ def exercise():
     return work_list
 
 
-def main():
-    server = start()
-    try:
+if __name__ == "__main__":
+    with running_server():
         work_list = exercise()
-        server.kill()
-        server.wait()
-        server = start()
+
+    # That server was killed, and this one opens its data.
+    with running_server() as server:
         number = work_list[-1].split()[2].rstrip(",")
         assert Console("tech1").timed(f"order {number}") == work_list
         server.terminate()
         assert server.wait(30) == 0
-    finally:
-        server.kill()
-
-
-if __name__ == "__main__":
-    main()

@@ -3,18 +3,10 @@
 
 Work that's repeated for each join of the route and each end in the box takes minutes there.
 """
-import re
-import shutil
-import time
-
-from city import MAX_PARTS, Console, start
+from harness import Console, fresh_server, homes, splitters
 
 PARTS = 2_000  # in the crowd
 MAX_SECONDS = 5  # for one command
-
-
-def confirm(console):
-    return console.ok(console.ok("check")[-1].removeprefix("OK to go ahead: "))
 
 
 # Routes lead from the office to the hub, and leave the splitter s0 there.
@@ -50,17 +42,7 @@ def endless_route(console):
     console.ok("open hub", "join s0/1 s0/in", "confirm")
 
 
-# Crowds give the lines that add their nth part to the hub, counting from 1.
-
-
-def splitters(n):
-    return [f"add splitter s{n} 1:64", f"join s{n // 64}/{n % 64 + 1} s{n}/in"]
-
-
-def homes(n):
-    if n <= MAX_PARTS // 64:
-        return splitters(n)
-    return [f"add home h{n} 1", f"join s{n // 64}/{n % 64 + 1} h{n}"]
+# Crowds give the lines that add their nth part to the hub, as `splitters` and `homes` do.
 
 
 def side_streets(n):
@@ -82,43 +64,20 @@ COMMANDS = """
 REFUSALS = ("ERR no spare splitter output", "ERR s0/in isn't joined")
 
 
-def slowest_command(console, route, crowd, parts):
+def time_case(route, crowd, parts):
+    """Builds the case on an empty server, and returns how many seconds its slowest command took."""
+    console = Console("tech0")
     route(console)
     for n in range(1, parts + 1):
         if n % 20 == 1:
             console.ok("open hub")
         console.ok(*crowd(n))
         if n % 20 == 0 or n == parts:
-            confirm(console)
-
-    times = []
-
-    def timed(line):
-        began = time.monotonic()
-        reply = console.send(line)[-1]
-        times.append((time.monotonic() - began, line[:20]))
-        assert reply.startswith(("OK", *REFUSALS)), (line[:80], reply[:200])
-        return reply
-
-    for line in re.split(r"[;\n]\s*", COMMANDS.strip()):
-        reply = timed(line)
-    timed(reply.removeprefix("OK to go ahead: "))
-    return max(times)
-
-
-def measure(route, crowd, parts, inspect=lambda server: None):
-    """Returns how many seconds the slowest command took. `inspect` gets the server afterward."""
-    server = start()
-    try:
-        seconds, line = slowest_command(Console("tech0"), route, crowd, parts)
-        print(f"{seconds:6.2f} s  {route.__name__}, {crowd.__name__}: {line}", flush=True)
-        inspect(server)
-        return seconds
-    finally:
-        server.kill()
-        server.wait()
-        shutil.rmtree("data")
+            console.confirm()
+    return console.time_slowest(f"{route.__name__}, {crowd.__name__}", COMMANDS, REFUSALS)
 
 
 if __name__ == "__main__":
-    assert max(measure(route, crowd, PARTS) for route, crowd in CASES) < MAX_SECONDS
+    for route, crowd in CASES:
+        with fresh_server():
+            assert time_case(route, crowd, PARTS) < MAX_SECONDS

@@ -3,12 +3,7 @@
 
 Work that's repeated for each box and each home, or for each pair of boxes, takes minutes there.
 """
-import re
-import shutil
-import time
-
-from city import MAX_STEPS, Console, start
-from crowds import confirm, homes
+from harness import MAX_STEPS, Console, fresh_server, homes
 
 PARTS = 2_000
 MAX_SECONDS = 5  # for one command
@@ -22,7 +17,7 @@ def trunk(console, boxes, batch=100):
     for n in range(1, boxes + 1):
         console.ok("open office", f"add box b{n} c0 {30_000 - n} c{n}")
         if n % batch == 0 or n == boxes:
-            assert "  customers:" not in confirm(console)
+            assert "  customers:" not in console.confirm()
 
 
 def longest_draft(console, parts):
@@ -38,7 +33,7 @@ def homes_behind_boxes(console, parts):
     for n in range(1, parts // 2 + 1):
         console.ok("open hub", *homes(n))
         if n % 100 == 0:
-            confirm(console)
+            console.confirm()
 
 
 def no_fibers_alike(console, parts):
@@ -46,7 +41,7 @@ def no_fibers_alike(console, parts):
     trunk(console, parts)
     for n, fiber in enumerate(FIBERS[1:], 1):
         console.ok(f"open b{n}", f"cut c{n}/{fiber}")
-    confirm(console)
+    console.confirm()
 
 
 def zigzag(console, parts):
@@ -57,7 +52,7 @@ def zigzag(console, parts):
         box, cable = [("hub", "c1"), ("office", "c0")][n % 2]
         console.ok(f"open {box}", f"join {cable}/{FIBERS[n]} {cable}/{FIBERS[n + 1]}")
     console.ok("open hub", "add home far 1", "join s0/64 far")
-    confirm(console)
+    console.confirm()
 
 
 CASES = [longest_draft, most_boxes, homes_behind_boxes, no_fibers_alike, zigzag]
@@ -71,32 +66,14 @@ COMMANDS = """
 REFUSALS = ("ERR no spare splitter output", "ERR there's no part named far")
 
 
-def measure(case, parts, inspect=lambda server: None):
-    """Returns how many seconds the slowest command took. `inspect` gets the server afterward."""
-    server, times = start(), []
-
-    def timed(line):
-        began = time.monotonic()
-        reply = console.send(line)[-1]
-        times.append((time.monotonic() - began, line[:20]))
-        assert reply.startswith(("OK", *REFUSALS)), (line[:80], reply[:200])
-        return reply
-
-    try:
-        console = Console("tech0")
-        case(console, parts)
-        for line in re.split(r"[;\n]\s*", COMMANDS.strip()):
-            reply = timed(line)
-        timed(reply.removeprefix("OK to go ahead: "))
-        seconds, line = max(times)
-        print(f"{seconds:6.2f} s  {case.__name__}: {line}", flush=True)
-        inspect(server)
-        return seconds
-    finally:
-        server.kill()
-        server.wait()
-        shutil.rmtree("data")
+def time_case(case, parts):
+    """Builds the case on an empty server, and returns how many seconds its slowest command took."""
+    console = Console("tech0")
+    case(console, parts)
+    return console.time_slowest(case.__name__, COMMANDS, REFUSALS)
 
 
 if __name__ == "__main__":
-    assert max(measure(case, PARTS) for case in CASES) < MAX_SECONDS
+    for case in CASES:
+        with fresh_server():
+            assert time_case(case, PARTS) < MAX_SECONDS
