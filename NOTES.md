@@ -16,19 +16,18 @@
 
 ### Sessions and names
 - Every technician may do everything. A wrong first line or token closes the connection, and so do 30 minutes of silence after signing in.
-- A technician has one draft, which is saved and may cover several boxes. All of their connections share it, and its open box. They see the network as it would leave it, and everyone else sees the recorded one.
-- Parts of all kinds share one set of names, which are up to 32 of a-z, 0-9 and -. Capitals are read as small letters, except in a token.
+- A technician has one draft, which may cover several boxes. All of their connections share it, and its open box.
+- Parts of all kinds share one set of names. Capitals are read as small letters, except in a token.
 
 ### Boxes and cables
 - There's one office. Any other box exists for as long as it has a part in it, and a cable makes the box at its far end.
-- A recorded box is known only by its name, so a part that was drafted for it goes in whichever box has that name at the confirmation.
 - A part may be added in a box that's gone, while the draft still has that box open. That lets a box's only cable be replaced from inside it. If it's a colleague's order that emptied the box, it counts as new.
 - A cable runs between two different boxes. A fiber that goes on through a box is joined there, unless the box was put on its cable and the fiber hasn't been cut since.
-- Each stretch is a part of its own. It counts toward the network's 20,000, and may be corrected to 100,000 m, however long that makes an uncut fiber.
+- An uncut fiber has no limit on its length, so correcting its stretches can make it longer than any one cable.
 - `cut CABLE` drafts one cut for two of the cable's own fibers that are joined to each other.
 
 ### Light
-- Light goes through a splitter only from its input to its outputs. A route of more than 350 joins counts as dark.
+- Light goes through a splitter only from its input to its outputs.
 - The limit of -25 dBm leaves 2 dB to spare on a common GPON receiver, and the losses are the usual catalog values.
 - Each cable's loss is rounded up to 0.01 dB. So a stretch, which has a share of the whole cable's loss, may lose less than a new cable of its length until it's corrected to another length.
 - A cut's warning lists only the homes that lose light by that cut, and none that were dark already.

@@ -10,19 +10,16 @@ import time
 PORT = int(os.environ["PORT"])
 MAX_PARTS, MAX_STEPS = 20_000, 1_000
 TECHNICIANS = [f"tech{n}" for n in range(20)]
-
-
-def token(technician):
-    return f"a-token-for-testing-{technician}"
+TOKENS = {name: f"a-token-for-testing-{name}" for name in TECHNICIANS}
 
 
 @contextlib.contextmanager
-def running_server():
+def running_server(tokens=TOKENS):
     """Runs the server on the folder data, and kills it afterward."""
-    tokens = ",".join(f"{name}:{token(name)}" for name in TECHNICIANS)
+    pairs = ",".join(f"{name}:{token}" for name, token in tokens.items())
     server = subprocess.Popen(
         [os.environ["PROGRAM"], "--listen", f"127.0.0.1:{PORT}", "--data", "data"],
-        env={**os.environ, "TECHNICIANS": tokens},
+        env={**os.environ, "TECHNICIANS": pairs},
         stdout=subprocess.PIPE,
     )
     try:
@@ -53,10 +50,10 @@ def confirmation_in(check):
 
 
 class Console:
-    def __init__(self, technician):
+    def __init__(self, technician, tokens=TOKENS):
         self.stream = socket.create_connection(("127.0.0.1", PORT), timeout=120).makefile("rw")
         self.read()
-        self.ok(f"login {token(technician)}")
+        self.ok(f"login {tokens[technician]}")
 
     def write(self, line):
         self.stream.write(line + "\n")
