@@ -249,7 +249,7 @@ A spare path uses fibers that are free at both ends, and may begin on one that r
 
 **A contrived network can be slow,** and other writes wait for a write such as `connect`.
 - A spare search can take minutes, if 19,500 boxes are on one cable and a hundred ways lead to it.
-- In the other worst cases that we know (slow/worst_cases.py), a command takes about 5 to 10 s and up to 800 MB. Tracing a route through millions of uncut fibers takes over 2 GB.
+- In the other worst cases that we know (slow/worst_cases.py), a command takes 5 to 20 s and up to 800 MB. Tracing a route through millions of uncut fibers takes over 2 GB.
 - Each cut that `connect` has drafted adds about 10 ms to that technician's commands for every 19,000 boxes that its fiber passes through.
 
 ## What's proved
